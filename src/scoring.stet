@@ -1,0 +1,13 @@
+// Stations, and the points that are given at them.
+import json { Json }
+
+pub type Points = Decimal(2)
+pub type Score = Points where 0 <= it <= 1_000
+pub type MaxScore = Points where 1 <= it <= 1_000
+
+pub type Name = Text
+  where not it.is_blank() and it.char_count() <= 80, "must have 1 to 80 characters"
+
+// An interview or a practical station. It's mandatory if it has a pass mark.
+pub data Station { name: Name, max_mark: MaxScore, pass_mark: Score? = none }
+pub Station is Json { writes_null = true }

@@ -1,0 +1,60 @@
+// The stored data, and the rules that it follows. Rows are kept in memory, and each change is
+// synced to a log on disk before its response is sent.
+import server/saved_state { Tx }
+import server/store
+import ./scoring { Name, Points, Station }
+
+pub type Stations = List<Station> where 1 <= it.size <= 30, "must have 1 to 30 stations"
+pub type Cutoff = Points where 0 <= it <= 30_000
+
+// One round of recruitment. `chair` is a member's id.
+pub data Panel { name: Name, chair: Text, stations: Stations, cutoff: Cutoff }
+
+pub data PanelIndexes { chair: store.Index<Text> }
+
+pub PanelIndexes is store.Indexes<Text, Panel> {
+  fn add_keys(edit self, _id: Text, panel: Panel) { @chair.add(panel.chair) }
+}
+
+pub type State {
+  pub panels: store.Table<Text, Panel, store.InMemory, PanelIndexes> = store.Table(),
+}
+
+pub State is store.Tables
+
+pub const database = saved_state.Database<State>.new()
+
+pub fn State.is_chair(self, panel_id: Str, member_id: Str) -> Bool {
+  claim result == (@panels.row(panel_id) is some(panel) and panel.chair == member_id)
+
+  @panels.get(panel_id) is some(panel) and panel.chair == member_id
+}
+
+pub State is saved_state.Stored {
+  keeps_members = true
+
+  // This runs after every change, whichever route made it. If a rule is broken, nothing is saved.
+  fn rules(before: State, after: State, edit tx: Tx) {
+    // A new table won't compile until it's listed here.
+    State { panels } = after
+
+    // Stations are fixed so that a pass mark can't be lowered for someone who has missed it.
+    panels_are_kept = panels.all_changes(before.panels, (_, old_panel, new_panel) => {
+      match (old_panel, new_panel) {
+        (none, some(now)) => now.chair == tx.user_id
+        (some(was), some(now)) =>
+          was.chair == tx.user_id and now.chair == was.chair and now.stations == was.stations
+        (_, none) => false
+      }
+    })
+
+    tx.guard_rule("only its chair changes a panel, and never its stations", panels_are_kept)
+
+    // A request may go over a quota, so these have a message and get 409.
+    tx.guard_rule(
+      "a member chairs at most 200 panels",
+      panels.count_by(it => it.chair, tx.user_id) <= 200,
+      message: "You can chair at most 200 panels.",
+    )
+  }
+}

@@ -1,0 +1,36 @@
+// These tests break each rule in `State.rules` on purpose. The routes never do, so nothing else
+// would notice if a rule were weakened or removed.
+
+fn panel_of(chair: Str) -> Panel {
+  ladder = Station { name: "ladder", max_mark: 10, pass_mark: 5 }
+  Panel { name: "Spring", chair, stations: [ladder], cutoff: 6 }
+}
+
+// Returns whether the rules let `user_id` make this edit, starting from a State in which "chief"
+// chairs the panel "p".
+fn is_allowed(user_id: Str, make_edit: fn(edit State)) -> Bool {
+  var before = State {}
+  before.panels.put("p", panel_of("chief"))
+  var after = copy before, tx = saved_state.fake_tx(user_id, Moment.epoch())
+  make_edit(edit after)
+  saved_state.run_rules(before, after, edit tx)
+  tx.broken_rule is none
+}
+
+test "only its chair changes a panel, and never its stations" {
+  raised = Panel { ..panel_of("chief"), cutoff: 7 }
+  eased = Panel { ..panel_of("chief"), stations: [Station { name: "ladder", max_mark: 10 }] }
+  expect is_allowed("chief", state => state.panels.put("p", raised))
+  expect not is_allowed("ann", state => state.panels.put("p", raised))
+  expect not is_allowed("ann", state => state.panels.put("q", raised))
+  expect not is_allowed("ann", state => state.panels.put("p", panel_of("ann")))
+  expect not is_allowed("chief", state => state.panels.put("p", panel_of("ann")))
+  expect not is_allowed("chief", state => state.panels.put("p", eased))
+  expect not is_allowed("chief", state => state.panels.remove("p"))
+}
+
+test "a member chairs at most 200 panels" {
+  count = each(200, 201)
+  expect (count == 200)
+    == is_allowed("ann", state => for i in 0..count { state.panels.put("{i}", panel_of("ann")) })
+}
