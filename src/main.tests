@@ -1,4 +1,5 @@
 // These tests run the real server on a simulated network, disk and clock.
+import json
 import server/access_test { Customer }
 import server/request_search
 import server/scenarios { Reply, TestClient, anonymous, as_user, kill, start }
@@ -9,11 +10,6 @@ fn sign_up(name: Str) -> TestClient {
   as_user(name).with_login(anonymous().post("/join", "name={name}&password={name}+password", :form))
 }
 
-fn log_in(name: Str) -> TestClient {
-  as_user(name)
-    .with_login(anonymous().post("/login", "name={name}&password={name}+password", :form))
-}
-
 const usual_stations =
   `[{"name":"interview","max_mark":20},{"name":"ladder","max_mark":10,"pass_mark":5}]`
 
@@ -22,6 +18,21 @@ fn post_panel(chair: TestClient, stations: Str = usual_stations, cutoff: Str = "
     "/panels",
     "\{\"name\":\"{chair.name}'s intake\",\"stations\":{stations},\"cutoff\":{cutoff}}",
   )
+}
+
+// A panel with the usual stations, its chair and two assessors.
+data Intake { path: Text, chair: TestClient, ann: TestClient, bo: TestClient }
+
+fn set_up_intake(chair_name: Str = "chief") -> Intake {
+  chair = sign_up(chair_name)
+  path = "/panels/{post_panel(chair).text_at("id")}"
+  intake = Intake { path, chair, ann: sign_up("{chair_name}_ann"), bo: sign_up("{chair_name}_bo") }
+  for assessor in [intake.ann, intake.bo] { expect intake.seat(assessor.name).status() == 200 }
+  intake
+}
+
+fn Intake.seat(self, name: Str) -> Reply {
+  @chair.post("{@path}/assessors", json.object().put("name", name).finish())
 }
 
 // ## Setting up
@@ -55,18 +66,52 @@ test "a panel that makes no sense is refused" with scenarios {
   })
 }
 
+test "an assessor sees a panel only while they sit on it" with scenarios {
+  with_server(() => {
+    (intake, cy) = (set_up_intake(), sign_up("cy"))
+    expect cy.get(intake.path).status() == 404
+
+    id = intake.seat("cy").text_at("id")
+    expect cy.get(intake.path).text_at("stations.1.name") == "ladder"
+    expect cy.get("/assignments").text_at("panels.0.name") == "chief's intake"
+    expect cy.get("/panels").int_at("panels.size") == 0
+    expect intake.chair.get("/panels").int_at("panels.size") == 1
+
+    expect intake.chair.delete("{intake.path}/assessors/{id}").status() == 204
+    expect cy.get(intake.path).status() == 404
+    expect cy.get("/assignments").int_at("panels.size") == 0
+    expect intake.chair.get("{intake.path}/assessors").int_at("assessors.size") == 3
+  })
+}
+
+test "an assessor has an account, and isn't the chair" with scenarios {
+  with_server(() => {
+    intake = set_up_intake()
+    expect intake.seat("nobody").text_at("error") == "unknown_member"
+    expect intake.seat("Chief").text_at("error") == "is_chair"
+  })
+}
+
 // ## Every route
 
-// A customer is one panel, with its chair. The next two tests find each route by themselves.
+// A customer is one panel and its people. The next two tests find each route by themselves.
 fn set_up_customer(name: Str) -> Customer {
-  (chair, spare) = (sign_up(name), log_in(name))
-  _ = post_panel(chair)
-  Customer { people: [chair], leavers: [(spare, spare.new_request("POST", "/logout", ""))] }
+  intake = set_up_intake(name)
+  bo_seat = "{intake.path}/assessors/{intake.seat(intake.bo.name).text_at("id")}"
+  Customer {
+    people: [intake.chair, intake.ann],
+    refused: [(intake.ann, "/panels/:panel/* except /panels/:panel")],
+    leavers: [(intake.bo, intake.chair.new_request("DELETE", bo_seat, ""))],
+  }
 }
 
 test "each route keeps panels apart" with scenarios {
   set_time_limit(5m)
-  access_test.run(with_server, set_up_customer)
+
+  // A chair may seat any member, including one who also sits on someone else's panel.
+  access_test.run(with_server, set_up_customer, [
+    :shared_input("POST /panels/:panel/assessors", "name"),
+  ])
 }
 
 // This fails if a generated request breaks a rule in state.stet, causes a panic or gets a 500.

@@ -16,8 +16,22 @@ pub PanelIndexes is store.Indexes<Text, Panel> {
   fn add_keys(edit self, _id: Text, panel: Panel) { @chair.add(panel.chair) }
 }
 
+// An assessor's place on a panel. It's kept when they're removed, since their marks still count.
+pub data Seat { name: Text, is_active: Bool }
+
+pub data SeatIndexes { active_member: store.Index<Text> }
+
+pub SeatIndexes is store.Indexes<(Text, Text), Seat> {
+  fn add_keys(edit self, key: (Text, Text), seat: Seat) {
+    if seat.is_active { @active_member.add(key.1) }
+  }
+}
+
 pub type State {
   pub panels: store.Table<Text, Panel, store.InMemory, PanelIndexes> = store.Table(),
+
+  // By panel and member.
+  pub seats: store.Table<(Text, Text), Seat, store.InMemory, SeatIndexes> = store.Table(),
 }
 
 pub State is store.Tables
@@ -30,13 +44,19 @@ pub fn State.is_chair(self, panel_id: Str, member_id: Str) -> Bool {
   @panels.get(panel_id) is some(panel) and panel.chair == member_id
 }
 
+pub fn State.is_assessor(self, panel_id: Str, member_id: Str) -> Bool {
+  claim result == (@seats.row((panel_id, member_id)) is some(seat) and seat.is_active)
+
+  @seats.get((panel_id, member_id)) is some(seat) and seat.is_active
+}
+
 pub State is saved_state.Stored {
   keeps_members = true
 
   // This runs after every change, whichever route made it. If a rule is broken, nothing is saved.
   fn rules(before: State, after: State, edit tx: Tx) {
     // A new table won't compile until it's listed here.
-    State { panels } = after
+    State { panels, seats } = after
 
     // Stations are fixed so that a pass mark can't be lowered for someone who has missed it.
     panels_are_kept = panels.all_changes(before.panels, (_, old_panel, new_panel) => {
@@ -50,11 +70,23 @@ pub State is saved_state.Stored {
 
     tx.guard_rule("only its chair changes a panel, and never its stations", panels_are_kept)
 
+    seats_are_kept = seats.all_changes(before.seats, ((panel_id, member_id), _, seat) => {
+      before.is_chair(panel_id, tx.user_id) and member_id != tx.user_id and seat is not none
+    })
+
+    tx.guard_rule("only the chair seats assessors, and can't be one", seats_are_kept)
+
     // A request may go over a quota, so these have a message and get 409.
     tx.guard_rule(
       "a member chairs at most 200 panels",
       panels.count_by(it => it.chair, tx.user_id) <= 200,
       message: "You can chair at most 200 panels.",
+    )
+
+    tx.guard_rule(
+      "a panel has at most 200 assessors",
+      seats.all_changes(before.seats, ((panel_id, _), _, _) => seats.count_under(panel_id) <= 200),
+      message: "A panel can have at most 200 assessors.",
     )
   }
 }

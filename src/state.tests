@@ -6,11 +6,15 @@ fn panel_of(chair: Str) -> Panel {
   Panel { name: "Spring", chair, stations: [ladder], cutoff: 6 }
 }
 
+const active_seat = Seat { name: "someone", is_active: true }
+
 // Returns whether the rules let `user_id` make this edit, starting from a State in which "chief"
-// chairs the panel "p".
+// chairs the panel "p", on which Ann sits and Bo once sat.
 fn is_allowed(user_id: Str, make_edit: fn(edit State)) -> Bool {
   var before = State {}
   before.panels.put("p", panel_of("chief"))
+  before.seats.put(("p", "ann"), active_seat)
+  before.seats.put(("p", "bo"), Seat { name: "Bo", is_active: false })
   var after = copy before, tx = saved_state.fake_tx(user_id, Moment.epoch())
   make_edit(edit after)
   saved_state.run_rules(before, after, edit tx)
@@ -33,4 +37,19 @@ test "a member chairs at most 200 panels" {
   count = each(200, 201)
   expect (count == 200)
     == is_allowed("ann", state => for i in 0..count { state.panels.put("{i}", panel_of("ann")) })
+}
+
+test "only the chair seats assessors, and can't be one" {
+  expect is_allowed("chief", state => state.seats.put(("p", "cy"), active_seat))
+  expect not is_allowed("ann", state => state.seats.put(("p", "cy"), active_seat))
+  expect not is_allowed("chief", state => state.seats.put(("p", "chief"), active_seat))
+  expect not is_allowed("chief", state => state.seats.remove(("p", "ann")))
+}
+
+test "a panel has at most 200 assessors" {
+  count = each(200, 201)
+  expect (count == 200) == is_allowed(
+    "chief",
+    state => for i in 2..count { state.seats.put(("p", "{i}"), active_seat) },
+  )
 }
