@@ -20,7 +20,7 @@ fn post_panel(chair: TestClient, stations: Str = usual_stations, cutoff: Str = "
   )
 }
 
-// A panel with the usual stations, its chair and two assessors.
+// A panel with the usual stations, its chair, two assessors and the candidates 1 to 4.
 data Intake { path: Text, chair: TestClient, ann: TestClient, bo: TestClient }
 
 fn set_up_intake(chair_name: Str = "chief") -> Intake {
@@ -28,6 +28,7 @@ fn set_up_intake(chair_name: Str = "chief") -> Intake {
   path = "/panels/{post_panel(chair).text_at("id")}"
   intake = Intake { path, chair, ann: sign_up("{chair_name}_ann"), bo: sign_up("{chair_name}_bo") }
   for assessor in [intake.ann, intake.bo] { expect intake.seat(assessor.name).status() == 200 }
+  expect chair.post("{path}/candidates", `{"numbers":[1,2,3,4]}`).status() == 204
   intake
 }
 
@@ -92,6 +93,25 @@ test "an assessor has an account, and isn't the chair" with scenarios {
   })
 }
 
+test "a candidate is entered once, however often they're sent" with scenarios {
+  with_server(() => {
+    intake = set_up_intake()
+    path = "{intake.path}/candidates"
+    expect intake.chair.post(path, `{"numbers":[10,4,10]}`).status() == 204
+    expect intake.chair.post(path, `{"numbers":[11,0]}`).status() == 400
+    expect intake.ann.get(path).json_at("numbers") == "[1,2,3,4,10]"
+  })
+}
+
+test "the chair can move the cutoff, up to the highest total" with scenarios {
+  with_server(() => {
+    intake = set_up_intake()
+    expect intake.chair.put("{intake.path}/cutoff", `{"cutoff":19.5}`).status() == 200
+    expect intake.chair.put("{intake.path}/cutoff", `{"cutoff":31}`).status() == 400
+    expect intake.chair.get(intake.path).json_at("cutoff") == "19.50"
+  })
+}
+
 // ## Every route
 
 // A customer is one panel and its people. The next two tests find each route by themselves.
@@ -100,7 +120,10 @@ fn set_up_customer(name: Str) -> Customer {
   bo_seat = "{intake.path}/assessors/{intake.seat(intake.bo.name).text_at("id")}"
   Customer {
     people: [intake.chair, intake.ann],
-    refused: [(intake.ann, "/panels/:panel/* except /panels/:panel")],
+    refused: [
+      (intake.ann, "/panels/:panel/* except /panels/:panel /panels/:panel/candidates"),
+      (intake.ann, "POST /panels/:panel/candidates"),
+    ],
     leavers: [(intake.bo, intake.chair.new_request("DELETE", bo_seat, ""))],
   }
 }

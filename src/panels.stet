@@ -5,13 +5,16 @@ import unicode
 import server/http { Created, Reply, Request, Response, SignedIn }
 import server/verbs { Verbs }
 import ./access
-import ./scoring { Name, Station }
-import ./state { database, Cutoff, Panel, Stations }
+import ./scoring { CandidateNumber, Name, Station }
+import ./state { database, Candidate, Cutoff, Panel, Stations }
 
 pub fn add_routes(edit router: http.Router<Text>) {
   router.write("POST /panels", create)
   router.read("GET /panels", list)
   router.read("GET /panels/:panel", show)
+  router.write("PUT /panels/:panel/cutoff", set_cutoff)
+  router.write("POST /panels/:panel/candidates", enter_candidates)
+  router.read("GET /panels/:panel/candidates", list_candidates)
 }
 
 data NewPanel is Json { name: Name, stations: Stations, cutoff: Cutoff }
@@ -58,4 +61,40 @@ fn list(caller: SignedIn<Text>, request: Request) -> PanelList {
 
 fn show(caller: SignedIn<Text>, request: Request, panel: Str) -> PanelView {
   database.read(request, state => view(panel, access.viewer(state, caller, panel).panel))
+}
+
+data NewCutoff is Json { cutoff: Cutoff }
+
+fn set_cutoff(caller: SignedIn<Text>, request: Request, panel: Str, new: NewCutoff) -> Response {
+  database.write(request, caller, (state, _) => {
+    changed = Panel { ..access.chair(state, caller, panel).panel, cutoff: new.cutoff }
+    check_cutoff(changed.cutoff, changed.stations)
+    state.panels.put(panel, changed)
+    http.json_of(200, view(panel, changed))
+  })
+}
+
+data NewCandidates is Json { numbers: List<CandidateNumber> }
+data CandidateList is Json { numbers: List<Int> }
+
+// Entering candidates first means that a mistyped number is refused, and that someone whom nobody
+// has marked still appears in the results.
+fn enter_candidates(
+  caller: SignedIn<Text>,
+  request: Request,
+  panel: Str,
+  new: NewCandidates,
+) -> Response {
+  database.write(request, caller, (state, _) => {
+    _ = access.chair(state, caller, panel)
+    for number in new.numbers { state.candidates.put((panel, number), Candidate {}) }
+    http.empty(204)
+  })
+}
+
+fn list_candidates(caller: SignedIn<Text>, request: Request, panel: Str) -> CandidateList {
+  database.read(request, state => {
+    _ = access.viewer(state, caller, panel)
+    CandidateList { numbers: state.candidate_numbers(panel) }
+  })
 }

@@ -4,6 +4,7 @@ import json { Json }
 pub type Points = Decimal(2)
 pub type Score = Points where 0 <= it <= 1_000
 pub type MaxScore = Points where 1 <= it <= 1_000
+pub type CandidateNumber = Int where 1 <= it <= 999_999_999
 
 pub type Name = Text
   where not it.is_blank() and it.char_count() <= 80, "must have 1 to 80 characters"

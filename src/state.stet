@@ -27,11 +27,17 @@ pub SeatIndexes is store.Indexes<(Text, Text), Seat> {
   }
 }
 
+// Candidates are known only by number.
+pub data Candidate {}
+
 pub type State {
   pub panels: store.Table<Text, Panel, store.InMemory, PanelIndexes> = store.Table(),
 
   // By panel and member.
   pub seats: store.Table<(Text, Text), Seat, store.InMemory, SeatIndexes> = store.Table(),
+
+  // By panel and number.
+  pub candidates: store.Table<(Text, Int), Candidate> = store.Table(),
 }
 
 pub State is store.Tables
@@ -50,13 +56,18 @@ pub fn State.is_assessor(self, panel_id: Str, member_id: Str) -> Bool {
   @seats.get((panel_id, member_id)) is some(seat) and seat.is_active
 }
 
+// In rising order.
+pub fn State.candidate_numbers(self, panel_id: Str) -> List<Int> {
+  @candidates.all().under(panel_id).keys().map(((_, number)) => number)
+}
+
 pub State is saved_state.Stored {
   keeps_members = true
 
   // This runs after every change, whichever route made it. If a rule is broken, nothing is saved.
   fn rules(before: State, after: State, edit tx: Tx) {
     // A new table won't compile until it's listed here.
-    State { panels, seats } = after
+    State { panels, seats, candidates } = after
 
     // Stations are fixed so that a pass mark can't be lowered for someone who has missed it.
     panels_are_kept = panels.all_changes(before.panels, (_, old_panel, new_panel) => {
@@ -76,6 +87,15 @@ pub State is saved_state.Stored {
 
     tx.guard_rule("only the chair seats assessors, and can't be one", seats_are_kept)
 
+    candidates_are_kept = candidates.all_changes(
+      before.candidates,
+      ((panel_id, _), _, candidate) => {
+        before.is_chair(panel_id, tx.user_id) and candidate is not none
+      },
+    )
+
+    tx.guard_rule("only the chair enters candidates, and none is removed", candidates_are_kept)
+
     // A request may go over a quota, so these have a message and get 409.
     tx.guard_rule(
       "a member chairs at most 200 panels",
@@ -87,6 +107,14 @@ pub State is saved_state.Stored {
       "a panel has at most 200 assessors",
       seats.all_changes(before.seats, ((panel_id, _), _, _) => seats.count_under(panel_id) <= 200),
       message: "A panel can have at most 200 assessors.",
+    )
+
+    tx.guard_rule(
+      "a panel has at most 5,000 candidates",
+      candidates.all_changes(before.candidates, ((panel_id, _), _, _) => {
+        candidates.count_under(panel_id) <= 5_000
+      }),
+      message: "A panel can have at most 5,000 candidates.",
     )
   }
 }

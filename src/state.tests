@@ -9,12 +9,13 @@ fn panel_of(chair: Str) -> Panel {
 const active_seat = Seat { name: "someone", is_active: true }
 
 // Returns whether the rules let `user_id` make this edit, starting from a State in which "chief"
-// chairs the panel "p", on which Ann sits and Bo once sat.
+// chairs the panel "p", on which Ann sits and Bo once sat. It has the candidates 1 and 2.
 fn is_allowed(user_id: Str, make_edit: fn(edit State)) -> Bool {
   var before = State {}
   before.panels.put("p", panel_of("chief"))
   before.seats.put(("p", "ann"), active_seat)
   before.seats.put(("p", "bo"), Seat { name: "Bo", is_active: false })
+  for number in [1, 2] { before.candidates.put(("p", number), Candidate {}) }
   var after = copy before, tx = saved_state.fake_tx(user_id, Moment.epoch())
   make_edit(edit after)
   saved_state.run_rules(before, after, edit tx)
@@ -51,5 +52,19 @@ test "a panel has at most 200 assessors" {
   expect (count == 200) == is_allowed(
     "chief",
     state => for i in 2..count { state.seats.put(("p", "{i}"), active_seat) },
+  )
+}
+
+test "only the chair enters candidates, and none is removed" {
+  expect is_allowed("chief", state => state.candidates.put(("p", 3), Candidate {}))
+  expect not is_allowed("ann", state => state.candidates.put(("p", 3), Candidate {}))
+  expect not is_allowed("chief", state => state.candidates.remove(("p", 1)))
+}
+
+test "a panel has at most 5,000 candidates" {
+  count = each(5_000, 5_001)
+  expect (count == 5_000) == is_allowed(
+    "chief",
+    state => for i in 1..=count { state.candidates.put(("p", i), Candidate {}) },
   )
 }
