@@ -2,7 +2,8 @@
 // themselves.
 import error
 import server/http { SignedIn }
-import ./state { Panel, State }
+import server/private_rows { Private, Reader }
+import ./state { Mark, Panel, State }
 
 pub type Role = chair | assessor
 
@@ -12,6 +13,7 @@ pub check Viewer {
   pub readonly role: Role,
   pub readonly panel_id: Text,
   pub readonly panel: Panel,
+  reader: Reader,
 }
 
 // Anyone else gets 404, as if the panel didn't exist.
@@ -22,13 +24,15 @@ pub fn viewer(state: State, caller: SignedIn<Text>, panel_id: Str) -> Viewer {
   claim if succeeds {
     result.member_id == caller.id
       and result.panel_id == panel_id
+      and result.reader.owner == panel_id
       and (result.role == :chair) == state.is_chair(panel_id, caller.id)
   }
 
   panel = error.found(state.panels.get(panel_id))
   is_chair = panel.chair == caller.id
   if not is_chair and not state.is_assessor(panel_id, caller.id) { fail error.not_found() }
-  Viewer { member_id: caller.id, role: if is_chair { :chair } else { :assessor }, panel_id, panel }
+  role: Role = if is_chair { :chair } else { :assessor }
+  Viewer { member_id: caller.id, role, panel_id, panel, reader: private_rows.read_as(panel_id) }
 }
 
 pub fn chair(state: State, caller: SignedIn<Text>, panel_id: Str) -> Viewer {
@@ -40,4 +44,25 @@ pub fn chair(state: State, caller: SignedIn<Text>, panel_id: Str) -> Viewer {
   }
 
   found
+}
+
+pub fn assessor(state: State, caller: SignedIn<Text>, panel_id: Str) -> Viewer {
+  claim if succeeds { state.is_assessor(panel_id, caller.id) }
+
+  found = viewer(state, caller, panel_id)
+  if found.role != :assessor {
+    fail error.forbidden("only an assessor has marks", code: "assessor_only")
+  }
+
+  found
+}
+
+// Returns none if the viewer may not see this mark.
+pub fn Viewer.read_mark(self, stored: Private<Mark>) -> Mark? {
+  claim if result is some(seen) {
+    stored.owner == @reader.owner and (@role == :chair or seen.assessor == @member_id)
+  }
+
+  mark = try stored.read(@reader)
+  if @role == :chair or mark.assessor == @member_id { mark } else { none }
 }

@@ -8,16 +8,24 @@ import server/auth
 import server/config
 import server/http
 import server/members
+import server/private_rows
 import server/saved_state
+import ./access
 import ./accounts
 import ./assessors
+import ./marks
 import ./panels
 import ./state { database }
+
+// A saved score can only be read by its assessor or its panel's chair. That takes this claim and
+// those in access.stet. It doesn't hide a mark's key, or follow a score once that's been read.
+claim never uses private_rows.read_as except [access.viewer, state.State.rules]
 
 fn add_routes(edit router: http.Router<Text>) {
   accounts.add_routes(edit router)
   panels.add_routes(edit router)
   assessors.add_routes(edit router)
+  marks.add_routes(edit router)
   router.health("/healthz", () => true)
 }
 

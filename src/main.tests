@@ -1,8 +1,10 @@
 // These tests run the real server on a simulated network, disk and clock.
 import json
+import tasks
 import server/access_test { Customer }
 import server/request_search
 import server/scenarios { Reply, TestClient, anonymous, as_user, kill, start }
+import server/two_worlds
 
 fn with_server(scenario: fn()) { scenarios.run(main, scenario) }
 
@@ -34,6 +36,17 @@ fn set_up_intake(chair_name: Str = "chief") -> Intake {
 
 fn Intake.seat(self, name: Str) -> Reply {
   @chair.post("{@path}/assessors", json.object().put("name", name).finish())
+}
+
+fn Intake.post_mark(self, assessor: TestClient, candidate: Int, station: Str, score: Str) -> Reply {
+  assessor.post(
+    "{@path}/marks",
+    "\{\"candidate\":{candidate},\"station\":\"{station}\",\"score\":{score}}",
+  )
+}
+
+fn Intake.mark(self, assessor: TestClient, candidate: Int, station: Str, score: Str) {
+  expect @post_mark(assessor, candidate, station, score).status() == 201
 }
 
 // ## Setting up
@@ -112,16 +125,102 @@ test "the chair can move the cutoff, up to the highest total" with scenarios {
   })
 }
 
+// ## Marks
+
+test "a mark is final, and survives a crash" with scenarios {
+  with_server(() => {
+    intake = set_up_intake()
+    intake.mark(intake.ann, 1, "ladder", "6.5")
+    kill()
+    start([])
+    expect intake.post_mark(intake.ann, 1, "ladder", "6.50").status() == 200
+    expect intake.post_mark(intake.ann, 1, "ladder", "7").text_at("error") == "mark_is_final"
+
+    own = intake.ann.get("{intake.path}/marks")
+    expect own.int_at("marks.size") == 1 and own.json_at("marks.0.score") == "6.50"
+    expect intake.bo.get("{intake.path}/marks").int_at("marks.size") == 0
+  })
+}
+
+test "a mark that doesn't fit the panel is refused" with scenarios {
+  with_server(() => {
+    intake = set_up_intake()
+    ann = intake.ann
+    expect intake.post_mark(intake.chair, 1, "ladder", "5").status() == 403
+    expect intake.post_mark(ann, 5, "ladder", "5").text_at("error") == "unknown_candidate"
+    expect intake.post_mark(ann, 1, "hose", "5").text_at("error") == "unknown_station"
+    expect intake.post_mark(ann, 1, "ladder", "10.01").text_at("error") == "score_too_high"
+    for score in ["-1", "4.999", "null"] {
+      expect intake.post_mark(ann, 1, "ladder", score).status() == 400
+    }
+
+    path = "{intake.path}/marks"
+    expect ann.post(path, `{"candidate":1,"station":"ladder"}`).status() == 400
+    tomorrow = `{"candidate":1,"station":"ladder","score":5,"marked_at":"2027-03-02T09:00:00Z"}`
+    expect ann.post(path, tomorrow).text_at("error") == "bad_time"
+    expect ann.post(path, tomorrow.replace("2027", "0000")).text_at("error") == "bad_time"
+    expect ann.get(path).int_at("marks.size") == 0
+  })
+}
+
+test "of two different scores that are sent at once, only one is kept" with scenarios {
+  with_server(() => {
+    intake = set_up_intake()
+    statuses = simulate(only: [], () => {
+      tasks.map_index(2, score => intake.post_mark(intake.ann, 1, "ladder", "{score}").status())
+    })
+
+    expect statuses.has(409)
+    winner = statuses.find(201) else panic("neither was kept")
+    expect intake.ann.get("{intake.path}/marks").json_at("marks.0.score") == "{winner}.00"
+  })
+}
+
+test "whatever fails, an acknowledged mark is kept and a retry doesn't save it twice"
+    with scenarios {
+  with_server(() => {
+    intake = set_up_intake()
+    replies =
+      simulate(() => tasks.map_index(3, i => intake.post_mark(intake.ann, i + 1, "ladder", "5")))
+
+    for i, reply in replies {
+      retried = intake.post_mark(intake.ann, i + 1, "ladder", "5").status()
+      expect retried == 200 or (retried == 201 and reply.end is not :status(201))
+    }
+
+    expect intake.ann.get("{intake.path}/marks").int_at("marks.size") == 3
+  })
+}
+
+// This runs in two worlds, and Ann gives her mark in only one. Then Bo and a stranger try every
+// route, and the test fails if they're sent anything different.
+test "another assessor can't even tell that Ann has given a mark" with scenarios {
+  two_worlds.run(with_server, worlds => {
+    intake = set_up_intake()
+    intake.mark(intake.bo, 1, "ladder", "7")
+    _ = worlds.secretly(
+      owner: intake.ann,
+      outsiders: [intake.bo, sign_up("cy")],
+      () => intake.post_mark(intake.ann, 1, "ladder", "4"),
+    )
+  })
+}
+
 // ## Every route
 
 // A customer is one panel and its people. The next two tests find each route by themselves.
 fn set_up_customer(name: Str) -> Customer {
   intake = set_up_intake(name)
+  intake.mark(intake.ann, 1, "ladder", "4")
+  intake.mark(intake.bo, 1, "ladder", "7")
   bo_seat = "{intake.path}/assessors/{intake.seat(intake.bo.name).text_at("id")}"
   Customer {
     people: [intake.chair, intake.ann],
     refused: [
-      (intake.ann, "/panels/:panel/* except /panels/:panel /panels/:panel/candidates"),
+      (
+        intake.ann,
+        "/panels/:panel/* except /panels/:panel /panels/:panel/candidates /panels/:panel/marks",
+      ),
       (intake.ann, "POST /panels/:panel/candidates"),
     ],
     leavers: [(intake.bo, intake.chair.new_request("DELETE", bo_seat, ""))],

@@ -1,8 +1,9 @@
 // The stored data, and the rules that it follows. Rows are kept in memory, and each change is
 // synced to a log on disk before its response is sent.
+import server/private_rows { Private }
 import server/saved_state { Tx }
 import server/store
-import ./scoring { Name, Points, Station }
+import ./scoring { Name, Points, Score, Station }
 
 pub type Stations = List<Station> where 1 <= it.size <= 30, "must have 1 to 30 stations"
 pub type Cutoff = Points where 0 <= it <= 30_000
@@ -30,6 +31,12 @@ pub SeatIndexes is store.Indexes<(Text, Text), Seat> {
 // Candidates are known only by number.
 pub data Candidate {}
 
+pub data Mark { assessor: Text, score: Score, marked_at: Moment }
+
+// The panel, the assessor, the station's position in the panel, and the candidate's number. So an
+// assessor has at most one mark for a candidate at a station.
+pub type MarkKey = (Text, Text, Int, Int)
+
 pub type State {
   pub panels: store.Table<Text, Panel, store.InMemory, PanelIndexes> = store.Table(),
 
@@ -38,6 +45,9 @@ pub type State {
 
   // By panel and number.
   pub candidates: store.Table<(Text, Int), Candidate> = store.Table(),
+
+  // A mark's owner is its panel. It can only be read through access.stet.
+  pub marks: store.Table<MarkKey, Private<Mark>> = store.Table(),
 }
 
 pub State is store.Tables
@@ -67,7 +77,7 @@ pub State is saved_state.Stored {
   // This runs after every change, whichever route made it. If a rule is broken, nothing is saved.
   fn rules(before: State, after: State, edit tx: Tx) {
     // A new table won't compile until it's listed here.
-    State { panels, seats, candidates } = after
+    State { panels, seats, candidates, marks } = after
 
     // Stations are fixed so that a pass mark can't be lowered for someone who has missed it.
     panels_are_kept = panels.all_changes(before.panels, (_, old_panel, new_panel) => {
@@ -96,6 +106,25 @@ pub State is saved_state.Stored {
 
     tx.guard_rule("only the chair enters candidates, and none is removed", candidates_are_kept)
 
+    tx.guard_rule(
+      "a mark is never changed or removed",
+      marks.all_old_rows(before.marks, _ => false),
+    )
+
+    marks_are_valid = marks.all_changes(before.marks, (key, _, stored) => {
+      (panel_id, assessor, position, candidate) = key
+      assessor == tx.user_id
+        and before.is_assessor(panel_id, assessor)
+        and candidates.has((panel_id, candidate))
+        and stored?.read(private_rows.read_as(panel_id)) is some(mark)
+        and mark.assessor == assessor
+        and panels.get(panel_id) is some(panel)
+        and panel.stations.get(position) is some(station)
+        and mark.score <= station.max_mark
+    })
+
+    tx.guard_rule("a seated assessor marks in their own name, within the scale", marks_are_valid)
+
     // A request may go over a quota, so these have a message and get 409.
     tx.guard_rule(
       "a member chairs at most 200 panels",
@@ -115,6 +144,15 @@ pub State is saved_state.Stored {
         candidates.count_under(panel_id) <= 5_000
       }),
       message: "A panel can have at most 5,000 candidates.",
+    )
+
+    // This is for each assessor, so that a refusal says nothing about anyone else's marks.
+    tx.guard_rule(
+      "an assessor gives at most 2,000 marks on a panel",
+      marks.all_changes(before.marks, ((panel_id, assessor, _, _), _, _) => {
+        marks.count_under((panel_id, assessor)) <= 2_000
+      }),
+      message: "You can give at most 2,000 marks on one panel.",
     )
   }
 }

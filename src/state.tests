@@ -8,14 +8,20 @@ fn panel_of(chair: Str) -> Panel {
 
 const active_seat = Seat { name: "someone", is_active: true }
 
+fn mark_by(assessor: Str, score: Score, panel_id: Str = "p") -> Private<Mark> {
+  Private(panel_id, Mark { assessor, score, marked_at: Moment.epoch() })
+}
+
 // Returns whether the rules let `user_id` make this edit, starting from a State in which "chief"
-// chairs the panel "p", on which Ann sits and Bo once sat. It has the candidates 1 and 2.
+// chairs the panel "p", on which Ann sits and Bo once sat. It has the candidates 1 and 2, and Ann
+// has marked the first.
 fn is_allowed(user_id: Str, make_edit: fn(edit State)) -> Bool {
   var before = State {}
   before.panels.put("p", panel_of("chief"))
   before.seats.put(("p", "ann"), active_seat)
   before.seats.put(("p", "bo"), Seat { name: "Bo", is_active: false })
   for number in [1, 2] { before.candidates.put(("p", number), Candidate {}) }
+  before.marks.put(("p", "ann", 0, 1), mark_by("ann", 4))
   var after = copy before, tx = saved_state.fake_tx(user_id, Moment.epoch())
   make_edit(edit after)
   saved_state.run_rules(before, after, edit tx)
@@ -67,4 +73,37 @@ test "a panel has at most 5,000 candidates" {
     "chief",
     state => for i in 1..=count { state.candidates.put(("p", i), Candidate {}) },
   )
+}
+
+test "a mark is never changed or removed" {
+  user_id = each("ann", "chief")
+  expect not is_allowed(user_id, state => state.marks.put(("p", "ann", 0, 1), mark_by("ann", 5)))
+  expect not is_allowed(user_id, state => state.marks.remove(("p", "ann", 0, 1)))
+}
+
+fn may_add(user_id: Str, key: MarkKey, mark: Private<Mark>) -> Bool {
+  is_allowed(user_id, state => state.marks.put(key, mark))
+}
+
+test "a seated assessor marks in their own name, within the scale" {
+  expect may_add("ann", ("p", "ann", 0, 2), mark_by("ann", 10))
+  expect not may_add("ann", ("p", "ann", 0, 2), mark_by("ann", 10.01))
+  expect not may_add("ann", ("p", "ann", 1, 2), mark_by("ann", 5))
+  expect not may_add("ann", ("p", "ann", 0, 3), mark_by("ann", 5))
+  expect not may_add("ann", ("p", "ann", 0, 2), mark_by("bo", 5))
+  expect not may_add("ann", ("p", "ann", 0, 2), mark_by("ann", 5, "q"))
+  expect not may_add("chief", ("p", "ann", 0, 2), mark_by("ann", 5))
+  expect not may_add("bo", ("p", "bo", 0, 2), mark_by("bo", 5))
+}
+
+test "an assessor gives at most 2,000 marks on a panel" {
+  count = each(2_000, 2_001)
+  var before = State {}, tx = saved_state.fake_tx("ann", Moment.epoch())
+  before.panels.put("p", panel_of("chief"))
+  before.seats.put(("p", "ann"), active_seat)
+  for number in 1..=count { before.candidates.put(("p", number), Candidate {}) }
+  var after = copy before
+  for number in 1..=count { after.marks.put(("p", "ann", 0, number), mark_by("ann", 5)) }
+  saved_state.run_rules(before, after, edit tx)
+  expect (tx.broken_rule is none) == (count == 2_000)
 }
