@@ -15,6 +15,7 @@ import ./accounts
 import ./assessors
 import ./marks
 import ./panels
+import ./reports
 import ./state { database }
 
 // A saved score can only be read by its assessor or its panel's chair. That takes this claim and
@@ -26,6 +27,7 @@ fn add_routes(edit router: http.Router<Text>) {
   panels.add_routes(edit router)
   assessors.add_routes(edit router)
   marks.add_routes(edit router)
+  reports.add_routes(edit router)
   router.health("/healthz", () => true)
 }
 

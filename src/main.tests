@@ -206,6 +206,29 @@ test "another assessor can't even tell that Ann has given a mark" with scenarios
   })
 }
 
+// ## Reports
+
+test "the results say who has a total, who lacks a mark and who has failed" with scenarios {
+  with_server(() => {
+    intake = set_up_intake()
+    intake.mark(intake.ann, 1, "interview", "14")
+    intake.mark(intake.ann, 1, "ladder", "6")
+    intake.mark(intake.bo, 2, "interview", "20")
+    intake.mark(intake.bo, 2, "ladder", "4")
+    intake.mark(intake.bo, 3, "interview", "20")
+
+    results = intake.chair.get("{intake.path}/results")
+    expect results.json_at("candidates.0.raw_total") == "20.00"
+    expect results.text_at("candidates.0.raw_outcome") == "meets_cutoff"
+    expect results.text_at("candidates.1.raw_outcome") == "failed_mandatory"
+    expect results.json_at("candidates.1.failed_stations") == `["ladder"]`
+    expect results.json_at("candidates.2.raw_total") == "null"
+    expect results.text_at("candidates.2.raw_outcome") == "incomplete"
+    expect results.json_at("candidates.3.missing_stations") == `["interview","ladder"]`
+    expect intake.ann.get("{intake.path}/results").status() == 403
+  })
+}
+
 // ## Every route
 
 // A customer is one panel and its people. The next two tests find each route by themselves.

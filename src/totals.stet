@@ -1,0 +1,68 @@
+// A candidate's total, and where it leaves them.
+import ./scoring { Points, Station }
+import ./sheet { Mark }
+
+// A station's score keeps extra places, so that only the total is rounded to hundredths. Otherwise
+// three scores of 6⅓ would miss a cutoff of 19.
+pub type Precise = Decimal(8)
+const per_hundredth = 1_000_000
+
+pub fn rounded(score: Precise) -> Points {
+  Points.units((score.units + per_hundredth / 2).floor_div(per_hundredth))
+}
+
+// The mean of the marks that a candidate was given at one station.
+pub fn raw_score(marks: [Mark]) -> Precise? {
+  claim (result is none) == marks.is_empty()
+
+  if marks.is_empty() { return none }
+  Precise.units((marks.sum(mark => mark.score.units) * per_hundredth).ceil_div(marks.size))
+}
+
+// This compares the exact mean of the raw marks. A station that has no mark yet isn't failed.
+pub fn is_failed(station: Station, marks: [Mark]) -> Bool {
+  claim result
+    == (station.pass_mark is some(needed)
+      and marks.sum(mark => mark.score.units) < needed.units * marks.size)
+
+  pass_mark = station.pass_mark else return false
+  marks.sum(mark => mark.score) < pass_mark * marks.size
+}
+
+pub type Outcome = failed_mandatory | incomplete | below_cutoff | meets_cutoff
+
+// There's no total until every station has a mark.
+pub data Standing { total: Points?, outcome: Outcome }
+
+// `marks` has a list for each station.
+pub fn raw_standing(stations: [Station], cutoff: Points, marks: [List<Mark>]) -> Standing {
+  require marks.size == stations.size
+
+  scores = marks.map(given => raw_score(given))
+  standing(scores, cutoff, has_failed(stations, marks))
+}
+
+fn has_failed(stations: [Station], marks: [List<Mark>]) -> Bool {
+  for position, station in stations {
+    if is_failed(station, marks[position]) { return true }
+  }
+
+  false
+}
+
+fn standing(scores: [Precise?], cutoff: Points, has_failed_a_station: Bool) -> Standing {
+  total = total_of(scores)
+  outcome: Outcome = match total {
+    _ if has_failed_a_station => :failed_mandatory
+    none => :incomplete
+    some(points) => if points >= cutoff { :meets_cutoff } else { :below_cutoff }
+  }
+
+  Standing { total, outcome }
+}
+
+fn total_of(scores: [Precise?]) -> Points? {
+  var sum = Precise(0)
+  for score in scores { sum += try score }
+  rounded(sum)
+}
