@@ -229,6 +229,28 @@ test "the results say who has a total, who lacks a mark and who has failed" with
   })
 }
 
+test "strictness is shown by linked group, and outlasts an assessor's removal" with scenarios {
+  with_server(() => {
+    (intake, cy) = (set_up_intake(), sign_up("cy"))
+    _ = intake.seat("cy")
+    intake.mark(intake.ann, 1, "ladder", "5")
+    intake.mark(intake.bo, 1, "ladder", "8")
+    intake.mark(intake.bo, 2, "ladder", "3")
+    intake.mark(cy, 3, "ladder", "10")
+    bo_id = intake.seat(intake.bo.name).text_at("id")
+    expect intake.chair.delete("{intake.path}/assessors/{bo_id}").status() == 204
+    expect intake.post_mark(intake.bo, 3, "ladder", "5").status() == 404
+
+    report = intake.chair.get("{intake.path}/strictness")
+    expect report.json_at("groups.0.assessors.0")
+      == `{"name":"chief_ann","marks":1,"shared_marks":1,"strictness":20.0000}`
+    expect report.json_at("groups.0.assessors.1")
+      == `{"name":"chief_bo","marks":2,"shared_marks":1,"strictness":-10.0000}`
+    expect report.json_at("groups.1.assessors")
+      == `[{"name":"cy","marks":1,"shared_marks":0,"strictness":null}]`
+  })
+}
+
 // ## Every route
 
 // A customer is one panel and its people. The next two tests find each route by themselves.

@@ -7,11 +7,13 @@ import ./access
 import ./scoring { Points }
 import ./sheet { Candidate, Mark, Sheet }
 import ./state { database, State }
+import ./strictness { Strictness }
 import ./totals { Outcome }
 
 pub fn add_routes(edit router: http.Router<Text>) {
   router.with(http.Options { cpu: 10s }, group => {
     group.read("GET /panels/:panel/results", show_results)
+    group.read("GET /panels/:panel/strictness", show_strictness)
   })
 }
 
@@ -79,4 +81,41 @@ fn result_of(sheet: Sheet, candidate: Candidate) -> CandidateResult {
     missing_stations,
     failed_stations,
   }
+}
+
+// ## Strictness
+
+// `strictness` is none for an assessor who shares no candidate, since nothing is known of it.
+data AssessorStrictness { name: Text, marks: Int, shared_marks: Int, strictness: Strictness? }
+AssessorStrictness is Json { writes_null = true }
+
+// Strictness can only be compared within a group.
+data Group is Json { assessors: List<AssessorStrictness> }
+data StrictnessReport is Json { groups: List<Group> }
+
+fn show_strictness(caller: SignedIn<Text>, request: Request, panel: Str) -> StrictnessReport {
+  database.read(request, state => strictness_report(sheet_for_chair(state, caller, panel)))
+}
+
+fn strictness_report(sheet: Sheet) -> StrictnessReport {
+  estimate = strictness.estimate(sheet)
+  var rows = sheet.assessor_names.map(name => {
+    AssessorStrictness { name, marks: 0, shared_marks: 0, strictness: none }
+  })
+
+  for candidate in sheet.candidates {
+    for marks in candidate.marks {
+      for mark in marks {
+        edit row = rows[mark.assessor]
+        row.marks += 1
+        if marks.size > 1 {
+          row.shared_marks += 1
+          row.strictness = estimate.strictness[mark.assessor]
+        }
+      }
+    }
+  }
+
+  groups = estimate.groups.map(group => Group { assessors: group.map(assessor => rows[assessor]) })
+  StrictnessReport { groups }
 }

@@ -12,3 +12,6 @@ pub type Name = Text
 // An interview or a practical station. It's mandatory if it has a pass mark.
 pub data Station { name: Name, max_mark: MaxScore, pass_mark: Score? = none }
 pub Station is Json { writes_null = true }
+
+// Puts stations of different scales on the same one.
+pub fn Station.percent(self, points: Points) -> F64 { 100.0 * F64(points) / F64(@max_mark) }

@@ -1,7 +1,5 @@
+import ./samples { interview, ladder }
 import ./scoring { Score }
-
-const interview = Station { name: "interview", max_mark: 20 }
-const ladder = Station { name: "ladder", max_mark: 10, pass_mark: 5 }
 
 // One mark from each assessor in turn.
 fn given(scores: [Score]) -> List<Mark> {

@@ -1,0 +1,42 @@
+// Small sheets for the tests of the reports.
+import ./scoring { Score, Station }
+import ./sheet { Candidate, Mark, Sheet }
+
+pub const interview = Station { name: "interview", max_mark: 20 }
+pub const ladder = Station { name: "ladder", max_mark: 10, pass_mark: 5 }
+
+// A sheet with those two stations, a cutoff of 18 and no marks.
+pub fn blank_sheet(assessors: Size, candidates: Size) -> Sheet {
+  Sheet {
+    stations: [interview, ladder],
+    cutoff: 18,
+    assessor_names: List.filled_by(assessors, i => "assessor {i}"),
+    candidates: List.filled_by(candidates, i => Candidate { number: i + 1, marks: [[], []] }),
+  }
+}
+
+// Adds marks for one candidate at one station, as pairs of an assessor and a score.
+pub fn give(edit sheet: Sheet, candidate: Size, station: Size, marks: [(Size, Score)]) {
+  for (assessor, score) in marks {
+    sheet.candidates[candidate].marks[station].push(Mark { assessor, score })
+  }
+}
+
+// A mark to generate. There are few of each thing, so that marks often overlap.
+pub data Drawn { assessor: Size, candidate: Size, station: Size, tenths: Size }
+  where assessor < 6 and candidate < 4 and station < 2 and tenths <= 10
+
+// As in the server, an assessor's second mark for a candidate at a station isn't kept.
+pub fn drawn_sheet(drawn: [Drawn]) -> Sheet {
+  var sheet = blank_sheet(6, 4)
+  for Drawn { assessor, candidate, station, tenths } in drawn {
+    if sheet.candidates[candidate].marks[station].any(mark => mark.assessor == assessor) {
+      continue
+    }
+
+    score = sheet.stations[station].max_mark.div(10, :down) * tenths
+    give(edit sheet, candidate, station, [(assessor, score)])
+  }
+
+  sheet
+}

@@ -1,0 +1,89 @@
+import ./samples { Drawn, blank_sheet, drawn_sheet, give }
+
+test "strictness follows a chain across stations of different scales" {
+  var sheet = blank_sheet(3, 2)
+  give(edit sheet, 0, 0, [(0, 10), (1, 12)])
+  give(edit sheet, 1, 1, [(1, 6), (2, 7)])
+  expect estimate(sheet) == Estimate { groups: [[0, 1, 2]], strictness: [10, 0, -10] }
+}
+
+test "drawing weak candidates doesn't make an assessor strict" {
+  var sheet = blank_sheet(2, 3)
+  give(edit sheet, 0, 0, [(0, 12), (1, 12)])
+  give(edit sheet, 1, 0, [(0, 2)])
+  give(edit sheet, 2, 0, [(1, 19)])
+  expect estimate(sheet).strictness == [0, 0]
+}
+
+test "marks at different stations don't link their assessors" {
+  var sheet = blank_sheet(3, 1)
+  give(edit sheet, 0, 0, [(0, 20)])
+  give(edit sheet, 0, 1, [(1, 1)])
+  expect estimate(sheet) == Estimate { groups: [[0], [1], [2]], strictness: [0, 0, 0] }
+}
+
+test "a low-marking group isn't adjusted against a high-marking one" {
+  var sheet = blank_sheet(4, 2)
+  give(edit sheet, 0, 1, [(0, 1), (2, 2)])
+  give(edit sheet, 1, 1, [(1, 8), (3, 10)])
+  expect estimate(sheet) == Estimate { groups: [[0, 2], [1, 3]], strictness: [5, 10, -5, -10] }
+}
+
+test "the longest chain, with the widest gaps, is solved exactly" {
+  var sheet = blank_sheet(200, 199)
+  for i in 0..199 { give(edit sheet, i, 1, [(i, 0), (i + 1, 10)]) }
+  expect estimate(sheet).strictness == List.filled_by(200, i => Strictness(9_950 - 100 * i))
+}
+
+// A slow, plain search for everyone whom a chain of shared candidates joins to `first`.
+fn chained_to(first: Size, sheet: Sheet) -> Set<Size> {
+  var reached = Set.of([first])
+  for _ in sheet.assessor_names {
+    for marks in sheet.candidates.flat_map(candidate => candidate.marks) {
+      if marks.any(mark => reached.has(mark.assessor)) {
+        for mark in marks { reached.add(mark.assessor) }
+      }
+    }
+  }
+
+  reached
+}
+
+test "the groups are exactly the chains" (drawn: List<Drawn>) {
+  sheet = drawn_sheet(drawn)
+  found = estimate(sheet).groups
+  expect found.flat_map(group => group).sorted() == [0, 1, 2, 3, 4, 5]
+  for group in found { expect Set.of(group) == chained_to(group[0], sheet) }
+}
+
+test "marks from outside an assessor's chain make no difference to them" (drawn: List<Drawn>) {
+  sheet = drawn_sheet(drawn)
+  for assessor in 0..6 {
+    chain = chained_to(assessor, sheet)
+    alone = drawn_sheet(drawn.filter(mark => chain.has(mark.assessor)))
+    expect estimate(alone).strictness[assessor] == estimate(sheet).strictness[assessor]
+  }
+}
+
+// These two conditions have only one solution, which is the least-squares fit. The tolerance is
+// what rounding strictness to four places can add up to over 48 marks.
+test "once adjusted, nobody marks high or low, and no group's mean moves" (drawn: List<Drawn>) {
+  sheet = drawn_sheet(drawn)
+  found = estimate(sheet)
+  var lean = [0.0; 6], added = [0.0; 6]
+  for candidate in sheet.candidates {
+    for station, marks in candidate.marks {
+      adjusted = marks.map(mark => {
+        F64(mark.score) * [5.0, 10.0][station] + F64(found.strictness[mark.assessor])
+      })
+
+      for i, mark in marks {
+        lean[mark.assessor] += adjusted[i] - adjusted.sum() / F64(marks.size)
+        added[mark.assessor] += F64(found.strictness[mark.assessor])
+      }
+    }
+  }
+
+  expect lean.all(amount => amount.abs() < 0.0025)
+  for group in found.groups { expect group.sum(assessor => added[assessor]).abs() < 0.0025 }
+}
