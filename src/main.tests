@@ -251,6 +251,41 @@ test "strictness is shown by linked group, and outlasts an assessor's removal" w
   })
 }
 
+test "the chair is shown whose place depends on the adjustment, and why" with scenarios {
+  with_server(() => {
+    (intake, cy) = (set_up_intake(), sign_up("cy"))
+    _ = intake.seat("cy")
+
+    // Ann marks four points below Bo. Candidate 2 drew her, and candidate 3 drew him.
+    intake.mark(intake.ann, 1, "interview", "14")
+    intake.mark(intake.bo, 1, "interview", "18")
+    intake.mark(intake.ann, 2, "interview", "11")
+    intake.mark(intake.bo, 3, "interview", "13")
+    intake.mark(cy, 4, "interview", "12")
+    for candidate in 1..=4 { intake.mark(cy, candidate, "ladder", "6") }
+
+    report = intake.chair.get("{intake.path}/results")
+    expect report.json_at("depends_on_adjustment") == "[2,3]"
+    for i, adjustment in ["0.00", "2.00", "-2.00", "0.00"] {
+      expect report.json_at("candidates.{i}.adjustment") == adjustment
+    }
+
+    expect report.text_at("candidates.1.raw_outcome") == "below_cutoff"
+    expect report.text_at("candidates.1.adjusted_outcome") == "meets_cutoff"
+    expect report.json_at("candidates.1.adjusted_total") == "19.00"
+    expect report.json_at("candidates.1.unchecked_stations") == `["ladder"]`
+
+    detail = intake.chair.get("{intake.path}/results/2")
+    expect detail.json_at("summary") == report.json_at("candidates.1")
+    expect detail.json_at("stations.0.raw_score") == "11.00"
+    expect detail.json_at("stations.0.adjusted_score") == "13.00"
+    expect detail.json_at("stations.0.marks")
+      == `[{"assessor":"chief_ann","score":11.00,"strictness":10.0000}]`
+    expect detail.json_at("stations.1.marks.0.strictness") == "null"
+    expect intake.chair.get("{intake.path}/results/5").status() == 404
+  })
+}
+
 // ## Every route
 
 // A customer is one panel and its people. The next two tests find each route by themselves.

@@ -1,18 +1,19 @@
 // The routes by which the chair reads what's worked out from the marks. Nothing here is saved, so a
 // report always reflects every mark so far.
+import error
 import json { Json }
 import server/http { Request, SignedIn }
 import server/verbs { Verbs }
 import ./access
-import ./scoring { Points }
+import ./results
 import ./sheet { Candidate, Mark, Sheet }
 import ./state { database, State }
 import ./strictness { Strictness }
-import ./totals { Outcome }
 
 pub fn add_routes(edit router: http.Router<Text>) {
   router.with(http.Options { cpu: 10s }, group => {
     group.read("GET /panels/:panel/results", show_results)
+    group.read("GET /panels/:panel/results/:candidate", show_breakdown)
     group.read("GET /panels/:panel/strictness", show_strictness)
   })
 }
@@ -43,44 +44,19 @@ fn sheet_for_chair(state: State, caller: SignedIn<Text>, panel_id: Str) -> Sheet
   }
 }
 
-// ## Results
+fn show_results(caller: SignedIn<Text>, request: Request, panel: Str) -> results.Results {
+  database.read(request, state => results.report(sheet_for_chair(state, caller, panel)))
+}
 
-data CandidateResult {
+fn show_breakdown(
+  caller: SignedIn<Text>,
+  request: Request,
+  panel: Str,
   candidate: Int,
-  raw_total: Points?,
-  raw_outcome: Outcome,
-  missing_stations: List<Text>,
-  failed_stations: List<Text>,
-}
-
-CandidateResult is Json { writes_null = true }
-
-data Results is Json { cutoff: Points, candidates: List<CandidateResult> }
-
-fn show_results(caller: SignedIn<Text>, request: Request, panel: Str) -> Results {
+) -> results.Breakdown {
   database.read(request, state => {
-    sheet = sheet_for_chair(state, caller, panel)
-    candidates = sheet.candidates.map(candidate => result_of(sheet, candidate))
-    Results { cutoff: sheet.cutoff, candidates }
+    error.found(results.breakdown(sheet_for_chair(state, caller, panel), candidate))
   })
-}
-
-fn result_of(sheet: Sheet, candidate: Candidate) -> CandidateResult {
-  raw = totals.raw_standing(sheet.stations, sheet.cutoff, candidate.marks)
-  var missing_stations = List<Text>(), failed_stations = List<Text>()
-  for position, station in sheet.stations {
-    marks = candidate.marks[position]
-    if marks.is_empty() { missing_stations.push(station.name) }
-    if totals.is_failed(station, marks) { failed_stations.push(station.name) }
-  }
-
-  CandidateResult {
-    candidate: candidate.number,
-    raw_total: raw.total,
-    raw_outcome: raw.outcome,
-    missing_stations,
-    failed_stations,
-  }
 }
 
 // ## Strictness

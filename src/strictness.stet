@@ -16,6 +16,11 @@ pub data Estimate {
   strictness: List<Strictness>,  // by assessor
 }
 
+// Returns none for an assessor who shares no candidate. Their marks are left as they are.
+pub fn Estimate.known_strictness(self, assessor: Size) -> Strictness? {
+  if @groups.any(group => group == [assessor]) { none } else { @strictness[assessor] }
+}
+
 pub fn estimate(sheet: Sheet) -> Estimate {
   evidence = gather_evidence(sheet)
   linked = groups.linked_groups(sheet)

@@ -1,6 +1,7 @@
 // A candidate's total, and where it leaves them.
 import ./scoring { Points, Station }
 import ./sheet { Mark }
+import ./strictness { Strictness }
 
 // A station's score keeps extra places, so that only the total is rounded to hundredths. Otherwise
 // three scores of 6⅓ would miss a cutoff of 19.
@@ -19,6 +20,19 @@ pub fn raw_score(marks: [Mark]) -> Precise? {
   Precise.units((marks.sum(mark => mark.score.units) * per_hundredth).ceil_div(marks.size))
 }
 
+// The same mean, with each assessor's strictness added to their mark. It's kept within the
+// station's scale, so that no adjustment gives a score that couldn't have been earned.
+pub fn adjusted_score(station: Station, marks: [Mark], by_assessor: [Strictness]) -> Precise? {
+  claim (result is none) == marks.is_empty()
+
+  if marks.is_empty() { return none }
+
+  // Hundredths of a point times ten-thousandths of a percent are the units of a Precise.
+  added = station.max_mark.units * marks.sum(mark => by_assessor[mark.assessor].units)
+  sum = marks.sum(mark => mark.score.units) * per_hundredth + added
+  Precise.units(sum.ceil_div(marks.size).clamp(0, station.max_mark.units * per_hundredth))
+}
+
 // This compares the exact mean of the raw marks. A station that has no mark yet isn't failed.
 pub fn is_failed(station: Station, marks: [Mark]) -> Bool {
   claim result
@@ -34,13 +48,32 @@ pub type Outcome = failed_mandatory | incomplete | below_cutoff | meets_cutoff
 // There's no total until every station has a mark.
 pub data Standing { total: Points?, outcome: Outcome }
 
+pub data Assessment { raw: Standing, adjusted: Standing }
+
 // `marks` has a list for each station.
-pub fn raw_standing(stations: [Station], cutoff: Points, marks: [List<Mark>]) -> Standing {
+pub fn assess(
+  stations: [Station],
+  cutoff: Points,
+  marks: [List<Mark>],
+  by_assessor: [Strictness],
+) -> Assessment {
   require marks.size == stations.size
 
-  scores = marks.map(given => raw_score(given))
-  standing(scores, cutoff, has_failed(stations, marks))
+  raw_scores = marks.map(given => raw_score(given))
+  adjusted_scores =
+    List.filled_by(marks.size, i => adjusted_score(stations[i], marks[i], by_assessor))
+  has_failed_a_station = has_failed(stations, marks)
+  Assessment {
+    raw: standing(raw_scores, cutoff, has_failed_a_station),
+    adjusted: standing(adjusted_scores, cutoff, has_failed_a_station),
+  }
 }
+
+pub fn Assessment.depends_on_adjustment(self) -> Bool { @raw.outcome != @adjusted.outcome }
+
+// How many points the candidate lost to strict assessors, or if it's negative, gained from generous
+// ones.
+pub fn Assessment.adjustment(self) -> Points? { (try @adjusted.total) - (try @raw.total) }
 
 fn has_failed(stations: [Station], marks: [List<Mark>]) -> Bool {
   for position, station in stations {

@@ -1,0 +1,102 @@
+// The chair's report on each candidate.
+import json { Json }
+import ./scoring { Points }
+import ./sheet { Candidate, Sheet }
+import ./strictness { Estimate, Strictness }
+import ./totals { Outcome }
+
+// At an `unchecked` station, a mark came from an assessor who shares no candidate. So an adjustment
+// of 0 there doesn't show that the mark was fair.
+pub data CandidateResult {
+  candidate: Int,
+  raw_total: Points?,
+  adjusted_total: Points?,
+  adjustment: Points?,
+  raw_outcome: Outcome,
+  adjusted_outcome: Outcome,
+  depends_on_adjustment: Bool,
+  missing_stations: List<Text>,
+  failed_stations: List<Text>,
+  unchecked_stations: List<Text>,
+}
+
+pub CandidateResult is Json { writes_null = true }
+
+pub data Results is Json {
+  cutoff: Points,
+  depends_on_adjustment: List<Int>,  // candidates' numbers
+  candidates: List<CandidateResult>,
+}
+
+pub fn report(sheet: Sheet) -> Results {
+  estimate = strictness.estimate(sheet)
+  candidates = sheet.candidates.map(candidate => result_of(sheet, estimate, candidate))
+  dependent = candidates.filter(row => row.depends_on_adjustment).map(row => row.candidate)
+  Results { cutoff: sheet.cutoff, depends_on_adjustment: dependent, candidates }
+}
+
+fn result_of(sheet: Sheet, estimate: Estimate, candidate: Candidate) -> CandidateResult {
+  found = totals.assess(sheet.stations, sheet.cutoff, candidate.marks, estimate.strictness)
+  var missing_stations = List<Text>(), failed_stations = List<Text>()
+  var unchecked_stations = List<Text>()
+  for position, station in sheet.stations {
+    marks = candidate.marks[position]
+    if marks.is_empty() { missing_stations.push(station.name) }
+    if totals.is_failed(station, marks) { failed_stations.push(station.name) }
+    if marks is [only] and estimate.known_strictness(only.assessor) is none {
+      unchecked_stations.push(station.name)
+    }
+  }
+
+  CandidateResult {
+    candidate: candidate.number,
+    raw_total: found.raw.total,
+    adjusted_total: found.adjusted.total,
+    adjustment: found.adjustment(),
+    raw_outcome: found.raw.outcome,
+    adjusted_outcome: found.adjusted.outcome,
+    depends_on_adjustment: found.depends_on_adjustment(),
+    missing_stations,
+    failed_stations,
+    unchecked_stations,
+  }
+}
+
+// ## One candidate's marks
+
+pub data MarkDetail { assessor: Text, score: Points, strictness: Strictness? }
+pub MarkDetail is Json { writes_null = true }
+
+pub data StationDetail {
+  station: Text,
+  raw_score: Points?,
+  adjusted_score: Points?,
+  marks: List<MarkDetail>,
+}
+
+pub StationDetail is Json { writes_null = true }
+
+pub data Breakdown is Json { summary: CandidateResult, stations: List<StationDetail> }
+
+// Returns none if the panel has no such candidate.
+pub fn breakdown(sheet: Sheet, number: Int) -> Breakdown? {
+  candidate = try sheet.candidates.first_where(other => other.number == number)
+  estimate = strictness.estimate(sheet)
+  stations = List.filled_by(sheet.stations.size, position => {
+    station = sheet.stations[position]
+    marks = candidate.marks[position]
+    adjusted = totals.adjusted_score(station, marks, estimate.strictness)
+    StationDetail {
+      station: station.name,
+      raw_score: totals.raw_score(marks).map(score => totals.rounded(score)),
+      adjusted_score: adjusted.map(score => totals.rounded(score)),
+      marks: marks.map(mark => MarkDetail {
+        assessor: sheet.assessor_names[mark.assessor],
+        score: mark.score,
+        strictness: estimate.known_strictness(mark.assessor),
+      }),
+    }
+  })
+
+  Breakdown { summary: result_of(sheet, estimate, candidate), stations }
+}
