@@ -286,6 +286,19 @@ test "the chair is shown whose place depends on the adjustment, and why" with sc
   })
 }
 
+test "the chair sees agreement by station" with scenarios {
+  with_server(() => {
+    intake = set_up_intake()
+    intake.mark(intake.ann, 3, "ladder", "4")
+    intake.mark(intake.bo, 3, "ladder", "7")
+
+    report = intake.chair.get("{intake.path}/agreement")
+    expect report.json_at("stations.0.mean_gap") == "null"
+    expect report.json_at("stations.1.mean_gap") == "30.00"
+    expect report.json_at("stations.1.split_on_pass_mark") == "[3]"
+  })
+}
+
 // ## Every route
 
 // A customer is one panel and its people. The next two tests find each route by themselves.

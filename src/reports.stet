@@ -5,6 +5,7 @@ import json { Json }
 import server/http { Request, SignedIn }
 import server/verbs { Verbs }
 import ./access
+import ./agreement
 import ./results
 import ./sheet { Candidate, Mark, Sheet }
 import ./state { database, State }
@@ -15,6 +16,7 @@ pub fn add_routes(edit router: http.Router<Text>) {
     group.read("GET /panels/:panel/results", show_results)
     group.read("GET /panels/:panel/results/:candidate", show_breakdown)
     group.read("GET /panels/:panel/strictness", show_strictness)
+    group.read("GET /panels/:panel/agreement", show_agreement)
   })
 }
 
@@ -57,6 +59,10 @@ fn show_breakdown(
   database.read(request, state => {
     error.found(results.breakdown(sheet_for_chair(state, caller, panel), candidate))
   })
+}
+
+fn show_agreement(caller: SignedIn<Text>, request: Request, panel: Str) -> agreement.Agreement {
+  database.read(request, state => agreement.report(sheet_for_chair(state, caller, panel)))
 }
 
 // ## Strictness

@@ -15,3 +15,14 @@ pub Station is Json { writes_null = true }
 
 // Puts stations of different scales on the same one.
 pub fn Station.percent(self, points: Points) -> F64 { 100.0 * F64(points) / F64(@max_mark) }
+
+// A share of a station's highest mark, as it's shown in a report.
+pub type Percent = Decimal(2)
+
+pub fn to_percent(value: F64) -> Percent {
+  Percent.from_float(value, :half_even) else panic("marks and strictness are bounded")
+}
+
+pub fn mean_percent(values: [F64]) -> Percent? {
+  if values.is_empty() { none } else { to_percent(values.sum() / F64(values.size)) }
+}

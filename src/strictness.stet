@@ -21,6 +21,11 @@ pub fn Estimate.known_strictness(self, assessor: Size) -> Strictness? {
   if @groups.any(group => group == [assessor]) { none } else { @strictness[assessor] }
 }
 
+// A mark with its assessor's strictness added, as a percentage of the station's highest mark.
+pub fn adjusted_percent(station: Station, mark: Mark, by_assessor: [Strictness]) -> F64 {
+  station.percent(mark.score) + F64(by_assessor[mark.assessor])
+}
+
 pub fn estimate(sheet: Sheet) -> Estimate {
   evidence = gather_evidence(sheet)
   linked = groups.linked_groups(sheet)
