@@ -3,7 +3,7 @@ import json
 import tasks
 import server/access_test { Customer }
 import server/request_search
-import server/scenarios { Reply, TestClient, anonymous, as_user, kill, start }
+import server/scenarios { Reply, TestClient, anonymous, as_user, kill, start, wait }
 import server/two_worlds
 
 fn with_server(scenario: fn()) { scenarios.run(main, scenario) }
@@ -198,11 +198,14 @@ test "another assessor can't even tell that Ann has given a mark" with scenarios
   two_worlds.run(with_server, worlds => {
     intake = set_up_intake()
     intake.mark(intake.bo, 1, "ladder", "7")
+    cy = sign_up("cy")
     _ = worlds.secretly(
       owner: intake.ann,
-      outsiders: [intake.bo, sign_up("cy")],
+      outsiders: [intake.bo, cy],
       () => intake.post_mark(intake.ann, 1, "ladder", "4"),
     )
+
+    for outsider in [intake.bo, cy] { _ = outsider.get("{intake.path}/drift?time_zone=UTC") }
   })
 }
 
@@ -299,6 +302,29 @@ test "the chair sees agreement by station" with scenarios {
   })
 }
 
+test "the chair sees drift by when marks were given, in local time" with scenarios {
+  with_server(() => {
+    intake = set_up_intake()  // It's just after 09:00 UTC.
+    for candidate in 1..=3 {
+      intake.mark(intake.ann, candidate, "ladder", "{9 - candidate}")
+      intake.mark(intake.bo, candidate, "ladder", "7")
+      wait(1h)
+    }
+
+    from_paper =
+      `{"candidate":4,"station":"interview","score":5,"marked_at":"2027-03-01T09:30:00+01:00"}`
+    expect intake.bo.post("{intake.path}/marks", from_paper).status() == 201
+
+    report = intake.chair.get("{intake.path}/drift")
+    expect report.json_at("assessor_strictness.0.change_per_hour") == "10.00"
+    expect report.json_at("station_marks.0.hours") == `[{"hour":8,"marks":1,"mean":25.00}]`
+
+    in_sydney = intake.chair.get("{intake.path}/drift?time_zone=Australia/Sydney")
+    expect in_sydney.int_at("station_marks.0.hours.0.hour") == 19
+    expect intake.chair.get("{intake.path}/drift?time_zone=Mars").status() == 400
+  })
+}
+
 // ## Every route
 
 // A customer is one panel and its people. The next two tests find each route by themselves.
@@ -306,6 +332,7 @@ fn set_up_customer(name: Str) -> Customer {
   intake = set_up_intake(name)
   intake.mark(intake.ann, 1, "ladder", "4")
   intake.mark(intake.bo, 1, "ladder", "7")
+  _ = intake.chair.get("{intake.path}/drift?time_zone=Europe/London")
   bo_seat = "{intake.path}/assessors/{intake.seat(intake.bo.name).text_at("id")}"
   Customer {
     people: [intake.chair, intake.ann],

@@ -2,10 +2,12 @@
 // report always reflects every mark so far.
 import error
 import json { Json }
+import tzdata
 import server/http { Request, SignedIn }
 import server/verbs { Verbs }
 import ./access
 import ./agreement
+import ./drift
 import ./results
 import ./sheet { Candidate, Mark, Sheet }
 import ./state { database, State }
@@ -17,6 +19,7 @@ pub fn add_routes(edit router: http.Router<Text>) {
     group.read("GET /panels/:panel/results/:candidate", show_breakdown)
     group.read("GET /panels/:panel/strictness", show_strictness)
     group.read("GET /panels/:panel/agreement", show_agreement)
+    group.read("GET /panels/:panel/drift", show_drift)
   })
 }
 
@@ -34,7 +37,11 @@ fn sheet_for_chair(state: State, caller: SignedIn<Text>, panel_id: Str) -> Sheet
       (_, _, station, number) = row.key()
       saved = chair.read_mark(row.value()) else panic("the chair may read the panel's marks")
       edit candidate = candidates.get(number) else panic("a candidate is never removed")
-      candidate.marks[station].push(Mark { assessor, score: saved.score })
+      candidate.marks[station].push(Mark {
+        assessor,
+        score: saved.score,
+        marked_at: saved.marked_at,
+      })
     }
   }
 
@@ -63,6 +70,22 @@ fn show_breakdown(
 
 fn show_agreement(caller: SignedIn<Text>, request: Request, panel: Str) -> agreement.Agreement {
   database.read(request, state => agreement.report(sheet_for_chair(state, caller, panel)))
+}
+
+data DriftQuery is http.Query { time_zone: Text = "UTC" }
+
+fn show_drift(
+  caller: SignedIn<Text>,
+  request: Request,
+  panel: Str,
+  query: DriftQuery,
+) -> drift.Drift {
+  local = error.check_field(
+    "time_zone",
+    tzdata.load(query.time_zone),
+    "must be a name such as Europe/London",
+  )
+  database.read(request, state => drift.report(sheet_for_chair(state, caller, panel), local))
 }
 
 // ## Strictness

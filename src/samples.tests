@@ -16,9 +16,15 @@ pub fn blank_sheet(assessors: Size, candidates: Size) -> Sheet {
 }
 
 // Adds marks for one candidate at one station, as pairs of an assessor and a score.
-pub fn give(edit sheet: Sheet, candidate: Size, station: Size, marks: [(Size, Score)]) {
+pub fn give(
+  edit sheet: Sheet,
+  candidate: Size,
+  station: Size,
+  marks: [(Size, Score)],
+  marked_at: Moment = Moment.epoch(),
+) {
   for (assessor, score) in marks {
-    sheet.candidates[candidate].marks[station].push(Mark { assessor, score })
+    sheet.candidates[candidate].marks[station].push(Mark { assessor, score, marked_at })
   }
 }
 

@@ -2,7 +2,7 @@
 // are known by their positions.
 import ./scoring { Points, Score, Station }
 
-pub data Mark { assessor: Size, score: Score }
+pub data Mark { assessor: Size, score: Score, marked_at: Moment }
 
 // `marks` has a list for each station, in which an assessor appears at most once.
 pub data Candidate { number: Int, marks: List<List<Mark>> }

@@ -3,7 +3,11 @@ import ./scoring { Score }
 
 // One mark from each assessor in turn.
 fn given(scores: [Score]) -> List<Mark> {
-  List.filled_by(scores.size, assessor => Mark { assessor, score: scores[assessor] })
+  List.filled_by(scores.size, assessor => Mark {
+    assessor,
+    score: scores[assessor],
+    marked_at: Moment.epoch(),
+  })
 }
 
 fn raw(at_interview: [Score], at_ladder: [Score]) -> Standing {

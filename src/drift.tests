@@ -1,0 +1,48 @@
+import ./samples { blank_sheet, give }
+
+// Each row is one candidate at the ladder: the hour, and the marks as (assessor, score).
+fn drift_of(rows: [(Int, List<(Size, scoring.Score)>)]) -> Drift {
+  var sheet = blank_sheet(3, rows.size)
+  for candidate, (hour, marks) in rows {
+    give(edit sheet, candidate, 1, marks, Moment.epoch() + 1h * hour)
+  }
+
+  report(sheet, Zone.new_utc())
+}
+
+test "an assessor who grows stricter than a colleague is shown" {
+  found = drift_of([(11, [(0, 5), (1, 6)]), (9, [(0, 9), (1, 8)]), (10, [(0, 3), (1, 3)])])
+  expect found.assessor_strictness[0] == Trend {
+    name: "assessor 0",
+    change_per_hour: 10,
+    hours: [
+      Hour { hour: 9, marks: 1, mean: -10 },
+      Hour { hour: 10, marks: 1, mean: 0 },
+      Hour { hour: 11, marks: 1, mean: 10 },
+    ],
+  }
+
+  expect found.assessor_strictness[2]
+    == Trend { name: "assessor 2", change_per_hour: none, hours: [] }
+}
+
+test "marks that all fall together show on the station, and not on an assessor" {
+  found = drift_of([(9, [(0, 8), (1, 9)]), (11, [(0, 7), (1, 8)]), (13, [(0, 6), (1, 7)])])
+  expect found.assessor_strictness[0].change_per_hour == 0
+  expect found.station_marks[1].change_per_hour == -5
+  expect found.station_marks[1].hours[0] == Hour { hour: 9, marks: 2, mean: 85 }
+}
+
+test "a change of partner isn't drift" {
+  found = drift_of([(9, [(0, 6), (1, 4)]), (10, [(0, 6), (1, 4)]), (14, [(0, 6), (2, 9)])])
+  expect found.assessor_strictness[0].change_per_hour == 0
+  expect found.station_marks[1].change_per_hour == 0
+}
+
+test "there's no slope from too few marks, or from one time of day" {
+  expect drift_of([(9, [(0, 1)]), (15, [(0, 9)])]).station_marks[1].change_per_hour is none
+
+  three_mornings = drift_of([(9, [(0, 1)]), (33, [(0, 2)]), (57, [(0, 9)])]).station_marks[1]
+  expect three_mornings.change_per_hour is none
+  expect three_mornings.hours == [Hour { hour: 9, marks: 3, mean: 40 }]
+}
