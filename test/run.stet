@@ -1,36 +1,106 @@
-// A check of the built server, on real sockets and files. It's run in an empty folder, with the
-// program's path in PROGRAM, a free port in PORT, and its address in URL.
+// Fills the largest panel that the quotas allow, on real sockets and files, kills the server, and
+// reads every report. Each assessor has a planted strictness, which the service has to recover.
+//
+// It's run in an empty folder, with the program's path in PROGRAM, a free port in PORT, and its
+// address in URL.
 import exec
 import json { Json }
 import settings
+import tasks
 import unix
 import web
 
+const assessors = 200
+const marks_each = 2_000
+const stations = 30
+const candidates = 5_000
+
 data Login is Json { name: Text, password: Text }
-data Joined is Json { token: Text }
-data Made is Json { id: Text }
+data NewStation is Json { name: Text, max_mark: Int, pass_mark: Int }
+data NewPanel is Json { name: Text, stations: List<NewStation>, cutoff: Int }
+data NewCandidates is Json { numbers: List<Int> }
+data NewMark is Json { candidate: Int, station: Text, score: Int }
 
 // Starts the server, and waits until it says that it's ready.
 fn start() -> exec.Child {
   program = settings.program("PROGRAM") else panic("PROGRAM isn't set")
-  options = exec.Start { output: :pipe, error: :inherit, overrides: exec.any_environment() }
+  options = exec.Start { output: :pipe, overrides: exec.any_environment() }
   :started(server) = exec.start(program, options) else panic("the server didn't start")
   if Exec.stream(server, :output)?.next() is none { panic("the server didn't start") }
   server
 }
 
-fn main() {
-  url = settings.url("URL") else panic("URL isn't set")
-  var api = web.Client { site: web.site(url) }, server = start()
-  login = Login { name: "ann", password: "a long password" }
-  token = api.post_json<Joined>("/join", json.encode(login)).token
-  api.auth = web.bearer_from_secret(copy token, url)
-  panel = `{"name":"Spring","stations":[{"name":"ladder","max_mark":10}],"cutoff":6}`
+fn post(client: web.Client, path: Url, body: json.Whole) -> json.Tree {
+  client.post_json<json.Tree>(path, body)
+}
 
-  // The account is really on the disk.
+fn sign_up(name: Str) -> web.Client {
+  url = settings.url("URL") else panic("URL isn't set")
+  guest = web.Client { site: web.site(url) }
+  joined = post(guest, "/join", json.encode(Login { name, password: "a long password" }))
+  web.Client { ..guest, auth: web.bearer_from_secret(Text(joined.at("token").text()), url) }
+}
+
+// Returns the panel's id.
+fn set_up_panel(chair: web.Client) -> Text {
+  all_stations =
+    List.filled_by(stations, i => NewStation { name: "station {i}", max_mark: 100, pass_mark: 20 })
+  new = NewPanel { name: "Spring", stations: all_stations, cutoff: 50 * stations }
+  id = Text(post(chair, "/panels", json.encode(new)).at("id").text())
+  numbers = json.encode(NewCandidates { numbers: List.filled_by(candidates, i => i + 1) })
+  _ = chair.post("/panels/{id}/candidates", :bytes("application/json", copy numbers.bytes))
+  id
+}
+
+fn true_score(candidate: Int) -> Int { 30 + candidate % 41 }
+
+// These add up to 0, so the adjusted scores should be the true ones.
+fn planted_strictness(assessor: Int) -> Int { assessor % 5 - 2 }
+
+// Each assessor marks a run of places which overlaps the next assessor's, so all form one chain.
+fn give_marks(client: web.Client, panel: Str, assessor: Int) {
+  places = stations * candidates
+  for step in 0..marks_each {
+    place = (assessor * places / assessors + step) % places
+    candidate = place % candidates + 1
+    score = true_score(candidate) - planted_strictness(assessor)
+    mark = NewMark { candidate, station: "station {place / candidates}", score }
+    _ = post(client, "/panels/{panel}/marks", json.encode(mark))
+  }
+}
+
+fn check_reports(chair: web.Client, panel: Str) {
+  results = chair.get_json<json.Tree>("/panels/{panel}/results")
+  for i in 0..candidates {
+    total = results.at("candidates").item(i).at("adjusted_total").float()
+    if total != F64(true_score(i + 1) * stations) { panic("an adjusted total is wrong") }
+  }
+
+  group = chair.get_json<json.Tree>("/panels/{panel}/strictness").at("groups").item(0)
+  for i in 0..assessors {
+    if group.at("assessors").item(i).at("marks").int() != marks_each { panic("a mark is lost") }
+  }
+
+  _ = chair.get("/panels/{panel}/results/{candidates}")
+  _ = chair.get("/panels/{panel}/agreement")
+  _ = chair.get("/panels/{panel}/drift")
+}
+
+fn main() {
+  var server = start()
+  chair = sign_up("chief")
+  panel = set_up_panel(chair)
+  clients = List.filled_by(assessors, i => {
+    name = "assessor{i}"
+    client = sign_up(name)
+    _ = post(chair, "/panels/{panel}/assessors", json.object().put("name", name).finish())
+    client
+  })
+
+  _ = tasks.map_index(assessors, i => give_marks(clients[i], panel, i))
   _ = exec.stop(server, :kill, 0s)
   server = start()
-  _ = api.post_json<Made>("/panels", panel)
+  check_reports(chair, panel)
 
   // On Windows, :term is a kill.
   stopped = exec.stop(server, :term, 10s)
