@@ -3,58 +3,51 @@
 import error
 import server/http { SignedIn }
 import server/private_rows { Private, Reader }
+import server/saved_state { Tx }
 import ./state { Mark, Panel, State }
 
 pub type Role = chair | assessor
 
 // Someone who sits on a panel now. Only this module can make one.
-pub check Viewer {
-  pub readonly member_id: Text,
-  pub readonly role: Role,
-  pub readonly panel_id: Text,
-  pub readonly panel: Panel,
-  reader: Reader,
-}
+pub check Viewer { member_id: Text, role: Role, reader: Reader, pub readonly panel: Panel }
 
-// Anyone else gets 404, as if the panel didn't exist.
 pub fn viewer(state: State, caller: SignedIn<Text>, panel_id: Str) -> Viewer {
-  claim succeeds
-    == (state.panels.has(panel_id)
-      and (state.is_chair(panel_id, caller.id) or state.is_assessor(panel_id, caller.id)))
-  claim if succeeds {
-    result.member_id == caller.id
-      and result.panel_id == panel_id
-      and result.reader.owner == panel_id
-      and (result.role == :chair) == state.is_chair(panel_id, caller.id)
-  }
+  claim if succeeds { result.is_true_of(state, caller.id, panel_id) }
 
+  admit(state, caller.id, panel_id)
+}
+
+// Use this inside a change, so that a proof of the rules knows whom the change is for.
+pub fn writer(state: State, tx: Tx, panel_id: Str) -> Viewer {
+  claim if succeeds { result.is_true_of(state, tx.user_id, panel_id) }
+
+  admit(state, tx.user_id, panel_id)
+}
+
+// Anyone who doesn't sit on the panel gets 404, as if it didn't exist.
+fn admit(state: State, member_id: Str, panel_id: Str) -> Viewer {
   panel = error.found(state.panels.get(panel_id))
-  is_chair = panel.chair == caller.id
-  if not is_chair and not state.is_assessor(panel_id, caller.id) { fail error.not_found() }
+  is_chair = panel.chair == member_id
+  if not is_chair and not state.is_assessor(panel_id, member_id) { fail error.not_found() }
   role: Role = if is_chair { :chair } else { :assessor }
-  Viewer { member_id: caller.id, role, panel_id, panel, reader: private_rows.read_as(panel_id) }
+  Viewer { member_id, role, reader: private_rows.read_as(panel_id), panel }
 }
 
-pub fn chair(state: State, caller: SignedIn<Text>, panel_id: Str) -> Viewer {
-  claim succeeds == state.is_chair(panel_id, caller.id)
-
-  found = viewer(state, caller, panel_id)
-  if found.role != :chair {
-    fail error.forbidden("only the chair may do this", code: "chair_only")
+pub spec fn Viewer.is_true_of(self, state: State, member_id: Str, panel_id: Str) -> Bool {
+  @member_id == member_id and @reader.owner == panel_id and match @role {
+    :chair => state.is_chair(panel_id, member_id)
+    :assessor => state.is_assessor(panel_id, member_id)
   }
-
-  found
 }
 
-pub fn assessor(state: State, caller: SignedIn<Text>, panel_id: Str) -> Viewer {
-  claim if succeeds { state.is_assessor(panel_id, caller.id) }
+pub fn Viewer.must_be(self, role: Role) {
+  claim succeeds == (@role == role)
 
-  found = viewer(state, caller, panel_id)
-  if found.role != :assessor {
-    fail error.forbidden("only an assessor has marks", code: "assessor_only")
+  if @role == role { return }
+  match role {
+    :chair => fail error.forbidden("only the chair may do this", code: "chair_only")
+    :assessor => fail error.forbidden("only an assessor has marks", code: "assessor_only")
   }
-
-  found
 }
 
 // Returns none if the viewer may not see this mark.

@@ -19,7 +19,7 @@ data AssessorList is Json { assessors: List<AssessorView> }
 
 fn seat(caller: SignedIn<Text>, request: Request, panel: Str, new: NewAssessor) -> Response {
   database.write(request, caller, (state, tx) => {
-    _ = access.chair(state, caller, panel)
+    access.writer(state, tx, panel).must_be(:chair)
     member = tx.members.by_name(new.name)
       else fail error.new(422, "nobody has that name", code: "unknown_member")
     if member.id == tx.user_id {
@@ -33,7 +33,7 @@ fn seat(caller: SignedIn<Text>, request: Request, panel: Str, new: NewAssessor) 
 
 fn list(caller: SignedIn<Text>, request: Request, panel: Str) -> AssessorList {
   database.read(request, state => {
-    _ = access.chair(state, caller, panel)
+    access.viewer(state, caller, panel).must_be(:chair)
     assessors = state.seats.all().under(panel).to_list().map((((_, id), row)) => {
       AssessorView { id, name: row.name, is_active: row.is_active }
     })
@@ -44,7 +44,7 @@ fn list(caller: SignedIn<Text>, request: Request, panel: Str) -> AssessorList {
 
 fn remove(caller: SignedIn<Text>, request: Request, panel: Str, assessor: Str) -> Response {
   database.write(request, caller, (state, tx) => {
-    _ = access.chair(state, caller, panel)
+    access.writer(state, tx, panel).must_be(:chair)
     if not state.seats.update((panel, assessor), row => { row.is_active = false }) {
       fail error.not_found()
     }

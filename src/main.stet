@@ -20,7 +20,7 @@ import ./state { database }
 
 // A saved score can only be read by its assessor or its panel's chair. That takes this claim and
 // those in access.stet. It doesn't hide a mark's key, or follow a score once that's been read.
-claim never uses private_rows.read_as except [access.viewer, state.State.rules]
+claim never uses private_rows.read_as except [access.viewer, access.writer, state.State.rules]
 
 fn add_routes(edit router: http.Router<Text>) {
   accounts.add_routes(edit router)

@@ -28,7 +28,8 @@ const clock_allowance = 5m
 
 fn post(caller: SignedIn<Text>, request: Request, panel: Str, new: NewMark) -> Response {
   database.write(request, caller, (state, tx) => {
-    viewer = access.assessor(state, caller, panel)
+    viewer = access.writer(state, tx, panel)
+    viewer.must_be(:assessor)
     position = viewer.panel.stations.find_where(station => station.name == new.station)
       else fail error.new(422, "the panel has no such station", code: "unknown_station")
     if not state.candidates.has((panel, new.candidate)) {
@@ -62,7 +63,8 @@ fn post(caller: SignedIn<Text>, request: Request, panel: Str, new: NewMark) -> R
 
 fn list_own(caller: SignedIn<Text>, request: Request, panel: Str) -> MarkList {
   database.read(request, state => {
-    viewer = access.assessor(state, caller, panel)
+    viewer = access.viewer(state, caller, panel)
+    viewer.must_be(:assessor)
     rows = state.marks.all().under((panel, caller.id)).to_list()
     marks = rows.map((((_, _, position, candidate), stored)) => {
       mark = viewer.read_mark(stored) else panic("a mark's key names its panel and its assessor")

@@ -66,8 +66,10 @@ fn show(caller: SignedIn<Text>, request: Request, panel: Str) -> PanelView {
 data NewCutoff is Json { cutoff: Cutoff }
 
 fn set_cutoff(caller: SignedIn<Text>, request: Request, panel: Str, new: NewCutoff) -> Response {
-  database.write(request, caller, (state, _) => {
-    changed = Panel { ..access.chair(state, caller, panel).panel, cutoff: new.cutoff }
+  database.write(request, caller, (state, tx) => {
+    chair = access.writer(state, tx, panel)
+    chair.must_be(:chair)
+    changed = Panel { ..chair.panel, cutoff: new.cutoff }
     check_cutoff(changed.cutoff, changed.stations)
     state.panels.put(panel, changed)
     http.json_of(200, view(panel, changed))
@@ -85,8 +87,8 @@ fn enter_candidates(
   panel: Str,
   new: NewCandidates,
 ) -> Response {
-  database.write(request, caller, (state, _) => {
-    _ = access.chair(state, caller, panel)
+  database.write(request, caller, (state, tx) => {
+    access.writer(state, tx, panel).must_be(:chair)
     for number in new.numbers { state.candidates.put((panel, number), Candidate {}) }
     http.empty(204)
   })

@@ -25,7 +25,10 @@ pub fn add_routes(edit router: http.Router<Text>) {
 
 // Every report starts here, so every report is for the chair alone.
 fn sheet_for_chair(state: State, caller: SignedIn<Text>, panel_id: Str) -> Sheet {
-  chair = access.chair(state, caller, panel_id)
+  claim if succeeds { state.is_chair(panel_id, caller.id) }
+
+  chair = access.viewer(state, caller, panel_id)
+  chair.must_be(:chair)
   no_marks = List.filled(chair.panel.stations.size, List<Mark>())
   var candidates = Map.of(state.candidate_numbers(panel_id), number => {
     (number, Candidate { number, marks: no_marks })

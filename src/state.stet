@@ -80,7 +80,7 @@ pub State is saved_state.Stored {
     State { panels, seats, candidates, marks } = after
 
     // Stations are fixed so that a pass mark can't be lowered for someone who has missed it.
-    panels_are_kept = panels.all_changes(before.panels, (_, old_panel, new_panel) => {
+    panel_rule = panels.all_changes(before.panels, (_, old_panel, new_panel) => {
       match (old_panel, new_panel) {
         (none, some(now)) => now.chair == tx.user_id
         (some(was), some(now)) =>
@@ -89,27 +89,30 @@ pub State is saved_state.Stored {
       }
     })
 
-    tx.guard_rule("only its chair changes a panel, and never its stations", panels_are_kept)
+    kept_panel_rule =
+      tx.keeps_rule("only its chair changes a panel, and never its stations", panel_rule)
+    proved require kept_panel_rule
 
-    seats_are_kept = seats.all_changes(before.seats, ((panel_id, member_id), _, seat) => {
-      before.is_chair(panel_id, tx.user_id) and member_id != tx.user_id and seat is not none
+    seat_rule = seats.all_changes(before.seats, ((panel_id, member_id), _, seat) => {
+      before.is_chair(panel_id, tx.user_id)
+        and seat is some(kept)
+        and not (kept.is_active and member_id == tx.user_id)
     })
 
-    tx.guard_rule("only the chair seats assessors, and can't be one", seats_are_kept)
+    kept_seat_rule = tx.keeps_rule("only the chair seats assessors, and can't be one", seat_rule)
+    proved require kept_seat_rule
 
-    candidates_are_kept = candidates.all_changes(
-      before.candidates,
-      ((panel_id, _), _, candidate) => {
-        before.is_chair(panel_id, tx.user_id) and candidate is not none
-      },
-    )
+    candidate_rule = candidates.all_changes(before.candidates, ((panel_id, _), _, candidate) => {
+      before.is_chair(panel_id, tx.user_id) and candidate is not none
+    })
 
-    tx.guard_rule("only the chair enters candidates, and none is removed", candidates_are_kept)
+    kept_candidate_rule =
+      tx.keeps_rule("only the chair enters candidates, and none is removed", candidate_rule)
+    proved require kept_candidate_rule
 
-    tx.guard_rule(
-      "a mark is never changed or removed",
-      marks.all_old_rows(before.marks, _ => false),
-    )
+    marks_are_final = marks.all_old_rows(before.marks, _ => false)
+    kept_final = tx.keeps_rule("a mark is never changed or removed", marks_are_final)
+    proved require kept_final
 
     marks_are_valid = marks.all_changes(before.marks, (key, _, stored) => {
       (panel_id, assessor, position, candidate) = key
@@ -123,7 +126,9 @@ pub State is saved_state.Stored {
         and mark.score <= station.max_mark
     })
 
-    tx.guard_rule("a seated assessor marks in their own name, within the scale", marks_are_valid)
+    kept_valid =
+      tx.keeps_rule("a seated assessor marks in their own name, within the scale", marks_are_valid)
+    proved require kept_valid
 
     // A request may go over a quota, so these have a message and get 409.
     tx.guard_rule(

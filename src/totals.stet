@@ -24,6 +24,7 @@ pub fn raw_score(marks: [Mark]) -> Precise? {
 // station's scale, so that no adjustment gives a score that couldn't have been earned.
 pub fn adjusted_score(station: Station, marks: [Mark], by_assessor: [Strictness]) -> Precise? {
   claim (result is none) == marks.is_empty()
+  claim if result is some(score) { 0 <= score.units <= station.max_mark.units * 1_000_000 }
 
   if marks.is_empty() { return none }
 
@@ -33,11 +34,14 @@ pub fn adjusted_score(station: Station, marks: [Mark], by_assessor: [Strictness]
   Precise.units(sum.ceil_div(marks.size).clamp(0, station.max_mark.units * per_hundredth))
 }
 
+pub spec fn misses_pass_mark(station: Station, marks: [Mark]) -> Bool {
+  station.pass_mark is some(needed)
+    and marks.sum(mark => mark.score.units) < needed.units * marks.size
+}
+
 // This compares the exact mean of the raw marks. A station that has no mark yet isn't failed.
 pub fn is_failed(station: Station, marks: [Mark]) -> Bool {
-  claim result
-    == (station.pass_mark is some(needed)
-      and marks.sum(mark => mark.score.units) < needed.units * marks.size)
+  claim result == misses_pass_mark(station, marks)
 
   pass_mark = station.pass_mark else return false
   marks.sum(mark => mark.score) < pass_mark * marks.size
@@ -59,9 +63,33 @@ pub fn assess(
 ) -> Assessment {
   require marks.size == stations.size
 
+  // A missing mark is never a zero: there's no total, and no place on either side of the cutoff.
+  claim every side in [result.raw, result.adjusted] {
+    (side.total is none) == marks.any(given => given.is_empty())
+      and if side.total is none { side.outcome is :incomplete | :failed_mandatory }
+  }
+
+  // A mandatory station is decided by its own raw marks, whatever else is given or added.
+  claim every side in [result.raw, result.adjusted] {
+    (side.outcome == :failed_mandatory)
+      == any i in 0..stations.size { misses_pass_mark(stations[i], marks[i]) }
+  }
+
+  // Everyone else is placed by the total that's shown.
+  claim every side in [result.raw, result.adjusted] {
+    if side.total is some(total) and side.outcome != :failed_mandatory {
+      side.outcome == if total >= cutoff { Outcome.meets_cutoff } else { Outcome.below_cutoff }
+    }
+  }
+
   raw_scores = marks.map(given => raw_score(given))
   adjusted_scores =
     List.filled_by(marks.size, i => adjusted_score(stations[i], marks[i], by_assessor))
+  prove every i in 0..marks.size {
+    (raw_scores[i] is none) == marks[i].is_empty()
+      and (adjusted_scores[i] is none) == marks[i].is_empty()
+  }
+
   has_failed_a_station = has_failed(stations, marks)
   Assessment {
     raw: standing(raw_scores, cutoff, has_failed_a_station),
@@ -76,6 +104,9 @@ pub fn Assessment.depends_on_adjustment(self) -> Bool { @raw.outcome != @adjuste
 pub fn Assessment.adjustment(self) -> Points? { (try @adjusted.total) - (try @raw.total) }
 
 fn has_failed(stations: [Station], marks: [List<Mark>]) -> Bool {
+  require marks.size == stations.size
+  claim result == any i in 0..stations.size { misses_pass_mark(stations[i], marks[i]) }
+
   for position, station in stations {
     if is_failed(station, marks[position]) { return true }
   }
@@ -95,6 +126,8 @@ fn standing(scores: [Precise?], cutoff: Points, has_failed_a_station: Bool) -> S
 }
 
 fn total_of(scores: [Precise?]) -> Points? {
+  claim (result is none) == any score in scores { score is none }
+
   var sum = Precise(0)
   for score in scores { sum += try score }
   rounded(sum)
