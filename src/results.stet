@@ -29,6 +29,19 @@ pub data Results is Json {
 }
 
 pub fn report(sheet: Sheet) -> Results {
+  // Nobody is left out, and the list names exactly those whose two outcomes differ.
+  claim result.candidates.map(row => row.candidate)
+    == sheet.candidates.map(entered => entered.number)
+  claim every row in result.candidates {
+    if row.raw_outcome != row.adjusted_outcome { result.depends_on_adjustment.has(row.candidate) }
+  }
+
+  claim every number in result.depends_on_adjustment {
+    any row in result.candidates {
+      row.candidate == number and row.raw_outcome != row.adjusted_outcome
+    }
+  }
+
   estimate = strictness.estimate(sheet)
   candidates = sheet.candidates.map(candidate => result_of(sheet, estimate, candidate))
   dependent = candidates.filter(row => row.depends_on_adjustment).map(row => row.candidate)
@@ -36,6 +49,9 @@ pub fn report(sheet: Sheet) -> Results {
 }
 
 fn result_of(sheet: Sheet, estimate: Estimate, candidate: Candidate) -> CandidateResult {
+  claim result.candidate == candidate.number
+  claim result.depends_on_adjustment == (result.raw_outcome != result.adjusted_outcome)
+
   found = totals.assess(sheet.stations, sheet.cutoff, candidate.marks, estimate.strictness)
   var missing_stations = List<Text>(), failed_stations = List<Text>()
   var unchecked_stations = List<Text>()

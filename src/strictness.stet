@@ -27,6 +27,8 @@ pub fn adjusted_percent(station: Station, mark: Mark, by_assessor: [Strictness])
 }
 
 pub fn estimate(sheet: Sheet) -> Estimate {
+  claim every group in result.groups { groups.is_chained(sheet, group) }
+
   evidence = gather_evidence(sheet)
   linked = groups.linked_groups(sheet)
   var strictness = List.filled(evidence.size, Strictness(0))
