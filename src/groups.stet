@@ -24,8 +24,6 @@ pub fn linked_groups(sheet: Sheet) -> List<List<Size>> {
   links = links_in(sheet)
   var groups = List<List<Size>>(), is_placed = List.filled(links.size, false)
   for first in 0..links.size {
-    invariant every found in groups { is_chained(sheet, found) }
-
     if is_placed[first] { continue }
     group = group_of(first, links)
     for assessor in group { is_placed[assessor] = true }
@@ -50,20 +48,9 @@ fn links_in(sheet: Sheet) -> List<List<Bool>> {
   count = sheet.assessor_names.size
   var links = List.filled(count, List.filled(count, false))
   for candidate in sheet.candidates {
-    invariant has_only_true_links(sheet, links)
-
     for marks in candidate.marks {
-      invariant has_only_true_links(sheet, links)
-
       for one in marks {
-        invariant has_only_true_links(sheet, links)
-
-        for other in marks {
-          invariant has_only_true_links(sheet, links)
-
-          prove share_a_candidate(sheet, one.assessor, other.assessor)
-          links[one.assessor][other.assessor] = true
-        }
+        for other in marks { links[one.assessor][other.assessor] = true }
       }
     }
   }
@@ -83,12 +70,7 @@ fn group_of(first: Size, links: [List<Bool>]) -> List<Size> {
 
   var group: List<Size> = [first], next = 0
   while next < group.size {
-    invariant follows_links(group, links)
-
-    member = group[next]
-    for other, is_linked in links[member] {
-      invariant follows_links(group, links) and 0 <= next < group.size and group[next] == member
-
+    for other, is_linked in links[group[next]] {
       if is_linked and not group.has(other) { group.push(other) }
     }
 

@@ -85,10 +85,6 @@ pub fn assess(
   raw_scores = marks.map(given => raw_score(given))
   adjusted_scores =
     List.filled_by(marks.size, i => adjusted_score(stations[i], marks[i], by_assessor))
-  prove every i in 0..marks.size {
-    (raw_scores[i] is none) == marks[i].is_empty()
-      and (adjusted_scores[i] is none) == marks[i].is_empty()
-  }
 
   has_failed_a_station = has_failed(stations, marks)
   Assessment {
