@@ -18,3 +18,30 @@
 4. An assessor sees only their own marks, and only the chair sees anything worked out from marks.
 5. A mark is final: once it's acknowledged, it's never changed, lost or counted twice.
 6. The chair is told of every candidate whose side of the cutoff depends on the adjustment.
+
+## Other rules
+- Anyone may sign up. A chair seats a member by name without their consent, so should check the name
+  with them first.
+- The chair can't be an assessor on their own panel. Any assessor may mark at any of its stations.
+- Someone who isn't on a panel gets 404 for it. An assessor gets 403 from the chair's routes.
+- A removed assessor loses all access, but their marks still count. They can be seated again.
+- Accounts, panels and candidates can't be deleted, and a password can't be changed or reset.
+- Stations have different names, ignoring case. A mark has to spell its station's name exactly.
+- A `max_mark` is from 1 to 1,000. Marks, pass marks and the cutoff have at most two decimal places,
+  and the cutoff can't be above the highest total.
+- A candidate's number is from 1 to 999,999,999, and has to be entered before it's marked.
+- Posting the same score again gets 200 and changes nothing. A different one gets 409.
+- `marked_at` is when the mark was posted, unless it's given. It can't be before 1970, or over five
+  minutes ahead.
+- One mark completes a station. Reports use the marks so far, so a second assessor's mark can still
+  change any outcome, including a failure.
+- A total is rounded once, half up, to two places, and that's what is compared with the cutoff.
+  Equaling the cutoff or a pass mark is enough. A station's score isn't rounded for its pass mark.
+- An adjustment can't fail someone at a mandatory station either.
+- An assessor has one strictness for all stations and hours. One shared candidate is enough to
+  estimate it, and drift is reported but not corrected for.
+- Drift pools a panel's days by time of day. `change_per_hour` is null until there are three marks
+  that span an hour.
+- Quotas, which get 409: 200 panels for a chair, and on each panel 200 assessors (removed ones
+  count), 5,000 candidates, and 2,000 marks from each assessor. A panel has at most 30 stations, and
+  its name and theirs at most 80 characters.
