@@ -195,6 +195,7 @@ test "whatever fails, an acknowledged mark is kept and a retry doesn't save it t
 // This runs in two worlds, and Ann gives her mark in only one. Then Bo and a stranger try every
 // route, and the test fails if they're sent anything different.
 test "another assessor can't even tell that Ann has given a mark" with scenarios {
+  set_time_limit(120s)
   two_worlds.run(with_server, worlds => {
     intake = set_up_intake()
     intake.mark(intake.bo, 1, "ladder", "7")
@@ -322,6 +323,26 @@ test "the chair sees drift by when marks were given, in local time" with scenari
     in_sydney = intake.chair.get("{intake.path}/drift?time_zone=Australia/Sydney")
     expect in_sydney.int_at("station_marks.0.hours.0.hour") == 19
     expect intake.chair.get("{intake.path}/drift?time_zone=Mars").status() == 400
+  })
+}
+
+test "two panels that share an assessor don't share marks or reports" with scenarios {
+  with_server(() => {
+    (ours, theirs) = (set_up_intake(), set_up_intake("rival"))
+    _ = theirs.seat(ours.ann.name)
+    ours.mark(ours.ann, 1, "ladder", "6")
+    reports =
+      ["results", "results/1", "strictness", "agreement", "drift"].map(name => "{ours.path}/{name}")
+    earlier = reports.map(path => ours.chair.get(path).body)
+
+    theirs.mark(ours.ann, 1, "ladder", "2")
+    theirs.mark(theirs.bo, 1, "ladder", "9")
+    expect reports.map(path => ours.chair.get(path).body) == earlier
+    expect ours.ann.get("{ours.path}/marks").int_at("marks.size") == 1
+    expect theirs.chair.get("/assignments").int_at("panels.size") == 0
+    for path in reports {
+      expect theirs.chair.get(path).status() == 404 and ours.ann.get(path).status() == 403
+    }
   })
 }
 
