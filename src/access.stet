@@ -12,6 +12,7 @@ pub type Role = chair | assessor
 pub check Viewer { member_id: Text, role: Role, reader: Reader, pub readonly panel: Panel }
 
 pub fn viewer(state: State, caller: SignedIn<Text>, panel_id: Str) -> Viewer {
+  claim succeeds == sits_on(state, caller.id, panel_id)
   claim if succeeds { result.is_true_of(state, caller.id, panel_id) }
 
   admit(state, caller.id, panel_id)
@@ -19,6 +20,7 @@ pub fn viewer(state: State, caller: SignedIn<Text>, panel_id: Str) -> Viewer {
 
 // Use this inside a change, so that a proof of the rules knows whom the change is for.
 pub fn writer(state: State, tx: Tx, panel_id: Str) -> Viewer {
+  claim succeeds == sits_on(state, tx.user_id, panel_id)
   claim if succeeds { result.is_true_of(state, tx.user_id, panel_id) }
 
   admit(state, tx.user_id, panel_id)
@@ -33,11 +35,20 @@ fn admit(state: State, member_id: Str, panel_id: Str) -> Viewer {
   Viewer { member_id, role, reader: private_rows.read_as(panel_id), panel }
 }
 
+pub spec fn sits_on(state: State, member_id: Str, panel_id: Str) -> Bool {
+  state.panels.row(panel_id) is not none
+    and (state.is_chair(panel_id, member_id) or state.is_assessor(panel_id, member_id))
+}
+
 pub spec fn Viewer.is_true_of(self, state: State, member_id: Str, panel_id: Str) -> Bool {
-  @member_id == member_id and @reader.owner == panel_id and match @role {
-    :chair => state.is_chair(panel_id, member_id)
-    :assessor => state.is_assessor(panel_id, member_id)
-  }
+  @member_id == member_id
+    and @reader.owner == panel_id
+    and state.panels.row(panel_id) == @panel
+    and match @role {
+      :chair => state.is_chair(panel_id, member_id)
+      :assessor =>
+        state.is_assessor(panel_id, member_id) and not state.is_chair(panel_id, member_id)
+    }
 }
 
 pub fn Viewer.must_be(self, role: Role) {
@@ -54,6 +65,12 @@ pub fn Viewer.must_be(self, role: Role) {
 pub fn Viewer.read_mark(self, stored: Private<Mark>) -> Mark? {
   claim if result is some(seen) {
     stored.owner == @reader.owner and (@role == :chair or seen.assessor == @member_id)
+  }
+
+  // Whoever may see a mark is given it, as it was saved.
+  claim if stored.read(@reader) is some(saved)
+      and (@role == :chair or saved.assessor == @member_id) {
+    result == saved
   }
 
   mark = try stored.read(@reader)

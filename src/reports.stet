@@ -25,7 +25,7 @@ pub fn add_routes(edit router: http.Router<Text>) {
 
 // Every report starts here, so every report is for the chair alone.
 fn sheet_for_chair(state: State, caller: SignedIn<Text>, panel_id: Str) -> Sheet {
-  claim if succeeds { state.is_chair(panel_id, caller.id) }
+  claim succeeds == state.is_chair(panel_id, caller.id)
 
   chair = access.viewer(state, caller, panel_id)
   chair.must_be(:chair)
