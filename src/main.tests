@@ -1,10 +1,16 @@
 // These tests run the real server on a simulated network, disk and clock.
-import json
+import json { Json }
+import random
 import tasks
 import server/access_test { Customer }
 import server/request_search
 import server/scenarios { Reply, TestClient, anonymous, as_user, kill, start, wait }
 import server/two_worlds
+import ./model { ByName, Model, Posted }
+import ./results { Breakdown, Results }
+import ./scoring { Points, Score, Station }
+import ./strictness { Strictness }
+import ./samples
 
 fn with_server(scenario: fn()) { scenarios.run(main, scenario) }
 
@@ -342,6 +348,161 @@ test "two panels that share an assessor don't share marks or reports" with scena
     expect theirs.chair.get("/assignments").int_at("panels.size") == 0
     for path in reports {
       expect theirs.chair.get(path).status() == 404 and ours.ann.get(path).status() == 403
+    }
+  })
+}
+
+// ## Against a plain model
+
+// One panel, and what should be on it.
+data Tracked { intake: Intake, model: Model, seated: Set<Text> }
+
+// Takes one random step on both the server and the model, and expects the exact status.
+fn Tracked.take_step(edit self, edit rng: random.Rng, assessors: [TestClient]) {
+  (chair, path) = (@intake.chair, @intake.path)
+  assessor = assessors[rng.below(assessors.size)]
+  candidate = [1, 2, 3, 4, 30][rng.below(5)]
+  match rng.below(16) {
+    0 | 1 => {
+      id = @intake.seat(assessor.name).text_at("id")
+      @model.assessors.push_unique(assessor.name)
+      @seated.add(assessor.name)
+      if rng.below(3) == 0 {
+        expect chair.delete("{path}/assessors/{id}").status() == 204
+        @seated.swap_remove(assessor.name)
+      }
+    }
+    2 => {
+      expect chair.post("{path}/candidates", "\{\"numbers\":[{candidate}]}").status() == 204
+      @model.candidates.push_unique(candidate)
+    }
+    3 => {
+      @model.cutoff = Points.units(1_400 + rng.below(800))
+      expect chair.put("{path}/cutoff", "\{\"cutoff\":{@model.cutoff}}").status() == 200
+    }
+    else => {
+      station = rng.below(@model.stations.size)
+      @try_mark(assessor, Posted {
+        assessor: assessor.name,
+        candidate,
+        station,
+        score: random_score(edit rng, @model.stations[station]),
+        marked_at: Clock.now() - 1m * rng.below(3_000),
+      })
+    }
+  }
+}
+
+// Half of the scores are on an edge: the bottom, the pass mark, the top or just above that.
+fn random_score(edit rng: random.Rng, station: Station) -> Score {
+  top = station.max_mark.units
+  edges = [0, station.pass_mark?.units else top, top, top + 1]
+  Points.units(edges.get(rng.below(8)) else rng.below(top))
+}
+
+data MarkBody is Json { candidate: Int, station: Text, score: Score, marked_at: Moment }
+
+fn Model.body_of(self, mark: Posted) -> MarkBody {
+  Posted { candidate, station, score, marked_at, .. } = mark
+  MarkBody { candidate, station: @stations[station].name, score, marked_at }
+}
+
+fn Tracked.try_mark(edit self, assessor: TestClient, mark: Posted) {
+  given = @model.marks_at(mark.candidate, mark.station)
+  is_valid =
+    @model.candidates.has(mark.candidate) and mark.score <= @model.stations[mark.station].max_mark
+  expected = match given.first_where(other => other.assessor == mark.assessor) {
+    _ if not @seated.has(mark.assessor) => 404
+    _ if not is_valid => 422
+    some(first) => if first.score == mark.score { 200 } else { 409 }
+    none => 201
+  }
+
+  reply = assessor.post("{@intake.path}/marks", json.encode(@model.body_of(mark)))
+  expect reply.status() == expected
+  if expected == 201 { @model.marks.push(mark) }
+}
+
+data OwnMarks is Json { marks: List<MarkBody> }
+
+fn Tracked.check_own_marks(self, assessor: TestClient) {
+  reply = assessor.get("{@intake.path}/marks")
+  expect reply.status() == if @seated.has(assessor.name) { 200 } else { 404 }
+  if reply.status() == 404 { return }
+
+  own = @model.marks_by(assessor.name).sorted_by(mark => (mark.station, mark.candidate))
+  expect json.decode<OwnMarks>(reply.body).marks == own.map(mark => @model.body_of(mark))
+}
+
+data ShownAssessor is Json { name: Text, marks: Int, shared_marks: Int, strictness: Strictness? }
+data ShownGroup is Json { assessors: List<ShownAssessor> }
+data ShownGroups is Json { groups: List<ShownGroup> }
+
+// Returns the strictnesses that the chair is shown, once they're known to be the best fit.
+fn Tracked.check_strictness(self) -> ByName {
+  var by_name = ByName(), listed = List<Text>()
+  for group in json.decode<ShownGroups>(@report("strictness")).groups {
+    for row in group.assessors {
+      expect Set.of(group.assessors.map(other => other.name)) == @model.chain_of(row.name)
+      expect row.marks == @model.marks_by(row.name).size
+      expect row.shared_marks == @model.shared_marks_by(row.name).size
+      if row.strictness is some(known) { by_name[row.name] = known }
+      listed.push(row.name)
+    }
+  }
+
+  expect listed.sorted() == @model.assessors.sorted()
+  @model.expect_best_fit(by_name)
+  by_name
+}
+
+fn Tracked.report(self, name: Str) -> Text { @intake.chair.get("{@intake.path}/{name}").body }
+
+fn Tracked.check_reports(self) {
+  by_name = @check_strictness()
+  expect json.decode<Results>(@report("results")) == @model.results(by_name)
+  for number in @model.candidates {
+    expect json.decode<Breakdown>(@report("results/{number}")) == @model.breakdown(number, by_name)
+  }
+}
+
+// The marks are checked while they're still sparse, when there are several groups and missing
+// marks, and again as they fill up. Two panels share the assessors, who join out of name order.
+test "every reply agrees with the marks that were posted" (seed: u64) with scenarios {
+  set_time_limit(120s)
+  with_server(() => {
+    var rng = random.new(seed)
+    chair = sign_up("chief")
+    assessors = ["di", "ann", "ed", "cy", "bo"].map(name => sign_up(name))
+    stations: List<Station> = [
+      samples.interview,
+      samples.ladder,
+      Station { name: "hose", max_mark: 7.5, pass_mark: 1 },
+    ]
+    var panels = List.filled_by(2, _ => {
+      path = "/panels/{post_panel(chair, json.encode(stations)).text_at("id")}"
+      intake = Intake { path, chair, ann: assessors[1], bo: assessors[4] }
+      names = assessors[..4].map(assessor => assessor.name)
+      for name in names { expect intake.seat(name).status() == 200 }
+      expect chair.post("{path}/candidates", `{"numbers":[30,4,2]}`).status() == 204
+      model = Model { stations, cutoff: 18, assessors: names, candidates: [30, 4, 2] }
+      Tracked { intake, model, seated: Set.of(names) }
+    })
+
+    for steps in [12, 16, 32] {
+      for edit panel in panels {
+        for _ in 0..steps { panel.take_step(edit rng, assessors) }
+      }
+
+      if rng.below(3) == 0 {
+        kill()
+        start([])
+      }
+
+      for panel in panels {
+        panel.check_reports()
+        for assessor in assessors { panel.check_own_marks(assessor) }
+      }
     }
   })
 }

@@ -1,0 +1,175 @@
+// A slow, plain version of the chair's reports, written from SPEC.md, NOTES.md and README.md. It
+// keeps one flat list of marks, and shares only types with the code that it checks.
+import ./results { Breakdown, CandidateResult, MarkDetail, Results, StationDetail }
+import ./scoring { Points, Score, Station }
+import ./strictness { Strictness }
+import ./totals { Outcome }
+
+pub data Posted { assessor: Text, candidate: Int, station: Size, score: Score, marked_at: Moment }
+
+pub data Model {
+  stations: List<Station>,
+  cutoff: Points,
+  assessors: List<Text> = [],  // by name, including those who were removed
+  candidates: List<Int> = [],
+  marks: List<Posted> = [],
+}
+
+pub fn Model.marks_at(self, candidate: Int, station: Size) -> List<Posted> {
+  found = @marks.filter(mark => mark.candidate == candidate and mark.station == station)
+  found.sorted_by(mark => mark.assessor[..])
+}
+
+// The marks for the same candidate at the same station, including this one.
+fn Model.beside(self, mark: Posted) -> List<Posted> { @marks_at(mark.candidate, mark.station) }
+
+pub fn Model.marks_by(self, assessor: Str) -> List<Posted> {
+  @marks.filter(mark => mark.assessor == assessor)
+}
+
+pub fn Model.shared_marks_by(self, assessor: Str) -> List<Posted> {
+  @marks_by(assessor).filter(mark => @beside(mark).size > 1)
+}
+
+fn Model.percent(self, mark: Posted) -> F64 {
+  F64(mark.score) / F64(@stations[mark.station].max_mark) * 100.0
+}
+
+fn mean(values: [F64]) -> F64 { values.sum() / F64(values.size) }
+
+// ## Strictness
+
+// Everyone whom a chain of shared candidates joins to this assessor.
+pub fn Model.chain_of(self, assessor: Str) -> Set<Text> {
+  var reached = Set.of([Text(assessor)])
+  for _ in @assessors {
+    for mark in @marks {
+      if @beside(mark).any(other => reached.has(other.assessor)) { reached.add(mark.assessor) }
+    }
+  }
+
+  reached
+}
+
+// Only an assessor who shares a candidate has an entry.
+pub type ByName = Map<Text, Strictness>
+
+// Expects the least-squares fit, which is the only one under which nobody marks high or low and no
+// chain's mean mark moves. Rounding to four places can put each mark out by 0.0001 at most.
+pub fn Model.expect_best_fit(self, found: ByName) {
+  for assessor in @assessors {
+    shared = @shared_marks_by(assessor)
+    expect found.has(assessor) == not shared.is_empty()
+    if shared.is_empty() { continue }
+
+    leans = shared.map(mark => {
+      @adjusted(mark, found) - mean(@beside(mark).map(other => @adjusted(other, found)))
+    })
+
+    expect mean(leans).abs() <= 0.0001
+
+    chain = @chain_of(assessor)
+    in_chain = @marks.filter(mark => chain.has(mark.assessor))
+    expect mean(in_chain.map(mark => F64(added_to(mark, found)))).abs() <= 0.0001
+  }
+}
+
+fn added_to(mark: Posted, by_name: ByName) -> Strictness { by_name.get(mark.assessor) else 0 }
+
+fn Model.adjusted(self, mark: Posted, by_name: ByName) -> F64 {
+  @percent(mark) + F64(added_to(mark, by_name))
+}
+
+// ## Results
+
+// Scores are counted in parts so small that the mean of up to six adjusted marks is exact.
+const parts_per_hundredth = 60 * 1_000_000
+
+fn Model.score_in_parts(self, candidate: Int, station: Size, by_name: ByName) -> Int? {
+  marks = @marks_at(candidate, station)
+  if marks.is_empty() { return none }
+
+  top = @stations[station].max_mark.units * parts_per_hundredth
+  one_percent = top / 100
+  sum = marks.sum(mark => {
+    mark.score.units * parts_per_hundredth + one_percent / 10_000 * added_to(mark, by_name).units
+  })
+
+  expect sum % marks.size == 0
+  min(max(sum / marks.size, 0), top)
+}
+
+fn to_points(parts: Int) -> Points {
+  is_half_or_more = parts % parts_per_hundredth * 2 >= parts_per_hundredth
+  Points.units(parts / parts_per_hundredth + if is_half_or_more { 1 } else { 0 })
+}
+
+fn Model.total(self, candidate: Int, by_name: ByName) -> Points? {
+  var sum = 0
+  for station in 0..@stations.size { sum += try @score_in_parts(candidate, station, by_name) }
+  to_points(sum)
+}
+
+fn Model.outcome(self, total: Points?, failed_stations: [Text]) -> Outcome {
+  if not failed_stations.is_empty() { return :failed_mandatory }
+  points = total else return :incomplete
+  if points < @cutoff { :below_cutoff } else { :meets_cutoff }
+}
+
+fn Model.result_of(self, candidate: Int, by_name: ByName) -> CandidateResult {
+  var missing_stations = List<Text>(), failed_stations = List<Text>()
+  var unchecked_stations = List<Text>()
+  for position, station in @stations {
+    if @marks_at(candidate, position).any(mark => @shared_marks_by(mark.assessor).is_empty()) {
+      unchecked_stations.push(station.name)
+    }
+
+    match @score_in_parts(candidate, position, Map()) {
+      none => missing_stations.push(station.name)
+      some(parts) => if station.pass_mark is some(needed) {
+        if parts < needed.units * parts_per_hundredth { failed_stations.push(station.name) }
+      }
+    }
+  }
+
+  (raw_total, adjusted_total) = (@total(candidate, Map()), @total(candidate, by_name))
+  raw_outcome = @outcome(raw_total, failed_stations)
+  adjusted_outcome = @outcome(adjusted_total, failed_stations)
+  CandidateResult {
+    candidate,
+    raw_total,
+    adjusted_total,
+    adjustment: if (raw_total, adjusted_total) is (some(was), some(now)) {
+      now - was
+    } else {
+      none
+    },
+    raw_outcome,
+    adjusted_outcome,
+    depends_on_adjustment: raw_outcome != adjusted_outcome,
+    missing_stations,
+    failed_stations,
+    unchecked_stations,
+  }
+}
+
+pub fn Model.results(self, by_name: ByName) -> Results {
+  candidates = @candidates.sorted().map(number => @result_of(number, by_name))
+  moved = candidates.filter(row => row.raw_outcome != row.adjusted_outcome)
+  Results { cutoff: @cutoff, depends_on_adjustment: moved.map(row => row.candidate), candidates }
+}
+
+pub fn Model.breakdown(self, candidate: Int, by_name: ByName) -> Breakdown {
+  stations = List.filled_by(@stations.size, position => StationDetail {
+    station: @stations[position].name,
+    raw_score: @score_in_parts(candidate, position, Map()).map(parts => to_points(parts)),
+    adjusted_score: @score_in_parts(candidate, position, by_name).map(parts => to_points(parts)),
+    marks: @marks_at(candidate, position).map(mark => MarkDetail {
+      assessor: mark.assessor,
+      score: mark.score,
+      strictness: by_name.get(mark.assessor),
+    }),
+  })
+
+  Breakdown { summary: @result_of(candidate, by_name), stations }
+}
