@@ -1,4 +1,5 @@
-import ./samples { blank_sheet, give }
+import ./model
+import ./samples { Drawn, blank_sheet, drawn_sheet, give }
 
 test "a steady gap is all explained by strictness" {
   var sheet = blank_sheet(2, 3)
@@ -32,4 +33,10 @@ test "a station that nobody shared isn't shown as perfect agreement" {
   for found in report(sheet).stations {
     expect found.mean_gap is none and found.mean_adjusted_gap is none and found.widest_gap is none
   }
+}
+
+test "agreement is what the plain model finds" (drawn: List<Drawn>) {
+  sheet = drawn_sheet(drawn)
+  by_name = model.name_each(sheet, strictness.estimate(sheet).strictness)
+  model.of_sheet(sheet).expect_agreement(report(sheet), by_name)
 }

@@ -1,4 +1,5 @@
-import ./samples { blank_sheet, give }
+import ./model
+import ./samples { Drawn, blank_sheet, drawn_sheet, give }
 
 // Each row is one candidate at the ladder: the hour, and the marks as (assessor, score).
 fn drift_of(rows: [(Int, List<(Size, scoring.Score)>)]) -> Drift {
@@ -45,4 +46,38 @@ test "there's no slope from too few marks, or from one time of day" {
   three_mornings = drift_of([(9, [(0, 1)]), (33, [(0, 2)]), (57, [(0, 9)])]).station_marks[1]
   expect three_mornings.change_per_hour is none
   expect three_mornings.hours == [Hour { hour: 9, marks: 3, mean: 40 }]
+}
+
+test "three marks that span exactly an hour are enough for a slope" {
+  span = each(1h - 1ms, 1h)
+  var sheet = blank_sheet(1, 3)
+  give(edit sheet, 0, 1, [(0, 5)])
+  give(edit sheet, 1, 1, [(0, 5)])
+  give(edit sheet, 2, 1, [(0, 6)], Moment.epoch() + span)
+  slope = report(sheet, Zone.new_utc()).station_marks[1].change_per_hour
+  expect if span == 1h { slope == 10 } else { slope is none }
+}
+
+test "drift is what the plain model finds" (drawn: List<Drawn>) {
+  sheet = drawn_sheet(drawn)
+  by_name = model.name_each(sheet, strictness.estimate(sheet).strictness)
+  model.of_sheet(sheet).expect_drift(report(sheet, Zone.new_utc()), by_name, 0s)
+}
+
+// A candidate's ability in points, which assessors mark them, and when.
+data Visit { ability: Size, is_marked_by: [Bool; 4], half_hours: u8 } where 3 <= ability <= 7
+
+test "an assessor who is always as strict isn't accused of drift" (visits: List<Visit>) {
+  var sheet = blank_sheet(4, visits.size)
+  for candidate, visit in visits {
+    marks = [0, 1, 2, 3].filter(assessor => visit.is_marked_by[assessor]).map(assessor => {
+      (Size(assessor), scoring.Score(visit.ability + [-3, 0, 1, 3][assessor]))
+    })
+
+    give(edit sheet, candidate, 1, marks, Moment.epoch() + 30m * Int(visit.half_hours))
+  }
+
+  for found in report(sheet, Zone.new_utc()).assessor_strictness {
+    expect found.change_per_hour is none or found.change_per_hour == 0
+  }
 }

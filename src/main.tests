@@ -6,6 +6,8 @@ import server/access_test { Customer }
 import server/request_search
 import server/scenarios { Reply, TestClient, anonymous, as_user, kill, start, wait }
 import server/two_worlds
+import ./agreement { Agreement }
+import ./drift { Drift }
 import ./model { ByName, Model, Posted }
 import ./results { Breakdown, Results }
 import ./scoring { Points, Score, Station }
@@ -464,6 +466,9 @@ fn Tracked.check_reports(self) {
   for number in @model.candidates {
     expect json.decode<Breakdown>(@report("results/{number}")) == @model.breakdown(number, by_name)
   }
+
+  @model.expect_agreement(json.decode<Agreement>(@report("agreement")), by_name)
+  @model.expect_drift(json.decode<Drift>(@report("drift?time_zone=Asia/Kolkata")), by_name, 330m)
 }
 
 // The marks are checked while they're still sparse, when there are several groups and missing

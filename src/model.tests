@@ -1,7 +1,10 @@
 // A slow, plain version of the chair's reports, written from SPEC.md, NOTES.md and README.md. It
 // keeps one flat list of marks, and shares only types with the code that it checks.
+import ./agreement { Agreement, Gap }
+import ./drift { Drift, Trend }
 import ./results { Breakdown, CandidateResult, MarkDetail, Results, StationDetail }
-import ./scoring { Points, Score, Station }
+import ./scoring { Percent, Points, Score, Station }
+import ./sheet { Mark, Sheet }
 import ./strictness { Strictness }
 import ./totals { Outcome }
 
@@ -51,7 +54,7 @@ pub fn Model.chain_of(self, assessor: Str) -> Set<Text> {
   reached
 }
 
-// Only an assessor who shares a candidate has an entry.
+// An assessor who has no entry isn't adjusted.
 pub type ByName = Map<Text, Strictness>
 
 // Expects the least-squares fit, which is the only one under which nobody marks high or low and no
@@ -172,4 +175,146 @@ pub fn Model.breakdown(self, candidate: Int, by_name: ByName) -> Breakdown {
   })
 
   Breakdown { summary: @result_of(candidate, by_name), stations }
+}
+
+// ## Agreement
+
+// A report's percentages are the exact ones, rounded to two places either way at a tie.
+fn is_close(shown: Percent?, exact: F64?) -> Bool {
+  match (shown, exact) {
+    (some(rounded), some(value)) => (F64(rounded) - value).abs() <= 0.005_001
+    else => shown is none and exact is none
+  }
+}
+
+// Each candidate counts once, however many pairs of assessors marked them.
+fn Model.mean_gap(self, shared: [List<Posted>], by_name: ByName) -> F64? {
+  if shared.is_empty() { return none }
+  mean(shared.map(marks => mean(marks.flat_map(one => {
+    others = marks.filter(other => other.assessor != one.assessor)
+    others.map(other => (@adjusted(one, by_name) - @adjusted(other, by_name)).abs())
+  }))))
+}
+
+// A tie goes to the candidate who comes first.
+fn widest_gap(shared: [List<Posted>]) -> Gap? {
+  var widest: Gap? = none
+  for marks in shared {
+    for one in marks {
+      for other in marks {
+        points = one.score - other.score
+        if widest is some(gap) and gap.points >= points { continue }
+        widest = Gap { candidate: one.candidate, points }
+      }
+    }
+  }
+
+  widest
+}
+
+pub fn Model.expect_agreement(self, found: Agreement, by_name: ByName) {
+  expect found.stations.map(row => row.station) == @stations.map(station => station.name)
+  for position, row in found.stations {
+    given = @candidates.sorted().map(number => @marks_at(number, position))
+    shared = given.filter(marks => marks.size > 1)
+    expect row.marked_candidates == given.count(marks => marks.size > 0)
+    expect row.shared_candidates == shared.size
+    expect is_close(row.mean_gap, @mean_gap(shared, Map()))
+    expect is_close(row.mean_adjusted_gap, @mean_gap(shared, by_name))
+    expect row.widest_gap == widest_gap(shared)
+
+    needed = @stations[position].pass_mark else 0
+    split = shared.filter(marks => 0 < marks.count(mark => mark.score >= needed) < marks.size)
+    expect row.split_on_pass_mark == split.map(marks => marks[0].candidate)
+  }
+}
+
+// ## Drift
+
+// `offset` is how far the local time is ahead of UTC.
+pub fn Model.expect_drift(self, found: Drift, by_name: ByName, offset: Duration) {
+  expect found.assessor_strictness.map(trend => trend.name) == @assessors.sorted()
+  for trend in found.assessor_strictness {
+    expect_trend(trend, @shared_marks_by(trend.name), offset, mark => {
+      colleagues = @beside(mark).filter(other => other.assessor != mark.assessor)
+      mean(colleagues.map(other => @adjusted(other, by_name))) - @percent(mark)
+    })
+  }
+
+  expect found.station_marks.map(trend => trend.name) == @stations.map(station => station.name)
+  for position, trend in found.station_marks {
+    marks = @marks.filter(mark => mark.station == position)
+    expect_trend(trend, marks, offset, mark => @adjusted(mark, by_name))
+  }
+}
+
+fn hours_since_midnight(mark: Posted, offset: Duration) -> F64 {
+  F64((mark.marked_at + offset).ms().floor_mod(86_400_000)) / 3_600_000.0
+}
+
+fn expect_trend(found: Trend, marks: [Posted], offset: Duration, value_of: fn(Posted) -> F64) {
+  points = marks.map(mark => (hours_since_midnight(mark, offset), value_of(mark)))
+  var hours = List<Int>()
+  for hour in 0..24 {
+    values = points.filter(((time, _)) => time.floor() == F64(hour)).map(((_, value)) => value)
+    if values.is_empty() { continue }
+    row = found.hours[hours.size]
+    expect row.marks == values.size and is_close(row.mean, mean(values))
+    hours.push(hour)
+  }
+
+  expect found.hours.map(row => row.hour) == hours
+  expect is_close(found.change_per_hour, slope(points))
+}
+
+// The best line's slope is the mean of the slopes between all pairs of points, each weighted by the
+// square of the time between them.
+fn slope(points: [(F64, F64)]) -> F64? {
+  var rise = 0.0, weight = 0.0, spans_an_hour = false
+  for (time, value) in points {
+    for (other_time, other_value) in points {
+      gap = other_time - time
+      rise += gap * (other_value - value)
+      weight += gap * gap
+
+      // Times are whole milliseconds, and this allows for the rounding of floats.
+      if gap > 1.0 - 1e-9 { spans_an_hour = true }
+    }
+  }
+
+  if points.size >= 3 and spans_an_hour { rise / weight } else { none }
+}
+
+// ## For tests without a server
+
+pub fn of_sheet(sheet: Sheet) -> Model {
+  var marks = List<Posted>()
+  for candidate in sheet.candidates {
+    for station, given in candidate.marks {
+      for Mark { assessor, score, marked_at } in given {
+        name = sheet.assessor_names[assessor]
+        marks.push(Posted {
+          assessor: name,
+          candidate: candidate.number,
+          station,
+          score,
+          marked_at,
+        })
+      }
+    }
+  }
+
+  Model {
+    stations: sheet.stations,
+    cutoff: sheet.cutoff,
+    assessors: sheet.assessor_names,
+    candidates: sheet.candidates.map(candidate => candidate.number),
+    marks,
+  }
+}
+
+pub fn name_each(sheet: Sheet, by_assessor: [Strictness]) -> ByName {
+  var found = ByName()
+  for assessor, name in sheet.assessor_names { found[name] = by_assessor[assessor] }
+  found
 }

@@ -29,19 +29,25 @@ pub fn give(
 }
 
 // A mark to generate. There are few of each thing, so that marks often overlap.
-pub data Drawn { assessor: Size, candidate: Size, station: Size, tenths: Size }
+pub data Drawn { assessor: Size, candidate: Size, station: Size, tenths: Size, half_hours: u8 }
   where assessor < 6 and candidate < 4 and station < 2 and tenths <= 10
 
 // As in the server, an assessor's second mark for a candidate at a station isn't kept.
 pub fn drawn_sheet(drawn: [Drawn]) -> Sheet {
   var sheet = blank_sheet(6, 4)
-  for Drawn { assessor, candidate, station, tenths } in drawn {
+  for Drawn { assessor, candidate, station, tenths, half_hours } in drawn {
     if sheet.candidates[candidate].marks[station].any(mark => mark.assessor == assessor) {
       continue
     }
 
     score = sheet.stations[station].max_mark.div(10, :down) * tenths
-    give(edit sheet, candidate, station, [(assessor, score)])
+    give(
+      edit sheet,
+      candidate,
+      station,
+      [(assessor, score)],
+      Moment.epoch() + 30m * Int(half_hours),
+    )
   }
 
   sheet
