@@ -8,13 +8,55 @@ import ./strictness { Strictness }
 pub type Precise = Decimal(8)
 const per_hundredth = 1_000_000
 
+// ## What a score and a total should be
+// These count in the units of a Precise, and a mean is rounded up to the next one.
+
+pub spec fn raw_mean(marks: [Mark]) -> Int {
+  if marks.is_empty() { return 0 }
+  (marks.sum(mark => mark.score.units) * 1_000_000).ceil_div(marks.size)
+}
+
+pub spec fn strictness_of(mark: Mark, by_assessor: [Strictness]) -> Int {
+  by_assessor.get(mark.assessor)?.units else 0
+}
+
+pub spec fn adjusted_mean(station: Station, marks: [Mark], by_assessor: [Strictness]) -> Int {
+  if marks.is_empty() { return 0 }
+  top = station.max_mark.units
+  given = marks.sum(mark => mark.score.units) * 1_000_000
+  added = top * marks.sum(mark => strictness_of(mark, by_assessor))
+  max(0, min((given + added).ceil_div(marks.size), top * 1_000_000))
+}
+
+// It's the nearest hundredth, and a half goes up.
+pub spec fn rounds_to(exact: Int, shown: Points) -> Bool {
+  -500_000 <= exact - shown.units * 1_000_000 < 500_000
+}
+
+pub spec fn raw_sum(marks: [List<Mark>]) -> Int { marks.sum(given => raw_mean(given)) }
+
+pub spec fn adjusted_sum(
+  stations: [Station],
+  marks: [List<Mark>],
+  by_assessor: [Strictness],
+) -> Int {
+  require marks.size == stations.size
+
+  range_list(0, marks.size).sum(i => adjusted_mean(stations[i], marks[i], by_assessor))
+}
+
+// ## Working them out
+
 pub fn rounded(score: Precise) -> Points {
+  claim rounds_to(score.units, result)
+
   Points.units((score.units + per_hundredth / 2).floor_div(per_hundredth))
 }
 
 // The mean of the marks that a candidate was given at one station.
 pub fn raw_score(marks: [Mark]) -> Precise? {
   claim (result is none) == marks.is_empty()
+  claim if result is some(score) { score.units == raw_mean(marks) }
 
   if marks.is_empty() { return none }
   Precise.units((marks.sum(mark => mark.score.units) * per_hundredth).ceil_div(marks.size))
@@ -25,6 +67,7 @@ pub fn raw_score(marks: [Mark]) -> Precise? {
 pub fn adjusted_score(station: Station, marks: [Mark], by_assessor: [Strictness]) -> Precise? {
   claim (result is none) == marks.is_empty()
   claim if result is some(score) { 0 <= score.units <= station.max_mark.units * 1_000_000 }
+  claim if result is some(score) { score.units == adjusted_mean(station, marks, by_assessor) }
 
   if marks.is_empty() { return none }
 
@@ -67,6 +110,12 @@ pub fn assess(
   claim every side in [result.raw, result.adjusted] {
     (side.total is none) == marks.any(given => given.is_empty())
       and if side.total is none { side.outcome is :incomplete | :failed_mandatory }
+  }
+
+  // A total adds up the stations' means, and is rounded once.
+  claim if result.raw.total is some(total) { rounds_to(raw_sum(marks), total) }
+  claim if result.adjusted.total is some(total) {
+    rounds_to(adjusted_sum(stations, marks, by_assessor), total)
   }
 
   // A mandatory station is decided by its own raw marks, whatever else is given or added.
@@ -123,6 +172,7 @@ fn standing(scores: [Precise?], cutoff: Points, has_failed_a_station: Bool) -> S
 
 fn total_of(scores: [Precise?]) -> Points? {
   claim (result is none) == any score in scores { score is none }
+  claim if result is some(total) { rounds_to(scores.sum(score => score?.units else 0), total) }
 
   var sum = Precise(0)
   for score in scores { sum += try score }
