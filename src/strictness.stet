@@ -27,11 +27,26 @@ pub fn adjusted_percent(station: Station, mark: Mark, by_assessor: [Strictness])
 }
 
 pub fn estimate(sheet: Sheet) -> Estimate {
-  claim every group in result.groups { groups.is_chained(sheet, group) }
+  claim groups.are_the_chains(sheet, result.groups)
+  claim result.strictness.size == sheet.assessor_names.size
+
+  // Someone who shares nobody isn't adjusted, and theirs is the only strictness that's unknown.
+  claim every assessor in 0..sheet.assessor_names.size {
+    if groups.shares_nobody(sheet, assessor) {
+      result.strictness[assessor] == 0 and result.known_strictness(assessor) is none
+    } else {
+      result.known_strictness(assessor) == result.strictness[assessor]
+    }
+  }
 
   evidence = gather_evidence(sheet)
   linked = groups.linked_groups(sheet)
-  var strictness = List.filled(evidence.size, Strictness(0))
+  var strictness = List.filled(sheet.assessor_names.size, Strictness(0))
+  prove every group in linked {
+    every assessor in group { groups.shares_nobody(sheet, assessor) == (group.size == 1) }
+  } by {
+    groups.alone_means_unshared(sheet, group)
+  }
 
   // Each group is fitted apart from the rest, so that none is adjusted against another.
   for group in linked {
