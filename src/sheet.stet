@@ -13,3 +13,35 @@ pub data Sheet {
   assessor_names: List<Text>,
   candidates: List<Candidate>,
 }
+
+// The marks that one candidate was given at one station.
+pub data Sitting { station: read Station, marks: [Mark] }
+
+pub spec fn sittings_of(candidate: Candidate, stations: [Station]) -> [Sitting] {
+  range_list(0, min(candidate.marks.size, stations.size))
+    .map(i => Sitting { station: stations[i], marks: candidate.marks[i] })
+}
+
+pub spec fn all_sittings(candidates: [Candidate], stations: [Station]) -> [Sitting] {
+  candidates.flat_map(candidate => sittings_of(candidate, stations))
+}
+
+pub fn Sheet.sittings(self) -> List<Sitting> {
+  claim result == all_sittings(@candidates, @stations)
+
+  var found = List<Sitting>()
+  for at, candidate in @candidates {
+    invariant found == all_sittings(@candidates[..at], @stations)
+
+    for position, marks in candidate.marks {
+      invariant position <= @stations.size
+      invariant found
+        == all_sittings(@candidates[..at], @stations)
+          + sittings_of(candidate, @stations)[..position]
+
+      found.push(Sitting { station: @stations[position], marks })
+    }
+  }
+
+  found
+}
