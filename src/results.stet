@@ -1,7 +1,10 @@
 // The chair's report on each candidate.
+part result_rules
+
 import json { Json }
-import ./scoring { Points }
-import ./sheet { Candidate, Sheet }
+import ./groups
+import ./scoring { Points, Station }
+import ./sheet { Candidate, Mark, Sheet }
 import ./strictness { Estimate, Strictness }
 import ./totals { Outcome }
 
@@ -42,6 +45,13 @@ pub fn report(sheet: Sheet) -> Results {
     }
   }
 
+  claim result.cutoff == sheet.cutoff
+  claim if strictness.estimate(sheet) returns found {
+    every i in 0..sheet.candidates.size {
+      is_right(result.candidates[i], sheet, sheet.candidates[i], found.strictness)
+    }
+  }
+
   estimate = strictness.estimate(sheet)
   candidates = sheet.candidates.map(candidate => result_of(sheet, estimate, candidate))
   dependent = candidates.filter(row => row.depends_on_adjustment).map(row => row.candidate)
@@ -49,21 +59,12 @@ pub fn report(sheet: Sheet) -> Results {
 }
 
 fn result_of(sheet: Sheet, estimate: Estimate, candidate: Candidate) -> CandidateResult {
+  proved require estimate.knows_who_shares(sheet)
   claim result.candidate == candidate.number
   claim result.depends_on_adjustment == (result.raw_outcome != result.adjusted_outcome)
+  claim is_right(result, sheet, candidate, estimate.strictness)
 
   found = totals.assess(sheet.stations, sheet.cutoff, candidate.marks, estimate.strictness)
-  var missing_stations = List<Text>(), failed_stations = List<Text>()
-  var unchecked_stations = List<Text>()
-  for position, station in sheet.stations {
-    marks = candidate.marks[position]
-    if marks.is_empty() { missing_stations.push(station.name) }
-    if totals.is_failed(station, marks) { failed_stations.push(station.name) }
-    if marks is [only] and estimate.known_strictness(only.assessor) is none {
-      unchecked_stations.push(station.name)
-    }
-  }
-
   CandidateResult {
     candidate: candidate.number,
     raw_total: found.raw.total,
@@ -72,10 +73,35 @@ fn result_of(sheet: Sheet, estimate: Estimate, candidate: Candidate) -> Candidat
     raw_outcome: found.raw.outcome,
     adjusted_outcome: found.adjusted.outcome,
     depends_on_adjustment: found.depends_on_adjustment(),
-    missing_stations,
-    failed_stations,
-    unchecked_stations,
+    missing_stations: station_names(sheet, estimate, candidate, :missing),
+    failed_stations: station_names(sheet, estimate, candidate, :failed),
+    unchecked_stations: station_names(sheet, estimate, candidate, :unchecked),
   }
+}
+
+pub type Flag = missing | failed | unchecked
+
+fn station_names(sheet: Sheet, estimate: Estimate, candidate: Candidate, flag: Flag) -> List<Text> {
+  require candidate.marks.size == sheet.stations.size
+  proved require estimate.knows_who_shares(sheet)
+  claim result == flagged(sheet, candidate, flag, sheet.stations.size)
+
+  var names = List<Text>()
+  for position, station in sheet.stations {
+    invariant names == flagged(sheet, candidate, flag, position)
+
+    marks = candidate.marks[position]
+    applies = match flag {
+      :missing => marks.is_empty()
+      :failed => totals.is_failed(station, marks)
+      :unchecked => marks is [only] and estimate.known_strictness(only.assessor) is none
+    }
+
+    prove applies == deserves(sheet, station, marks, flag)
+    if applies { names.push(station.name) }
+  }
+
+  names
 }
 
 // ## One candidate's marks
@@ -96,23 +122,36 @@ pub data Breakdown is Json { summary: CandidateResult, stations: List<StationDet
 
 // Returns none if the panel has no such candidate.
 pub fn breakdown(sheet: Sheet, number: Int) -> Breakdown? {
+  claim (result is none) == sheet.candidates.all(entered => entered.number != number)
+  claim if result is some(found) {
+    any entered in sheet.candidates {
+      entered.number == number
+        and explains(found, sheet, entered, strictness.estimate(sheet).strictness)
+    }
+  }
+
   candidate = try sheet.candidates.first_where(other => other.number == number)
   estimate = strictness.estimate(sheet)
   stations = List.filled_by(sheet.stations.size, position => {
-    station = sheet.stations[position]
-    marks = candidate.marks[position]
-    adjusted = totals.adjusted_score(station, marks, estimate.strictness)
-    StationDetail {
-      station: station.name,
-      raw_score: totals.raw_score(marks).map(score => totals.rounded(score)),
-      adjusted_score: adjusted.map(score => totals.rounded(score)),
-      marks: marks.map(mark => MarkDetail {
-        assessor: sheet.assessor_names[mark.assessor],
-        score: mark.score,
-        strictness: estimate.known_strictness(mark.assessor),
-      }),
-    }
+    detail_of(sheet, estimate, sheet.stations[position], candidate.marks[position])
   })
 
   Breakdown { summary: result_of(sheet, estimate, candidate), stations }
+}
+
+fn detail_of(sheet: Sheet, estimate: Estimate, station: Station, marks: [Mark]) -> StationDetail {
+  proved require estimate.knows_who_shares(sheet)
+  claim shows_station(result, sheet, station, marks, estimate.strictness)
+
+  adjusted = totals.adjusted_score(station, marks, estimate.strictness)
+  StationDetail {
+    station: station.name,
+    raw_score: totals.raw_score(marks).map(score => totals.rounded(score)),
+    adjusted_score: adjusted.map(score => totals.rounded(score)),
+    marks: marks.map(mark => MarkDetail {
+      assessor: sheet.assessor_names[mark.assessor],
+      score: mark.score,
+      strictness: estimate.known_strictness(mark.assessor),
+    }),
+  }
 }

@@ -20,7 +20,20 @@ pub data Estimate {
 
 // Returns none for an assessor who shares no candidate. Their marks are left as they are.
 pub fn Estimate.known_strictness(self, assessor: Size) -> Strictness? {
+  require assessor < @strictness.size
+
   if @groups.any(group => group == [assessor]) { none } else { @strictness[assessor] }
+}
+
+// Someone who shares nobody isn't adjusted, and theirs is the only strictness that's unknown.
+pub spec fn Estimate.knows_who_shares(self, sheet: Sheet) -> Bool {
+  @strictness.size == sheet.assessor_names.size and every assessor in 0..@strictness.size {
+    if groups.shares_nobody(sheet, assessor) {
+      @strictness[assessor] == 0 and @known_strictness(assessor) is none
+    } else {
+      @known_strictness(assessor) == @strictness[assessor]
+    }
+  }
 }
 
 // A mark with its assessor's strictness added, as a percentage of the station's highest mark.
@@ -30,18 +43,9 @@ pub fn adjusted_percent(station: Station, mark: Mark, by_assessor: [Strictness])
 
 pub fn estimate(sheet: Sheet) -> Estimate {
   claim groups.are_the_chains(sheet, result.groups)
-  claim result.strictness.size == sheet.assessor_names.size
+  claim result.knows_who_shares(sheet)
 
-  // Someone who shares nobody isn't adjusted, and theirs is the only strictness that's unknown.
-  claim every assessor in 0..sheet.assessor_names.size {
-    if groups.shares_nobody(sheet, assessor) {
-      result.strictness[assessor] == 0 and result.known_strictness(assessor) is none
-    } else {
-      result.known_strictness(assessor) == result.strictness[assessor]
-    }
-  }
-
-  // Anyone else's is worked out from their own group's marks, and nothing more.
+  // A strictness is worked out from its own group's marks, and nothing more.
   claim every group in result.groups { is_fitted_alone(sheet, group, result.strictness) }
 
   linked = groups.linked_groups(sheet)

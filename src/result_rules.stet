@@ -1,0 +1,127 @@
+// What the chair has to be told about a candidate. results.stet is proved against this.
+part of results
+
+pub spec fn is_right(
+  row: CandidateResult,
+  sheet: Sheet,
+  candidate: Candidate,
+  by_assessor: [Strictness],
+) -> Bool {
+  opaque
+
+  if candidate.marks.size != sheet.stations.size { return false }
+  adjusted_sum = totals.adjusted_sum(sheet.stations, candidate.marks, by_assessor)
+  row.candidate == candidate.number
+    and is_placed(row.raw_total, row.raw_outcome, totals.raw_sum(candidate.marks), sheet, candidate)
+    and is_placed(row.adjusted_total, row.adjusted_outcome, adjusted_sum, sheet, candidate)
+    and shows_the_difference(row)
+    and row.missing_stations == flagged(sheet, candidate, :missing, sheet.stations.size)
+    and row.failed_stations == flagged(sheet, candidate, :failed, sheet.stations.size)
+    and row.unchecked_stations == flagged(sheet, candidate, :unchecked, sheet.stations.size)
+}
+
+// `sum` is the candidate's station scores added up, which means nothing if one is missing.
+pub spec fn is_placed(
+  total: Points?,
+  outcome: Outcome,
+  sum: Int,
+  sheet: Sheet,
+  candidate: Candidate,
+) -> Bool {
+  require candidate.marks.size == sheet.stations.size
+
+  lacks_a_mark = candidate.marks.any(marks => marks.is_empty())
+  has_failed = any i in 0..sheet.stations.size {
+    totals.misses_pass_mark(sheet.stations[i], candidate.marks[i])
+  }
+
+  (total is none) == lacks_a_mark
+    and (if total is some(points) { totals.rounds_to(sum, points) })
+    and match outcome {
+      :failed_mandatory => has_failed
+      :incomplete => not has_failed and lacks_a_mark
+      :below_cutoff => not has_failed and total is some(points) and points < sheet.cutoff
+      :meets_cutoff => not has_failed and total is some(points) and points >= sheet.cutoff
+    }
+}
+
+pub spec fn shows_the_difference(row: CandidateResult) -> Bool {
+  row.depends_on_adjustment == (row.raw_outcome != row.adjusted_outcome)
+    and match (row.raw_total, row.adjusted_total) {
+      (some(raw), some(adjusted)) =>
+        row.adjustment is some(change) and change.units == adjusted.units - raw.units
+      else => row.adjustment is none
+    }
+}
+
+// The names of those of the first `count` stations that should have this flag, in order.
+pub spec fn flagged(sheet: Sheet, candidate: Candidate, flag: Flag, count: Int) -> [Text] {
+  require 0 <= count <= sheet.stations.size and candidate.marks.size == sheet.stations.size
+
+  range_list(0, count)
+    .filter(i => deserves(sheet, sheet.stations[i], candidate.marks[i], flag))
+    .map(i => sheet.stations[i].name)
+}
+
+pub spec fn deserves(sheet: Sheet, station: Station, marks: [Mark], flag: Flag) -> Bool {
+  opaque
+
+  match flag {
+    :missing => marks.is_empty()
+    :failed => totals.misses_pass_mark(station, marks)
+    // With a second mark, the candidate would be shared.
+    :unchecked => marks is [only] and groups.shares_nobody(sheet, only.assessor)
+  }
+}
+
+// ## One candidate's marks
+
+pub spec fn explains(
+  found: Breakdown,
+  sheet: Sheet,
+  candidate: Candidate,
+  by_assessor: [Strictness],
+) -> Bool {
+  is_right(found.summary, sheet, candidate, by_assessor)
+    and found.stations.size == sheet.stations.size
+    and every i in 0..sheet.stations.size {
+      shows_station(found.stations[i], sheet, sheet.stations[i], candidate.marks[i], by_assessor)
+    }
+}
+
+pub spec fn shows_station(
+  detail: StationDetail,
+  sheet: Sheet,
+  station: Station,
+  marks: [Mark],
+  by_assessor: [Strictness],
+) -> Bool {
+  detail.station == station.name
+    and shows_score(detail.raw_score, marks, totals.raw_mean(marks))
+    and shows_score(detail.adjusted_score, marks, totals.adjusted_mean(station, marks, by_assessor))
+    and detail.marks.size == marks.size
+    and every i in 0..marks.size { shows_mark(detail.marks[i], sheet, marks[i], by_assessor) }
+}
+
+pub spec fn shows_score(score: Points?, marks: [Mark], mean: Int) -> Bool {
+  match score {
+    some(points) => not marks.is_empty() and totals.rounds_to(mean, points)
+    none => marks.is_empty()
+  }
+}
+
+pub spec fn shows_mark(
+  detail: MarkDetail,
+  sheet: Sheet,
+  mark: Mark,
+  by_assessor: [Strictness],
+) -> Bool {
+  is_unknown = groups.shares_nobody(sheet, mark.assessor)
+  sheet.assessor_names.get(mark.assessor) == detail.assessor
+    and detail.score == mark.score
+    and if is_unknown {
+      detail.strictness is none
+    } else {
+      detail.strictness == by_assessor.get(mark.assessor)
+    }
+}
