@@ -1,5 +1,5 @@
 // The chair's report on each candidate.
-part result_rules
+part result_rules, harms
 
 import json { Json }
 import ./groups

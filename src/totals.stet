@@ -58,6 +58,13 @@ pub fn raw_score(marks: [Mark]) -> Precise? {
   claim (result is none) == marks.is_empty()
   claim if result is some(score) { score.units == raw_mean(marks) }
 
+  // Nothing drags a score below the lowest mark that was given, as a zero for a missing one would.
+  claim every floor: Points {
+    if result is some(score) and marks.all(mark => mark.score >= floor) {
+      score.units >= floor.units * 1_000_000
+    }
+  }
+
   if marks.is_empty() { return none }
   Precise.units((marks.sum(mark => mark.score.units) * per_hundredth).ceil_div(marks.size))
 }

@@ -1,0 +1,83 @@
+// What must never happen to a candidate, worded without the formulas in result_rules.stet. Each is
+// proved of any row that `is_right`, as every row in a report is.
+part of results
+
+// Someone whom every assessor failed at a mandatory station is never shown as getting through.
+pub proof fn a_clear_failure_stands(
+  row: CandidateResult,
+  sheet: Sheet,
+  candidate: Candidate,
+  by_assessor: [Strictness],
+  position: Size,
+) {
+  require is_right(row, sheet, candidate, by_assessor), position < sheet.stations.size
+  require not candidate.marks[position].is_empty()
+  require sheet.stations[position].pass_mark is some(needed)
+    and candidate.marks[position].all(mark => mark.score < needed)
+  claim row.raw_outcome == :failed_mandatory and row.adjusted_outcome == :failed_mandatory
+  claim not row.depends_on_adjustment
+
+  if sheet.stations[position].pass_mark is some(needed) {
+    sum_le(candidate.marks[position], mark => mark.score.units, _ => needed.units - 1)
+    prove totals.misses_pass_mark(sheet.stations[position], candidate.marks[position])
+  }
+}
+
+// Nobody fails unless an assessor failed them. A missing mark or an adjustment can't do it.
+pub proof fn only_a_low_mark_fails(
+  row: CandidateResult,
+  sheet: Sheet,
+  candidate: Candidate,
+  by_assessor: [Strictness],
+) {
+  require is_right(row, sheet, candidate, by_assessor)
+  require every i in 0..sheet.stations.size {
+    if sheet.stations[i].pass_mark is some(needed) {
+      candidate.marks[i].all(mark => mark.score >= needed)
+    }
+  }
+
+  claim row.raw_outcome != :failed_mandatory and row.adjusted_outcome != :failed_mandatory
+
+  prove every i in 0..sheet.stations.size {
+    not totals.misses_pass_mark(sheet.stations[i], candidate.marks[i])
+  }
+}
+
+// If none of a candidate's assessors shares anyone, nothing is added or taken away.
+pub proof fn unshared_marks_are_left_alone(
+  row: CandidateResult,
+  sheet: Sheet,
+  candidate: Candidate,
+  estimate: Estimate,
+) {
+  require estimate.knows_who_shares(sheet), is_right(row, sheet, candidate, estimate.strictness)
+  require every i in 0..sheet.stations.size {
+    every mark in candidate.marks[i] {
+      groups.shares_nobody(sheet, mark.assessor) and mark.score <= sheet.stations[i].max_mark
+    }
+  }
+
+  claim row.adjusted_total == row.raw_total and not row.depends_on_adjustment
+
+  prove every i in 0..sheet.stations.size {
+    totals.adjusted_mean(sheet.stations[i], candidate.marks[i], estimate.strictness)
+      == totals.raw_mean(candidate.marks[i])
+  } by {
+    adds_nothing(sheet.stations[i], candidate.marks[i], estimate.strictness)
+  }
+
+  prove totals.adjusted_sum(sheet.stations, candidate.marks, estimate.strictness)
+    == totals.raw_sum(candidate.marks)
+}
+
+proof fn adds_nothing(station: Station, marks: [Mark], by_assessor: [Strictness]) {
+  require every mark in marks {
+    totals.strictness_of(mark, by_assessor) == 0 and mark.score <= station.max_mark
+  }
+
+  claim totals.adjusted_mean(station, marks, by_assessor) == totals.raw_mean(marks)
+
+  prove marks.sum(mark => totals.strictness_of(mark, by_assessor)) == 0
+  prove 0 <= marks.sum(mark => mark.score.units) <= station.max_mark.units * marks.size
+}
