@@ -51,6 +51,10 @@ pub spec fn Viewer.is_true_of(self, state: State, member_id: Str, panel_id: Str)
     }
 }
 
+pub spec fn Viewer.is_chair_of(self, panel_id: Str) -> Bool {
+  @role == :chair and @reader.owner == panel_id
+}
+
 pub fn Viewer.must_be(self, role: Role) {
   claim succeeds == (@role == role)
 

@@ -5,12 +5,12 @@ import json { Json }
 import tzdata
 import server/http { Request, SignedIn }
 import server/verbs { Verbs }
-import ./access
 import ./agreement
 import ./drift
+import ./gathering { sheet_for_chair }
 import ./results
-import ./sheet { Candidate, Mark, Sheet }
-import ./state { database, State }
+import ./sheet { Sheet }
+import ./state { database }
 import ./strictness { Strictness }
 
 pub fn add_routes(edit router: http.Router<Text>) {
@@ -21,39 +21,6 @@ pub fn add_routes(edit router: http.Router<Text>) {
     group.read("GET /panels/:panel/agreement", show_agreement)
     group.read("GET /panels/:panel/drift", show_drift)
   })
-}
-
-// Every report starts here, so every report is for the chair alone.
-fn sheet_for_chair(state: State, caller: SignedIn<Text>, panel_id: Str) -> Sheet {
-  claim succeeds == state.is_chair(panel_id, caller.id)
-
-  chair = access.viewer(state, caller, panel_id)
-  chair.must_be(:chair)
-  no_marks = List.filled(chair.panel.stations.size, List<Mark>())
-  var candidates = Map.of(state.candidate_numbers(panel_id), number => {
-    (number, Candidate { number, marks: no_marks })
-  })
-
-  seats = state.seats.all().under(panel_id).to_list().sorted_by(((_, seat)) => seat.name[..])
-  for assessor, ((_, member_id), _) in seats {
-    for row in state.marks.all().under((panel_id, member_id)) {
-      (_, _, station, number) = row.key()
-      saved = chair.read_mark(row.value()) else panic("the chair may read the panel's marks")
-      edit candidate = candidates.get(number) else panic("a candidate is never removed")
-      candidate.marks[station].push(Mark {
-        assessor,
-        score: saved.score,
-        marked_at: saved.marked_at,
-      })
-    }
-  }
-
-  Sheet {
-    stations: chair.panel.stations,
-    cutoff: chair.panel.cutoff,
-    assessor_names: seats.map(((_, seat)) => seat.name),
-    candidates: candidates.values(),
-  }
 }
 
 fn show_results(caller: SignedIn<Text>, request: Request, panel: Str) -> results.Results {

@@ -68,6 +68,12 @@ pub fn State.is_assessor(self, panel_id: Str, member_id: Str) -> Bool {
 
 // In rising order.
 pub fn State.candidate_numbers(self, panel_id: Str) -> List<Int> {
+  claim every number: Int {
+    result.has(number) == (@candidates.row((panel_id, number)) is not none)
+  }
+
+  claim result.all_distinct(number => number)
+
   @candidates.all().under(panel_id).keys().map(((_, number)) => number)
 }
 
