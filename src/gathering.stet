@@ -1,6 +1,5 @@
 // Lays out a panel's saved marks as a Sheet, for the reports.
 import server/http { SignedIn }
-import server/private_rows
 import ./access { Viewer }
 import ./sheet { Candidate, Mark, Sheet }
 import ./state { MarkKey, State }
@@ -90,7 +89,7 @@ fn add_marks(
       and is_extended(
         was,
         now,
-        station => saved_mark(state, (panel_id, member_id, station, number), assessor),
+        station => mark_if_any(state, (panel_id, member_id, station, number), assessor),
       )
   }
 
@@ -99,7 +98,7 @@ fn add_marks(
     invariant every number, now in candidates {
       (old candidates).get(number) is some(was) and is_extended(was, now, station => {
         key = (panel_id, member_id, station, number)
-        if _rest.rows_left().has(key) { [] } else { saved_mark(state, key, assessor) }
+        if _rest.rows_left().has(key) { [] } else { mark_if_any(state, key, assessor) }
       })
     }
 
@@ -140,12 +139,10 @@ pub spec fn saved_marks(
 ) -> [Mark] {
   last = assessors.last() else return []
   saved_marks(state, panel_id, assessors[..assessors.size - 1], station, number)
-    + saved_mark(state, (panel_id, last.member_id, station, number), assessors.size - 1)
+    + mark_if_any(state, (panel_id, last.member_id, station, number), assessors.size - 1)
 }
 
-// It has one mark or none.
-pub spec fn saved_mark(state: State, key: MarkKey, assessor: Size) -> [Mark] {
-  stored = state.marks.row(key) else return []
-  saved = stored.read(private_rows.read_as(key.0)) else return []
+pub spec fn mark_if_any(state: State, key: MarkKey, assessor: Size) -> [Mark] {
+  saved = state.saved_mark(key) else return []
   [Mark { assessor, score: saved.score, marked_at: saved.marked_at }]
 }

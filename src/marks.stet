@@ -3,10 +3,11 @@ import error
 import json { Json }
 import server/http { Request, Response, SignedIn }
 import server/private_rows { Private }
+import server/saved_state { Tx }
 import server/verbs { Verbs }
 import ./access
 import ./scoring { CandidateNumber, Score }
-import ./state { database, Mark }
+import ./state { database, Mark, MarkKey, State }
 
 pub fn add_routes(edit router: http.Router<Text>) {
   router.write("POST /panels/:panel/marks", post)
@@ -28,49 +29,85 @@ const clock_allowance = 5m
 
 fn post(caller: SignedIn<Text>, request: Request, panel: Str, new: NewMark) -> Response {
   database.write(request, caller, (state, tx) => {
-    viewer = access.writer(state, tx, panel)
-    viewer.must_be(:assessor)
-    position = viewer.panel.stations.find_where(station => station.name == new.station)
-      else fail error.new(422, "the panel has no such station", code: "unknown_station")
-    if not state.candidates.has((panel, new.candidate)) {
-      fail error.new(422, "the panel has no such candidate", code: "unknown_candidate")
-    }
-
-    if new.score > viewer.panel.stations[position].max_mark {
-      fail error.new(422, "the score is above the station's max_mark", code: "score_too_high")
-    }
-
-    marked_at = new.marked_at else tx.now
-    if not (Moment.epoch() <= marked_at <= tx.now + clock_allowance) {
-      fail error.new(422, "marked_at is in the future, or before 1970", code: "bad_time")
-    }
-
-    key = (Text(panel), tx.user_id, position, new.candidate)
-    if state.marks.get(key) is some(stored) {
-      // The same score again is a retry, and changes nothing.
-      if viewer.read_mark(stored) is some(first) and first.score == new.score {
-        return http.json_of(200, view(new.candidate, new.station, first))
-      }
-
-      fail error.conflict("you've already given this mark, and it's final", code: "mark_is_final")
-    }
-
-    mark = Mark { assessor: tx.user_id, score: new.score, marked_at }
-    state.marks.insert(key, Private(panel, mark))
-    http.json_of(201, view(new.candidate, new.station, mark))
+    given = give_mark(edit state, tx, panel, new)
+    http.json_of(if given.is_new { 201 } else { 200 }, given.mark)
   })
 }
 
-fn list_own(caller: SignedIn<Text>, request: Request, panel: Str) -> MarkList {
-  database.read(request, state => {
-    viewer = access.viewer(state, caller, panel)
-    viewer.must_be(:assessor)
-    rows = state.marks.all().under((panel, caller.id)).to_list()
-    marks = rows.map((((_, _, position, candidate), stored)) => {
-      mark = viewer.read_mark(stored) else panic("a mark's key names its panel and its assessor")
-      view(candidate, viewer.panel.stations[position].name, mark)
-    })
+data Given { mark: MarkView, is_new: Bool }
 
-    MarkList { marks }
+fn give_mark(edit state: State, tx: Tx, panel: Str, new: NewMark) -> Given {
+  // A mark that fits the panel is accepted, unless its assessor has already given it.
+  claim if key_for(old state, tx, panel, new) is some(key) and (old state).marks.row(key) is none {
+    succeeds and result.is_new and state.saved_mark(key)?.marked_at == (new.marked_at else tx.now)
+  }
+
+  // What's acknowledged is what was posted, and is saved under its own station and candidate.
+  claim if succeeds {
+    key_for(old state, tx, panel, new) is some(key)
+      and state.saved_mark(key)?.score == new.score
+      and result.mark.score == new.score
+      and state.marks.differs_only_at(old state.marks, key)
+  }
+
+  claim if fails or not result.is_new { identical(state, old state) }
+
+  viewer = access.writer(state, tx, panel)
+  viewer.must_be(:assessor)
+  position = viewer.panel.stations.find_where(station => station.name == new.station)
+    else fail error.new(422, "the panel has no such station", code: "unknown_station")
+  if not state.candidates.has((panel, new.candidate)) {
+    fail error.new(422, "the panel has no such candidate", code: "unknown_candidate")
+  }
+
+  if new.score > viewer.panel.stations[position].max_mark {
+    fail error.new(422, "the score is above the station's max_mark", code: "score_too_high")
+  }
+
+  marked_at = new.marked_at else tx.now
+  if not (Moment.epoch() <= marked_at <= tx.now + clock_allowance) {
+    fail error.new(422, "marked_at is in the future, or before 1970", code: "bad_time")
+  }
+
+  key = (Text(panel), tx.user_id, position, new.candidate)
+  if state.marks.get(key) is some(stored) {
+    // The same score again is a retry, and changes nothing.
+    if viewer.read_mark(stored) is some(first) and first.score == new.score {
+      return Given { mark: view(new.candidate, new.station, first), is_new: false }
+    }
+
+    fail error.conflict("you've already given this mark, and it's final", code: "mark_is_final")
+  }
+
+  mark = Mark { assessor: tx.user_id, score: new.score, marked_at }
+  state.marks.insert(key, Private(panel, mark))
+  Given { mark: view(new.candidate, new.station, mark), is_new: true }
+}
+
+// Where this mark belongs, or none if its sender can't give it.
+spec fn key_for(state: State, tx: Tx, panel_id: Str, new: NewMark) -> MarkKey? {
+  stations = (try state.panels.row(panel_id)).stations
+  position = try stations.find_where(station => station.name == new.station)
+  is_valid = state.is_assessor(panel_id, tx.user_id)
+    and not state.is_chair(panel_id, tx.user_id)
+    and state.candidates.row((panel_id, new.candidate)) is not none
+    and new.score <= stations[position].max_mark
+    and Moment.epoch() <= (new.marked_at else tx.now) <= tx.now + 5m
+  if is_valid { (panel_id, tx.user_id, position, new.candidate) } else { none }
+}
+
+fn list_own(caller: SignedIn<Text>, request: Request, panel: Str) -> MarkList {
+  database.read(request, state => own_marks(state, caller, panel))
+}
+
+fn own_marks(state: State, caller: SignedIn<Text>, panel: Str) -> MarkList {
+  viewer = access.viewer(state, caller, panel)
+  viewer.must_be(:assessor)
+  rows = state.marks.all().under((panel, caller.id)).to_list()
+  marks = rows.map((((_, _, position, candidate), stored)) => {
+    mark = viewer.read_mark(stored) else panic("a mark's key names its panel and its assessor")
+    view(candidate, viewer.panel.stations[position].name, mark)
   })
+
+  MarkList { marks }
 }

@@ -66,6 +66,11 @@ pub fn State.is_assessor(self, panel_id: Str, member_id: Str) -> Bool {
   @seats.get((panel_id, member_id)) is some(seat) and seat.is_active
 }
 
+// Only claims can call this. Code has to read a mark through access.stet.
+pub spec fn State.saved_mark(self, key: MarkKey) -> Mark? {
+  (try @marks.row(key)).read(private_rows.read_as(key.0))
+}
+
 // In rising order.
 pub fn State.candidate_numbers(self, panel_id: Str) -> List<Int> {
   claim every number: Int {
