@@ -1,4 +1,6 @@
 // The routes by which assessors post their marks and read them back.
+part privacy
+
 import error
 import json { Json }
 import server/http { Request, Response, SignedIn }
@@ -101,6 +103,26 @@ fn list_own(caller: SignedIn<Text>, request: Request, panel: Str) -> MarkList {
 }
 
 fn own_marks(state: State, caller: SignedIn<Text>, panel: Str) -> MarkList {
+  claim succeeds
+    == (access.sits_on(state, caller.id, panel) and not state.is_chair(panel, caller.id))
+
+  // It lists the caller's marks, and nobody else's.
+  claim if succeeds {
+    every shown in result.marks {
+      any position: Int {
+        shows(shown, state, (panel, caller.id, position, shown.candidate))
+      }
+    }
+  }
+
+  claim every position: Int {
+    every candidate: Int {
+      if succeeds and state.marks.row((panel, caller.id, position, candidate)) is not none {
+        any shown in result.marks { shows(shown, state, (panel, caller.id, position, candidate)) }
+      }
+    }
+  }
+
   viewer = access.viewer(state, caller, panel)
   viewer.must_be(:assessor)
   rows = state.marks.all().under((panel, caller.id)).to_list()
@@ -109,5 +131,19 @@ fn own_marks(state: State, caller: SignedIn<Text>, panel: Str) -> MarkList {
     view(candidate, viewer.panel.stations[position].name, mark)
   })
 
+  prove every i in 0..rows.size {
+    shows(marks[i], state, rows[i].0)
+      and rows[i].0 == (panel, caller.id, rows[i].0.2, marks[i].candidate)
+  }
+
   MarkList { marks }
+}
+
+spec fn shows(shown: MarkView, state: State, key: MarkKey) -> Bool {
+  (panel_id, _, position, candidate) = key
+  state.saved_mark(key) is some(saved)
+    and shown.score == saved.score
+    and shown.marked_at == saved.marked_at
+    and shown.candidate == candidate
+    and state.panels.row(panel_id)?.stations.get(position)?.name == shown.station
 }
