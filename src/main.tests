@@ -33,9 +33,9 @@ fn post_panel(chair: TestClient, stations: Str = usual_stations, cutoff: Str = "
 // A panel with the usual stations, its chair, two assessors and the candidates 1 to 4.
 data Intake { path: Text, chair: TestClient, ann: TestClient, bo: TestClient }
 
-fn set_up_intake(chair_name: Str = "chief") -> Intake {
+fn set_up_intake(chair_name: Str = "chief", stations: Str = usual_stations) -> Intake {
   chair = sign_up(chair_name)
-  path = "/panels/{post_panel(chair).text_at("id")}"
+  path = "/panels/{post_panel(chair, stations).text_at("id")}"
   intake = Intake { path, chair, ann: sign_up("{chair_name}_ann"), bo: sign_up("{chair_name}_bo") }
   for assessor in [intake.ann, intake.bo] { expect intake.seat(assessor.name).status() == 200 }
   expect chair.post("{path}/candidates", `{"numbers":[1,2,3,4]}`).status() == 204
@@ -181,6 +181,34 @@ test "of two different scores that are sent at once, only one is kept" with scen
     expect statuses.has(409)
     winner = statuses.find(201) else panic("neither was kept")
     expect intake.ann.get("{intake.path}/marks").json_at("marks.0.score") == "{winner}.00"
+  })
+}
+
+test "marks that race with a removal and a report count exactly if they were accepted"
+    with scenarios {
+  with_server(() => {
+    intake = set_up_intake()
+    bo_seat = "{intake.path}/assessors/{intake.seat(intake.bo.name).text_at("id")}"
+    result_path = "{intake.path}/results/1"
+    replies = simulate(only: [], () => tasks.map_index(4, i => match i {
+      0 => intake.post_mark(intake.ann, 1, "ladder", "8")
+      1 => intake.post_mark(intake.bo, 1, "ladder", "1")
+      2 => intake.chair.delete(bo_seat)
+      else => intake.chair.get(result_path)
+    }))
+
+    expect replies[0].status() == 201 and replies[2].status() == 204
+    has_both = replies[1].status() == 201
+    expect has_both or replies[1].status() == 404
+
+    // The report that raced is of one moment, so its outcome goes with the score that it shows.
+    score = replies[3].json_at("stations.1.raw_score")
+    expect score is "null" | "8.00" or (has_both and score is "1.00" | "4.50")
+    expect (replies[3].text_at("summary.raw_outcome") == "failed_mandatory")
+      == (score is "1.00" | "4.50")
+
+    settled = intake.chair.get(result_path).json_at("stations.1.raw_score")
+    expect settled == if has_both { "4.50" } else { "8.00" }
   })
 }
 
@@ -516,7 +544,12 @@ test "every reply agrees with the marks that were posted" (seed: u64) with scena
 
 // A customer is one panel and its people. The next two tests find each route by themselves.
 fn set_up_customer(name: Str) -> Customer {
-  intake = set_up_intake(name)
+  // A leak is known by the customer's name, so the reports and /assignments have to show it.
+  intake = set_up_intake(name, usual_stations.replace("interview", "{name}'s interview"))
+  deputy = sign_up("{name}_deputy")
+  their_path = "/panels/{post_panel(deputy).text_at("id")}"
+  expect Intake { ..intake, path: their_path, chair: deputy }.seat(name).status() == 200
+
   intake.mark(intake.ann, 1, "ladder", "4")
   intake.mark(intake.bo, 1, "ladder", "7")
   _ = intake.chair.get("{intake.path}/drift?time_zone=Europe/London")
