@@ -68,24 +68,18 @@ pub fn linked_groups(sheet: Sheet) -> List<List<Size>> {
   links = links_in(sheet)
   var groups = List<List<Size>>(), is_placed = List.filled(links.size, false)
   for first in 0..links.size {
-    invariant is_placed.size == links.size
-    invariant every found in groups { is_one_chain(sheet, found) }
-    invariant are_apart(groups)
     invariant every a in 0..links.size { is_placed[a] == groups.any(found => found.has(a)) }
-    invariant every a in 0..first { is_placed[a] }
 
     if is_placed[first] { continue }
     group = group_of(first, links)
     prove is_chained(sheet, group)
     prove is_closed(sheet, group)
-    prove is_one_chain(sheet, group)
     prove every found in groups { group.all(a => not found.has(a)) } by {
       stays_on_one_side(sheet, group, found)
     }
 
     spec was_placed = is_placed
     for at, assessor in group {
-      invariant is_placed.size == links.size
       invariant every a in 0..links.size { is_placed[a] == (was_placed[a] or group[..at].has(a)) }
 
       is_placed[assessor] = true
@@ -101,8 +95,6 @@ pub fn linked_groups(sheet: Sheet) -> List<List<Size>> {
 pub proof fn stays_on_one_side(sheet: Sheet, chain: [Size], side: [Size]) {
   require is_chained(sheet, chain), is_closed(sheet, side)
   claim every i in 0..chain.size { side.has(chain[i]) == side.has(chain[0]) }
-
-  prove every i in 0..chain.size { side.has(chain[i]) == side.has(chain[0]) }
 }
 
 // An assessor is in a group alone exactly when they share nobody.
@@ -112,7 +104,6 @@ pub proof fn alone_means_unshared(sheet: Sheet, group: [Size]) {
 
   if group.size > 1 {
     prove share_a_candidate(sheet, group[0], group[1])
-    prove not shares_nobody(sheet, group[0])
     prove every i in 1..group.size { not shares_nobody(sheet, group[i]) }
   }
 }

@@ -67,16 +67,14 @@ proof fn same_group(
   claim is_within(ours, insiders) and is_within(ours, theirs) and is_within(theirs, ours)
   claim (ours.size == 1) == (theirs.size == 1)
 
+  // Neither chain can leave the insiders.
   groups.stays_on_one_side(one, ours, insiders)
   groups.stays_on_one_side(other, theirs, insiders)
-  prove is_within(ours, insiders) and is_within(theirs, insiders)
-  prove groups.is_closed(one, theirs)
-  prove groups.is_closed(other, ours)
+
+  // The sheets agree there, so each group is closed in both, and holds the other.
+  prove groups.is_closed(one, theirs) and groups.is_closed(other, ours)
   groups.stays_on_one_side(one, ours, theirs)
   groups.stays_on_one_side(other, theirs, ours)
-  prove is_within(ours, theirs) and is_within(theirs, ours)
-  if ours.size > 1 { prove theirs.has(ours[0]) and theirs.has(ours[1]) }
-  if theirs.size > 1 { prove ours.has(theirs[0]) and ours.has(theirs[1]) }
 }
 
 // So the fit is given the same sittings.
@@ -96,10 +94,6 @@ proof fn same_sittings(
   last = one.size - 1
   same_sittings(one[..last], other[..last], stations, insiders, ours, theirs)
   same_filtered(sittings_of(one[last], stations), sittings_of(other[last], stations), ours, theirs)
-  prove all_sittings(one, stations)
-    == all_sittings(one[..last], stations) + sittings_of(one[last], stations)
-  prove all_sittings(other, stations)
-    == all_sittings(other[..last], stations) + sittings_of(other[last], stations)
 }
 
 proof fn same_filtered(one: [Sitting], other: [Sitting], ours: [Size], theirs: [Size]) {

@@ -31,8 +31,6 @@ pub fn Sheet.sittings(self) -> List<Sitting> {
 
   var found = List<Sitting>()
   for at, candidate in @candidates {
-    invariant found == all_sittings(@candidates[..at], @stations)
-
     for position, marks in candidate.marks {
       invariant position <= @stations.size
       invariant found

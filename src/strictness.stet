@@ -114,9 +114,8 @@ fn split_by_group(sheet: Sheet, linked: [List<Size>]) -> List<List<Sitting>> {
 
   sittings = sheet.sittings()
   var found = List.filled(linked.size, List<Sitting>())
-  for at, sitting in sittings {
+  for sitting in sittings {
     invariant found.size == linked.size
-    invariant every i in 0..linked.size { found[i] == own(linked[i], sittings[..at]) }
 
     first = sitting.marks.first() else continue
     group = group_of[first.assessor] else panic("every assessor is in a group")
