@@ -102,6 +102,9 @@ test "an assessor gives at most 2,000 marks on a panel" {
   before.panels.put("p", panel_of("chief"))
   before.seats.put(("p", "ann"), active_seat)
   for number in 1..=count { before.candidates.put(("p", number), Candidate {}) }
+
+  // Bo's mark mustn't count, or Ann could learn of it by when she's refused.
+  before.marks.put(("p", "bo", 0, 1), mark_by("bo", 5))
   var after = copy before
   for number in 1..=count { after.marks.put(("p", "ann", 0, number), mark_by("ann", 5)) }
   saved_state.run_rules(before, after, edit tx)
