@@ -35,11 +35,13 @@
   minutes ahead.
 - One mark completes a station. Reports use the marks so far, so a second assessor's mark can still
   change any outcome, including a failure.
-- A total is rounded once, half up, to two places, and that's what is compared with the cutoff.
-  Equaling the cutoff or a pass mark is enough. A station's score isn't rounded for its pass mark.
+- A total is rounded once, half up, to two places, and that's what is compared with the cutoff. The
+  scores that it adds are kept to eight places, rounded up. Equaling the cutoff or a pass mark is
+  enough. A station's score isn't rounded for its pass mark.
 - An adjustment can't fail someone at a mandatory station either.
 - An assessor has one strictness for all stations and hours. One shared candidate is enough to
   estimate it, and drift is reported but not corrected for.
+- If two candidates tie for a station's `widest_gap`, the lower number is shown.
 - Drift pools a panel's days by time of day. `change_per_hour` is null until there are three marks
   that span an hour.
 - Quotas, which get 409: 200 panels for a chair, and on each panel 200 assessors (removed ones

@@ -82,28 +82,52 @@ Here P stands for `/panels/ID`. An error is `{"error": CODE, "message": TEXT}`.
 
 ## What's proved, and what's tested
 
-Proved:
+Proved, about adjusting:
+- Two assessors are in one group exactly when a chain of shared candidates joins them.
+- If some assessors share no candidate with the rest, no marks that the rest give or leave out can
+  change their strictness (src/isolation.stet).
+- An assessor who shares nobody isn't adjusted. A candidate who only drew such assessors has the
+  same raw and adjusted total.
+
+Proved, about the rows of `P/results` and `P/results/NUMBER` (src/result_rules.stet):
+- They're worked out from exactly the saved marks. None is dropped, counted twice, or put under the
+  wrong assessor, station or candidate, and no entered candidate is left out.
 - A candidate has a total, raw or adjusted, exactly when every station has a mark. Without one
   they're on neither side of the cutoff.
+- A total is the sum of the stations' mean marks, rounded as NOTES.md says. An adjusted score adds
+  each marker's own strictness, and stays within its station's scale.
 - A candidate fails, raw and adjusted alike, exactly when their mean raw mark at a mandatory station
   is below its pass mark. Anyone else who has a total is placed by comparing it with the cutoff.
-- An adjusted score stays within its station's scale.
+- `missing_stations`, `failed_stations` and `unchecked_stations` name exactly those stations.
 - `depends_on_adjustment` lists exactly the candidates whose two outcomes differ.
-- Assessors are put in one group only if a chain of shared candidates joins them.
+- One candidate's breakdown shows each of their marks, under its assessor's name.
+
+Proved, about marks and access:
 - No route changes or removes a mark, or changes a panel's stations. A mark comes from a seated
   assessor, in their own name, for an entered candidate and within the scale. Only the chair changes
   a panel's cutoff, assessors or candidates.
-- A request can read a saved score only for its assessor or the panel's chair. That trusts sign-in
-  and the store.
+- A new mark that fits the panel is accepted, unless it's over the quota, and is saved with the
+  score, station, candidate and time that were posted.
+- The access check admits a panel's chair and its seated assessors, each in their own role, and
+  nobody else. The marks are gathered for a report exactly when the chair asks.
+- A request can read a saved score only for its assessor or the panel's chair.
+- An assessor's list has all of their own marks and no others. The reply to a posted mark, even a
+  refusal, doesn't depend on anyone else's marks (src/privacy.stet).
+
+Where the proofs stop:
+- They trust sign-in and the store, and say nothing of a request that panics or runs out of time.
+- Except for the rules on what's saved and on who can read a score, they're about the functions that
+  the routes call. That each route calls the right one and sends its answer as JSON is only tested.
+- They say which marks a strictness comes from, and not what it is. Giving everyone 0 would pass.
+- The quotas are checked as each change is saved, and aren't proved. So it's only tested that a
+  mark's quota counts no other assessor's marks.
 
 Only tested:
-- Gathering the saved marks for a report, the arithmetic of totals, strictness, agreement and drift,
-  and copying outcomes into the reply.
-- That everyone on a chain is in its group, and that one group's marks never affect another's
-  strictness. These are tried on generated panels.
-- That an assessor can't even tell that someone else has given a mark.
+- That strictness is the least-squares fit, and everything in the strictness, agreement and drift
+  reports. These are checked against a plain model (src/model.tests) on generated panels. The same
+  model checks each report from a simulated server, after random marks, removals and crashes.
+- That an assessor can't tell from any other route, or from the order of their own list, that
+  someone else has given a mark. How long a reply takes isn't tested.
 - That an acknowledged mark survives crashes, disk faults, retries and races.
 - The largest panel, of 400,000 marks, on the built server. Measured by hand, each report on one took
-  under half a second, and the server used about 300 MB.
-
-The quotas in NOTES.md are checked on every change.
+  under half a second, and the server used at most about 300 MB.
