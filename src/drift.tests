@@ -81,3 +81,18 @@ test "an assessor who is always as strict isn't accused of drift" (visits: List<
     expect found.change_per_hour is none or found.change_per_hour == 0
   }
 }
+
+test "a session that runs past midnight keeps its order" {
+  found = drift_of([(23, [(0, 7), (1, 7)]), (24, [(0, 6), (1, 7)]), (25, [(0, 5), (1, 7)])])
+  expect found.assessor_strictness[0].change_per_hour == 10
+  expect found.assessor_strictness[0].hours.map(row => row.hour) == [23, 0, 1]
+}
+
+test "three marks in the minutes around midnight don't span an hour" {
+  var sheet = blank_sheet(1, 3)
+  for i in 0..3 {
+    give(edit sheet, i, 1, [(0, 5)], Moment.epoch() + 24h + 1m * (i - 1))
+  }
+
+  expect report(sheet, Zone.new_utc()).station_marks[1].change_per_hour is none
+}
