@@ -1,3 +1,4 @@
+import random
 import ./model
 import ./samples { Drawn, blank_sheet, drawn_sheet, give }
 
@@ -95,4 +96,28 @@ test "three marks in the minutes around midnight don't span an hour" {
   }
 
   expect report(sheet, Zone.new_utc()).station_marks[1].change_per_hour is none
+}
+
+// The same random marks for each `hour`, on three working days that last under twelve hours.
+fn drift_if_days_start_at(hour: Int, seed: u64) -> List<Trend> {
+  var sheet = blank_sheet(3, 4), rng = random.new(seed)
+  for candidate in 0..4 {
+    for assessor in 0..3 {
+      if rng.below(3) == 0 { continue }
+      marked_at = Moment.epoch() + 24h * rng.below(3) + 1h * hour + 1m * rng.below(12 * 60)
+      give(edit sheet, candidate, 1, [(assessor, scoring.Score(rng.below(11)))], marked_at)
+    }
+  }
+
+  found = report(sheet, Zone.new_utc())
+  found.assessor_strictness + found.station_marks
+}
+
+test "the hour at which work starts changes nothing but the hours' names" (seed: u64) {
+  from_midnight = drift_if_days_start_at(0, seed)
+  for start in 1..24 {
+    expect drift_if_days_start_at(start, seed) == from_midnight.map(was => {
+      Trend { ..was, hours: was.hours.map(row => Hour { ..row, hour: (row.hour + start) % 24 }) }
+    })
+  }
 }
