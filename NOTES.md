@@ -42,8 +42,10 @@
 - An assessor has one strictness for all stations and hours. One shared candidate is enough to
   estimate it, and drift is reported but not corrected for.
 - If two candidates tie for a station's `widest_gap`, the lower number is shown.
-- Drift pools a panel's days by time of day. `change_per_hour` is null until there are three marks
-  that span an hour.
+- Drift pools a panel's days by time of day. The working day starts after the longest stretch of
+  the clock in which the panel has no mark (the earliest start, in a tie), so it may run past
+  midnight, and `hours` is in that order. `change_per_hour` is null until there are three marks that
+  span an hour.
 - Quotas, which get 409: 200 panels for a chair, and on each panel 200 assessors (removed ones
   count), 5,000 candidates, and 2,000 marks from each assessor. A panel has at most 30 stations, and
   its name and theirs at most 80 characters.

@@ -6,7 +6,7 @@
 import json { Json }
 import zone { Zone }
 import ./scoring { Percent }
-import ./sheet { Sheet }
+import ./sheet { Mark, Sheet }
 import ./strictness
 
 // `mean` is over the marks that were given in the hour which starts at `hour` o'clock.
@@ -19,12 +19,37 @@ pub Trend is Json { writes_null = true }
 // A rise means that an assessor grew stricter, or that a station's adjusted marks went up.
 pub data Drift is Json { assessor_strictness: List<Trend>, station_marks: List<Trend> }
 
-data Sample { ms_since_midnight: Int, percent: F64 }
+// `time` is in milliseconds since the midnight before the working day began, so it goes on rising
+// past the next midnight.
+data Sample { time: Int, percent: F64 }
 
 const ms_per_hour = 3_600_000
+const ms_per_day = 24 * ms_per_hour
+
+fn time_of_day(mark: Mark, local: Zone) -> Int {
+  local.to_local(mark.marked_at).time.ms_since_midnight()
+}
+
+// The working day begins with the mark that ends the longest stretch of the clock without one.
+fn start_of_day(sheet: Sheet, local: Zone) -> Int {
+  var times = List<Int>()
+  for sitting in sheet.sittings() {
+    for mark in sitting.marks { times.push(time_of_day(mark, local)) }
+  }
+
+  times.sort()
+  var previous = (times.last() else return 0) - ms_per_day, start = 0, longest = 0
+  for time in times {
+    if time - previous > longest { (start, longest) = (time, time - previous) }
+    previous = time
+  }
+
+  start
+}
 
 pub fn report(sheet: Sheet, local: Zone) -> Drift {
   by_assessor = strictness.estimate(sheet).strictness
+  start = start_of_day(sheet, local)
   var of_assessors = List.filled(sheet.assessor_names.size, List<Sample>())
   var of_stations = List.filled(sheet.stations.size, List<Sample>())
   for candidate in sheet.candidates {
@@ -33,14 +58,14 @@ pub fn report(sheet: Sheet, local: Zone) -> Drift {
       adjusted = marks.map(mark => strictness.adjusted_percent(station, mark, by_assessor))
       sum = adjusted.sum()
       for i, mark in marks {
-        ms_since_midnight = local.to_local(mark.marked_at).time.ms_since_midnight()
-        of_stations[position].push(Sample { ms_since_midnight, percent: adjusted[i] })
+        time = start + (time_of_day(mark, local) - start).floor_mod(ms_per_day)
+        of_stations[position].push(Sample { time, percent: adjusted[i] })
         if marks.size == 1 { continue }
 
         // The colleagues' marks are adjusted, so that a change of partner doesn't look like drift.
         colleagues = (sum - adjusted[i]) / F64(marks.size - 1)
         percent = colleagues - station.percent(mark.score)
-        of_assessors[mark.assessor].push(Sample { ms_since_midnight, percent })
+        of_assessors[mark.assessor].push(Sample { time, percent })
       }
     }
   }
@@ -48,22 +73,22 @@ pub fn report(sheet: Sheet, local: Zone) -> Drift {
   Drift {
     assessor_strictness: List.filled_by(
       of_assessors.size,
-      i => trend(sheet.assessor_names[i], of_assessors[i]),
+      i => trend(sheet.assessor_names[i], of_assessors[i], start),
     ),
     station_marks: List.filled_by(
       of_stations.size,
-      i => trend(sheet.stations[i].name, of_stations[i]),
+      i => trend(sheet.stations[i].name, of_stations[i], start),
     ),
   }
 }
 
-fn trend(name: Str, samples: [Sample]) -> Trend {
+fn trend(name: Str, samples: [Sample], start: Int) -> Trend {
   var by_hour = List.filled(24, List<F64>()), hours = List<Hour>()
-  for sample in samples {
-    by_hour[sample.ms_since_midnight / ms_per_hour].push(sample.percent)
-  }
+  for sample in samples { by_hour[sample.time / ms_per_hour % 24].push(sample.percent) }
 
-  for hour, values in by_hour {
+  for later in 0..24 {
+    hour = (start / ms_per_hour + later) % 24
+    values = by_hour[hour]
     mean = scoring.mean_percent(values) else continue
     hours.push(Hour { hour, marks: values.size, mean })
   }
@@ -74,13 +99,13 @@ fn trend(name: Str, samples: [Sample]) -> Trend {
 // Returns none unless there are three marks that span an hour. Marks that were posted in one batch
 // would otherwise give a huge slope.
 fn change_per_hour(samples: [Sample]) -> Percent? {
-  times = samples.map(sample => sample.ms_since_midnight)
+  times = samples.map(sample => sample.time)
   if samples.size < 3 or (try times.max()) - (try times.min()) < ms_per_hour { return none }
 
   mean_time = F64(times.sum()) / F64(samples.size)
   var covariance = 0.0, variance = 0.0
   for sample in samples {
-    hours = (F64(sample.ms_since_midnight) - mean_time) / F64(ms_per_hour)
+    hours = (F64(sample.time) - mean_time) / F64(ms_per_hour)
     covariance += hours * sample.percent
     variance += hours * hours
   }

@@ -233,9 +233,10 @@ pub fn Model.expect_agreement(self, found: Agreement, by_name: ByName) {
 
 // `offset` is how far the local time is ahead of UTC.
 pub fn Model.expect_drift(self, found: Drift, by_name: ByName, offset: Duration) {
+  start = start_of_day(@marks.map(mark => time_of_day(mark, offset)))
   expect found.assessor_strictness.map(trend => trend.name) == @assessors.sorted()
   for trend in found.assessor_strictness {
-    expect_trend(trend, @shared_marks_by(trend.name), offset, mark => {
+    expect_trend(trend, @shared_marks_by(trend.name), offset, start, mark => {
       colleagues = @beside(mark).filter(other => other.assessor != mark.assessor)
       mean(colleagues.map(other => @adjusted(other, by_name))) - @percent(mark)
     })
@@ -244,23 +245,44 @@ pub fn Model.expect_drift(self, found: Drift, by_name: ByName, offset: Duration)
   expect found.station_marks.map(trend => trend.name) == @stations.map(station => station.name)
   for position, trend in found.station_marks {
     marks = @marks.filter(mark => mark.station == position)
-    expect_trend(trend, marks, offset, mark => @adjusted(mark, by_name))
+    expect_trend(trend, marks, offset, start, mark => @adjusted(mark, by_name))
   }
 }
 
-fn hours_since_midnight(mark: Posted, offset: Duration) -> F64 {
-  F64((mark.marked_at + offset).ms().floor_mod(86_400_000)) / 3_600_000.0
+const day_ms = 86_400_000
+
+fn time_of_day(mark: Posted, offset: Duration) -> Int {
+  (mark.marked_at + offset).ms().floor_mod(day_ms)
 }
 
-fn expect_trend(found: Trend, marks: [Posted], offset: Duration, value_of: fn(Posted) -> F64) {
-  points = marks.map(mark => (hours_since_midnight(mark, offset), value_of(mark)))
+// The start that makes the working day shortest, or the earliest of several.
+fn start_of_day(times: [Int]) -> Int {
+  times.min_by(start => {
+    (times.map(time => (time - start).floor_mod(day_ms)).max() else 0, start)
+  }) else 0
+}
+
+fn expect_trend(
+  found: Trend,
+  marks: [Posted],
+  offset: Duration,
+  start: Int,
+  value_of: fn(Posted) -> F64,
+) {
+  points = marks.map(mark => {
+    time = time_of_day(mark, offset)
+    (F64(if time < start { time + day_ms } else { time }) / 3_600_000.0, value_of(mark))
+  })
+
   var hours = List<Int>()
-  for hour in 0..24 {
-    values = points.filter(((time, _)) => time.floor() == F64(hour)).map(((_, value)) => value)
+  first_hour = start / 3_600_000
+  for hour in first_hour..first_hour + 24 {
+    in_hour = marks.filter(mark => time_of_day(mark, offset) / 3_600_000 == hour % 24)
+    values = in_hour.map(mark => value_of(mark))
     if values.is_empty() { continue }
     row = found.hours[hours.size]
     expect row.marks == values.size and is_close(row.mean, mean(values))
-    hours.push(hour)
+    hours.push(hour % 24)
   }
 
   expect found.hours.map(row => row.hour) == hours
