@@ -37,6 +37,6 @@ test "a station that nobody shared isn't shown as perfect agreement" {
 
 test "agreement is what the plain model finds" (drawn: List<Drawn>) {
   sheet = drawn_sheet(drawn)
-  by_name = model.name_each(sheet, strictness.estimate(sheet).strictness)
-  model.of_sheet(sheet).expect_agreement(report(sheet), by_name)
+  plain = model.of_sheet(sheet)
+  plain.expect_agreement(report(sheet), plain.best_fit())
 }

@@ -61,8 +61,8 @@ test "three marks that span exactly an hour are enough for a slope" {
 
 test "drift is what the plain model finds" (drawn: List<Drawn>) {
   sheet = drawn_sheet(drawn)
-  by_name = model.name_each(sheet, strictness.estimate(sheet).strictness)
-  model.of_sheet(sheet).expect_drift(report(sheet, Zone.new_utc()), by_name, 0s)
+  plain = model.of_sheet(sheet)
+  plain.expect_drift(report(sheet, Zone.new_utc()), plain.best_fit(), 0s)
 }
 
 // A candidate's ability in points, which assessors mark them, and when.

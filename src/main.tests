@@ -468,14 +468,14 @@ data ShownAssessor is Json { name: Text, marks: Int, shared_marks: Int, strictne
 data ShownGroup is Json { assessors: List<ShownAssessor> }
 data ShownGroups is Json { groups: List<ShownGroup> }
 
-// Returns the strictnesses that the chair is shown, once they're known to be the best fit.
-fn Tracked.check_strictness(self) -> ByName {
-  var by_name = ByName(), listed = List<Text>()
+fn Tracked.check_strictness(self, exact: ByName) {
+  var by_name = Map<Text, Strictness>(), listed = List<Text>()
   for group in json.decode<ShownGroups>(@report("strictness")).groups {
     for row in group.assessors {
       expect Set.of(group.assessors.map(other => other.name)) == @model.chain_of(row.name)
       expect row.marks == @model.marks_by(row.name).size
       expect row.shared_marks == @model.shared_marks_by(row.name).size
+      expect row.strictness == exact.get(row.name).map(value => model.shown(value))
       if row.strictness is some(known) { by_name[row.name] = known }
       listed.push(row.name)
     }
@@ -483,13 +483,13 @@ fn Tracked.check_strictness(self) -> ByName {
 
   expect listed.sorted() == @model.assessors.sorted()
   @model.expect_best_fit(by_name)
-  by_name
 }
 
 fn Tracked.report(self, name: Str) -> Text { @intake.chair.get("{@intake.path}/{name}").body }
 
 fn Tracked.check_reports(self) {
-  by_name = @check_strictness()
+  by_name = @model.best_fit()
+  @check_strictness(by_name)
   expect json.decode<Results>(@report("results")) == @model.results(by_name)
   for number in @model.candidates {
     expect json.decode<Breakdown>(@report("results/{number}")) == @model.breakdown(number, by_name)

@@ -2,6 +2,7 @@
 // keeps one flat list of marks, and shares only types with the code that it checks.
 import ./agreement { Agreement, Gap }
 import ./drift { Drift, Trend }
+import ./fraction { Fraction }
 import ./results { Breakdown, CandidateResult, MarkDetail, Results, StationDetail }
 import ./scoring { Percent, Points, Score, Station }
 import ./sheet { Mark, Sheet }
@@ -54,12 +55,55 @@ pub fn Model.chain_of(self, assessor: Str) -> Set<Text> {
   reached
 }
 
-// An assessor who has no entry isn't adjusted.
-pub type ByName = Map<Text, Strictness>
+// Strictnesses, in percent. An assessor who has no entry isn't adjusted.
+pub type ByName = Map<Text, Fraction>
+
+fn Model.exact_percent(self, mark: Posted) -> Fraction {
+  Fraction(100 * mark.score.units, @stations[mark.station].max_mark.units)
+}
+
+// The least-squares fit, with no rounding. There's an equation for each assessor who shares anyone.
+// The first of a chain keeps its mean mark still, and the others each mark neither high nor low.
+pub fn Model.best_fit(self) -> ByName {
+  names = @assessors.filter(name => not @shared_marks_by(name).is_empty())
+  found = fraction.solve(names.map(name => {
+    chain = @chain_of(name)
+    if names.first_where(other => chain.has(other)) != name { return @level_equation(name, names) }
+    names.map(other => Fraction(if chain.has(other) { @marks_by(other).size } else { 0 }))
+      + [Fraction(0)]
+  }))
+
+  Map.of_pairs(List.filled_by(names.size, i => (names[i], found[i])))
+}
+
+// Says that this assessor's adjusted marks add up to the same as the means that they're part of.
+fn Model.level_equation(self, assessor: Str, names: [Text]) -> List<Fraction> {
+  var row = List.filled(names.size + 1, Fraction(0))
+  for mark in @shared_marks_by(assessor) {
+    beside = @beside(mark)
+    share = Fraction(1, beside.size)
+    for other in beside {
+      for i, name in names {
+        if name == assessor { row[i] = row[i].plus(share) }
+        if name == other.assessor { row[i] = row[i].minus(share) }
+      }
+
+      gap = @exact_percent(other).minus(@exact_percent(mark))
+      row[names.size] = row[names.size].plus(gap.times(share))
+    }
+  }
+
+  row
+}
+
+pub fn shown(exact: Fraction) -> Strictness {
+  Strictness.units(exact.times(Fraction(10_000)).to_int(:half_even))
+}
 
 // Expects the least-squares fit, which is the only one under which nobody marks high or low and no
 // chain's mean mark moves. Rounding to four places can put each mark out by 0.0001 at most.
-pub fn Model.expect_best_fit(self, found: ByName) {
+pub fn Model.expect_best_fit(self, reported: Map<Text, Strictness>) {
+  found = Map.of_pairs(reported.map((name, value) => (name, Fraction(value.units, 10_000))))
   for assessor in @assessors {
     shared = @shared_marks_by(assessor)
     expect found.has(assessor) == not shared.is_empty()
@@ -73,33 +117,34 @@ pub fn Model.expect_best_fit(self, found: ByName) {
 
     chain = @chain_of(assessor)
     in_chain = @marks.filter(mark => chain.has(mark.assessor))
-    expect mean(in_chain.map(mark => F64(added_to(mark, found)))).abs() <= 0.0001
+    expect mean(in_chain.map(mark => added_to(mark, found).to_float())).abs() <= 0.0001
   }
 }
 
-fn added_to(mark: Posted, by_name: ByName) -> Strictness { by_name.get(mark.assessor) else 0 }
+fn added_to(mark: Posted, by_name: ByName) -> Fraction {
+  by_name.get(mark.assessor) else Fraction(0)
+}
 
 fn Model.adjusted(self, mark: Posted, by_name: ByName) -> F64 {
-  @percent(mark) + F64(added_to(mark, by_name))
+  @percent(mark) + added_to(mark, by_name).to_float()
 }
 
 // ## Results
 
-// Scores are counted in parts so small that the mean of up to six adjusted marks is exact.
-const parts_per_hundredth = 60 * 1_000_000
+// A score is worked out exactly, and is then rounded up to eight places.
+const parts_per_hundredth = 1_000_000
 
 fn Model.score_in_parts(self, candidate: Int, station: Size, by_name: ByName) -> Int? {
   marks = @marks_at(candidate, station)
   if marks.is_empty() { return none }
 
   top = @stations[station].max_mark.units * parts_per_hundredth
-  one_percent = top / 100
-  sum = marks.sum(mark => {
-    mark.score.units * parts_per_hundredth + one_percent / 10_000 * added_to(mark, by_name).units
-  })
+  var percents = Fraction(0)
+  for mark in marks {
+    percents = percents.plus(@exact_percent(mark)).plus(added_to(mark, by_name))
+  }
 
-  expect sum % marks.size == 0
-  min(max(sum / marks.size, 0), top)
+  min(max(percents.times(Fraction(top, 100 * marks.size)).to_int(:ceiling), 0), top)
 }
 
 fn to_points(parts: Int) -> Points {
@@ -170,7 +215,7 @@ pub fn Model.breakdown(self, candidate: Int, by_name: ByName) -> Breakdown {
     marks: @marks_at(candidate, position).map(mark => MarkDetail {
       assessor: mark.assessor,
       score: mark.score,
-      strictness: by_name.get(mark.assessor),
+      strictness: by_name.get(mark.assessor).map(exact => shown(exact)),
     }),
   })
 
@@ -333,10 +378,4 @@ pub fn of_sheet(sheet: Sheet) -> Model {
     candidates: sheet.candidates.map(candidate => candidate.number),
     marks,
   }
-}
-
-pub fn name_each(sheet: Sheet, by_assessor: [Strictness]) -> ByName {
-  var found = ByName()
-  for assessor, name in sheet.assessor_names { found[name] = by_assessor[assessor] }
-  found
 }

@@ -1,3 +1,6 @@
+import random
+import ./model
+import ./scoring { Score }
 import ./samples { give }
 
 // Its stations are all alike, and it has no marks yet.
@@ -29,4 +32,40 @@ test "strictnesses that cancel out still do over many large stations" {
   for station in 1..30 { give(edit sheet, 0, station, [(0, 500), (1, 500), (2, 500)]) }
   found = report(sheet)
   expect found.candidates[0].adjusted_total == 15_000 and found.depends_on_adjustment.is_empty()
+}
+
+// Each assessor gives each mark that they could, with a chance of `percent` in a hundred.
+fn mark_at_random(edit sheet: Sheet, edit rng: random.Rng, percent: Int) {
+  for candidate in 0..sheet.candidates.size {
+    for station in 0..sheet.stations.size {
+      for assessor in 0..sheet.assessor_names.size {
+        if rng.below(100) >= percent { continue }
+        score = Score.units(rng.below(sheet.stations[station].max_mark.units + 1))
+        give(edit sheet, candidate, station, [(assessor, score)])
+      }
+    }
+  }
+}
+
+const scales: List<scoring.MaxScore> = [1, 7.5, 30, 999.99, 1_000]
+
+test "totals are those of the exact fit, on every scale" (seed: u64) {
+  var rng = random.new(seed)
+  var sheet = blank_sheet([1, 3, 12][rng.below(3)], 1_000, 2 + rng.below(3), 3)
+  for edit station in sheet.stations {
+    if rng.below(2) == 0 { station.max_mark = scales[rng.below(scales.size)] }
+  }
+
+  mark_at_random(edit sheet, edit rng, 75)
+  plain = model.of_sheet(sheet)
+  expect report(sheet) == plain.results(plain.best_fit())
+}
+
+// An even number of assessors puts many totals on half a hundredth, where the least error shows.
+test "nobody is adjusted if everyone drew the same assessors" (seed: u64) {
+  var rng = random.new(seed)
+  scale = scales[rng.below(scales.size)]
+  var sheet = blank_sheet(1 + rng.below(30), scale, 2 + rng.below(11), 1 + rng.below(66))
+  mark_at_random(edit sheet, edit rng, 100)
+  for row in report(sheet).candidates { expect row.adjustment == 0 }
 }
