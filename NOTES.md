@@ -38,6 +38,8 @@
 - A total is rounded once, half up, to two places, and that's what is compared with the cutoff. The
   scores that it adds are kept to eight places, rounded up. Equaling the cutoff or a pass mark is
   enough. A station's score isn't rounded for its pass mark.
+- A strictness is shown to four places, but twelve are used, so an adjusted total that's worked out
+  by hand from a report may differ in its last place.
 - An adjustment can't fail someone at a mandatory station either.
 - An assessor has one strictness for all stations and hours. One shared candidate is enough to
   estimate it, and drift is reported but not corrected for.

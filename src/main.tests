@@ -11,7 +11,7 @@ import ./drift { Drift }
 import ./model { ByName, Model, Posted }
 import ./results { Breakdown, Results }
 import ./scoring { Points, Score, Station }
-import ./strictness { Strictness }
+import ./strictness { ShownStrictness }
 import ./samples
 
 fn with_server(scenario: fn()) { scenarios.run(main, scenario) }
@@ -464,12 +464,18 @@ fn Tracked.check_own_marks(self, assessor: TestClient) {
   expect json.decode<OwnMarks>(reply.body).marks == own.map(mark => @model.body_of(mark))
 }
 
-data ShownAssessor is Json { name: Text, marks: Int, shared_marks: Int, strictness: Strictness? }
+data ShownAssessor is Json {
+  name: Text,
+  marks: Int,
+  shared_marks: Int,
+  strictness: ShownStrictness?,
+}
+
 data ShownGroup is Json { assessors: List<ShownAssessor> }
 data ShownGroups is Json { groups: List<ShownGroup> }
 
 fn Tracked.check_strictness(self, exact: ByName) {
-  var by_name = Map<Text, Strictness>(), listed = List<Text>()
+  var by_name = Map<Text, ShownStrictness>(), listed = List<Text>()
   for group in json.decode<ShownGroups>(@report("strictness")).groups {
     for row in group.assessors {
       expect Set.of(group.assessors.map(other => other.name)) == @model.chain_of(row.name)

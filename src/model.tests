@@ -6,7 +6,7 @@ import ./fraction { Fraction }
 import ./results { Breakdown, CandidateResult, MarkDetail, Results, StationDetail }
 import ./scoring { Percent, Points, Score, Station }
 import ./sheet { Mark, Sheet }
-import ./strictness { Strictness }
+import ./strictness { ShownStrictness }
 import ./totals { Outcome }
 
 pub data Posted { assessor: Text, candidate: Int, station: Size, score: Score, marked_at: Moment }
@@ -96,13 +96,13 @@ fn Model.level_equation(self, assessor: Str, names: [Text]) -> List<Fraction> {
   row
 }
 
-pub fn shown(exact: Fraction) -> Strictness {
-  Strictness.units(exact.times(Fraction(10_000)).to_int(:half_even))
+pub fn shown(exact: Fraction) -> ShownStrictness {
+  ShownStrictness.units(exact.times(Fraction(10_000)).to_int(:half_even))
 }
 
 // Expects the least-squares fit, which is the only one under which nobody marks high or low and no
 // chain's mean mark moves. Rounding to four places can put each mark out by 0.0001 at most.
-pub fn Model.expect_best_fit(self, reported: Map<Text, Strictness>) {
+pub fn Model.expect_best_fit(self, reported: Map<Text, ShownStrictness>) {
   found = Map.of_pairs(reported.map((name, value) => (name, Fraction(value.units, 10_000))))
   for assessor in @assessors {
     shared = @shared_marks_by(assessor)

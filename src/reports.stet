@@ -11,7 +11,7 @@ import ./gathering { sheet_for_chair }
 import ./results
 import ./sheet { Sheet }
 import ./state { database }
-import ./strictness { Strictness }
+import ./strictness { ShownStrictness }
 
 pub fn add_routes(edit router: http.Router<Text>) {
   router.with(http.Options { cpu: 10s }, group => {
@@ -61,7 +61,7 @@ fn show_drift(
 // ## Strictness
 
 // `strictness` is none for an assessor who shares no candidate, since nothing is known of it.
-data AssessorStrictness { name: Text, marks: Int, shared_marks: Int, strictness: Strictness? }
+data AssessorStrictness { name: Text, marks: Int, shared_marks: Int, strictness: ShownStrictness? }
 AssessorStrictness is Json { writes_null = true }
 
 // Strictness can only be compared within a group.
@@ -85,7 +85,7 @@ fn strictness_report(sheet: Sheet) -> StrictnessReport {
         row.marks += 1
         if marks.size > 1 {
           row.shared_marks += 1
-          row.strictness = estimate.strictness[mark.assessor]
+          row.strictness = strictness.shown(estimate.strictness[mark.assessor])
         }
       }
     }

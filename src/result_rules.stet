@@ -122,6 +122,8 @@ pub spec fn shows_mark(
     and if is_unknown {
       detail.strictness is none
     } else {
-      detail.strictness == by_assessor.get(mark.assessor)
+      by_assessor.get(mark.assessor) is some(precise)
+        and detail.strictness is some(shown)
+        and (shown.units * 100_000_000 - precise.units).abs() <= 50_000_000
     }
 }

@@ -5,7 +5,7 @@ import json { Json }
 import ./groups
 import ./scoring { Points, Station }
 import ./sheet { Candidate, Mark, Sheet }
-import ./strictness { Estimate, Strictness }
+import ./strictness { Estimate, ShownStrictness, Strictness }
 import ./totals { Outcome }
 
 // At an `unchecked` station, a mark came from an assessor who shares no candidate. So an adjustment
@@ -106,7 +106,7 @@ fn station_names(sheet: Sheet, estimate: Estimate, candidate: Candidate, flag: F
 
 // ## One candidate's marks
 
-pub data MarkDetail { assessor: Text, score: Points, strictness: Strictness? }
+pub data MarkDetail { assessor: Text, score: Points, strictness: ShownStrictness? }
 pub MarkDetail is Json { writes_null = true }
 
 pub data StationDetail {
@@ -151,7 +151,7 @@ fn detail_of(sheet: Sheet, estimate: Estimate, station: Station, marks: [Mark]) 
     marks: marks.map(mark => MarkDetail {
       assessor: sheet.assessor_names[mark.assessor],
       score: mark.score,
-      strictness: estimate.known_strictness(mark.assessor),
+      strictness: estimate.known_strictness(mark.assessor).map(known => strictness.shown(known)),
     }),
   }
 }

@@ -10,8 +10,20 @@ import ./scoring { Station }
 import ./sheet { Candidate, Mark, Sheet, Sitting, all_sittings, sittings_of }
 
 // What's added to each of an assessor's marks, as a percentage of the station's highest mark. It's
-// negative for a generous assessor.
-pub type Strictness = Decimal(4)
+// negative for a generous assessor. It has enough places that on the highest total, of 30,000
+// points, its rounding comes to less than the last place of a station's score.
+pub type Strictness = Decimal(12)
+
+// This is only for reports. Nothing is worked out from it.
+pub type ShownStrictness = Decimal(4)
+
+pub fn shown(precise: Strictness) -> ShownStrictness {
+  claim (result.units * 100_000_000 - precise.units).abs() <= 50_000_000
+
+  ShownStrictness.units(
+    precise.units.mul_div(1, 100_000_000, :half_even) else panic("it only shrinks")
+  )
+}
 
 pub data Estimate {
   groups: List<List<Size>>,
@@ -164,9 +176,12 @@ fn fit(assessor_count: Size, sittings: [Sitting]) -> List<Strictness>? {
     evidence[group[row]].coefficients[group[column]] + weights[row] * weights[column]
   }))
 
+  // The floats' errors mostly move the whole group together, so it's centered once more.
+  percents = solve(matrix, group.map(assessor => evidence[assessor].shortfall))
+  center = List.filled_by(group.size, i => weights[i] * percents[i]).sum()
   var fitted = List.filled(assessor_count, Strictness(0))
-  for position, percent in solve(matrix, group.map(assessor => evidence[assessor].shortfall)) {
-    fitted[group[position]] = try Strictness.from_float(percent, :half_even)
+  for position, percent in percents {
+    fitted[group[position]] = try Strictness.from_float(percent - center, :half_even)
   }
 
   fitted

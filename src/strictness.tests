@@ -29,10 +29,27 @@ test "a low-marking group isn't adjusted against a high-marking one" {
   expect estimate(sheet) == Estimate { groups: [[0, 2], [1, 3]], strictness: [5, 10, -5, -10] }
 }
 
-test "the longest chain, with the widest gaps, is solved exactly" {
+test "the longest chain, with the widest gaps, is solved to seven places" {
   var sheet = blank_sheet(200, 199)
   for i in 0..199 { give(edit sheet, i, 1, [(i, 0), (i + 1, 10)]) }
-  expect estimate(sheet).strictness == List.filled_by(200, i => Strictness(9_950 - 100 * i))
+  found =
+    estimate(sheet).strictness.map(value => value.round(7, :half_even) else panic("it's small"))
+  expect found == List.filled_by(200, i => Strictness(9_950 - 100 * i))
+}
+
+test "the floats' errors don't build up over a full quota of marks" {
+  var sheet = blank_sheet(6, 2_000)
+  planted = [-171, -113, -7, 29, 101, 161]
+  for candidate in 0..2_000 {
+    ability = 300 + candidate * 37 % 401
+    marks = List.filled_by(6, i => (Size(i), scoring.Score.units(ability - planted[i])))
+    give(edit sheet, candidate, 1, marks)
+  }
+
+  found = estimate(sheet).strictness
+  for i in 0..6 {
+    expect (F64(found[i]) - F64(planted[i]) / 10.0).abs() < 1e-11
+  }
 }
 
 // A slow, plain search for everyone whom a chain of shared candidates joins to `first`.

@@ -24,7 +24,7 @@ pub spec fn adjusted_mean(station: Station, marks: [Mark], by_assessor: [Strictn
   if marks.is_empty() { return 0 }
   top = station.max_mark.units
   given = marks.sum(mark => mark.score.units) * 1_000_000
-  added = top * marks.sum(mark => strictness_of(mark, by_assessor))
+  added = (top * marks.sum(mark => strictness_of(mark, by_assessor))).ceil_div(100_000_000)
   max(0, min((given + added).ceil_div(marks.size), top * 1_000_000))
 }
 
@@ -78,8 +78,10 @@ pub fn adjusted_score(station: Station, marks: [Mark], by_assessor: [Strictness]
 
   if marks.is_empty() { return none }
 
-  // Hundredths of a point times ten-thousandths of a percent are the units of a Precise.
-  added = station.max_mark.units * marks.sum(mark => by_assessor[mark.assessor].units)
+  // Hundredths of a point times a Strictness's units have eight more places than a Precise.
+  strictness_sum = marks.sum(mark => by_assessor[mark.assessor].units)
+  added = strictness_sum.mul_div(station.max_mark.units, 100_000_000, :ceiling)
+    else panic("a max_mark is far less than the divisor")
   sum = marks.sum(mark => mark.score.units) * per_hundredth + added
   Precise.units(sum.ceil_div(marks.size).clamp(0, station.max_mark.units * per_hundredth))
 }
