@@ -114,6 +114,19 @@ test "an assessor has an account, and isn't the chair" with scenarios {
   })
 }
 
+fn try_joining(name: Str) -> Reply {
+  anonymous()
+    .post("/join", json.object().put("name", name).put("password", "a long password").finish())
+}
+
+test "an email address isn't taken as a name, since its owner could never be seated"
+    with scenarios {
+  with_server(() => {
+    refusal = try_joining("ann@fire.example")
+    expect refusal.status() == 400 and refusal.text_at("error") == "bad_name"
+  })
+}
+
 test "a candidate is entered once, however often they're sent" with scenarios {
   with_server(() => {
     intake = set_up_intake()
