@@ -127,6 +127,25 @@ test "an email address isn't taken as a name, since its owner could never be sea
   })
 }
 
+test "whoever can sign up can be seated, under the name that they typed" with scenarios {
+  with_server(() => {
+    intake = set_up_intake()
+    punctuation =
+      List.filled_by(95, i => "{Char(u8(32 + i))}").filter(text => not text[0].is_letter())
+    for odd in punctuation + ["é", "e\u{301}", "İ", "ß", "消", "\u{a0}"] {
+      for name in ["{odd}ann", "b{odd}o", "cy{odd}"] {
+        joined = try_joining(name)
+        if joined.status() is 400 | 409 { continue }
+        seated = intake.seat(name)
+        expect seated.status() == 200 and seated.text_at("id") == joined.text_at("id")
+      }
+    }
+
+    // Refusing every odd name isn't the answer.
+    expect try_joining("Zoë O'Neil-Lee").status() == 200
+  })
+}
+
 test "a candidate is entered once, however often they're sent" with scenarios {
   with_server(() => {
     intake = set_up_intake()
