@@ -22,6 +22,8 @@
 ## Other rules
 - Anyone may sign up. A chair seats a member by name without their consent, so should check the name
   with them first.
+- A new member's name can't have an @ after its first character, since nothing here could confirm an
+  email address. An older account with such a name can log in and chair, but can't be seated.
 - The chair can't be an assessor on their own panel. Any assessor may mark at any of its stations.
 - Someone who isn't on a panel gets 404 for it. An assessor gets 403 from the chair's routes.
 - A removed assessor loses all access, but their marks still count. They can be seated again.

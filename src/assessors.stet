@@ -21,7 +21,7 @@ fn seat(caller: SignedIn<Text>, request: Request, panel: Str, new: NewAssessor) 
   database.write(request, caller, (state, tx) => {
     access.writer(state, tx, panel).must_be(:chair)
     member = tx.members.by_name(new.name)
-      else fail error.new(422, "nobody has that name", code: "unknown_member")
+      else fail error.new(422, "nobody has that name, or it has an @", code: "unknown_member")
     if member.id == tx.user_id {
       fail error.conflict("the chair sees every mark, so can't be an assessor", code: "is_chair")
     }
