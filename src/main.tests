@@ -414,6 +414,17 @@ test "two panels that share an assessor don't share marks or reports" with scena
   })
 }
 
+test "a stranger who seats and removes Ann doesn't spoil her retry on another panel"
+    with scenarios {
+  with_server(() => {
+    (ours, theirs) = (set_up_intake(), set_up_intake("rival"))
+    ann = ours.ann.with_header("idempotency-key", "first mark")
+    ours.mark(ann, 1, "ladder", "6")
+    _ = theirs.chair.delete("{theirs.path}/assessors/{theirs.seat(ann.name).text_at("id")}")
+    expect ours.post_mark(ann, 1, "ladder", "6").status() == 201
+  })
+}
+
 // ## Against a plain model
 
 // One panel, and what should be on it.
