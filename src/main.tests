@@ -425,6 +425,49 @@ test "a stranger who seats and removes Ann doesn't spoil her retry on another pa
   })
 }
 
+// Makes each kind of write on one panel. A second call repeats them, with the same keys.
+fn Intake.write_with_keys(self, bo_id: Str) -> List<Reply> {
+  chair = List.filled_by(5, i => @chair.with_header("idempotency-key", "{i}"))
+  [
+    @post_mark(@ann.with_header("idempotency-key", "0"), 1, "ladder", "6"),
+    post_panel(chair[0]),
+    chair[1].put("{@path}/cutoff", `{"cutoff":17}`),
+    chair[2].post("{@path}/candidates", `{"numbers":[5]}`),
+    Intake { ..self, chair: chair[3] }.seat(@bo.name),
+    chair[4].delete("{@path}/assessors/{bo_id}"),
+  ]
+}
+
+test "a repeated write gets its first reply, whatever was done on another panel" with scenarios {
+  with_server(() => {
+    (ours, theirs) = (set_up_intake(), set_up_intake("rival"))
+    bo_id = ours.seat(ours.bo.name).text_at("id")
+    first = ours.write_with_keys(bo_id)
+    expect first.map(reply => reply.status()) == [201, 201, 200, 204, 200, 204]
+
+    for member in [ours.chair, ours.ann, ours.bo] {
+      id = theirs.seat(member.name).text_at("id")
+      theirs.mark(member, 1, "ladder", "2")
+      expect theirs.chair.delete("{theirs.path}/assessors/{id}").status() == 204
+    }
+
+    _ = theirs.write_with_keys(theirs.seat(theirs.bo.name).text_at("id"))
+    for i, again in ours.write_with_keys(bo_id) {
+      expect again.status() == first[i].status() and again.body == first[i].body
+    }
+  })
+}
+
+test "a removed assessor can't get a stored reply by repeating a mark" with scenarios {
+  with_server(() => {
+    intake = set_up_intake()
+    ann = intake.ann.with_header("idempotency-key", "first mark")
+    intake.mark(ann, 1, "ladder", "6")
+    _ = intake.chair.delete("{intake.path}/assessors/{intake.seat(ann.name).text_at("id")}")
+    expect intake.post_mark(ann, 1, "ladder", "6").status() == 404
+  })
+}
+
 // ## Against a plain model
 
 // One panel, and what should be on it.
