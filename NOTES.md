@@ -33,6 +33,8 @@
   and the cutoff can't be above the highest total.
 - A candidate's number is from 1 to 999,999,999, and has to be entered before it's marked.
 - Posting the same score again gets 200 and changes nothing. A different one gets 409.
+- A write to a panel that repeats an `Idempotency-Key` within a day gets its first reply, unless its
+  sender has been removed from that panel.
 - `marked_at` is when the mark was posted, unless it's given. It can't be before 1970, or over five
   minutes ahead.
 - One mark completes a station. Reports use the marks so far, so a second assessor's mark can still

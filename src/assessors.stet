@@ -49,7 +49,6 @@ fn remove(caller: SignedIn<Text>, request: Request, panel: Str, assessor: Str) -
       fail error.not_found()
     }
 
-    tx.withhold_stored_responses(assessor)
     http.empty(204)
   })
 }

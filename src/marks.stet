@@ -30,6 +30,8 @@ fn view(candidate: Int, station: Str, mark: Mark) -> MarkView {
 const clock_allowance = 5m
 
 fn post(caller: SignedIn<Text>, request: Request, panel: Str, new: NewMark) -> Response {
+  // A repeated idempotency key skips the write, and so the check that's inside it.
+  _ = access.viewer(database.state(), caller, panel)
   database.write(request, caller, (state, tx) => {
     given = give_mark(edit state, tx, panel, new)
     http.json_of(if given.is_new { 201 } else { 200 }, given.mark)
