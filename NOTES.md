@@ -4,10 +4,23 @@
 - **Is a candidate "shared" only if two assessors marked them at the same station?** Taken as yes.
   A good interview and a poor ladder climb differ because of the candidate, so comparing them would
   blame the assessors. A panel that never marks a station twice therefore gets no adjustment.
-- **Who fails a mandatory station when its assessors disagree?** Taken as whoever has a mean raw mark
-  below the pass mark. One low mark doesn't fail a candidate if the mean passes.
+- **Who fails a mandatory station when its assessors disagree?** Taken as whoever has a mean raw
+  mark below the pass mark. One low mark doesn't fail a candidate if the mean passes: with a pass
+  mark of 5, a 0 and a 10 pass, and only `split_on_pass_mark` says so. The alternative is that any
+  fail stands.
 - **Can a mistyped mark be withdrawn?** Taken as no, since the spec calls marks final. Not even the
-  chair can change one.
+  chair can change one. A slip on a shared candidate also moves other people's adjusted totals: 1.4
+  for 14, on a pair's only shared candidate, added 6.3 points for everyone else whom that assessor
+  marked, and took 6.3 from the other's candidates. The alternatives are to let the chair void a
+  mark, or to ask for several shared candidates before adjusting.
+- **Should the results warn that candidates were marked by unlinked groups?** Taken as no. If one
+  pair marks low, another marks high and they share nobody, each row shows an adjustment of 0 and no
+  `unchecked_stations`, though the draw may have decided it. Only `P/strictness` shows the two
+  groups.
+- **Should strangers be able to sign up?** Taken as yes, so run it where only your own people can
+  reach it. A stranger can take a name that looks like a colleague's, or fill the store for good: 13
+  accounts filled a 256 MB server with candidates in about half a minute, until it began refusing
+  writes with 507. The alternative is to join by invitation.
 - **Is the cutoff a total or a number of places?** Taken as a total, so a tie needs no breaking.
 - **Which total decides?** Left to the chair, who is shown where the two disagree.
 
@@ -43,7 +56,7 @@
   scores that it adds are kept to eight places, rounded up. Equaling the cutoff or a pass mark is
   enough. A station's score isn't rounded for its pass mark.
 - A strictness is shown to four places, but twelve are used, so an adjusted total that's worked out
-  by hand from a report may differ in its last place.
+  by hand from a report may differ by a hundredth or two.
 - An adjustment can't fail someone at a mandatory station either.
 - An assessor has one strictness for all stations and hours. One shared candidate is enough to
   estimate it, and drift is reported but not corrected for.

@@ -44,7 +44,7 @@ Here P stands for `/panels/ID`. An error is `{"error": CODE, "message": TEXT}`.
 
 | Route | Who | What |
 |-|-|-|
-| `POST /join`, `POST /login` | anyone | Takes `name` and `password`, and gives a bearer `token` |
+| `POST /join`, `POST /login` | anyone | Takes `name` (not an email address) and `password`, and gives a bearer `token` |
 | `POST /logout` | signed in | Ends the session |
 | `POST /panels` | signed in | Takes `name`, `cutoff` and `stations` |
 | `GET /panels` | signed in | The panels that you chair |
@@ -100,7 +100,7 @@ Proved, about the rows of `P/results` and `P/results/NUMBER` (src/result_rules.s
   is below its pass mark. Anyone else who has a total is placed by comparing it with the cutoff.
 - `missing_stations`, `failed_stations` and `unchecked_stations` name exactly those stations.
 - `depends_on_adjustment` lists exactly the candidates whose two outcomes differ.
-- One candidate's breakdown shows each of their marks, under its assessor's name.
+- One candidate's breakdown shows each of their marks, under the name on its assessor's seat.
 
 Proved, about marks and access:
 - No route changes or removes a mark, or changes a panel's stations. A mark comes from a seated
@@ -124,10 +124,16 @@ Where the proofs stop:
 
 Only tested:
 - That strictness is the least-squares fit, and everything in the strictness, agreement and drift
-  reports. These are checked against a plain model (src/model.tests) on generated panels. The same
-  model checks each report from a simulated server, after random marks, removals and crashes.
+  reports. These and the adjusted totals are checked on generated panels against a plain model
+  (src/model.tests), which finds the fit in exact fractions. The same model checks each report from
+  a simulated server, after random marks, removals and crashes.
+- That nobody is adjusted if everyone drew the same assessors, and that drift doesn't depend on the
+  hour at which a day of under twelve hours starts.
+- That stations, the cutoff, candidates and seats are saved as the chair sent them, that a removal
+  takes effect, and that whoever can sign up can be seated.
 - That an assessor can't tell from any other route, or from the order of their own list, that
   someone else has given a mark. How long a reply takes isn't tested.
 - That an acknowledged mark survives crashes, disk faults, retries and races.
 - The largest panel, of 400,000 marks, on the built server. Measured by hand, each report on one took
-  under half a second, and the server used at most about 300 MB.
+  under half a second, and the server used at most about 300 MB. Thirty reports at once took about
+  550 MB.
