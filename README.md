@@ -11,6 +11,11 @@ on drawing strict or generous assessors. NOTES.md has the open questions and the
 It listens on `HOST` and `PORT` (127.0.0.1:8080), and saves in the folder `DATA` (data). If it's
 reached by a host name, list that in `HOSTS`.
 
+**Run it where only your own people can reach it,** because anyone who can reach it can sign up. A
+stranger could take a name that looks like a colleague's, be seated by mistake and give marks, which
+are final. They could also fill the store until it refuses everyone's writes, and nothing can be
+deleted: 13 accounts filled a 256 MB server in about half a minute.
+
 ## A short day
 
 Everyone signs up, and whoever makes a panel is its chair. A station with a `pass_mark` is mandatory.
