@@ -134,6 +134,7 @@ Only tested:
   a simulated server, after random marks, removals and crashes.
 - That nobody is adjusted if everyone drew the same assessors, and that drift doesn't depend on the
   hour at which a day of under twelve hours starts.
+- That each mark counts at its own local time when the clocks change, forward or back.
 - That stations, the cutoff, candidates and seats are saved as the chair sent them, that a removal
   takes effect, and that whoever can sign up can be seated.
 - That an assessor can't tell from any other route, or from the order of their own list, that

@@ -1,4 +1,6 @@
 import random
+import time
+import tzdata
 import ./model
 import ./samples { Drawn, blank_sheet, drawn_sheet, give }
 
@@ -62,7 +64,7 @@ test "three marks that span exactly an hour are enough for a slope" {
 test "drift is what the plain model finds" (drawn: List<Drawn>) {
   sheet = drawn_sheet(drawn)
   plain = model.of_sheet(sheet)
-  plain.expect_drift(report(sheet, Zone.new_utc()), plain.best_fit(), 0s)
+  plain.expect_drift(report(sheet, Zone.new_utc()), plain.best_fit(), _ => 0s)
 }
 
 // A candidate's ability in points, which assessors mark them, and when.
@@ -118,6 +120,38 @@ test "the hour at which work starts changes nothing but the hours' names" (seed:
   for start in 1..24 {
     expect drift_if_days_start_at(start, seed) == from_midnight.map(was => {
       Trend { ..was, hours: was.hours.map(row => Hour { ..row, hour: (row.hour + start) % 24 }) }
+    })
+  }
+}
+
+// The offsets are from UTC, before and after the change.
+data ClockChange { zone_name: Text, at: Text, was: Duration, now: Duration }
+
+const clock_changes: List<ClockChange> = [
+  ClockChange { zone_name: "Europe/London", at: "2026-03-29T01:00:00Z", was: 0s, now: 1h },
+  ClockChange { zone_name: "Europe/London", at: "2026-10-25T01:00:00Z", was: 1h, now: 0s },
+  ClockChange { zone_name: "Australia/Lord_Howe", at: "2026-10-03T15:30:00Z", was: 630m, now: 11h },
+]
+
+// Marks fall in the hours or the days on either side of the change, and on its very moment.
+test "drift across a clock change is what the plain model finds" (seed: u64) {
+  var rng = random.new(seed)
+  for change in clock_changes {
+    at = time.parse(change.at) else panic("it's a valid time")
+    local = tzdata.load(change.zone_name) else panic("it's a known zone")
+    reach = [4, 100][rng.below(2)]
+    var sheet = blank_sheet(3, 4)
+    for candidate in 0..4 {
+      for assessor in 0..3 {
+        if rng.below(3) == 0 { continue }
+        marked_at = at + 30m * (rng.below(2 * reach) - reach)
+        give(edit sheet, candidate, 1, [(assessor, scoring.Score(rng.below(11)))], marked_at)
+      }
+    }
+
+    plain = model.of_sheet(sheet)
+    plain.expect_drift(report(sheet, local), plain.best_fit(), moment => {
+      if moment < at { change.was } else { change.now }
     })
   }
 }

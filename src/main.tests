@@ -23,6 +23,8 @@ fn sign_up(name: Str) -> TestClient {
 const usual_stations =
   `[{"name":"interview","max_mark":20},{"name":"ladder","max_mark":10,"pass_mark":5}]`
 
+const interview_alone = `[{"name":"interview","max_mark":20}]`
+
 fn post_panel(chair: TestClient, stations: Str = usual_stations, cutoff: Str = "18") -> Reply {
   chair.post(
     "/panels",
@@ -39,6 +41,17 @@ fn set_up_intake(chair_name: Str = "chief", stations: Str = usual_stations) -> I
   intake = Intake { path, chair, ann: sign_up("{chair_name}_ann"), bo: sign_up("{chair_name}_bo") }
   for assessor in [intake.ann, intake.bo] { expect intake.seat(assessor.name).status() == 200 }
   expect chair.post("{path}/candidates", `{"numbers":[1,2,3,4]}`).status() == 204
+  intake
+}
+
+// A panel whose assessors are named ann and bob, and whose candidates are numbered from 1.
+fn set_up_small_intake(stations: Str, cutoff: Str, candidates: Size) -> Intake {
+  chair = sign_up("chief")
+  path = "/panels/{post_panel(chair, stations, cutoff).text_at("id")}"
+  intake = Intake { path, chair, ann: sign_up("ann"), bo: sign_up("bob") }
+  for assessor in [intake.ann, intake.bo] { expect intake.seat(assessor.name).status() == 200 }
+  numbers = json.object().put("numbers", List.filled_by(candidates, i => i + 1)).finish()
+  expect chair.post("{path}/candidates", numbers).status() == 204
   intake
 }
 
@@ -394,6 +407,25 @@ test "the chair sees drift by when marks were given, in local time" with scenari
   })
 }
 
+test "each mark counts at its own local time, though the clocks changed between them"
+    with scenarios {
+  with_server(() => {
+    intake = set_up_small_intake(interview_alone, cutoff: "12", candidates: 3)
+    for body in [
+      `{"candidate":1,"station":"interview","score":10,"marked_at":"2026-03-27T09:00:00Z"}`,
+      `{"candidate":2,"station":"interview","score":12,"marked_at":"2026-03-30T08:00:00Z"}`,
+      `{"candidate":3,"station":"interview","score":14,"marked_at":"2026-03-30T10:00:00Z"}`,
+    ] {
+      expect intake.ann.post("{intake.path}/marks", body).status() == 201
+    }
+
+    report = intake.chair.get("{intake.path}/drift?time_zone=Europe/London")
+    expect report.json_at("station_marks.0.hours")
+      == `[{"hour":9,"marks":2,"mean":55.00},{"hour":11,"marks":1,"mean":70.00}]`
+    expect report.json_at("station_marks.0.change_per_hour") == "7.50"
+  })
+}
+
 test "two panels that share an assessor don't share marks or reports" with scenarios {
   with_server(() => {
     (ours, theirs) = (set_up_intake(), set_up_intake("rival"))
@@ -588,7 +620,11 @@ fn Tracked.check_reports(self) {
   }
 
   @model.expect_agreement(json.decode<Agreement>(@report("agreement")), by_name)
-  @model.expect_drift(json.decode<Drift>(@report("drift?time_zone=Asia/Kolkata")), by_name, 330m)
+  @model.expect_drift(
+    json.decode<Drift>(@report("drift?time_zone=Asia/Kolkata")),
+    by_name,
+    _ => 330m,
+  )
 }
 
 // The marks are checked while they're still sparse, when there are several groups and missing

@@ -276,12 +276,12 @@ pub fn Model.expect_agreement(self, found: Agreement, by_name: ByName) {
 
 // ## Drift
 
-// `offset` is how far the local time is ahead of UTC.
-pub fn Model.expect_drift(self, found: Drift, by_name: ByName, offset: Duration) {
-  start = start_of_day(@marks.map(mark => time_of_day(mark, offset)))
+// `offset_at` says how far the local time is ahead of UTC at a given moment.
+pub fn Model.expect_drift(self, found: Drift, by_name: ByName, offset_at: fn(Moment) -> Duration) {
+  start = start_of_day(@marks.map(mark => time_of_day(mark, offset_at)))
   expect found.assessor_strictness.map(trend => trend.name) == @assessors.sorted()
   for trend in found.assessor_strictness {
-    expect_trend(trend, @shared_marks_by(trend.name), offset, start, mark => {
+    expect_trend(trend, @shared_marks_by(trend.name), offset_at, start, mark => {
       colleagues = @beside(mark).filter(other => other.assessor != mark.assessor)
       mean(colleagues.map(other => @adjusted(other, by_name))) - @percent(mark)
     })
@@ -290,14 +290,14 @@ pub fn Model.expect_drift(self, found: Drift, by_name: ByName, offset: Duration)
   expect found.station_marks.map(trend => trend.name) == @stations.map(station => station.name)
   for position, trend in found.station_marks {
     marks = @marks.filter(mark => mark.station == position)
-    expect_trend(trend, marks, offset, start, mark => @adjusted(mark, by_name))
+    expect_trend(trend, marks, offset_at, start, mark => @adjusted(mark, by_name))
   }
 }
 
 const day_ms = 86_400_000
 
-fn time_of_day(mark: Posted, offset: Duration) -> Int {
-  (mark.marked_at + offset).ms().floor_mod(day_ms)
+fn time_of_day(mark: Posted, offset_at: fn(Moment) -> Duration) -> Int {
+  (mark.marked_at + offset_at(mark.marked_at)).ms().floor_mod(day_ms)
 }
 
 // The start that makes the working day shortest, or the earliest of several.
@@ -310,19 +310,19 @@ fn start_of_day(times: [Int]) -> Int {
 fn expect_trend(
   found: Trend,
   marks: [Posted],
-  offset: Duration,
+  offset_at: fn(Moment) -> Duration,
   start: Int,
   value_of: fn(Posted) -> F64,
 ) {
   points = marks.map(mark => {
-    time = time_of_day(mark, offset)
+    time = time_of_day(mark, offset_at)
     (F64(if time < start { time + day_ms } else { time }) / 3_600_000.0, value_of(mark))
   })
 
   var hours = List<Int>()
   first_hour = start / 3_600_000
   for hour in first_hour..first_hour + 24 {
-    in_hour = marks.filter(mark => time_of_day(mark, offset) / 3_600_000 == hour % 24)
+    in_hour = marks.filter(mark => time_of_day(mark, offset_at) / 3_600_000 == hour % 24)
     values = in_hour.map(mark => value_of(mark))
     if values.is_empty() { continue }
     row = found.hours[hours.size]
