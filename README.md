@@ -72,6 +72,9 @@ Here P stands for `/panels/ID`. An error is `{"error": CODE, "message": TEXT}`.
 
 - **Totals.** A station's score is the mean of its marks, and a total adds the stations' scores. An
   outcome is `failed_mandatory`, `incomplete`, `below_cutoff` or `meets_cutoff`: the first that fits.
+- **Split marks.** The mean decides a mandatory station, so a 0 and a 10 pass a pass mark of 5. A
+  row's `split_stations` names those at which one assessor passed the candidate and another failed
+  them.
 - **Strictness** is what's added to an assessor's marks, as a percentage of each station's
   `max_mark`, so it's negative for a generous one. It's the least-squares fit to shared candidates,
   centered so that each linked group's mean mark stays put. Don't compare it between groups, and

@@ -3,6 +3,7 @@ import json { Json }
 import ./scoring { Percent, Points, Station }
 import ./sheet { Mark, Sheet }
 import ./strictness { Strictness }
+import ./totals
 
 // The gap between a candidate's highest and lowest marks.
 pub data Gap is Json { candidate: Int, points: Points }
@@ -44,9 +45,7 @@ fn at_station(sheet: Sheet, position: Size, by_assessor: [Strictness]) -> Statio
     scores = marks.map(mark => mark.score).sorted()
     (lowest, highest) = (scores[0], scores[scores.size - 1])
     ranges.push(Gap { candidate: candidate.number, points: highest - lowest })
-    if station.pass_mark is some(pass_mark) and lowest < pass_mark <= highest {
-      split.push(candidate.number)
-    }
+    if totals.is_split(station, marks) { split.push(candidate.number) }
   }
 
   StationAgreement {

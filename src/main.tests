@@ -24,6 +24,7 @@ const usual_stations =
   `[{"name":"interview","max_mark":20},{"name":"ladder","max_mark":10,"pass_mark":5}]`
 
 const interview_alone = `[{"name":"interview","max_mark":20}]`
+const ladder_alone = `[{"name":"ladder","max_mark":10,"pass_mark":5}]`
 
 fn post_panel(chair: TestClient, stations: Str = usual_stations, cutoff: Str = "18") -> Reply {
   chair.post(
@@ -368,6 +369,35 @@ test "the chair is shown whose place depends on the adjustment, and why" with sc
       == `[{"assessor":"chief_ann","score":11.00,"strictness":10.0000}]`
     expect detail.json_at("stations.1.marks.0.strictness") == "null"
     expect intake.chair.get("{intake.path}/results/5").status() == 404
+  })
+}
+
+// Expects a field of each candidate's row, and that their own summary is the same row.
+fn Intake.expect_rows(self, field: Str, expected: [Str]) {
+  report = @chair.get("{@path}/results")
+  expect report.int_at("candidates.size") == expected.size
+  for i, value in expected {
+    expect report.json_at("candidates.{i}.{field}") == value
+    expect @chair.get("{@path}/results/{i + 1}").json_at("summary")
+      == report.json_at("candidates.{i}")
+  }
+}
+
+test "a row says when one assessor passed a candidate and another failed them" with scenarios {
+  with_server(() => {
+    intake = set_up_small_intake(ladder_alone, cutoff: "5", candidates: 5)
+    for i, (ann_gives, bob_gives) in [("0", "10"), ("4.99", "5"), ("5", "9"), ("3", "4")] {
+      intake.mark(intake.ann, i + 1, "ladder", ann_gives)
+      intake.mark(intake.bo, i + 1, "ladder", bob_gives)
+    }
+
+    intake.mark(intake.ann, 5, "ladder", "4")
+    intake.expect_rows("split_stations", [`["ladder"]`, `["ladder"]`, "[]", "[]", "[]"])
+    (meets, failed) = (`"meets_cutoff"`, `"failed_mandatory"`)
+    intake.expect_rows("raw_outcome", [meets, failed, meets, failed, failed])
+
+    agreement = intake.chair.get("{intake.path}/agreement")
+    expect agreement.json_at("stations.0.split_on_pass_mark") == "[1,2]"
   })
 }
 

@@ -164,13 +164,21 @@ fn Model.outcome(self, total: Points?, failed_stations: [Text]) -> Outcome {
   if points < @cutoff { :below_cutoff } else { :meets_cutoff }
 }
 
+// Some of the marks pass, but not all.
+fn is_split(station: Station, marks: [Posted]) -> Bool {
+  needed = station.pass_mark else return false
+  0 < marks.count(mark => mark.score >= needed) < marks.size
+}
+
 fn Model.result_of(self, candidate: Int, by_name: ByName) -> CandidateResult {
   var missing_stations = List<Text>(), failed_stations = List<Text>()
-  var unchecked_stations = List<Text>()
+  var unchecked_stations = List<Text>(), split_stations = List<Text>()
   for position, station in @stations {
     if @marks_at(candidate, position).any(mark => @shared_marks_by(mark.assessor).is_empty()) {
       unchecked_stations.push(station.name)
     }
+
+    if is_split(station, @marks_at(candidate, position)) { split_stations.push(station.name) }
 
     match @score_in_parts(candidate, position, Map()) {
       none => missing_stations.push(station.name)
@@ -198,6 +206,7 @@ fn Model.result_of(self, candidate: Int, by_name: ByName) -> CandidateResult {
     missing_stations,
     failed_stations,
     unchecked_stations,
+    split_stations,
   }
 }
 
@@ -268,8 +277,7 @@ pub fn Model.expect_agreement(self, found: Agreement, by_name: ByName) {
     expect is_close(row.mean_adjusted_gap, @mean_gap(shared, by_name))
     expect row.widest_gap == widest_gap(shared)
 
-    needed = @stations[position].pass_mark else 0
-    split = shared.filter(marks => 0 < marks.count(mark => mark.score >= needed) < marks.size)
+    split = shared.filter(marks => is_split(@stations[position], marks))
     expect row.split_on_pass_mark == split.map(marks => marks[0].candidate)
   }
 }

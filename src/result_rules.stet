@@ -18,6 +18,7 @@ pub spec fn is_right(
     and row.missing_stations == flagged(sheet, candidate, :missing, sheet.stations.size)
     and row.failed_stations == flagged(sheet, candidate, :failed, sheet.stations.size)
     and row.unchecked_stations == flagged(sheet, candidate, :unchecked, sheet.stations.size)
+    and row.split_stations == flagged(sheet, candidate, :split, sheet.stations.size)
 }
 
 // `sum` is the candidate's station scores added up, which means nothing if one is missing.
@@ -71,6 +72,9 @@ pub spec fn deserves(sheet: Sheet, station: Station, marks: [Mark], flag: Flag) 
     :failed => totals.misses_pass_mark(station, marks)
     // With a second mark, the candidate would be shared.
     :unchecked => marks is [only] and groups.shares_nobody(sheet, only.assessor)
+    :split => station.pass_mark is some(needed) and any low in marks {
+      any high in marks { low.score < needed <= high.score }
+    }
   }
 }
 

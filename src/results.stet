@@ -9,7 +9,8 @@ import ./strictness { Estimate, ShownStrictness, Strictness }
 import ./totals { Outcome }
 
 // At an `unchecked` station, a mark came from an assessor who shares no candidate. So an adjustment
-// of 0 there doesn't show that the mark was fair.
+// of 0 there doesn't show that the mark was fair. At a `split` one, an assessor passed the
+// candidate and another failed them.
 pub data CandidateResult {
   candidate: Int,
   raw_total: Points?,
@@ -21,6 +22,7 @@ pub data CandidateResult {
   missing_stations: List<Text>,
   failed_stations: List<Text>,
   unchecked_stations: List<Text>,
+  split_stations: List<Text>,
 }
 
 pub CandidateResult is Json { writes_null = true }
@@ -76,10 +78,11 @@ fn result_of(sheet: Sheet, estimate: Estimate, candidate: Candidate) -> Candidat
     missing_stations: station_names(sheet, estimate, candidate, :missing),
     failed_stations: station_names(sheet, estimate, candidate, :failed),
     unchecked_stations: station_names(sheet, estimate, candidate, :unchecked),
+    split_stations: station_names(sheet, estimate, candidate, :split),
   }
 }
 
-pub type Flag = missing | failed | unchecked
+pub type Flag = missing | failed | unchecked | split
 
 fn station_names(sheet: Sheet, estimate: Estimate, candidate: Candidate, flag: Flag) -> List<Text> {
   require candidate.marks.size == sheet.stations.size
@@ -95,6 +98,7 @@ fn station_names(sheet: Sheet, estimate: Estimate, candidate: Candidate, flag: F
       :missing => marks.is_empty()
       :failed => totals.is_failed(station, marks)
       :unchecked => marks is [only] and estimate.known_strictness(only.assessor) is none
+      :split => totals.is_split(station, marks)
     }
 
     prove applies == deserves(sheet, station, marks, flag)

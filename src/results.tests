@@ -34,6 +34,17 @@ test "strictnesses that cancel out still do over many large stations" {
   expect found.candidates[0].adjusted_total == 15_000 and found.depends_on_adjustment.is_empty()
 }
 
+test "split stations are in the panel's order, and go by raw marks at mandatory ones" {
+  var sheet = blank_sheet(5, 10, 3, 1)
+  for position, pass_mark in [Score(5), 0, 10, 5] { sheet.stations[position].pass_mark = pass_mark }
+  give(edit sheet, 0, 0, [(0, 9), (1, 4), (2, 9)])
+  give(edit sheet, 0, 1, [(0, 10), (1, 0)])
+  give(edit sheet, 0, 2, [(0, 10), (1, 9.99)])
+  give(edit sheet, 0, 3, [(0, 5), (1, 5)])
+  give(edit sheet, 0, 4, [(0, 10), (1, 0)])
+  expect report(sheet).candidates[0].split_stations == ["station 0", "station 2"]
+}
+
 // Each assessor gives each mark that they could, with a chance of `percent` in a hundred.
 fn mark_at_random(edit sheet: Sheet, edit rng: random.Rng, percent: Int) {
   for candidate in 0..sheet.candidates.size {

@@ -99,6 +99,12 @@ pub fn is_failed(station: Station, marks: [Mark]) -> Bool {
   marks.sum(mark => mark.score) < pass_mark * marks.size
 }
 
+// One assessor passed the candidate and another failed them. The mean still decides.
+pub fn is_split(station: Station, marks: [Mark]) -> Bool {
+  pass_mark = station.pass_mark else return false
+  marks.any(mark => mark.score < pass_mark) and marks.any(mark => mark.score >= pass_mark)
+}
+
 pub type Outcome = failed_mandatory | incomplete | below_cutoff | meets_cutoff
 
 // There's no total until every station has a mark.
