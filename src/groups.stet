@@ -91,6 +91,13 @@ pub fn linked_groups(sheet: Sheet) -> List<List<Size>> {
   groups
 }
 
+// Returns, for each assessor, the position of their group.
+pub fn by_assessor(sheet: Sheet, linked: [List<Size>]) -> List<Size?> {
+  List.filled_by(sheet.assessor_names.size, assessor => {
+    linked.find_where(group => group.has(assessor))
+  })
+}
+
 // A chain is either wholly inside a closed group or wholly outside it.
 pub proof fn stays_on_one_side(sheet: Sheet, chain: [Size], side: [Size]) {
   require is_chained(sheet, chain), is_closed(sheet, side)

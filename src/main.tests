@@ -401,6 +401,87 @@ test "a row says when one assessor passed a candidate and another failed them" w
   })
 }
 
+fn Intake.new_assessor(self, name: Str) -> TestClient {
+  assessor = sign_up(name)
+  expect @seat(name).status() == 200
+  assessor
+}
+
+fn Intake.result(self, field: Str) -> Text { @chair.get("{@path}/results").json_at(field) }
+
+test "two pairs who share nobody are warned of, until one candidate links them" with scenarios {
+  with_server(() => {
+    intake = set_up_small_intake(interview_alone, cutoff: "12", candidates: 5)
+    (cat, dan) = (intake.new_assessor("cat"), intake.new_assessor("dan"))
+    for i, score in ["9", "10", "15", "16"] {
+      pair = if i < 2 { [intake.ann, intake.bo] } else { [cat, dan] }
+      for assessor in pair { intake.mark(assessor, i + 1, "interview", score) }
+    }
+
+    dan_seat = "{intake.path}/assessors/{intake.seat("dan").text_at("id")}"
+    expect intake.chair.delete(dan_seat).status() == 204
+    expect intake.result("unlinked_stations")
+      == `[{"station":"interview","groups":[{"assessors":["ann","bob"],"candidates":[1,2]},`
+        + `{"assessors":["cat","dan"],"candidates":[3,4]}]}]`
+    intake.expect_rows("adjustment", ["0.00", "0.00", "0.00", "0.00", "null"])
+    expect intake.result("candidates.4.raw_outcome") == `"incomplete"`
+    expect intake.result("depends_on_adjustment") == "[]"
+
+    intake.mark(cat, 2, "interview", "16")
+    expect intake.result("unlinked_stations") == "[]"
+    intake.expect_rows("raw_total", ["9.00", "12.00", "15.00", "16.00", "null"])
+    intake.expect_rows("adjusted_total", ["12.33", "13.33", "12.33", "13.33", "null"])
+    expect intake.result("depends_on_adjustment") == "[1]"
+  })
+}
+
+test "different groups at different stations are no cause for a warning" with scenarios {
+  with_server(() => {
+    intake = set_up_small_intake(usual_stations, cutoff: "18", candidates: 2)
+    (cat, dan) = (intake.new_assessor("cat"), intake.new_assessor("dan"))
+    for candidate in 1..=2 {
+      for one in [intake.ann, intake.bo] { intake.mark(one, candidate, "interview", "12") }
+      for one in [cat, dan] { intake.mark(one, candidate, "ladder", "7") }
+    }
+
+    expect intake.chair.get("{intake.path}/strictness").int_at("groups.size") == 2
+    expect intake.result("unlinked_stations") == "[]"
+  })
+}
+
+test "someone who shares nobody is a group of one, and a chain through any station links them"
+    with scenarios {
+  with_server(() => {
+    intake = set_up_small_intake(usual_stations, cutoff: "18", candidates: 2)
+    cat = intake.new_assessor("cat")
+    _ = intake.new_assessor("dan")
+    intake.mark(cat, 1, "interview", "14")
+    intake.mark(intake.ann, 2, "interview", "10")
+    for assessor in [intake.ann, intake.bo] { intake.mark(assessor, 1, "ladder", "6") }
+    intake.mark(intake.bo, 2, "ladder", "8")
+    expect intake.result("unlinked_stations")
+      == `[{"station":"interview","groups":[{"assessors":["cat"],"candidates":[1]},`
+        + `{"assessors":["ann"],"candidates":[2]}]}]`
+    for total in ["raw_total", "adjusted_total"] { intake.expect_rows(total, ["20.00", "18.00"]) }
+
+    intake.mark(cat, 2, "ladder", "8")
+    expect intake.result("unlinked_stations") == "[]"
+    for total in ["raw_total", "adjusted_total"] { intake.expect_rows(total, ["20.00", "18.00"]) }
+  })
+}
+
+test "a station that one assessor marked alone isn't unlinked" with scenarios {
+  with_server(() => {
+    intake = set_up_small_intake(interview_alone, cutoff: "12", candidates: 2)
+    for name in ["cat", "dan"] { _ = intake.new_assessor(name) }
+    intake.mark(intake.ann, 1, "interview", "10")
+    intake.mark(intake.ann, 2, "interview", "14")
+    expect intake.result("unlinked_stations") == "[]"
+    intake.expect_rows("unchecked_stations", [`["interview"]`, `["interview"]`])
+    intake.expect_rows("split_stations", ["[]", "[]"])
+  })
+}
+
 test "the chair sees agreement by station" with scenarios {
   with_server(() => {
     intake = set_up_intake()
@@ -622,7 +703,8 @@ data ShownAssessor is Json {
 data ShownGroup is Json { assessors: List<ShownAssessor> }
 data ShownGroups is Json { groups: List<ShownGroup> }
 
-fn Tracked.check_strictness(self, exact: ByName) {
+// Returns the assessors' names, in the report's order.
+fn Tracked.check_strictness(self, exact: ByName) -> List<Text> {
   var by_name = Map<Text, ShownStrictness>(), listed = List<Text>()
   for group in json.decode<ShownGroups>(@report("strictness")).groups {
     for row in group.assessors {
@@ -637,14 +719,15 @@ fn Tracked.check_strictness(self, exact: ByName) {
 
   expect listed.sorted() == @model.assessors.sorted()
   @model.expect_best_fit(by_name)
+  listed
 }
 
 fn Tracked.report(self, name: Str) -> Text { @intake.chair.get("{@intake.path}/{name}").body }
 
 fn Tracked.check_reports(self) {
   by_name = @model.best_fit()
-  @check_strictness(by_name)
-  expect json.decode<Results>(@report("results")) == @model.results(by_name)
+  listed = @check_strictness(by_name)
+  expect json.decode<Results>(@report("results")) == @model.results(by_name, listed)
   for number in @model.candidates {
     expect json.decode<Breakdown>(@report("results/{number}")) == @model.breakdown(number, by_name)
   }

@@ -8,6 +8,7 @@ import ./scoring { Percent, Points, Score, Station }
 import ./sheet { Mark, Sheet }
 import ./strictness { ShownStrictness }
 import ./totals { Outcome }
+import ./unlinked { GroupAtStation, UnlinkedStation }
 
 pub data Posted { assessor: Text, candidate: Int, station: Size, score: Score, marked_at: Moment }
 
@@ -129,6 +130,41 @@ fn Model.adjusted(self, mark: Posted, by_name: ByName) -> F64 {
   @percent(mark) + added_to(mark, by_name).to_float()
 }
 
+// ## Unlinked stations
+
+fn Model.is_unlinked(self, station: Size) -> Bool {
+  here = @marks.filter(mark => mark.station == station)
+  chain = @chain_of((here.first() else return false).assessor)
+  here.any(mark => not chain.has(mark.assessor))
+}
+
+// `listed` has the assessors in the order that the strictness report gives them.
+fn Model.groups_at(self, station: Size, listed: [Text]) -> List<GroupAtStation> {
+  var left = @marks.filter(mark => mark.station == station), found = List<GroupAtStation>()
+  while left.min_by(mark => mark.candidate) is some(lowest) {
+    chain = @chain_of(lowest.assessor)
+    theirs = left.filter(mark => chain.has(mark.assessor))
+    found.push(GroupAtStation {
+      assessors: listed.filter(name => theirs.any(mark => mark.assessor == name)),
+      candidates: Set.of(theirs.map(mark => mark.candidate)).keys().sorted(),
+    })
+
+    left.retain(mark => not chain.has(mark.assessor))
+  }
+
+  found
+}
+
+fn Model.unlinked_stations(self, listed: [Text]) -> List<UnlinkedStation> {
+  var found = List<UnlinkedStation>()
+  for position, station in @stations {
+    if not @is_unlinked(position) { continue }
+    found.push(UnlinkedStation { station: station.name, groups: @groups_at(position, listed) })
+  }
+
+  found
+}
+
 // ## Results
 
 // A score is worked out exactly, and is then rounded up to eight places.
@@ -210,10 +246,15 @@ fn Model.result_of(self, candidate: Int, by_name: ByName) -> CandidateResult {
   }
 }
 
-pub fn Model.results(self, by_name: ByName) -> Results {
+pub fn Model.results(self, by_name: ByName, listed: [Text]) -> Results {
   candidates = @candidates.sorted().map(number => @result_of(number, by_name))
   moved = candidates.filter(row => row.raw_outcome != row.adjusted_outcome)
-  Results { cutoff: @cutoff, depends_on_adjustment: moved.map(row => row.candidate), candidates }
+  Results {
+    cutoff: @cutoff,
+    depends_on_adjustment: moved.map(row => row.candidate),
+    unlinked_stations: @unlinked_stations(listed),
+    candidates,
+  }
 }
 
 pub fn Model.breakdown(self, candidate: Int, by_name: ByName) -> Breakdown {

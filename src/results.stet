@@ -7,6 +7,7 @@ import ./scoring { Points, Station }
 import ./sheet { Candidate, Mark, Sheet }
 import ./strictness { Estimate, ShownStrictness, Strictness }
 import ./totals { Outcome }
+import ./unlinked { UnlinkedStation }
 
 // At an `unchecked` station, a mark came from an assessor who shares no candidate. So an adjustment
 // of 0 there doesn't show that the mark was fair. At a `split` one, an assessor passed the
@@ -30,6 +31,7 @@ pub CandidateResult is Json { writes_null = true }
 pub data Results is Json {
   cutoff: Points,
   depends_on_adjustment: List<Int>,  // candidates' numbers
+  unlinked_stations: List<UnlinkedStation>,
   candidates: List<CandidateResult>,
 }
 
@@ -55,9 +57,15 @@ pub fn report(sheet: Sheet) -> Results {
   }
 
   estimate = strictness.estimate(sheet)
+  divided = unlinked.by_station(sheet, estimate.groups)
   candidates = sheet.candidates.map(candidate => result_of(sheet, estimate, candidate))
   dependent = candidates.filter(row => row.depends_on_adjustment).map(row => row.candidate)
-  Results { cutoff: sheet.cutoff, depends_on_adjustment: dependent, candidates }
+  Results {
+    cutoff: sheet.cutoff,
+    depends_on_adjustment: dependent,
+    unlinked_stations: divided.filter_map(station => station),
+    candidates,
+  }
 }
 
 fn result_of(sheet: Sheet, estimate: Estimate, candidate: Candidate) -> CandidateResult {

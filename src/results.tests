@@ -45,6 +45,25 @@ test "split stations are in the panel's order, and go by raw marks at mandatory 
   expect report(sheet).candidates[0].split_stations == ["station 0", "station 2"]
 }
 
+// The chain runs from 0 through 3 to 1, at the second station, where 4 joins it too.
+test "an unlinked station lists just those who marked there, in the order of their chain" {
+  var sheet = blank_sheet(2, 10, 5, 4)
+  for candidate, (one, other) in [(0, 3), (3, 1), (1, 4)] {
+    give(edit sheet, candidate, 1, [(Size(one), 5), (Size(other), 5)])
+  }
+
+  for candidate, assessor in [2, 1, 2, 3] { give(edit sheet, candidate, 0, [(Size(assessor), 5)]) }
+  expect report(sheet).unlinked_stations == [
+    UnlinkedStation {
+      station: "station 0",
+      groups: [
+        unlinked.GroupAtStation { assessors: ["assessor 2"], candidates: [1, 3] },
+        unlinked.GroupAtStation { assessors: ["assessor 3", "assessor 1"], candidates: [2, 4] },
+      ],
+    },
+  ]
+}
+
 // Each assessor gives each mark that they could, with a chance of `percent` in a hundred.
 fn mark_at_random(edit sheet: Sheet, edit rng: random.Rng, percent: Int) {
   for candidate in 0..sheet.candidates.size {
@@ -58,6 +77,12 @@ fn mark_at_random(edit sheet: Sheet, edit rng: random.Rng, percent: Int) {
   }
 }
 
+fn expect_as_in_model(sheet: Sheet) {
+  plain = model.of_sheet(sheet)
+  listed = groups.linked_groups(sheet).flat_map(group => group.map(i => sheet.assessor_names[i]))
+  expect report(sheet) == plain.results(plain.best_fit(), listed)
+}
+
 const scales: List<scoring.MaxScore> = [1, 7.5, 30, 999.99, 1_000]
 
 test "totals are those of the exact fit, on every scale" (seed: u64) {
@@ -68,8 +93,19 @@ test "totals are those of the exact fit, on every scale" (seed: u64) {
   }
 
   mark_at_random(edit sheet, edit rng, 75)
-  plain = model.of_sheet(sheet)
-  expect report(sheet) == plain.results(plain.best_fit())
+  expect_as_in_model(sheet)
+}
+
+// With so few marks there are usually several groups, which often meet at a station.
+test "a thinly marked panel gets the warnings that the plain model finds" (seed: u64) {
+  var rng = random.new(seed)
+  var sheet = blank_sheet(3, 10, 3 + rng.below(5), 5)
+  for edit station in sheet.stations {
+    if rng.below(3) > 0 { station.pass_mark = 5 }
+  }
+
+  mark_at_random(edit sheet, edit rng, 5 + rng.below(20))
+  expect_as_in_model(sheet)
 }
 
 // An even number of assessors puts many totals on half a hundredth, where the least error shows.

@@ -120,10 +120,7 @@ fn split_by_group(sheet: Sheet, linked: [List<Size>]) -> List<List<Sitting>> {
     result[i] == own(linked[i], all_sittings(sheet.candidates, sheet.stations))
   }
 
-  group_of = List.filled_by(sheet.assessor_names.size, assessor => {
-    linked.find_where(group => group.has(assessor))
-  })
-
+  group_of = groups.by_assessor(sheet, linked)
   sittings = sheet.sittings()
   var found = List.filled(linked.size, List<Sitting>())
   for sitting in sittings {
