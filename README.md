@@ -83,8 +83,8 @@ Here P stands for `/panels/ID`. An error is `{"error": CODE, "message": TEXT}`.
 - **Unlinked stations.** If a station's marks came from more than one of those groups, an adjustment
   of 0 doesn't mean that the draw made no difference: nobody knows. `unlinked_stations` in
   `P/results` lists each such station, as `{"station": NAME, "groups": [{"assessors": [NAMES],
-  "candidates": [NUMBERS]}]}`. To link two groups, have an assessor from one mark a candidate of the
-  other's, at that station.
+  "candidates": [NUMBERS]}]}`, and everyone who was marked there has it in `unchecked_stations`. To
+  link two groups, have an assessor from one mark a candidate of the other's, at that station.
 - **Agreement.** `mean_gap` is how far apart two marks for one candidate usually are, as a percentage
   of `max_mark`, and `mean_adjusted_gap` is what's left after adjusting. `split_on_pass_mark` lists
   candidates whom one assessor passed and another failed.

@@ -7,10 +7,10 @@ pub proof fn a_clear_failure_stands(
   row: CandidateResult,
   sheet: Sheet,
   candidate: Candidate,
-  by_assessor: [Strictness],
+  estimate: Estimate,
   position: Size,
 ) {
-  require is_right(row, sheet, candidate, by_assessor), position < sheet.stations.size
+  require is_right(row, sheet, candidate, estimate), position < sheet.stations.size
   require not candidate.marks[position].is_empty()
   require sheet.stations[position].pass_mark is some(needed)
     and candidate.marks[position].all(mark => mark.score < needed)
@@ -27,9 +27,9 @@ pub proof fn only_a_low_mark_fails(
   row: CandidateResult,
   sheet: Sheet,
   candidate: Candidate,
-  by_assessor: [Strictness],
+  estimate: Estimate,
 ) {
-  require is_right(row, sheet, candidate, by_assessor)
+  require is_right(row, sheet, candidate, estimate)
   require every i in 0..sheet.stations.size {
     if sheet.stations[i].pass_mark is some(needed) {
       candidate.marks[i].all(mark => mark.score >= needed)
@@ -50,7 +50,7 @@ pub proof fn unshared_marks_are_left_alone(
   candidate: Candidate,
   estimate: Estimate,
 ) {
-  require estimate.knows_who_shares(sheet), is_right(row, sheet, candidate, estimate.strictness)
+  require estimate.knows_who_shares(sheet), is_right(row, sheet, candidate, estimate)
   require every i in 0..sheet.stations.size {
     every mark in candidate.marks[i] {
       groups.shares_nobody(sheet, mark.assessor) and mark.score <= sheet.stations[i].max_mark

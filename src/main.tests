@@ -359,7 +359,9 @@ test "the chair is shown whose place depends on the adjustment, and why" with sc
     expect report.text_at("candidates.1.raw_outcome") == "below_cutoff"
     expect report.text_at("candidates.1.adjusted_outcome") == "meets_cutoff"
     expect report.json_at("candidates.1.adjusted_total") == "19.00"
-    expect report.json_at("candidates.1.unchecked_stations") == `["ladder"]`
+
+    // Cy shares nobody. That leaves the ladder unchecked, and makes the interview unlinked.
+    expect report.json_at("candidates.1.unchecked_stations") == `["interview","ladder"]`
 
     detail = intake.chair.get("{intake.path}/results/2")
     expect detail.json_at("summary") == report.json_at("candidates.1")
@@ -424,11 +426,14 @@ test "two pairs who share nobody are warned of, until one candidate links them" 
       == `[{"station":"interview","groups":[{"assessors":["ann","bob"],"candidates":[1,2]},`
         + `{"assessors":["cat","dan"],"candidates":[3,4]}]}]`
     intake.expect_rows("adjustment", ["0.00", "0.00", "0.00", "0.00", "null"])
+    warned = `["interview"]`
+    intake.expect_rows("unchecked_stations", [warned, warned, warned, warned, "[]"])
     expect intake.result("candidates.4.raw_outcome") == `"incomplete"`
     expect intake.result("depends_on_adjustment") == "[]"
 
     intake.mark(cat, 2, "interview", "16")
     expect intake.result("unlinked_stations") == "[]"
+    intake.expect_rows("unchecked_stations", ["[]", "[]", "[]", "[]", "[]"])
     intake.expect_rows("raw_total", ["9.00", "12.00", "15.00", "16.00", "null"])
     intake.expect_rows("adjusted_total", ["12.33", "13.33", "12.33", "13.33", "null"])
     expect intake.result("depends_on_adjustment") == "[1]"
@@ -446,6 +451,7 @@ test "different groups at different stations are no cause for a warning" with sc
 
     expect intake.chair.get("{intake.path}/strictness").int_at("groups.size") == 2
     expect intake.result("unlinked_stations") == "[]"
+    intake.expect_rows("unchecked_stations", ["[]", "[]"])
   })
 }
 
@@ -462,10 +468,12 @@ test "someone who shares nobody is a group of one, and a chain through any stati
     expect intake.result("unlinked_stations")
       == `[{"station":"interview","groups":[{"assessors":["cat"],"candidates":[1]},`
         + `{"assessors":["ann"],"candidates":[2]}]}]`
+    intake.expect_rows("unchecked_stations", [`["interview"]`, `["interview"]`])
     for total in ["raw_total", "adjusted_total"] { intake.expect_rows(total, ["20.00", "18.00"]) }
 
     intake.mark(cat, 2, "ladder", "8")
     expect intake.result("unlinked_stations") == "[]"
+    intake.expect_rows("unchecked_stations", ["[]", "[]"])
     for total in ["raw_total", "adjusted_total"] { intake.expect_rows(total, ["20.00", "18.00"]) }
   })
 }

@@ -210,11 +210,12 @@ fn Model.result_of(self, candidate: Int, by_name: ByName) -> CandidateResult {
   var missing_stations = List<Text>(), failed_stations = List<Text>()
   var unchecked_stations = List<Text>(), split_stations = List<Text>()
   for position, station in @stations {
-    if @marks_at(candidate, position).any(mark => @shared_marks_by(mark.assessor).is_empty()) {
+    marks = @marks_at(candidate, position)
+    if marks.any(mark => @shared_marks_by(mark.assessor).is_empty() or @is_unlinked(position)) {
       unchecked_stations.push(station.name)
     }
 
-    if is_split(station, @marks_at(candidate, position)) { split_stations.push(station.name) }
+    if is_split(station, marks) { split_stations.push(station.name) }
 
     match @score_in_parts(candidate, position, Map()) {
       none => missing_stations.push(station.name)

@@ -5,20 +5,21 @@ pub spec fn is_right(
   row: CandidateResult,
   sheet: Sheet,
   candidate: Candidate,
-  by_assessor: [Strictness],
+  estimate: Estimate,
 ) -> Bool {
   opaque
 
   if candidate.marks.size != sheet.stations.size { return false }
-  adjusted_sum = totals.adjusted_sum(sheet.stations, candidate.marks, by_assessor)
+  adjusted_sum = totals.adjusted_sum(sheet.stations, candidate.marks, estimate.strictness)
+  (linked, count) = (estimate.groups, sheet.stations.size)
   row.candidate == candidate.number
     and is_placed(row.raw_total, row.raw_outcome, totals.raw_sum(candidate.marks), sheet, candidate)
     and is_placed(row.adjusted_total, row.adjusted_outcome, adjusted_sum, sheet, candidate)
     and shows_the_difference(row)
-    and row.missing_stations == flagged(sheet, candidate, :missing, sheet.stations.size)
-    and row.failed_stations == flagged(sheet, candidate, :failed, sheet.stations.size)
-    and row.unchecked_stations == flagged(sheet, candidate, :unchecked, sheet.stations.size)
-    and row.split_stations == flagged(sheet, candidate, :split, sheet.stations.size)
+    and row.missing_stations == flagged(sheet, linked, candidate, :missing, count)
+    and row.failed_stations == flagged(sheet, linked, candidate, :failed, count)
+    and row.unchecked_stations == flagged(sheet, linked, candidate, :unchecked, count)
+    and row.split_stations == flagged(sheet, linked, candidate, :split, count)
 }
 
 // `sum` is the candidate's station scores added up, which means nothing if one is missing.
@@ -56,22 +57,38 @@ pub spec fn shows_the_difference(row: CandidateResult) -> Bool {
 }
 
 // The names of those of the first `count` stations that should have this flag, in order.
-pub spec fn flagged(sheet: Sheet, candidate: Candidate, flag: Flag, count: Int) -> [Text] {
+pub spec fn flagged(
+  sheet: Sheet,
+  linked: [List<Size>],
+  candidate: Candidate,
+  flag: Flag,
+  count: Int,
+) -> [Text] {
   require 0 <= count <= sheet.stations.size and candidate.marks.size == sheet.stations.size
 
   range_list(0, count)
-    .filter(i => deserves(sheet, sheet.stations[i], candidate.marks[i], flag))
+    .filter(i => deserves(sheet, linked, i, candidate.marks[i], flag))
     .map(i => sheet.stations[i].name)
 }
 
-pub spec fn deserves(sheet: Sheet, station: Station, marks: [Mark], flag: Flag) -> Bool {
+pub spec fn deserves(
+  sheet: Sheet,
+  linked: [List<Size>],
+  position: Int,
+  marks: [Mark],
+  flag: Flag,
+) -> Bool {
   opaque
 
+  require 0 <= position < sheet.stations.size
+
+  station = sheet.stations[position]
   match flag {
     :missing => marks.is_empty()
     :failed => totals.misses_pass_mark(station, marks)
     // With a second mark, the candidate would be shared.
-    :unchecked => marks is [only] and groups.shares_nobody(sheet, only.assessor)
+    :unchecked => (marks is [only] and groups.shares_nobody(sheet, only.assessor))
+      or (not marks.is_empty() and unlinked.is_unlinked(sheet, linked, position))
     :split => station.pass_mark is some(needed) and any low in marks {
       any high in marks { low.score < needed <= high.score }
     }
@@ -84,9 +101,10 @@ pub spec fn explains(
   found: Breakdown,
   sheet: Sheet,
   candidate: Candidate,
-  by_assessor: [Strictness],
+  estimate: Estimate,
 ) -> Bool {
-  is_right(found.summary, sheet, candidate, by_assessor)
+  by_assessor = estimate.strictness
+  is_right(found.summary, sheet, candidate, estimate)
     and found.stations.size == sheet.stations.size
     and every i in 0..sheet.stations.size {
       shows_station(found.stations[i], sheet, sheet.stations[i], candidate.marks[i], by_assessor)

@@ -9,9 +9,9 @@ import ./strictness { Estimate, ShownStrictness, Strictness }
 import ./totals { Outcome }
 import ./unlinked { UnlinkedStation }
 
-// At an `unchecked` station, a mark came from an assessor who shares no candidate. So an adjustment
-// of 0 there doesn't show that the mark was fair. At a `split` one, an assessor passed the
-// candidate and another failed them.
+// At an `unchecked` station, a mark came from an assessor who shares no candidate, or who has no
+// chain to someone else who marked there. So an adjustment of 0 doesn't show that the mark was
+// fair. At a `split` one, an assessor passed the candidate and another failed them.
 pub data CandidateResult {
   candidate: Int,
   raw_total: Points?,
@@ -52,13 +52,13 @@ pub fn report(sheet: Sheet) -> Results {
   claim result.cutoff == sheet.cutoff
   claim if strictness.estimate(sheet) returns found {
     every i in 0..sheet.candidates.size {
-      is_right(result.candidates[i], sheet, sheet.candidates[i], found.strictness)
+      is_right(result.candidates[i], sheet, sheet.candidates[i], found)
     }
   }
 
   estimate = strictness.estimate(sheet)
   divided = unlinked.by_station(sheet, estimate.groups)
-  candidates = sheet.candidates.map(candidate => result_of(sheet, estimate, candidate))
+  candidates = sheet.candidates.map(candidate => result_of(sheet, estimate, divided, candidate))
   dependent = candidates.filter(row => row.depends_on_adjustment).map(row => row.candidate)
   Results {
     cutoff: sheet.cutoff,
@@ -68,11 +68,17 @@ pub fn report(sheet: Sheet) -> Results {
   }
 }
 
-fn result_of(sheet: Sheet, estimate: Estimate, candidate: Candidate) -> CandidateResult {
+// `divided` has an item for each station.
+fn result_of(
+  sheet: Sheet,
+  estimate: Estimate,
+  divided: [UnlinkedStation?],
+  candidate: Candidate,
+) -> CandidateResult {
   proved require estimate.knows_who_shares(sheet)
   claim result.candidate == candidate.number
   claim result.depends_on_adjustment == (result.raw_outcome != result.adjusted_outcome)
-  claim is_right(result, sheet, candidate, estimate.strictness)
+  claim is_right(result, sheet, candidate, estimate)
 
   found = totals.assess(sheet.stations, sheet.cutoff, candidate.marks, estimate.strictness)
   CandidateResult {
@@ -83,33 +89,40 @@ fn result_of(sheet: Sheet, estimate: Estimate, candidate: Candidate) -> Candidat
     raw_outcome: found.raw.outcome,
     adjusted_outcome: found.adjusted.outcome,
     depends_on_adjustment: found.depends_on_adjustment(),
-    missing_stations: station_names(sheet, estimate, candidate, :missing),
-    failed_stations: station_names(sheet, estimate, candidate, :failed),
-    unchecked_stations: station_names(sheet, estimate, candidate, :unchecked),
-    split_stations: station_names(sheet, estimate, candidate, :split),
+    missing_stations: station_names(sheet, estimate, divided, candidate, :missing),
+    failed_stations: station_names(sheet, estimate, divided, candidate, :failed),
+    unchecked_stations: station_names(sheet, estimate, divided, candidate, :unchecked),
+    split_stations: station_names(sheet, estimate, divided, candidate, :split),
   }
 }
 
 pub type Flag = missing | failed | unchecked | split
 
-fn station_names(sheet: Sheet, estimate: Estimate, candidate: Candidate, flag: Flag) -> List<Text> {
+fn station_names(
+  sheet: Sheet,
+  estimate: Estimate,
+  divided: [UnlinkedStation?],
+  candidate: Candidate,
+  flag: Flag,
+) -> List<Text> {
   require candidate.marks.size == sheet.stations.size
   proved require estimate.knows_who_shares(sheet)
-  claim result == flagged(sheet, candidate, flag, sheet.stations.size)
+  claim result == flagged(sheet, estimate.groups, candidate, flag, sheet.stations.size)
 
   var names = List<Text>()
   for position, station in sheet.stations {
-    invariant names == flagged(sheet, candidate, flag, position)
+    invariant names == flagged(sheet, estimate.groups, candidate, flag, position)
 
     marks = candidate.marks[position]
     applies = match flag {
       :missing => marks.is_empty()
       :failed => totals.is_failed(station, marks)
-      :unchecked => marks is [only] and estimate.known_strictness(only.assessor) is none
+      :unchecked => (marks is [only] and estimate.known_strictness(only.assessor) is none)
+        or (not marks.is_empty() and divided[position] is not none)
       :split => totals.is_split(station, marks)
     }
 
-    prove applies == deserves(sheet, station, marks, flag)
+    prove applies == deserves(sheet, estimate.groups, position, marks, flag)
     if applies { names.push(station.name) }
   }
 
@@ -137,8 +150,7 @@ pub fn breakdown(sheet: Sheet, number: Int) -> Breakdown? {
   claim (result is none) == sheet.candidates.all(entered => entered.number != number)
   claim if result is some(found) {
     any entered in sheet.candidates {
-      entered.number == number
-        and explains(found, sheet, entered, strictness.estimate(sheet).strictness)
+      entered.number == number and explains(found, sheet, entered, strictness.estimate(sheet))
     }
   }
 
@@ -148,7 +160,8 @@ pub fn breakdown(sheet: Sheet, number: Int) -> Breakdown? {
     detail_of(sheet, estimate, sheet.stations[position], candidate.marks[position])
   })
 
-  Breakdown { summary: result_of(sheet, estimate, candidate), stations }
+  divided = unlinked.by_station(sheet, estimate.groups)
+  Breakdown { summary: result_of(sheet, estimate, divided, candidate), stations }
 }
 
 fn detail_of(sheet: Sheet, estimate: Estimate, station: Station, marks: [Mark]) -> StationDetail {

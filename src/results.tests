@@ -80,7 +80,9 @@ fn mark_at_random(edit sheet: Sheet, edit rng: random.Rng, percent: Int) {
 fn expect_as_in_model(sheet: Sheet) {
   plain = model.of_sheet(sheet)
   listed = groups.linked_groups(sheet).flat_map(group => group.map(i => sheet.assessor_names[i]))
-  expect report(sheet) == plain.results(plain.best_fit(), listed)
+  found = report(sheet)
+  expect found == plain.results(plain.best_fit(), listed)
+  for row in found.candidates { expect breakdown(sheet, row.candidate)?.summary == row }
 }
 
 const scales: List<scoring.MaxScore> = [1, 7.5, 30, 999.99, 1_000]

@@ -9,6 +9,22 @@ pub data GroupAtStation is Json { assessors: List<Text>, candidates: List<Int> }
 
 pub data UnlinkedStation is Json { station: Text, groups: List<GroupAtStation> }
 
+pub spec fn has_marked_at(sheet: Sheet, position: Int, assessor: Int) -> Bool {
+  any candidate in sheet.candidates {
+    candidate.marks.get(position) is some(marks) and marks.any(mark => mark.assessor == assessor)
+  }
+}
+
+// The station's marks come from more than one group.
+pub spec fn is_unlinked(sheet: Sheet, linked: [List<Size>], position: Int) -> Bool {
+  any i in 0..linked.size {
+    any j in 0..i {
+      linked[i].any(assessor => has_marked_at(sheet, position, assessor))
+        and linked[j].any(assessor => has_marked_at(sheet, position, assessor))
+    }
+  }
+}
+
 // Returns an item for each station, which is none unless several groups marked there.
 pub fn by_station(sheet: Sheet, linked: [List<Size>]) -> List<UnlinkedStation?> {
   List.filled_by(sheet.stations.size, position => {
