@@ -148,6 +148,7 @@ Only tested:
 - That an assessor can't tell from any other route, or from the order of their own list, that
   someone else has given a mark. How long a reply takes isn't tested.
 - That an acknowledged mark survives crashes, disk faults, retries and races.
-- The largest panel, of 400,000 marks, on the built server. Measured by hand, each report on one took
-  under half a second, and the server used at most about 300 MB. Thirty reports at once took about
-  550 MB.
+- On the built server, the largest panel, of 400,000 marks, and one with every warning on each of
+  5,000 rows. That's slow/largest.sh, which is run by hand; `stet test --scripts` runs a tenth of it.
+  Measured by hand, each report on either took under half a second, and the server used at most
+  about 300 MB. Thirty reports at once took about 550 MB.

@@ -1,8 +1,10 @@
-// Fills the largest panel that the quotas allow, on real sockets and files, kills the server, and
-// reads every report. Each assessor has a planted strictness, which the service has to recover.
+// Fills two large panels, on real sockets and files, kills the server, and reads every report. On
+// the first, each assessor has a planted strictness, which the service has to recover. The second
+// has the most warnings: every station is unlinked, and every candidate's marks are split.
 //
 // It's run in an empty folder, with the program's path in PROGRAM, a free port in PORT, and its
-// address in URL.
+// address in URL. The panels are a tenth of the largest that the quotas allow, unless TENTHS says
+// more, as it does in slow/largest.sh.
 import exec
 import json { Json }
 import settings
@@ -10,10 +12,10 @@ import tasks
 import unix
 import web
 
-const assessors = 200
 const marks_each = 2_000
 const stations = 30
-const candidates = 5_000
+
+data Scale { assessors: Size, candidates: Size }
 
 data Login is Json { name: Text, password: Text }
 data NewStation is Json { name: Text, max_mark: Int, pass_mark: Int }
@@ -42,7 +44,7 @@ fn sign_up(name: Str) -> web.Client {
 }
 
 // Returns the panel's id.
-fn set_up_panel(chair: web.Client) -> Text {
+fn set_up_panel(chair: web.Client, candidates: Size) -> Text {
   all_stations =
     List.filled_by(stations, i => NewStation { name: "station {i}", max_mark: 100, pass_mark: 20 })
   new = NewPanel { name: "Spring", stations: all_stations, cutoff: 50 * stations }
@@ -58,7 +60,8 @@ fn true_score(candidate: Int) -> Int { 30 + candidate % 41 }
 fn planted_strictness(assessor: Int) -> Int { assessor % 5 - 2 }
 
 // Each assessor marks a run of places which overlaps the next assessor's, so all form one chain.
-fn give_marks(client: web.Client, panel: Str, assessor: Int) {
+fn give_marks(client: web.Client, panel: Str, assessor: Int, scale: Scale) {
+  Scale { assessors, candidates } = scale
   places = stations * candidates
   for step in 0..marks_each {
     place = (assessor * places / assessors + step) % places
@@ -69,7 +72,8 @@ fn give_marks(client: web.Client, panel: Str, assessor: Int) {
   }
 }
 
-fn check_reports(chair: web.Client, panel: Str) {
+fn check_reports(chair: web.Client, panel: Str, scale: Scale) {
+  Scale { assessors, candidates } = scale
   results = chair.get_json<json.Tree>("/panels/{panel}/results")
   for i in 0..candidates {
     total = results.at("candidates").item(i).at("adjusted_total").float()
@@ -86,21 +90,63 @@ fn check_reports(chair: web.Client, panel: Str) {
   _ = chair.get("/panels/{panel}/drift")
 }
 
+// Each fixed pair marks its own candidates at every station, and one of the two always fails them.
+// The later pairs have the lower numbers.
+fn give_divided_marks(client: web.Client, panel: Str, assessor: Int, scale: Scale) {
+  (pairs, candidates) = (scale.assessors / 2, scale.candidates)
+  for candidate in 1..=candidates {
+    if (candidates - candidate) % pairs != assessor / 2 { continue }
+    for station in 0..stations {
+      mark = NewMark { candidate, station: "station {station}", score: 100 * (assessor % 2) }
+      _ = post(client, "/panels/{panel}/marks", json.encode(mark))
+    }
+  }
+}
+
+fn check_warnings(chair: web.Client, panel: Str, scale: Scale) {
+  (pairs, candidates) = (scale.assessors / 2, scale.candidates)
+  results = chair.get_json<json.Tree>("/panels/{panel}/results")
+  names = List.filled_by(stations, i => "station {i}")
+  for i in 0..candidates {
+    for field in ["unchecked_stations", "split_stations"] {
+      found = results.at("candidates").item(i).at(field).decode<List<Text>>()
+      if found != names { panic("a row lacks a warning") }
+    }
+  }
+
+  for station in 0..stations {
+    for i in 0..pairs {
+      group = results.at("unlinked_stations").item(station).at("groups").item(i)
+      expected = List.filled_by(candidates / pairs, round => round * pairs + i + 1)
+      if group.at("candidates").decode<List<Int>>() != expected { panic("a group is wrong") }
+    }
+  }
+
+  _ = chair.get("/panels/{panel}/results/{candidates}")
+}
+
 fn main() {
+  tenths = settings.int("TENTHS", 1, 10) else 1
+  scale = Scale { assessors: 20 * tenths, candidates: 500 * tenths }
   var server = start()
   chair = sign_up("chief")
-  panel = set_up_panel(chair)
-  clients = List.filled_by(assessors, i => {
+  (panel, divided) = (set_up_panel(chair, scale.candidates), set_up_panel(chair, scale.candidates))
+  clients = List.filled_by(scale.assessors, i => {
     name = "assessor{i}"
     client = sign_up(name)
-    _ = post(chair, "/panels/{panel}/assessors", json.object().put("name", name).finish())
+    for id in [panel, divided] {
+      _ = post(chair, "/panels/{id}/assessors", json.object().put("name", name).finish())
+    }
+
     client
   })
 
-  _ = tasks.map_index(assessors, i => give_marks(clients[i], panel, i))
+  _ = tasks.map_index(scale.assessors, i => give_marks(clients[i], panel, i, scale))
+  _ = tasks.map_index(scale.assessors, i => give_divided_marks(clients[i], divided, i, scale))
   _ = exec.stop(server, :kill, 0s)
   server = start()
-  check_reports(chair, panel)
+  check_reports(chair, panel, scale)
+  check_warnings(chair, divided, scale)
 
   // On Windows, :term is a kill.
   stopped = exec.stop(server, :term, 10s)
