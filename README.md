@@ -102,7 +102,7 @@ Proved, about adjusting:
 - An assessor who shares nobody isn't adjusted. A candidate who only drew such assessors has the
   same raw and adjusted total.
 
-Proved, about the rows of `P/results` and `P/results/NUMBER` (src/result_rules.stet):
+Proved, about `P/results` and `P/results/NUMBER` (src/result_rules.stet):
 - They're worked out from exactly the saved marks. None is dropped, counted twice, or put under the
   wrong assessor, station or candidate, and no entered candidate is left out.
 - A candidate has a total, raw or adjusted, exactly when every station has a mark. Without one
@@ -111,7 +111,13 @@ Proved, about the rows of `P/results` and `P/results/NUMBER` (src/result_rules.s
   each marker's own strictness, and stays within its station's scale.
 - A candidate fails, raw and adjusted alike, exactly when their mean raw mark at a mandatory station
   is below its pass mark. Anyone else who has a total is placed by comparing it with the cutoff.
-- `missing_stations`, `failed_stations` and `unchecked_stations` name exactly those stations.
+- `missing_stations`, `failed_stations`, `unchecked_stations` and `split_stations` name exactly
+  those stations, in the panel's order.
+- If one assessor passed a candidate at a mandatory station and another failed them, their row says
+  so.
+- If assessors with no chain between them marked at a station, it's in `unlinked_stations`, and in
+  the row of everyone who was marked there. No other station is in `unlinked_stations`. Each entry
+  has just the groups that marked there, with just who marked there and whom they marked.
 - `depends_on_adjustment` lists exactly the candidates whose two outcomes differ.
 - One candidate's breakdown shows each of their marks, under the name on its assessor's seat.
 
@@ -142,6 +148,8 @@ Only tested:
   a simulated server, after random marks, removals and crashes.
 - That nobody is adjusted if everyone drew the same assessors, and that drift doesn't depend on the
   hour at which a day of under twelve hours starts.
+- That an unlinked station's groups and candidates are in order, that its assessors are in the order
+  of `P/strictness`, and that `split_stations` agrees with `split_on_pass_mark`.
 - That each mark counts at its own local time when the clocks change, forward or back.
 - That stations, the cutoff, candidates and seats are saved as the chair sent them, that a removal
   takes effect, and that whoever can sign up can be seated.

@@ -76,3 +76,49 @@ proof fn adds_nothing(station: Station, marks: [Mark], by_assessor: [Strictness]
 
   prove marks.sum(mark => totals.strictness_of(mark, by_assessor)) == 0
 }
+
+// A mean that passes, or one that fails, never hides that two assessors disagreed.
+pub proof fn a_disagreement_is_shown(
+  row: CandidateResult,
+  sheet: Sheet,
+  candidate: Candidate,
+  estimate: Estimate,
+  position: Size,
+  passing: Mark,
+  failing: Mark,
+) {
+  require is_right(row, sheet, candidate, estimate), position < sheet.stations.size
+  require candidate.marks[position].has(passing), candidate.marks[position].has(failing)
+  require sheet.stations[position].pass_mark is some(needed)
+    and passing.score >= needed
+    and failing.score < needed
+  claim row.split_stations.has(sheet.stations[position].name)
+}
+
+// Take any assessors who share no candidate with the rest. If one of them and one of the rest
+// marked at a station, it's listed, and everyone who has a mark there is warned of it.
+pub proof fn an_unknown_draw_is_shown(
+  row: CandidateResult,
+  sheet: Sheet,
+  candidate: Candidate,
+  estimate: Estimate,
+  position: Size,
+  side: [Size],
+  insider: Size,
+  outsider: Size,
+) {
+  require groups.are_the_chains(sheet, estimate.groups)
+  require is_right(row, sheet, candidate, estimate), position < sheet.stations.size
+  require groups.is_closed(sheet, side), side.has(insider), not side.has(outsider)
+  require every assessor in [insider, outsider] {
+    assessor < sheet.assessor_names.size
+      and unlinked.has_marked_at(sheet.candidates, position, assessor)
+  }
+
+  claim unlinked_names(sheet, estimate.groups).has(sheet.stations[position].name)
+  claim if not candidate.marks[position].is_empty() {
+    row.unchecked_stations.has(sheet.stations[position].name)
+  }
+
+  unlinked.two_sides_are_unlinked(sheet, estimate.groups, position, side, insider, outsider)
+}

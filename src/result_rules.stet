@@ -95,6 +95,28 @@ pub spec fn deserves(
   }
 }
 
+pub spec fn lists_the_unlinked(
+  found: [UnlinkedStation],
+  sheet: Sheet,
+  linked: [List<Size>],
+) -> Bool {
+  opaque
+
+  found.map(listed => listed.station) == unlinked_names(sheet, linked) and every listed in found {
+    any i in 0..sheet.stations.size {
+      listed.station == sheet.stations[i].name
+        and unlinked.shows_groups(listed.groups, sheet, linked, i)
+    }
+  }
+}
+
+// In the panel's order.
+pub spec fn unlinked_names(sheet: Sheet, linked: [List<Size>]) -> [Text] {
+  range_list(0, sheet.stations.size)
+    .filter(i => unlinked.is_unlinked(sheet, linked, i))
+    .map(i => sheet.stations[i].name)
+}
+
 // ## One candidate's marks
 
 pub spec fn explains(

@@ -56,16 +56,40 @@ pub fn report(sheet: Sheet) -> Results {
     }
   }
 
+  claim if strictness.estimate(sheet) returns found {
+    lists_the_unlinked(result.unlinked_stations, sheet, found.groups)
+  }
+
   estimate = strictness.estimate(sheet)
   divided = unlinked.by_station(sheet, estimate.groups)
   candidates = sheet.candidates.map(candidate => result_of(sheet, estimate, divided, candidate))
+  prove candidates.size == sheet.candidates.size
+  prove every i in 0..candidates.size {
+    is_right(candidates[i], sheet, sheet.candidates[i], estimate)
+  }
+
+  prove every row in candidates {
+    row.depends_on_adjustment == (row.raw_outcome != row.adjusted_outcome)
+  }
+
   dependent = candidates.filter(row => row.depends_on_adjustment).map(row => row.candidate)
   Results {
     cutoff: sheet.cutoff,
     depends_on_adjustment: dependent,
-    unlinked_stations: divided.filter_map(station => station),
+    unlinked_stations: only_unlinked(sheet, estimate, divided),
     candidates,
   }
+}
+
+fn only_unlinked(
+  sheet: Sheet,
+  estimate: Estimate,
+  divided: [UnlinkedStation?],
+) -> List<UnlinkedStation> {
+  proved require unlinked.are_found(divided, sheet, estimate.groups)
+  claim lists_the_unlinked(result, sheet, estimate.groups)
+
+  divided.filter_map(station => station)
 }
 
 // `divided` has an item for each station.
@@ -76,6 +100,7 @@ fn result_of(
   candidate: Candidate,
 ) -> CandidateResult {
   proved require estimate.knows_who_shares(sheet)
+  proved require unlinked.are_found(divided, sheet, estimate.groups)
   claim result.candidate == candidate.number
   claim result.depends_on_adjustment == (result.raw_outcome != result.adjusted_outcome)
   claim is_right(result, sheet, candidate, estimate)
@@ -107,6 +132,7 @@ fn station_names(
 ) -> List<Text> {
   require candidate.marks.size == sheet.stations.size
   proved require estimate.knows_who_shares(sheet)
+  proved require unlinked.are_found(divided, sheet, estimate.groups)
   claim result == flagged(sheet, estimate.groups, candidate, flag, sheet.stations.size)
 
   var names = List<Text>()

@@ -2,31 +2,90 @@
 // Nothing is adjusted across such groups, so nobody knows what the draw did to a score there.
 import json { Json }
 import ./groups
-import ./sheet { Sheet }
+import ./sheet { Candidate, Mark, Sheet }
 
 // Those of one linked group who marked at a station, and the numbers of those they marked there.
 pub data GroupAtStation is Json { assessors: List<Text>, candidates: List<Int> }
 
 pub data UnlinkedStation is Json { station: Text, groups: List<GroupAtStation> }
 
-pub spec fn has_marked_at(sheet: Sheet, position: Int, assessor: Int) -> Bool {
-  any candidate in sheet.candidates {
-    candidate.marks.get(position) is some(marks) and marks.any(mark => mark.assessor == assessor)
+// ## What should be found
+
+pub spec fn marks_at(candidate: Candidate, position: Int) -> [Mark] {
+  candidate.marks.get(position) else []
+}
+
+pub spec fn has_marked_at(candidates: [Candidate], position: Int, assessor: Int) -> Bool {
+  any candidate in candidates {
+    marks_at(candidate, position).any(mark => mark.assessor == assessor)
   }
 }
 
-// The station's marks come from more than one group.
+// The numbers of those whom anyone in the group marked at the station, in the sheet's order.
+pub spec fn marked_by(candidates: [Candidate], position: Int, group: [Size]) -> [Int] {
+  candidates
+    .filter(candidate => marks_at(candidate, position).any(mark => group.has(mark.assessor)))
+    .map(candidate => candidate.number)
+}
+
+// How many of the groups gave a mark at the station.
+pub spec fn group_count(sheet: Sheet, linked: [List<Size>], position: Int) -> Int {
+  linked.count(group => marked_by(sheet.candidates, position, group).size > 0)
+}
+
 pub spec fn is_unlinked(sheet: Sheet, linked: [List<Size>], position: Int) -> Bool {
-  any i in 0..linked.size {
-    any j in 0..i {
-      linked[i].any(assessor => has_marked_at(sheet, position, assessor))
-        and linked[j].any(assessor => has_marked_at(sheet, position, assessor))
+  opaque
+
+  group_count(sheet, linked, position) > 1
+}
+
+pub spec fn shows_group(shown: GroupAtStation, sheet: Sheet, position: Int, group: [Size]) -> Bool {
+  opaque
+
+  present = group.filter(assessor => has_marked_at(sheet.candidates, position, assessor))
+  shown.candidates == marked_by(sheet.candidates, position, group)
+    and shown.assessors == present.map(assessor => sheet.assessor_names.get(assessor) else "")
+}
+
+// Each group that marked at the station is shown once, and nothing else is.
+pub spec fn shows_groups(
+  found: [GroupAtStation],
+  sheet: Sheet,
+  linked: [List<Size>],
+  position: Int,
+) -> Bool {
+  opaque
+
+  found.size == group_count(sheet, linked, position)
+    and (every shown in found {
+      shown.candidates.size > 0
+        and any group in linked { shows_group(shown, sheet, position, group) }
+    })
+    and every group in linked {
+      if marked_by(sheet.candidates, position, group).size > 0 {
+        any shown in found { shows_group(shown, sheet, position, group) }
+      }
     }
+}
+
+pub spec fn are_found(divided: [UnlinkedStation?], sheet: Sheet, linked: [List<Size>]) -> Bool {
+  opaque
+
+  divided.size == sheet.stations.size and every i in 0..divided.size {
+    (divided[i] is not none) == is_unlinked(sheet, linked, i)
+      and if divided[i] is some(found) {
+        found.station == sheet.stations[i].name and shows_groups(found.groups, sheet, linked, i)
+      }
   }
 }
+
+// ## Finding it
 
 // Returns an item for each station, which is none unless several groups marked there.
 pub fn by_station(sheet: Sheet, linked: [List<Size>]) -> List<UnlinkedStation?> {
+  proved require groups.are_the_chains(sheet, linked)
+  claim are_found(result, sheet, linked)
+
   List.filled_by(sheet.stations.size, position => {
     found = groups_at(sheet, linked, position)
     if found.size < 2 { return none }
@@ -36,12 +95,19 @@ pub fn by_station(sheet: Sheet, linked: [List<Size>]) -> List<UnlinkedStation?> 
 
 // The sheet's candidates are in rising order, so each group's first is its lowest.
 fn groups_at(sheet: Sheet, linked: [List<Size>], position: Size) -> List<GroupAtStation> {
+  proved require groups.are_the_chains(sheet, linked)
+  claim result.size == group_count(sheet, linked, position)
+  claim shows_groups(result, sheet, linked, position)
+
   group_of = groups.by_assessor(sheet, linked)
   var numbers = List.filled(linked.size, List<Int>())
-  var has_marked = List.filled(sheet.assessor_names.size, false)
-  for candidate in sheet.candidates {
+  for at, candidate in sheet.candidates {
+    invariant numbers.size == linked.size
+    invariant every i in 0..linked.size {
+      numbers[i] == marked_by(sheet.candidates[..at], position, linked[i])
+    }
+
     marks = candidate.marks[position]
-    for mark in marks { has_marked[mark.assessor] = true }
 
     // These marks' assessors share this candidate, so they're all in the first one's group.
     first = marks.first() else continue
@@ -49,6 +115,7 @@ fn groups_at(sheet: Sheet, linked: [List<Size>], position: Size) -> List<GroupAt
     numbers[group].push(candidate.number)
   }
 
+  has_marked = who_marked(sheet, position)
   every_group = List.filled_by(linked.size, group => {
     present = linked[group].filter(assessor => has_marked[assessor])
     GroupAtStation {
@@ -57,7 +124,63 @@ fn groups_at(sheet: Sheet, linked: [List<Size>], position: Size) -> List<GroupAt
     }
   })
 
+  prove every i in 0..linked.size { shows_group(every_group[i], sheet, position, linked[i]) }
   every_group
     .filter(group => not group.candidates.is_empty())
     .sorted_by(group => group.candidates[0])
+}
+
+// Says of each assessor whether they marked at the station.
+fn who_marked(sheet: Sheet, position: Size) -> List<Bool> {
+  claim result.size == sheet.assessor_names.size
+  claim every a in 0..result.size { result[a] == has_marked_at(sheet.candidates, position, a) }
+
+  var has_marked = List.filled(sheet.assessor_names.size, false)
+  for at, candidate in sheet.candidates {
+    invariant has_marked.size == sheet.assessor_names.size
+    invariant every a in 0..has_marked.size {
+      has_marked[a] == has_marked_at(sheet.candidates[..at], position, a)
+    }
+
+    marks = candidate.marks[position]
+    spec before = has_marked
+    for i, mark in marks {
+      invariant has_marked.size == before.size
+      invariant every a in 0..has_marked.size {
+        has_marked[a] == (before[a] or marks[..i].any(done => done.assessor == a))
+      }
+
+      has_marked[mark.assessor] = true
+    }
+  }
+
+  has_marked
+}
+
+// Assessors on two sides that share no candidate are in different groups, so both are counted.
+pub proof fn two_sides_are_unlinked(
+  sheet: Sheet,
+  linked: [List<Size>],
+  position: Size,
+  side: [Size],
+  insider: Size,
+  outsider: Size,
+) {
+  require groups.are_the_chains(sheet, linked)
+  require groups.is_closed(sheet, side), side.has(insider), not side.has(outsider)
+  require insider < sheet.assessor_names.size, has_marked_at(sheet.candidates, position, insider)
+  require outsider < sheet.assessor_names.size, has_marked_at(sheet.candidates, position, outsider)
+  claim is_unlinked(sheet, linked, position)
+
+  ours = linked.find_where(group => group.has(insider)) else return
+  theirs = linked.find_where(group => group.has(outsider)) else return
+  groups.stays_on_one_side(sheet, linked[ours], side)
+  prove ours != theirs
+  prove marked_by(sheet.candidates, position, linked[ours]).size > 0
+  prove marked_by(sheet.candidates, position, linked[theirs]).size > 0
+  count_join(
+    linked[..max(ours, theirs)],
+    linked[max(ours, theirs)..],
+    group => marked_by(sheet.candidates, position, group).size > 0,
+  )
 }
