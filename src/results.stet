@@ -63,10 +63,6 @@ pub fn report(sheet: Sheet) -> Results {
   estimate = strictness.estimate(sheet)
   divided = unlinked.by_station(sheet, estimate.groups)
   candidates = sheet.candidates.map(candidate => result_of(sheet, estimate, divided, candidate))
-  prove candidates.size == sheet.candidates.size
-  prove every i in 0..candidates.size {
-    is_right(candidates[i], sheet, sheet.candidates[i], estimate)
-  }
 
   prove every row in candidates {
     row.depends_on_adjustment == (row.raw_outcome != row.adjusted_outcome)

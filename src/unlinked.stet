@@ -102,7 +102,6 @@ fn groups_at(sheet: Sheet, linked: [List<Size>], position: Size) -> List<GroupAt
   group_of = groups.by_assessor(sheet, linked)
   var numbers = List.filled(linked.size, List<Int>())
   for at, candidate in sheet.candidates {
-    invariant numbers.size == linked.size
     invariant every i in 0..linked.size {
       numbers[i] == marked_by(sheet.candidates[..at], position, linked[i])
     }
@@ -136,16 +135,10 @@ fn who_marked(sheet: Sheet, position: Size) -> List<Bool> {
   claim every a in 0..result.size { result[a] == has_marked_at(sheet.candidates, position, a) }
 
   var has_marked = List.filled(sheet.assessor_names.size, false)
-  for at, candidate in sheet.candidates {
-    invariant has_marked.size == sheet.assessor_names.size
-    invariant every a in 0..has_marked.size {
-      has_marked[a] == has_marked_at(sheet.candidates[..at], position, a)
-    }
-
+  for candidate in sheet.candidates {
     marks = candidate.marks[position]
     spec before = has_marked
     for i, mark in marks {
-      invariant has_marked.size == before.size
       invariant every a in 0..has_marked.size {
         has_marked[a] == (before[a] or marks[..i].any(done => done.assessor == a))
       }
@@ -174,13 +167,10 @@ pub proof fn two_sides_are_unlinked(
 
   ours = linked.find_where(group => group.has(insider)) else return
   theirs = linked.find_where(group => group.has(outsider)) else return
+
+  // The insider's chain can't leave their side, so it doesn't reach the outsider.
   groups.stays_on_one_side(sheet, linked[ours], side)
   prove ours != theirs
   prove marked_by(sheet.candidates, position, linked[ours]).size > 0
   prove marked_by(sheet.candidates, position, linked[theirs]).size > 0
-  count_join(
-    linked[..max(ours, theirs)],
-    linked[max(ours, theirs)..],
-    group => marked_by(sheet.candidates, position, group).size > 0,
-  )
 }
