@@ -7,14 +7,19 @@ None.
 1. Assessors with no chain of shared candidates are never adjusted against each other.
 2. A missing mark is never treated as zero.
 3. Failing a mandatory station can't be offset by other scores or by any adjustment.
-4. An assessor sees only their own marks, and only the chair sees anything worked out from marks.
-5. A mark is final: once it's acknowledged, it's never changed, lost or counted twice.
+4. An assessor sees only their own marks and corrections, and only the chair sees anything worked
+   out from marks.
+5. An acknowledged mark is never lost or counted twice. It changes only as its own assessor asked
+   and the chair approved, and the record of that is never lost or rewritten.
 6. The chair is told of every candidate whose side of the cutoff depends on the adjustment.
 7. If a station's marks came from assessors with no chain between them, the results say so, for
    every candidate who was marked there.
 8. If one assessor passed a candidate at a mandatory station and another failed them, that
    candidate's row says so.
 9. Neither of those two warnings changes a total or an outcome, or reaches an assessor.
+10. Every total, outcome and strictness is what it would be if the marks, as corrected, had been the
+    only ones given.
+11. Once a panel is signed off, nothing in its results changes, even if a write races the sign-off.
 
 ## Other rules
 - Anyone who can reach the service may sign up. A chair seats a member by name without their
@@ -23,21 +28,38 @@ None.
   email address. An older account with such a name can log in and chair, but can't be seated.
 - The chair can't be an assessor on their own panel. Any assessor may mark at any of its stations.
 - Someone who isn't on a panel gets 404 for it. An assessor gets 403 from the chair's routes.
-- A removed assessor loses all access, but their marks still count. They can be seated again.
+- A removed assessor loses all access, but their marks still count. They can be seated again,
+  until sign-off.
 - Accounts, panels and candidates can't be deleted, and a password can't be changed or reset.
 - Stations have different names, ignoring case. A mark has to spell its station's name exactly.
 - A `max_mark` is from 1 to 1,000. Marks, pass marks and the cutoff have at most two decimal places,
   and the cutoff can't be above the highest total.
 - A candidate's number is from 1 to 999,999,999, and has to be entered before it's marked.
-- Posting the same score again gets 200 and changes nothing. A different one gets 409. Not even the
-  chair can withdraw a mistyped mark, though on a shared candidate it moves other people's adjusted
-  totals too.
+- Posting the same score again gets 200 and changes nothing. A different one gets 409
+  `mark_is_final`, since only a correction changes a mark.
+- A correction's station, candidate and score are checked as a mark's are. Then it's 422
+  `no_such_mark` if its sender has no mark there, or 422 `same_score` if it has that score. `score`
+  has to be sent, even as null. A `reason` is any 1 to 200 characters.
+- A mark has at most one pending correction. Asking again for the same score gets 200 and that
+  correction, with its first reason. Another score gets 409 `correction_pending`.
+- The chair can decide a correction even if its assessor has been removed. The same decision again
+  gets 200 and changes nothing, and the opposite gets 409 `already_decided`.
+- A corrected mark keeps its `marked_at`. A withdrawn mark is as if never given, so its assessor may
+  mark there afresh, and it doesn't count toward their quota.
+- A row's `pending_stations` and `corrected_stations` have the stations at which the candidate has a
+  pending correction, and an approved one. A station stays corrected, whatever is marked there later.
+- Signing off gets 409 `correction_pending` while any correction is pending, and otherwise 409
+  `results_changed` unless `passed` has exactly those who meet the cutoff on its `basis`. Order and
+  repeats don't matter. Incomplete candidates don't prevent it, and stay incomplete.
+- Sign-off can't be undone. The same basis and numbers again get 200 and the same record, and any
+  others get 409 `signed_off`. So does any write that would otherwise have changed the panel, except
+  that the chair can still remove an assessor. Every other refusal comes first, even a quota's.
 - A write to a panel that repeats an `Idempotency-Key` within a day gets its first reply, unless its
   sender has been removed from that panel.
 - `marked_at` is when the mark was posted, unless it's given. It can't be before 1970, or over five
   minutes ahead.
-- One mark completes a station. Reports use the marks so far, so a second assessor's mark can still
-  change any outcome, including a failure.
+- One mark completes a station. Reports use the marks so far, so until sign-off a second assessor's
+  mark can still change any outcome, including a failure.
 - The mean raw mark decides a mandatory station, so with a pass mark of 5, a 0 and a 10 pass.
 - A row's `split_stations` has the mandatory stations at which the candidate has a raw mark below
   the pass mark and another at or above it, whether they passed or failed. It agrees with
@@ -71,5 +93,5 @@ None.
   past midnight, and `hours` is in that order. `change_per_hour` is null until there are three marks
   that span an hour.
 - Quotas, which get 409: 200 panels for a chair, and on each panel 200 assessors (removed ones
-  count), 5,000 candidates, and 2,000 marks from each assessor. A panel has at most 30 stations, and
-  its name and theirs at most 80 characters.
+  count), 5,000 candidates, and from each assessor 2,000 marks and 100 corrections (whatever their
+  status). A panel has at most 30 stations, and its name and theirs at most 80 characters.
