@@ -4,7 +4,7 @@ import error
 import server/http { SignedIn }
 import server/private_rows { Private, Reader }
 import server/saved_state { Tx }
-import ./state { Mark, Panel, State }
+import ./state { Correction, Mark, Panel, State }
 
 pub type Role = chair | assessor
 
@@ -79,4 +79,19 @@ pub fn Viewer.read_mark(self, stored: Private<Mark>) -> Mark? {
 
   mark = try stored.read(@reader)
   if @role == :chair or mark.assessor == @member_id { mark } else { none }
+}
+
+// Returns none if the viewer may not see this correction.
+pub fn Viewer.read_correction(self, stored: Private<Correction>) -> Correction? {
+  claim if result is some(seen) {
+    stored.owner == @reader.owner and (@role == :chair or seen.assessor == @member_id)
+  }
+
+  claim if stored.read(@reader) is some(saved)
+      and (@role == :chair or saved.assessor == @member_id) {
+    result == saved
+  }
+
+  correction = try stored.read(@reader)
+  if @role == :chair or correction.assessor == @member_id { correction } else { none }
 }

@@ -13,6 +13,7 @@ import server/saved_state
 import ./access
 import ./accounts
 import ./assessors
+import ./corrections
 import ./marks
 import ./panels
 import ./reports
@@ -27,6 +28,7 @@ fn add_routes(edit router: http.Router<Text>) {
   panels.add_routes(edit router)
   assessors.add_routes(edit router)
   marks.add_routes(edit router)
+  corrections.add_routes(edit router)
   reports.add_routes(edit router)
   router.health("/healthz", () => true)
 }

@@ -619,6 +619,105 @@ test "a removed assessor can't get a stored reply by repeating a mark" with scen
   })
 }
 
+// ## Corrections
+
+fn Intake.post_correction(
+  self,
+  assessor: TestClient,
+  candidate: Int,
+  station: Str,
+  score: Str,
+  reason: Str = "mistyped",
+) -> Reply {
+  place = "\"candidate\":{candidate},\"station\":\"{station}\""
+  assessor.post("{@path}/corrections", "\{{place},\"score\":{score},\"reason\":\"{reason}\"}")
+}
+
+// Returns the new correction's id.
+fn Intake.ask(self, assessor: TestClient, candidate: Int, station: Str, score: Str) -> Text {
+  reply = @post_correction(assessor, candidate, station, score)
+  expect reply.status() == 201
+  reply.text_at("id")
+}
+
+fn Intake.record_for(self, member: TestClient) -> Reply { member.get("{@path}/corrections") }
+
+fn Intake.remove(self, assessor: TestClient) {
+  expect @chair.delete("{@path}/assessors/{@seat(assessor.name).text_at("id")}").status() == 204
+}
+
+fn refusal_in(reply: Reply) -> Text { "{reply.status()} {reply.text_at("error")}" }
+
+test "a correction is shown to its own assessor and the chair, and changes no mark" with scenarios {
+  with_server(() => {
+    intake = set_up_small_intake(usual_stations, cutoff: "18", candidates: 2)
+    for assessor in [intake.ann, intake.bo] { intake.mark(assessor, 2, "ladder", "6") }
+    bobs = intake.post_correction(intake.bo, 2, "ladder", "null", "wrong candidate")
+    anns = intake.post_correction(intake.ann, 2, "ladder", "0")
+    expect bobs.status() == 201 and anns.status() == 201
+    expect bobs.body
+      == "\{\"id\":{bobs.json_at("id")},"
+        + `"assessor":"bob","candidate":2,"station":"ladder","old_score":6.00,"new_score":null,`
+        + `"reason":"wrong candidate","status":"pending",`
+        + "\"requested_at\":{bobs.json_at("requested_at")},\"decided_at\":null}"
+    expect bobs.text_at("requested_at").starts_with("2027-03-01T09:0")
+
+    kill()
+    start([])
+    expect intake.record_for(intake.chair).json_at("corrections") == "[{bobs.body},{anns.body}]"
+    expect intake.record_for(intake.ann).json_at("corrections") == "[{anns.body}]"
+    expect intake.record_for(sign_up("cat")).status() == 404
+    expect intake.ann.get("{intake.path}/marks").json_at("marks.0.score") == "6.00"
+  })
+}
+
+test "a correction is checked as a mark is, before its mark is looked for" with scenarios {
+  with_server(() => {
+    intake = set_up_intake()
+    ann = intake.ann
+    expect refusal_in(intake.post_correction(ann, 5, "hose", "11")) == "422 unknown_station"
+    expect refusal_in(intake.post_correction(ann, 5, "ladder", "11")) == "422 unknown_candidate"
+    expect refusal_in(intake.post_correction(ann, 1, "ladder", "10.01")) == "422 score_too_high"
+    expect refusal_in(intake.post_correction(ann, 1, "ladder", "null")) == "422 no_such_mark"
+
+    intake.mark(ann, 1, "ladder", "6")
+    for score in ["-1", "4.999"] {
+      expect intake.post_correction(ann, 1, "ladder", score).status() == 400
+    }
+
+    expect intake.post_correction(ann, 1, "ladder", "10", "é".repeat(201)).status() == 400
+    expect intake.post_correction(ann, 1, "ladder", "10", "é".repeat(200)).status() == 201
+    expect refusal_in(intake.post_correction(ann, 1, "ladder", "6")) == "422 same_score"
+  })
+}
+
+test "a removed assessor can't get a stored reply by repeating a correction" with scenarios {
+  with_server(() => {
+    intake = set_up_intake()
+    intake.mark(intake.ann, 1, "ladder", "6")
+    ann = intake.ann.with_header("idempotency-key", "first correction")
+    expect intake.ask(ann, 1, "ladder", "7") == intake.ask(ann, 1, "ladder", "7")
+    intake.remove(ann)
+    expect intake.post_correction(ann, 1, "ladder", "7").status() == 404
+  })
+}
+
+test "another assessor can't even tell that Ann has asked for a correction" with scenarios {
+  set_time_limit(120s)
+  two_worlds.run(with_server, worlds => {
+    (intake, cy) = (set_up_intake(), sign_up("cy"))
+    for assessor in [intake.ann, intake.bo] { intake.mark(assessor, 1, "ladder", "7") }
+    _ = worlds.secretly(
+      owner: intake.ann,
+      outsiders: [intake.bo, cy],
+      () => intake.post_correction(intake.ann, 1, "ladder", "4"),
+    )
+
+    for score in ["4", "5"] { _ = intake.post_correction(intake.bo, 1, "ladder", score) }
+    for outsider in [intake.bo, cy] { _ = outsider.get("{intake.path}/drift?time_zone=UTC") }
+  })
+}
+
 // ## Against a plain model
 
 // One panel, and what should be on it.
@@ -802,13 +901,15 @@ fn set_up_customer(name: Str) -> Customer {
   intake.mark(intake.ann, 1, "ladder", "4")
   intake.mark(intake.bo, 1, "ladder", "7")
   _ = intake.chair.get("{intake.path}/drift?time_zone=Europe/London")
+  _ = intake.ask(intake.ann, 1, "ladder", "5")
   bo_seat = "{intake.path}/assessors/{intake.seat(intake.bo.name).text_at("id")}"
   Customer {
     people: [intake.chair, intake.ann],
     refused: [
       (
         intake.ann,
-        "/panels/:panel/* except /panels/:panel /panels/:panel/candidates /panels/:panel/marks",
+        "/panels/:panel/* except /panels/:panel /panels/:panel/candidates /panels/:panel/marks "
+          + "/panels/:panel/corrections",
       ),
       (intake.ann, "POST /panels/:panel/candidates"),
     ],

@@ -7,7 +7,7 @@ import server/http { Request, Response, SignedIn }
 import server/private_rows { Private }
 import server/saved_state { Tx }
 import server/verbs { Verbs }
-import ./access
+import ./access { Viewer }
 import ./scoring { CandidateNumber, Score }
 import ./state { database, Mark, MarkKey, State }
 
@@ -58,16 +58,7 @@ fn give_mark(edit state: State, tx: Tx, panel: Str, new: NewMark) -> Given {
 
   viewer = access.writer(state, tx, panel)
   viewer.must_be(:assessor)
-  position = viewer.panel.stations.find_where(station => station.name == new.station)
-    else fail error.new(422, "the panel has no such station", code: "unknown_station")
-  if not state.candidates.has((panel, new.candidate)) {
-    fail error.new(422, "the panel has no such candidate", code: "unknown_candidate")
-  }
-
-  if new.score > viewer.panel.stations[position].max_mark {
-    fail error.new(422, "the score is above the station's max_mark", code: "score_too_high")
-  }
-
+  position = check_fit(state, viewer, panel, new.candidate, new.station, new.score)
   marked_at = new.marked_at else tx.now
   if not (Moment.epoch() <= marked_at <= tx.now + clock_allowance) {
     fail error.new(422, "marked_at is in the future, or before 1970", code: "bad_time")
@@ -86,6 +77,28 @@ fn give_mark(edit state: State, tx: Tx, panel: Str, new: NewMark) -> Given {
   mark = Mark { assessor: tx.user_id, score: new.score, marked_at }
   state.marks.insert(key, Private(panel, mark))
   Given { mark: view(new.candidate, new.station, mark), is_new: true }
+}
+
+// Refuses a mark or a correction that doesn't fit the panel. Returns the station's position.
+pub fn check_fit(
+  state: State,
+  viewer: Viewer,
+  panel: Str,
+  candidate: Int,
+  station_name: Str,
+  score: Score?,
+) -> Int {
+  position = viewer.panel.stations.find_where(station => station.name == station_name)
+    else fail error.new(422, "the panel has no such station", code: "unknown_station")
+  if not state.candidates.has((panel, candidate)) {
+    fail error.new(422, "the panel has no such candidate", code: "unknown_candidate")
+  }
+
+  if score is some(points) and points > viewer.panel.stations[position].max_mark {
+    fail error.new(422, "the score is above the station's max_mark", code: "score_too_high")
+  }
+
+  position
 }
 
 // Where this mark belongs, or none if its sender can't give it.

@@ -37,6 +37,41 @@ pub data Mark { assessor: Text, score: Score, marked_at: Moment }
 // assessor has at most one mark for a candidate at a station.
 pub type MarkKey = (Text, Text, Int, Int)
 
+pub type Reason = Text where 1 <= it.char_count() <= 200, "must have 1 to 200 characters"
+pub type Status = pending | approved | declined
+
+// An assessor's request to change one of their marks, and what became of it.
+pub data Correction {
+  assessor: Text,
+  station: Int,  // its position in the panel
+  candidate: Int,
+  old_score: Score,
+  new_score: Score?,  // none to withdraw the mark
+  reason: Reason,
+  status: Status,
+  requested_at: Moment,
+  decided_at: Moment?,
+}
+
+pub fn Correction.mark_key(self, panel_id: Str) -> MarkKey {
+  (panel_id, @assessor, @station, @candidate)
+}
+
+pub data CorrectionIndexes {
+  assessor: store.Index<(Text, Text)>,  // by panel and member
+  pending_mark: store.Index<MarkKey>,
+}
+
+pub CorrectionIndexes is store.Indexes<(Text, Text), Private<Correction>> {
+  fn add_keys(edit self, key: (Text, Text), stored: Private<Correction>) {
+    correction = stored.read_for_index(@assessor)
+    @assessor.add((key.0, correction.assessor))
+
+    // So a mark has at most one pending correction.
+    if correction.status == :pending { @pending_mark.add_unique(correction.mark_key(key.0)) }
+  }
+}
+
 pub type State {
   pub panels: store.Table<Text, Panel, store.InMemory, PanelIndexes> = store.Table(),
 
@@ -48,6 +83,12 @@ pub type State {
 
   // A mark's owner is its panel. It can only be read through access.stet.
   pub marks: store.Table<MarkKey, Private<Mark>> = store.Table(),
+
+  // By panel and id, which is the order that they were asked in. They're as private as marks.
+  pub corrections: store.Table<(
+    Text,
+    Text,
+  ), Private<Correction>, store.InMemory, CorrectionIndexes> = store.Table(),
 }
 
 pub State is store.Tables
@@ -88,7 +129,7 @@ pub State is saved_state.Stored {
   // This runs after every change, whichever route made it. If a rule is broken, nothing is saved.
   fn rules(before: State, after: State, edit tx: Tx) {
     // A new table won't compile until it's listed here.
-    State { panels, seats, candidates, marks } = after
+    State { panels, seats, candidates, marks, corrections } = after
 
     // Stations are fixed so that a pass mark can't be lowered for someone who has missed it.
     panel_rule = panels.all_changes(before.panels, (_, old_panel, new_panel) => {
@@ -141,6 +182,24 @@ pub State is saved_state.Stored {
       tx.keeps_rule("a seated assessor marks in their own name, within the scale", marks_are_valid)
     proved require kept_valid
 
+    asks_are_valid = corrections.all_changes(before.corrections, ((panel_id, _), was, now) => {
+      reader = private_rows.read_as(panel_id)
+      was is none
+        and now?.read(reader) is some(asked)
+        and asked.assessor == tx.user_id
+        and before.is_assessor(panel_id, asked.assessor)
+        and asked.status == :pending
+        and asked.decided_at is none
+        and marks.get(asked.mark_key(panel_id))?.read(reader)?.score == asked.old_score
+        and panels.get(panel_id) is some(panel)
+        and panel.stations.get(asked.station) is some(station)
+        and not (asked.new_score is some(score) and score > station.max_mark)
+    })
+
+    kept_asks =
+      tx.keeps_rule("a seated assessor asks about their own mark, within the scale", asks_are_valid)
+    proved require kept_asks
+
     // A request may go over a quota, so these have a message and get 409.
     tx.guard_rule(
       "a member chairs at most 200 panels",
@@ -169,6 +228,14 @@ pub State is saved_state.Stored {
         marks.count_under((panel_id, assessor)) <= 2_000
       }),
       message: "You can give at most 2,000 marks on one panel.",
+    )
+
+    tx.guard_rule(
+      "an assessor asks for at most 100 corrections on a panel",
+      corrections.all_changes(before.corrections, ((panel_id, _), _, _) => {
+        corrections.count_by(it => it.assessor, (panel_id, tx.user_id)) <= 100
+      }),
+      message: "You can ask for at most 100 corrections on one panel.",
     )
   }
 }

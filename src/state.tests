@@ -12,20 +12,28 @@ fn mark_by(assessor: Str, score: Score, panel_id: Str = "p") -> Private<Mark> {
   Private(panel_id, Mark { assessor, score, marked_at: Moment.epoch() })
 }
 
-// Returns whether the rules let `user_id` make this edit, starting from a State in which "chief"
-// chairs the panel "p", on which Ann sits and Bo once sat. It has the candidates 1 and 2, and Ann
-// has marked the first.
-fn is_allowed(user_id: Str, make_edit: fn(edit State)) -> Bool {
-  var before = State {}
-  before.panels.put("p", panel_of("chief"))
-  before.seats.put(("p", "ann"), active_seat)
-  before.seats.put(("p", "bo"), Seat { name: "Bo", is_active: false })
-  for number in [1, 2] { before.candidates.put(("p", number), Candidate {}) }
-  before.marks.put(("p", "ann", 0, 1), mark_by("ann", 4))
-  var after = copy before, tx = saved_state.fake_tx(user_id, Moment.epoch())
+// "chief" chairs the panel "p", on which Ann sits and Bo once sat. It has the candidates 1 and 2,
+// and Ann has marked the first.
+fn usual_state() -> State {
+  var state = State {}
+  state.panels.put("p", panel_of("chief"))
+  state.seats.put(("p", "ann"), active_seat)
+  state.seats.put(("p", "bo"), Seat { name: "Bo", is_active: false })
+  for number in [1, 2] { state.candidates.put(("p", number), Candidate {}) }
+  state.marks.put(("p", "ann", 0, 1), mark_by("ann", 4))
+  state
+}
+
+// Returns whether the rules let `user_id` make this edit.
+fn State.allows(self, user_id: Str, make_edit: fn(edit State)) -> Bool {
+  var after = copy self, tx = saved_state.fake_tx(user_id, Moment.epoch())
   make_edit(edit after)
-  saved_state.run_rules(before, after, edit tx)
+  saved_state.run_rules(self, after, edit tx)
   tx.broken_rule is none
+}
+
+fn is_allowed(user_id: Str, make_edit: fn(edit State)) -> Bool {
+  usual_state().allows(user_id, make_edit)
 }
 
 test "only its chair changes a panel, and never its stations" {
@@ -109,4 +117,55 @@ test "an assessor gives at most 2,000 marks on a panel" {
   for number in 1..=count { after.marks.put(("p", "ann", 0, number), mark_by("ann", 5)) }
   saved_state.run_rules(before, after, edit tx)
   expect (tx.broken_rule is none) == (count == 2_000)
+}
+
+// ## Corrections
+
+// Ann asks for 6 in place of her 4.
+const asked = Correction {
+  assessor: "ann",
+  station: 0,
+  candidate: 1,
+  old_score: 4,
+  new_score: 6,
+  reason: "mistyped",
+  status: :pending,
+  requested_at: Moment.epoch(),
+  decided_at: none,
+}
+
+fn State.record(edit self, correction: Correction, id: Str = "c") {
+  @corrections.put(("p", id), Private("p", correction))
+}
+
+fn may_ask(user_id: Str, correction: Correction) -> Bool {
+  var before = usual_state()
+  before.marks.put(("p", "bo", 0, 1), mark_by("bo", 4))
+  before.allows(user_id, state => state.record(correction))
+}
+
+test "a seated assessor asks about their own mark, within the scale" {
+  expect may_ask("ann", Correction { ..asked, new_score: 10 })
+  expect may_ask("ann", Correction { ..asked, new_score: none })
+  expect not may_ask("ann", Correction { ..asked, new_score: 10.01 })
+  expect not may_ask("ann", Correction { ..asked, old_score: 5 })
+  expect not may_ask("ann", Correction { ..asked, candidate: 2 })
+  expect not may_ask("ann", Correction { ..asked, status: :approved })
+  expect not may_ask("ann", Correction { ..asked, decided_at: Moment.epoch() })
+  expect not may_ask("chief", asked)
+  expect not may_ask("bo", Correction { ..asked, assessor: "bo" })
+  expect not is_allowed("ann", state => state.corrections.put(("p", "c"), Private("q", asked)))
+}
+
+test "an assessor asks for at most 100 corrections on a panel" {
+  count = each(100, 101)
+  var before = usual_state()
+  for i in 1..count {
+    before.record(Correction { ..asked, status: :declined }, "{i}")
+  }
+
+  // Neither Bo's nor those on another panel count.
+  before.record(Correction { ..asked, assessor: "bo" }, "bo's")
+  before.corrections.put(("q", "c"), Private("q", asked))
+  expect before.allows("ann", state => state.record(asked)) == (count == 100)
 }

@@ -1,0 +1,128 @@
+// The routes by which an assessor asks to change or withdraw a mark, and the chair decides.
+import error
+import json { Json }
+import server/http { Request, Response, SignedIn }
+import server/private_rows { Private }
+import server/saved_state { Tx }
+import server/verbs { Verbs }
+import ./access { Viewer }
+import ./marks
+import ./scoring { CandidateNumber, Score }
+import ./state { database, Correction, Reason, State, Status }
+
+pub fn add_routes(edit router: http.Router<Text>) {
+  router.write("POST /panels/:panel/corrections", post)
+  router.read("GET /panels/:panel/corrections", list)
+}
+
+data CorrectionView {
+  id: Text,
+  assessor: Text,  // their name
+  candidate: Int,
+  station: Text,
+  old_score: Score,
+  new_score: Score?,
+  reason: Text,
+  status: Status,
+  requested_at: Moment,
+  decided_at: Moment?,
+}
+
+CorrectionView is Json { writes_null = true }
+
+fn view(state: State, viewer: Viewer, key: (Text, Text), correction: Correction) -> CorrectionView {
+  (panel_id, id) = key
+  seat = state.seats.get((panel_id, correction.assessor)) else panic("a seat is never removed")
+  CorrectionView {
+    id,
+    assessor: seat.name,
+    candidate: correction.candidate,
+    station: viewer.panel.stations[correction.station].name,
+    old_score: correction.old_score,
+    new_score: correction.new_score,
+    reason: correction.reason,
+    status: correction.status,
+    requested_at: correction.requested_at,
+    decided_at: correction.decided_at,
+  }
+}
+
+// ## Asking
+
+// `score` has to be sent, so that leaving it out by mistake doesn't withdraw a mark as null does.
+data NewCorrection is Json {
+  candidate: CandidateNumber,
+  station: Text,
+  score: Score??,
+  reason: Reason,
+}
+
+fn post(caller: SignedIn<Text>, request: Request, panel: Str, new: NewCorrection) -> Response {
+  score = error.check_field("score", new.score, "is needed, and null withdraws the mark")
+
+  // A repeated idempotency key skips the write, and so the check that's inside it.
+  _ = access.viewer(database.state(), caller, panel)
+  database.write(request, caller, (state, tx) => {
+    id = tx.new_id()
+    asked = ask(edit state, tx, panel, id, new, score)
+    http.json_of(if asked.is_new { 201 } else { 200 }, asked.correction)
+  })
+}
+
+data Asked { correction: CorrectionView, is_new: Bool }
+
+fn ask(edit state: State, tx: Tx, panel: Str, id: Str, new: NewCorrection, score: Score?) -> Asked {
+  viewer = access.writer(state, tx, panel)
+  viewer.must_be(:assessor)
+  station = marks.check_fit(state, viewer, panel, new.candidate, new.station, score)
+  mark_key = (Text(panel), tx.user_id, station, new.candidate)
+  stored = state.marks.get(mark_key)
+    else fail error.new(422, "you have no mark there", code: "no_such_mark")
+  mark = viewer.read_mark(stored) else panic("a mark's key names its panel and its assessor")
+  if score == mark.score {
+    fail error.new(422, "the mark has that score", code: "same_score")
+  }
+
+  if state.corrections.find(it => it.pending_mark, mark_key) is some((first_key, waiting)) {
+    // The same score again is a retry, and changes nothing.
+    if viewer.read_correction(waiting) is some(first) and first.new_score == score {
+      return Asked { correction: view(state, viewer, first_key, first), is_new: false }
+    }
+
+    fail error.conflict("the chair has yet to decide on this mark", code: "correction_pending")
+  }
+
+  correction = Correction {
+    assessor: tx.user_id,
+    station,
+    candidate: new.candidate,
+    old_score: mark.score,
+    new_score: score,
+    reason: new.reason,
+    status: :pending,
+    requested_at: tx.now,
+    decided_at: none,
+  }
+
+  key = (Text(panel), Text(id))
+  state.corrections.insert(key, Private(panel, correction))
+  Asked { correction: view(state, viewer, key, correction), is_new: true }
+}
+
+// ## The record
+
+data CorrectionList is Json { corrections: List<CorrectionView> }
+
+fn list(caller: SignedIn<Text>, request: Request, panel: Str) -> CorrectionList {
+  database.read(request, state => record_for(state, caller, panel))
+}
+
+fn record_for(state: State, caller: SignedIn<Text>, panel: Str) -> CorrectionList {
+  viewer = access.viewer(state, caller, panel)
+  rows = state.corrections.all().under(panel).to_list()
+  corrections = rows.filter_map(((key, stored)) => {
+    view(state, viewer, key, try viewer.read_correction(stored))
+  })
+
+  CorrectionList { corrections }
+}
