@@ -1,4 +1,4 @@
-// Signing up and logging in. An account can't be deleted, since its marks are final.
+// Signing up and logging in. An account can't be deleted, since its marks have to be kept.
 import error
 import server/http { Anyone, NoLimit, Request, Response, SignedIn }
 import server/members

@@ -8,11 +8,12 @@ import server/verbs { Verbs }
 import ./access { Viewer }
 import ./marks
 import ./scoring { CandidateNumber, Score }
-import ./state { database, Correction, Reason, State, Status }
+import ./state { database, Correction, CorrectionKey, Mark, Reason, State, Status }
 
 pub fn add_routes(edit router: http.Router<Text>) {
   router.write("POST /panels/:panel/corrections", post)
   router.read("GET /panels/:panel/corrections", list)
+  router.write("PUT /panels/:panel/corrections/:id", put_decision)
 }
 
 data CorrectionView {
@@ -30,7 +31,12 @@ data CorrectionView {
 
 CorrectionView is Json { writes_null = true }
 
-fn view(state: State, viewer: Viewer, key: (Text, Text), correction: Correction) -> CorrectionView {
+fn view(
+  state: State,
+  viewer: Viewer,
+  key: CorrectionKey,
+  correction: Correction,
+) -> CorrectionView {
   (panel_id, id) = key
   seat = state.seats.get((panel_id, correction.assessor)) else panic("a seat is never removed")
   CorrectionView {
@@ -107,6 +113,58 @@ fn ask(edit state: State, tx: Tx, panel: Str, id: Str, new: NewCorrection, score
   key = (Text(panel), Text(id))
   state.corrections.insert(key, Private(panel, correction))
   Asked { correction: view(state, viewer, key, correction), is_new: true }
+}
+
+// ## Deciding
+
+type Decision = approved | declined
+data NewDecision is Json { status: Decision }
+
+table status_after(decision: Decision) -> Status {
+  :approved => :approved
+  :declined => :declined
+}
+
+fn put_decision(
+  caller: SignedIn<Text>,
+  request: Request,
+  panel: Str,
+  id: Str,
+  new: NewDecision,
+) -> Response {
+  database.write(request, caller, (state, tx) => {
+    http.json_of(200, decide(edit state, tx, panel, id, new.status))
+  })
+}
+
+fn decide(edit state: State, tx: Tx, panel: Str, id: Str, decision: Decision) -> CorrectionView {
+  chair = access.writer(state, tx, panel)
+  chair.must_be(:chair)
+  key = (Text(panel), Text(id))
+  stored = error.found(state.corrections.get(key))
+  asked = chair.read_correction(stored) else panic("the chair may read the panel's corrections")
+  status = status_after(decision)
+
+  // The same decision again is a retry. The mark may have changed since, so it's left alone.
+  if asked.status == status { return view(state, chair, key, asked) }
+  if asked.status != :pending {
+    fail error.conflict("this correction was decided the other way", code: "already_decided")
+  }
+
+  if decision == :approved { change_mark(edit state, chair, panel, asked) }
+  decided = Correction { ..asked, status, decided_at: tx.now }
+  state.corrections.put(key, Private(panel, decided))
+  view(state, chair, key, decided)
+}
+
+fn change_mark(edit state: State, chair: Viewer, panel: Str, asked: Correction) {
+  key = asked.mark_key(panel)
+  stored = state.marks.get(key) else panic("a mark stays while its correction is pending")
+  mark = chair.read_mark(stored) else panic("the chair may read the panel's marks")
+  match asked.new_score {
+    some(score) => state.marks.put(key, Private(panel, Mark { ..mark, score }))
+    none => state.marks.remove(key)
+  }
 }
 
 // ## The record

@@ -181,7 +181,7 @@ test "the chair can move the cutoff, up to the highest total" with scenarios {
 
 // ## Marks
 
-test "a mark is final, and survives a crash" with scenarios {
+test "posting again can't change a mark, which survives a crash" with scenarios {
   with_server(() => {
     intake = set_up_intake()
     intake.mark(intake.ann, 1, "ladder", "6.5")
@@ -640,6 +640,15 @@ fn Intake.ask(self, assessor: TestClient, candidate: Int, station: Str, score: S
   reply.text_at("id")
 }
 
+fn Intake.put_decision(self, id: Str, status: Str) -> Reply {
+  @chair.put("{@path}/corrections/{id}", json.object().put("status", status).finish())
+}
+
+fn Intake.decide(self, id: Str, status: Str) {
+  reply = @put_decision(id, status)
+  expect reply.status() == 200 and reply.text_at("status") == status
+}
+
 fn Intake.record_for(self, member: TestClient) -> Reply { member.get("{@path}/corrections") }
 
 fn Intake.remove(self, assessor: TestClient) {
@@ -688,6 +697,177 @@ test "a correction is checked as a mark is, before its mark is looked for" with 
     expect intake.post_correction(ann, 1, "ladder", "10", "é".repeat(201)).status() == 400
     expect intake.post_correction(ann, 1, "ladder", "10", "é".repeat(200)).status() == 201
     expect refusal_in(intake.post_correction(ann, 1, "ladder", "6")) == "422 same_score"
+  })
+}
+
+fn Intake.expect_totals(self, expected: [Str]) {
+  for total in ["raw_total", "adjusted_total"] { @expect_rows(total, expected) }
+}
+
+// Ann has typed 1.4 for 14, on a candidate whom she shares with Bob.
+fn set_up_mistyped_intake() -> Intake {
+  intake = set_up_small_intake(interview_alone, cutoff: "12", candidates: 3)
+  typed = `{"candidate":1,"station":"interview","score":1.4,"marked_at":"2026-03-02T09:00:00Z"}`
+  expect intake.ann.post("{intake.path}/marks", typed).status() == 201
+  intake.mark(intake.ann, 2, "interview", "10")
+  intake.mark(intake.bo, 1, "interview", "14")
+  intake.mark(intake.bo, 3, "interview", "15")
+  intake
+}
+
+test "approving a correction puts right the mark, and every total that it had moved"
+    with scenarios {
+  with_server(() => {
+    intake = set_up_mistyped_intake()
+    ann = intake.ann
+    intake.expect_rows("adjusted_total", ["7.70", "16.30", "8.70"])
+    expect intake.result("depends_on_adjustment") == "[2,3]"
+
+    asked = intake.post_correction(ann, 1, "interview", "14", "typed 1.4 for 14")
+    expect asked.status() == 201
+    expect asked.json_at("old_score") == "1.40" and asked.json_at("new_score") == "14.00"
+    intake.expect_rows("adjusted_total", ["7.70", "16.30", "8.70"])
+
+    intake.decide(asked.text_at("id"), "approved")
+    intake.expect_totals(["14.00", "10.00", "15.00"])
+    expect intake.result("depends_on_adjustment") == "[]"
+
+    own = ann.get("{intake.path}/marks")
+    expect own.json_at("marks.0.score") == "14.00"
+    expect own.text_at("marks.0.marked_at") == "2026-03-02T09:00:00.000Z"
+    expect intake.post_mark(ann, 1, "interview", "14").status() == 200
+    expect refusal_in(intake.post_mark(ann, 1, "interview", "1.4")) == "409 mark_is_final"
+  })
+}
+
+test "a correction is asked once and decided once, and declining it changes no mark"
+    with scenarios {
+  with_server(() => {
+    intake = set_up_mistyped_intake()
+    (ann, cat) = (intake.ann, intake.new_assessor("cat"))
+    approved = intake.put_decision(intake.ask(ann, 1, "interview", "14"), "approved")
+    expect refusal_in(intake.post_correction(ann, 3, "interview", "12")) == "422 no_such_mark"
+    expect refusal_in(intake.post_correction(cat, 1, "interview", "12")) == "422 no_such_mark"
+    expect refusal_in(intake.post_correction(ann, 2, "interview", "21")) == "422 score_too_high"
+    expect refusal_in(intake.post_correction(ann, 2, "interview", "10")) == "422 same_score"
+    no_score = `{"candidate":2,"station":"interview","reason":"mistyped"}`
+    expect ann.post("{intake.path}/corrections", no_score).status() == 400
+    expect intake.post_correction(ann, 2, "interview", "12", "").status() == 400
+
+    first = intake.post_correction(ann, 2, "interview", "12")
+    wait(1m)
+    again = intake.post_correction(ann, 2, "interview", "12", "another reason")
+    expect first.status() == 201 and again.status() == 200 and again.body == first.body
+    expect refusal_in(intake.post_correction(ann, 2, "interview", "null"))
+      == "409 correction_pending"
+
+    id = first.text_at("id")
+    expect Intake { ..intake, chair: ann }.put_decision(id, "approved").status() == 403
+    expect intake.post_correction(intake.chair, 2, "interview", "12").status() == 403
+    expect intake.put_decision(id, "pending").status() == 400
+    declined = intake.put_decision(id, "declined")
+    expect declined.status() == 200 and declined.text_at("status") == "declined"
+    expect declined.text_at("decided_at") > declined.text_at("requested_at")
+    wait(1m)
+    repeated = intake.put_decision(id, "declined")
+    expect repeated.status() == 200 and repeated.body == declined.body
+    expect refusal_in(intake.put_decision(id, "approved")) == "409 already_decided"
+
+    intake.expect_totals(["14.00", "10.00", "15.00"])
+    for member in [ann, intake.chair] {
+      expect intake.record_for(member).json_at("corrections") == "[{approved.body},{declined.body}]"
+    }
+
+    expect intake.record_for(intake.bo).json_at("corrections") == "[]"
+  })
+}
+
+test "a withdrawn mark is as if never given" with scenarios {
+  with_server(() => {
+    intake = set_up_small_intake(interview_alone, cutoff: "12", candidates: 4)
+    bob = intake.bo
+    intake.mark(intake.ann, 1, "interview", "14")
+    intake.mark(intake.ann, 2, "interview", "11")
+    for (candidate, score) in [(1, "18"), (3, "13"), (4, "9")] {
+      intake.mark(bob, candidate, "interview", score)
+    }
+
+    intake.expect_rows("adjusted_total", ["16.40", "13.40", "11.40", "7.40"])
+    ids = [1, 4].map(candidate => intake.ask(bob, candidate, "interview", "null"))
+    for id in ids { intake.decide(id, "approved") }
+    intake.expect_totals(["14.00", "11.00", "13.00", "null"])
+    expect intake.result("candidates.3.raw_outcome") == `"incomplete"`
+    expect intake.result("unlinked_stations.0.station") == `"interview"`
+    report = intake.chair.get("{intake.path}/strictness")
+    for group in 0..2 {
+      expect report.json_at("groups.{group}.assessors.0.strictness") == "null"
+    }
+
+    own = bob.get("{intake.path}/marks")
+    expect own.int_at("marks.size") == 1 and own.int_at("marks.0.candidate") == 3
+
+    // A late repeat of the approval mustn't withdraw the new mark.
+    intake.mark(bob, 4, "interview", "12")
+    intake.decide(ids[1], "approved")
+    intake.expect_totals(["14.00", "11.00", "13.00", "12.00"])
+  })
+}
+
+test "a removed assessor's corrections can still fail or pass someone at a mandatory station"
+    with scenarios {
+  with_server(() => {
+    intake = set_up_small_intake(usual_stations, cutoff: "18", candidates: 2)
+    (ann, cat) = (intake.ann, intake.new_assessor("cat"))
+    for i, ann_gives in ["6", "2"] {
+      intake.mark(cat, i + 1, "interview", "20")
+      intake.mark(ann, i + 1, "ladder", ann_gives)
+      intake.mark(intake.bo, i + 1, "ladder", "6")
+    }
+
+    (meets, failed) = (`"meets_cutoff"`, `"failed_mandatory"`)
+    intake.expect_rows("raw_outcome", [meets, failed])
+    intake.expect_rows("split_stations", ["[]", `["ladder"]`])
+
+    ids = [intake.ask(ann, 1, "ladder", "3"), intake.ask(ann, 2, "ladder", "7")]
+    intake.remove(ann)
+    for id in ids { intake.decide(id, "approved") }
+    for outcome in ["raw_outcome", "adjusted_outcome"] {
+      intake.expect_rows(outcome, [failed, meets])
+    }
+
+    intake.expect_totals(["24.50", "26.50"])
+    intake.expect_rows("split_stations", [`["ladder"]`, "[]"])
+    expect intake.record_for(ann).status() == 404
+  })
+}
+
+test "a correction can only be decided on its own panel" with scenarios {
+  with_server(() => {
+    intake = set_up_intake()
+    intake.mark(intake.ann, 1, "ladder", "6")
+    id = intake.ask(intake.ann, 1, "ladder", "7")
+    other = Intake { ..intake, path: "/panels/{post_panel(intake.chair).text_at("id")}" }
+    expect other.put_decision(id, "approved").status() == 404
+    expect other.record_for(other.chair).json_at("corrections") == "[]"
+    expect intake.put_decision("nothing", "approved").status() == 404
+  })
+}
+
+test "each assessor may have 100 corrections, whatever became of them" with scenarios {
+  with_server(() => {
+    intake = set_up_small_intake(interview_alone, cutoff: "12", candidates: 1)
+    for assessor in [intake.ann, intake.bo] { intake.mark(assessor, 1, "interview", "10") }
+    var ids = List.filled_by(100, _ => {
+      id = intake.ask(intake.ann, 1, "interview", "11")
+      intake.decide(id, "declined")
+      id
+    })
+
+    expect intake.post_correction(intake.ann, 1, "interview", "11").status() == 409
+    ids.push(intake.ask(intake.bo, 1, "interview", "11"))
+    record = intake.record_for(intake.chair)
+    expect record.int_at("corrections.size") == 101
+    for i, id in ids { expect record.text_at("corrections.{i}.id") == id }
   })
 }
 
@@ -901,6 +1081,8 @@ fn set_up_customer(name: Str) -> Customer {
   intake.mark(intake.ann, 1, "ladder", "4")
   intake.mark(intake.bo, 1, "ladder", "7")
   _ = intake.chair.get("{intake.path}/drift?time_zone=Europe/London")
+  intake.decide(intake.ask(intake.bo, 1, "ladder", "8"), "approved")
+  intake.decide(intake.ask(intake.bo, 1, "ladder", "9"), "declined")
   _ = intake.ask(intake.ann, 1, "ladder", "5")
   bo_seat = "{intake.path}/assessors/{intake.seat(intake.bo.name).text_at("id")}"
   Customer {

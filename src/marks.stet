@@ -71,7 +71,10 @@ fn give_mark(edit state: State, tx: Tx, panel: Str, new: NewMark) -> Given {
       return Given { mark: view(new.candidate, new.station, first), is_new: false }
     }
 
-    fail error.conflict("you've already given this mark, and it's final", code: "mark_is_final")
+    fail error.conflict(
+      "you've already given this mark, so ask for a correction",
+      code: "mark_is_final",
+    )
   }
 
   mark = Mark { assessor: tx.user_id, score: new.score, marked_at }

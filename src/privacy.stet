@@ -8,7 +8,7 @@ fn outcome(reply: fn() -> Given fails error.Error) -> Outcome {
   :replied(reply() catch refusal { return :refused(refusal) })
 }
 
-// Gives, changes or withdraws a mark, which is more than any route can do.
+// Gives, changes or withdraws a mark.
 fn set_mark(edit state: State, key: MarkKey, mark: Private<Mark>?) {
   if mark is some(stored) { state.marks.put(key, stored) } else { state.marks.remove(key) }
 }

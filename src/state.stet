@@ -57,13 +57,16 @@ pub fn Correction.mark_key(self, panel_id: Str) -> MarkKey {
   (panel_id, @assessor, @station, @candidate)
 }
 
+// The panel and the correction's id. Ids sort in the order that they were made.
+pub type CorrectionKey = (Text, Text)
+
 pub data CorrectionIndexes {
   assessor: store.Index<(Text, Text)>,  // by panel and member
   pending_mark: store.Index<MarkKey>,
 }
 
-pub CorrectionIndexes is store.Indexes<(Text, Text), Private<Correction>> {
-  fn add_keys(edit self, key: (Text, Text), stored: Private<Correction>) {
+pub CorrectionIndexes is store.Indexes<CorrectionKey, Private<Correction>> {
+  fn add_keys(edit self, key: CorrectionKey, stored: Private<Correction>) {
     correction = stored.read_for_index(@assessor)
     @assessor.add((key.0, correction.assessor))
 
@@ -71,6 +74,9 @@ pub CorrectionIndexes is store.Indexes<(Text, Text), Private<Correction>> {
     if correction.status == :pending { @pending_mark.add_unique(correction.mark_key(key.0)) }
   }
 }
+
+pub type CorrectionTable =
+  store.Table<CorrectionKey, Private<Correction>, store.InMemory, CorrectionIndexes>
 
 pub type State {
   pub panels: store.Table<Text, Panel, store.InMemory, PanelIndexes> = store.Table(),
@@ -84,11 +90,8 @@ pub type State {
   // A mark's owner is its panel. It can only be read through access.stet.
   pub marks: store.Table<MarkKey, Private<Mark>> = store.Table(),
 
-  // By panel and id, which is the order that they were asked in. They're as private as marks.
-  pub corrections: store.Table<(
-    Text,
-    Text,
-  ), Private<Correction>, store.InMemory, CorrectionIndexes> = store.Table(),
+  // These are as private as marks.
+  pub corrections: CorrectionTable = store.Table(),
 }
 
 pub State is store.Tables
@@ -162,11 +165,19 @@ pub State is saved_state.Stored {
       tx.keeps_rule("only the chair enters candidates, and none is removed", candidate_rule)
     proved require kept_candidate_rule
 
-    marks_are_final = marks.all_old_rows(before.marks, _ => false)
-    kept_final = tx.keeps_rule("a mark is never changed or removed", marks_are_final)
-    proved require kept_final
+    // The rule on decisions, below, says who may approve, and what the mark then has to be.
+    changes_are_approved = marks.all_changes(before.marks, (key, was, _) => {
+      was is none
+        or (before.corrections.find(it => it.pending_mark, key) is some((asked_key, _))
+          and corrections.get(asked_key)?.read(private_rows.read_as(key.0))?.status == :approved)
+    })
 
-    marks_are_valid = marks.all_changes(before.marks, (key, _, stored) => {
+    kept_approved =
+      tx.keeps_rule("a mark changes only when its correction is approved", changes_are_approved)
+    proved require kept_approved
+
+    marks_are_valid = marks.all_changes(before.marks, (key, was, stored) => {
+      if was is not none { return true }
       (panel_id, assessor, position, candidate) = key
       assessor == tx.user_id
         and before.is_assessor(panel_id, assessor)
@@ -183,9 +194,9 @@ pub State is saved_state.Stored {
     proved require kept_valid
 
     asks_are_valid = corrections.all_changes(before.corrections, ((panel_id, _), was, now) => {
+      if was is not none { return true }
       reader = private_rows.read_as(panel_id)
-      was is none
-        and now?.read(reader) is some(asked)
+      now?.read(reader) is some(asked)
         and asked.assessor == tx.user_id
         and before.is_assessor(panel_id, asked.assessor)
         and asked.status == :pending
@@ -199,6 +210,29 @@ pub State is saved_state.Stored {
     kept_asks =
       tx.keeps_rule("a seated assessor asks about their own mark, within the scale", asks_are_valid)
     proved require kept_asks
+
+    decisions_are_valid = corrections.all_changes(before.corrections, ((panel_id, _), was, now) => {
+      reader = private_rows.read_as(panel_id)
+      asked = (was else return true).read(reader) else return false
+      decided = now?.read(reader) else return false
+      mark = before.marks.get(asked.mark_key(panel_id))?.read(reader)
+      new_mark = marks.get(asked.mark_key(panel_id))
+      is_carried_out = match asked.new_score {
+        some(score) => mark is some(given) and new_mark?.read(reader) == Mark { ..given, score }
+        none => new_mark is none
+      }
+
+      before.is_chair(panel_id, tx.user_id)
+        and asked.status == :pending
+        and decided == Correction { ..asked, status: decided.status, decided_at: tx.now }
+        and (decided.status == :declined or (decided.status == :approved and is_carried_out))
+    })
+
+    kept_decisions = tx.keeps_rule(
+      "a correction is kept as it was asked, and the chair decides it once",
+      decisions_are_valid,
+    )
+    proved require kept_decisions
 
     // A request may go over a quota, so these have a message and get 409.
     tx.guard_rule(

@@ -83,7 +83,7 @@ test "a panel has at most 5,000 candidates" {
   )
 }
 
-test "a mark is never changed or removed" {
+test "a mark is never changed or removed without a correction" {
   user_id = each("ann", "chief")
   expect not is_allowed(user_id, state => state.marks.put(("p", "ann", 0, 1), mark_by("ann", 5)))
   expect not is_allowed(user_id, state => state.marks.remove(("p", "ann", 0, 1)))
@@ -155,6 +155,71 @@ test "a seated assessor asks about their own mark, within the scale" {
   expect not may_ask("chief", asked)
   expect not may_ask("bo", Correction { ..asked, assessor: "bo" })
   expect not is_allowed("ann", state => state.corrections.put(("p", "c"), Private("q", asked)))
+}
+
+fn Correction.decided(self, status: Status) -> Correction {
+  Correction { ..self, status, decided_at: Moment.epoch() }
+}
+
+// Returns whether `user_id` may rewrite Ann's correction, and leave her mark as `mark`.
+fn may_decide(user_id: Str, was: Correction, now: Correction, mark: Private<Mark>?) -> Bool {
+  var before = usual_state()
+  before.record(was)
+  before.allows(user_id, state => {
+    state.record(now)
+    key: MarkKey = ("p", "ann", 0, 1)
+    if mark is some(stored) { state.marks.put(key, stored) } else { state.marks.remove(key) }
+  })
+}
+
+test "a mark changes only when its correction is approved, and just as was asked" {
+  (approved, declined) = (asked.decided(:approved), asked.decided(:declined))
+  expect may_decide("chief", asked, approved, mark_by("ann", 6))
+  retimed = Private("p", Mark { assessor: "ann", score: 6, marked_at: Moment.epoch() + 1h })
+  for wrong in [mark_by("ann", 4), mark_by("ann", 7), mark_by("bo", 6), retimed] {
+    expect not may_decide("chief", asked, approved, wrong)
+  }
+
+  expect not may_decide("chief", asked, approved, none)
+  expect not may_decide("chief", asked, asked, mark_by("ann", 6))
+  expect not may_decide("chief", asked, declined, mark_by("ann", 6))
+  expect not may_decide("chief", approved, approved, mark_by("ann", 6))
+
+  withdrawal = Correction { ..asked, new_score: none }
+  expect may_decide("chief", withdrawal, withdrawal.decided(:approved), none)
+  expect not may_decide("chief", withdrawal, withdrawal.decided(:approved), mark_by("ann", 0))
+  expect not may_decide("chief", withdrawal, withdrawal.decided(:declined), none)
+}
+
+test "approving one mark's correction lets no other mark change" {
+  var before = usual_state()
+  before.record(asked)
+  before.marks.put(("p", "bo", 0, 1), mark_by("bo", 4))
+  expect not before.allows("chief", state => {
+    state.record(asked.decided(:approved))
+    for name in ["ann", "bo"] { state.marks.put(("p", name, 0, 1), mark_by(name, 6)) }
+  })
+}
+
+test "a correction is kept as it was asked, and the chair decides it once" {
+  (declined, mark) = (asked.decided(:declined), mark_by("ann", 4))
+  expect may_decide("chief", asked, declined, mark)
+  expect not may_decide("ann", asked, declined, mark)
+  expect not may_decide("ann", asked, asked.decided(:approved), mark_by("ann", 6))
+  expect not may_decide("chief", declined, asked.decided(:approved), mark_by("ann", 6))
+  expect not may_decide("chief", declined, asked, mark)
+  for rewritten in [
+    asked.decided(:pending),
+    Correction { ..declined, reason: "something else" },
+    Correction { ..declined, new_score: 7 },
+    Correction { ..declined, decided_at: none },
+  ] {
+    expect not may_decide("chief", asked, rewritten, mark)
+  }
+
+  var before = usual_state()
+  before.record(each(asked, declined))
+  expect not before.allows(each("ann", "chief"), state => state.corrections.remove(("p", "c")))
 }
 
 test "an assessor asks for at most 100 corrections on a panel" {
