@@ -1,8 +1,8 @@
 // Lays out a panel's saved marks as a Sheet, for the reports.
 import server/http { SignedIn }
 import ./access { Viewer }
-import ./sheet { Candidate, Mark, Sheet }
-import ./state { MarkKey, State }
+import ./sheet { Candidate, Mark, Place, Sheet }
+import ./state { MarkKey, State, Status }
 
 // Every report starts here, so every report is for the chair alone.
 pub fn sheet_for_chair(state: State, caller: SignedIn<Text>, panel_id: Str) -> Sheet {
@@ -49,7 +49,20 @@ pub fn sheet_for_chair(state: State, caller: SignedIn<Text>, panel_id: Str) -> S
     cutoff: chair.panel.cutoff,
     assessor_names: assessors.map(assessor => assessor.name),
     candidates: candidates.values(),
+    pending: places_with(state, chair, panel_id, :pending),
+    corrected: places_with(state, chair, panel_id, :approved),
   }
+}
+
+// Where the panel has a correction with this status.
+fn places_with(state: State, chair: Viewer, panel_id: Str, status: Status) -> Set<Place> {
+  var places = Set<Place>()
+  for row in state.corrections.all().under(panel_id) {
+    saved = chair.read_correction(row.value()) else panic("the chair may read every correction")
+    if saved.status == status { places.add((saved.candidate, saved.station)) }
+  }
+
+  places
 }
 
 pub data Assessor { member_id: Text, name: Text }

@@ -727,8 +727,12 @@ test "approving a correction puts right the mark, and every total that it had mo
     expect asked.status() == 201
     expect asked.json_at("old_score") == "1.40" and asked.json_at("new_score") == "14.00"
     intake.expect_rows("adjusted_total", ["7.70", "16.30", "8.70"])
+    intake.expect_rows("pending_stations", [`["interview"]`, "[]", "[]"])
+    intake.expect_rows("corrected_stations", ["[]", "[]", "[]"])
 
     intake.decide(asked.text_at("id"), "approved")
+    intake.expect_rows("pending_stations", ["[]", "[]", "[]"])
+    intake.expect_rows("corrected_stations", [`["interview"]`, "[]", "[]"])
     intake.expect_totals(["14.00", "10.00", "15.00"])
     expect intake.result("depends_on_adjustment") == "[]"
 
@@ -774,6 +778,8 @@ test "a correction is asked once and decided once, and declining it changes no m
     expect refusal_in(intake.put_decision(id, "approved")) == "409 already_decided"
 
     intake.expect_totals(["14.00", "10.00", "15.00"])
+    intake.expect_rows("pending_stations", ["[]", "[]", "[]"])
+    intake.expect_rows("corrected_stations", [`["interview"]`, "[]", "[]"])
     for member in [ann, intake.chair] {
       expect intake.record_for(member).json_at("corrections") == "[{approved.body},{declined.body}]"
     }
@@ -796,6 +802,8 @@ test "a withdrawn mark is as if never given" with scenarios {
     ids = [1, 4].map(candidate => intake.ask(bob, candidate, "interview", "null"))
     for id in ids { intake.decide(id, "approved") }
     intake.expect_totals(["14.00", "11.00", "13.00", "null"])
+    corrected = [`["interview"]`, "[]", "[]", `["interview"]`]
+    intake.expect_rows("corrected_stations", corrected)
     expect intake.result("candidates.3.raw_outcome") == `"incomplete"`
     expect intake.result("unlinked_stations.0.station") == `"interview"`
     report = intake.chair.get("{intake.path}/strictness")
@@ -810,6 +818,7 @@ test "a withdrawn mark is as if never given" with scenarios {
     intake.mark(bob, 4, "interview", "12")
     intake.decide(ids[1], "approved")
     intake.expect_totals(["14.00", "11.00", "13.00", "12.00"])
+    intake.expect_rows("corrected_stations", corrected)
   })
 }
 
@@ -838,6 +847,25 @@ test "a removed assessor's corrections can still fail or pass someone at a manda
     intake.expect_totals(["24.50", "26.50"])
     intake.expect_rows("split_stations", [`["ladder"]`, "[]"])
     expect intake.record_for(ann).status() == 404
+  })
+}
+
+test "a row names each pending or corrected station once, in the panel's order" with scenarios {
+  with_server(() => {
+    intake = set_up_small_intake(usual_stations, cutoff: "18", candidates: 1)
+    var ids = List<Text>()
+    for assessor in [intake.ann, intake.bo] {
+      for station in ["ladder", "interview"] {
+        intake.mark(assessor, 1, station, "6")
+        ids.push(intake.ask(assessor, 1, station, "7"))
+      }
+    }
+
+    both = `["interview","ladder"]`
+    intake.expect_rows("pending_stations", [both])
+    for id in ids[..3] { intake.decide(id, "approved") }
+    intake.expect_rows("pending_stations", [`["interview"]`])
+    intake.expect_rows("corrected_stations", [both])
   })
 }
 

@@ -6,18 +6,23 @@ import ./fraction { Fraction }
 import ./results { Breakdown, CandidateResult, MarkDetail, Results, StationDetail }
 import ./scoring { Percent, Points, Score, Station }
 import ./sheet { Mark, Sheet }
+import ./state { Status }
 import ./strictness { ShownStrictness }
 import ./totals { Outcome }
 import ./unlinked { GroupAtStation, UnlinkedStation }
 
 pub data Posted { assessor: Text, candidate: Int, station: Size, score: Score, marked_at: Moment }
 
+// A correction of `mark`, which is as it was when that was asked for.
+pub data Asked { id: Text, mark: Posted, new_score: Score?, status: Status = :pending }
+
 pub data Model {
   stations: List<Station>,
   cutoff: Points,
   assessors: List<Text> = [],  // by name, including those who were removed
   candidates: List<Int> = [],
-  marks: List<Posted> = [],
+  marks: List<Posted> = [],  // as corrected
+  corrections: List<Asked> = [],
 }
 
 pub fn Model.marks_at(self, candidate: Int, station: Size) -> List<Posted> {
@@ -206,6 +211,13 @@ fn is_split(station: Station, marks: [Posted]) -> Bool {
   0 < marks.count(mark => mark.score >= needed) < marks.size
 }
 
+fn Model.stations_with(self, candidate: Int, status: Status) -> List<Text> {
+  theirs =
+    @corrections.filter(asked => asked.mark.candidate == candidate and asked.status == status)
+  positions = Set.of(theirs.map(asked => asked.mark.station)).keys().sorted()
+  positions.map(position => @stations[position].name)
+}
+
 fn Model.result_of(self, candidate: Int, by_name: ByName) -> CandidateResult {
   var missing_stations = List<Text>(), failed_stations = List<Text>()
   var unchecked_stations = List<Text>(), split_stations = List<Text>()
@@ -244,6 +256,8 @@ fn Model.result_of(self, candidate: Int, by_name: ByName) -> CandidateResult {
     failed_stations,
     unchecked_stations,
     split_stations,
+    pending_stations: @stations_with(candidate, :pending),
+    corrected_stations: @stations_with(candidate, :approved),
   }
 }
 

@@ -20,6 +20,8 @@ pub spec fn is_right(
     and row.failed_stations == flagged(sheet, linked, candidate, :failed, count)
     and row.unchecked_stations == flagged(sheet, linked, candidate, :unchecked, count)
     and row.split_stations == flagged(sheet, linked, candidate, :split, count)
+    and row.pending_stations == flagged(sheet, linked, candidate, :pending, count)
+    and row.corrected_stations == flagged(sheet, linked, candidate, :corrected, count)
 }
 
 // `sum` is the candidate's station scores added up, which means nothing if one is missing.
@@ -67,13 +69,14 @@ pub spec fn flagged(
   require 0 <= count <= sheet.stations.size and candidate.marks.size == sheet.stations.size
 
   range_list(0, count)
-    .filter(i => deserves(sheet, linked, i, candidate.marks[i], flag))
+    .filter(i => deserves(sheet, linked, candidate.number, i, candidate.marks[i], flag))
     .map(i => sheet.stations[i].name)
 }
 
 pub spec fn deserves(
   sheet: Sheet,
   linked: [List<Size>],
+  number: Int,
   position: Int,
   marks: [Mark],
   flag: Flag,
@@ -92,6 +95,8 @@ pub spec fn deserves(
     :split => station.pass_mark is some(needed) and any low in marks {
       any high in marks { low.score < needed <= high.score }
     }
+    :pending => sheet.pending.has((number, position))
+    :corrected => sheet.corrected.has((number, position))
   }
 }
 

@@ -11,7 +11,8 @@ import ./unlinked { UnlinkedStation }
 
 // At an `unchecked` station, a mark came from an assessor who shares no candidate, or who has no
 // chain to someone else who marked there. So an adjustment of 0 doesn't show that the mark was
-// fair. At a `split` one, an assessor passed the candidate and another failed them.
+// fair. At a `split` one, an assessor passed the candidate and another failed them. At a
+// `pending` one a correction awaits the chair, and at a `corrected` one the chair has approved one.
 pub data CandidateResult {
   candidate: Int,
   raw_total: Points?,
@@ -24,6 +25,8 @@ pub data CandidateResult {
   failed_stations: List<Text>,
   unchecked_stations: List<Text>,
   split_stations: List<Text>,
+  pending_stations: List<Text>,
+  corrected_stations: List<Text>,
 }
 
 pub CandidateResult is Json { writes_null = true }
@@ -114,10 +117,12 @@ fn result_of(
     failed_stations: station_names(sheet, estimate, divided, candidate, :failed),
     unchecked_stations: station_names(sheet, estimate, divided, candidate, :unchecked),
     split_stations: station_names(sheet, estimate, divided, candidate, :split),
+    pending_stations: station_names(sheet, estimate, divided, candidate, :pending),
+    corrected_stations: station_names(sheet, estimate, divided, candidate, :corrected),
   }
 }
 
-pub type Flag = missing | failed | unchecked | split
+pub type Flag = missing | failed | unchecked | split | pending | corrected
 
 fn station_names(
   sheet: Sheet,
@@ -142,9 +147,11 @@ fn station_names(
       :unchecked => (marks is [only] and estimate.known_strictness(only.assessor) is none)
         or (not marks.is_empty() and divided[position] is not none)
       :split => totals.is_split(station, marks)
+      :pending => sheet.pending.has((candidate.number, position))
+      :corrected => sheet.corrected.has((candidate.number, position))
     }
 
-    prove applies == deserves(sheet, estimate.groups, position, marks, flag)
+    prove applies == deserves(sheet, estimate.groups, candidate.number, position, marks, flag)
     if applies { names.push(station.name) }
   }
 

@@ -7,11 +7,16 @@ pub data Mark { assessor: Size, score: Score, marked_at: Moment }
 // `marks` has a list for each station, in which an assessor appears at most once.
 pub data Candidate { number: Int, marks: List<List<Mark>> }
 
+// A candidate's number and a station's position.
+pub type Place = (Int, Int)
+
 pub data Sheet {
   stations: List<Station>,
   cutoff: Points,
   assessor_names: List<Text>,
   candidates: List<Candidate>,
+  pending: Set<Place> = Set(),    // where a correction awaits the chair
+  corrected: Set<Place> = Set(),  // where one was approved. `candidates` has the corrected marks.
 }
 
 // The marks that one candidate was given at one station.
