@@ -51,6 +51,7 @@ pub fn sheet_for_chair(state: State, caller: SignedIn<Text>, panel_id: Str) -> S
     candidates: candidates.values(),
     pending: places_with(state, chair, panel_id, :pending),
     corrected: places_with(state, chair, panel_id, :approved),
+    signoff: state.signoffs.get(panel_id),
   }
 }
 

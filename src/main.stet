@@ -17,6 +17,7 @@ import ./corrections
 import ./marks
 import ./panels
 import ./reports
+import ./signoff
 import ./state { database }
 
 // A saved score can only be read by its assessor or its panel's chair. That takes this claim and
@@ -30,6 +31,7 @@ fn add_routes(edit router: http.Router<Text>) {
   marks.add_routes(edit router)
   corrections.add_routes(edit router)
   reports.add_routes(edit router)
+  signoff.add_routes(edit router)
   router.health("/healthz", () => true)
 }
 

@@ -722,6 +722,7 @@ test "approving a correction puts right the mark, and every total that it had mo
     ann = intake.ann
     intake.expect_rows("adjusted_total", ["7.70", "16.30", "8.70"])
     expect intake.result("depends_on_adjustment") == "[2,3]"
+    expect intake.result("signoff") == "null"
 
     asked = intake.post_correction(ann, 1, "interview", "14", "typed 1.4 for 14")
     expect asked.status() == 201
@@ -923,6 +924,77 @@ test "another assessor can't even tell that Ann has asked for a correction" with
 
     for score in ["4", "5"] { _ = intake.post_correction(intake.bo, 1, "ladder", score) }
     for outsider in [intake.bo, cy] { _ = outsider.get("{intake.path}/drift?time_zone=UTC") }
+  })
+}
+
+// ## Signing off
+
+fn Intake.sign_off(self, basis: Str, passed: Str) -> Reply {
+  @chair.post("{@path}/signoff", "\{\"basis\":\"{basis}\",\"passed\":{passed}}")
+}
+
+// Candidates 1 and 3 meet the cutoff raw, and 1 and 2 adjusted. Nobody has marked 4 or 5.
+fn set_up_marked_intake() -> Intake {
+  intake = set_up_small_intake(interview_alone, cutoff: "12", candidates: 5)
+  intake.mark(intake.ann, 1, "interview", "14")
+  intake.mark(intake.ann, 2, "interview", "11")
+  intake.mark(intake.bo, 1, "interview", "18")
+  intake.mark(intake.bo, 3, "interview", "13")
+  intake
+}
+
+test "the chair signs off just those who meet the cutoff, once nothing is pending" with scenarios {
+  with_server(() => {
+    intake = set_up_marked_intake()
+    cat = intake.new_assessor("cat")
+    expect refusal_in(intake.sign_off("adjusted", "[1,3]")) == "409 results_changed"
+    intake.mark(cat, 4, "interview", "15")
+    for passed in ["[1,2]", "[]", "[1,2,4,5]", "[1,2,4,99]"] {
+      expect refusal_in(intake.sign_off("adjusted", passed)) == "409 results_changed"
+    }
+
+    id = intake.ask(cat, 4, "interview", "5")
+    for passed in ["[1,2,4]", "[]"] {
+      expect refusal_in(intake.sign_off("adjusted", passed)) == "409 correction_pending"
+    }
+
+    intake.decide(id, "declined")
+    expect Intake { ..intake, chair: intake.ann }.sign_off("adjusted", "[1,2,4]").status() == 403
+    expect intake.sign_off("either", "[1,2,4]").status() == 400
+    expect intake.chair.post("{intake.path}/signoff", `{"basis":"raw"}`).status() == 400
+    expect intake.result("signoff") == "null"
+
+    signed = intake.sign_off("adjusted", "[4,2,1,2]")
+    expect signed.status() == 201 and signed.text_at("signed_at").starts_with("2027-03-01T09:0")
+    expect signed.body
+      == `{"basis":"adjusted","passed":[1,2,4],"signed_at":` + "{signed.json_at("signed_at")}}"
+    expect intake.result("signoff") == signed.body
+    expect intake.result("candidates.4.adjusted_outcome") == `"incomplete"`
+  })
+}
+
+test "a sign-off can be repeated, but not changed" with scenarios {
+  with_server(() => {
+    intake = set_up_marked_intake()
+    signed = intake.sign_off("raw", "[1,3]")
+    expect signed.status() == 201
+    wait(1m)
+    again = intake.sign_off("raw", "[3,3,1]")
+    expect again.status() == 200 and again.body == signed.body
+    for (basis, passed) in [("adjusted", "[1,3]"), ("adjusted", "[1,2]"), ("raw", "[1]")] {
+      expect refusal_in(intake.sign_off(basis, passed)) == "409 signed_off"
+    }
+  })
+}
+
+test "a high total isn't signed off over a mandatory failure, and nobody has to pass"
+    with scenarios {
+  with_server(() => {
+    intake = set_up_intake()
+    intake.mark(intake.ann, 1, "interview", "20")
+    intake.mark(intake.ann, 1, "ladder", "4.99")
+    expect refusal_in(intake.sign_off("raw", "[1]")) == "409 results_changed"
+    expect intake.sign_off("raw", "[]").json_at("passed") == "[]"
   })
 }
 

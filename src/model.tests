@@ -4,7 +4,7 @@ import ./agreement { Agreement, Gap }
 import ./drift { Drift, Trend }
 import ./fraction { Fraction }
 import ./results { Breakdown, CandidateResult, MarkDetail, Results, StationDetail }
-import ./scoring { Percent, Points, Score, Station }
+import ./scoring { Percent, Points, Score, Signoff, Station }
 import ./sheet { Mark, Sheet }
 import ./state { Status }
 import ./strictness { ShownStrictness }
@@ -23,6 +23,7 @@ pub data Model {
   candidates: List<Int> = [],
   marks: List<Posted> = [],  // as corrected
   corrections: List<Asked> = [],
+  signoff: Signoff? = none,
 }
 
 pub fn Model.marks_at(self, candidate: Int, station: Size) -> List<Posted> {
@@ -266,6 +267,7 @@ pub fn Model.results(self, by_name: ByName, listed: [Text]) -> Results {
   moved = candidates.filter(row => row.raw_outcome != row.adjusted_outcome)
   Results {
     cutoff: @cutoff,
+    signoff: @signoff,
     depends_on_adjustment: moved.map(row => row.candidate),
     unlinked_stations: @unlinked_stations(listed),
     candidates,

@@ -3,7 +3,7 @@ part result_rules, harms
 
 import json { Json }
 import ./groups
-import ./scoring { Points, Station }
+import ./scoring { Basis, Points, Signoff, Station }
 import ./sheet { Candidate, Mark, Sheet }
 import ./strictness { Estimate, ShownStrictness, Strictness }
 import ./totals { Outcome }
@@ -31,12 +31,22 @@ pub data CandidateResult {
 
 pub CandidateResult is Json { writes_null = true }
 
-pub data Results is Json {
+pub fn CandidateResult.outcome_on(self, basis: Basis) -> Outcome {
+  match basis {
+    :raw => @raw_outcome
+    :adjusted => @adjusted_outcome
+  }
+}
+
+pub data Results {
   cutoff: Points,
+  signoff: Signoff?,
   depends_on_adjustment: List<Int>,  // candidates' numbers
   unlinked_stations: List<UnlinkedStation>,
   candidates: List<CandidateResult>,
 }
+
+pub Results is Json { writes_null = true }
 
 pub fn report(sheet: Sheet) -> Results {
   // Nobody is left out, and the list names exactly those whose two outcomes differ.
@@ -52,7 +62,7 @@ pub fn report(sheet: Sheet) -> Results {
     }
   }
 
-  claim result.cutoff == sheet.cutoff
+  claim result.cutoff == sheet.cutoff and result.signoff == sheet.signoff
   claim if strictness.estimate(sheet) returns found {
     every i in 0..sheet.candidates.size {
       is_right(result.candidates[i], sheet, sheet.candidates[i], found)
@@ -74,6 +84,7 @@ pub fn report(sheet: Sheet) -> Results {
   dependent = candidates.filter(row => row.depends_on_adjustment).map(row => row.candidate)
   Results {
     cutoff: sheet.cutoff,
+    signoff: sheet.signoff,
     depends_on_adjustment: dependent,
     unlinked_stations: only_unlinked(sheet, estimate, divided),
     candidates,

@@ -1,4 +1,4 @@
-// Stations, and the points that are given at them.
+// Stations, the points that are given at them, and the sign-off that settles who passed.
 import json { Json }
 
 pub type Points = Decimal(2)
@@ -26,3 +26,8 @@ pub fn to_percent(value: F64) -> Percent {
 pub fn mean_percent(values: [F64]) -> Percent? {
   if values.is_empty() { none } else { to_percent(values.sum() / F64(values.size)) }
 }
+
+pub type Basis = raw | adjusted
+
+// `passed` has the numbers of those who met the cutoff on this basis, ascending and once each.
+pub data Signoff is Json { basis: Basis, passed: List<Int>, signed_at: Moment }

@@ -1,6 +1,6 @@
 // All of one panel's marks, laid out for the reports. It holds no ids, so stations and assessors
 // are known by their positions.
-import ./scoring { Points, Score, Station }
+import ./scoring { Points, Score, Signoff, Station }
 
 pub data Mark { assessor: Size, score: Score, marked_at: Moment }
 
@@ -17,6 +17,7 @@ pub data Sheet {
   candidates: List<Candidate>,
   pending: Set<Place> = Set(),    // where a correction awaits the chair
   corrected: Set<Place> = Set(),  // where one was approved. `candidates` has the corrected marks.
+  signoff: Signoff? = none,
 }
 
 // The marks that one candidate was given at one station.

@@ -3,7 +3,7 @@
 import server/private_rows { Private }
 import server/saved_state { Tx }
 import server/store
-import ./scoring { Name, Points, Score, Station }
+import ./scoring { Name, Points, Score, Signoff, Station }
 
 pub type Stations = List<Station> where 1 <= it.size <= 30, "must have 1 to 30 stations"
 pub type Cutoff = Points where 0 <= it <= 30_000
@@ -63,6 +63,7 @@ pub type CorrectionKey = (Text, Text)
 pub data CorrectionIndexes {
   assessor: store.Index<(Text, Text)>,  // by panel and member
   pending_mark: store.Index<MarkKey>,
+  pending_panel: store.Index<Text>,
 }
 
 pub CorrectionIndexes is store.Indexes<CorrectionKey, Private<Correction>> {
@@ -70,8 +71,10 @@ pub CorrectionIndexes is store.Indexes<CorrectionKey, Private<Correction>> {
     correction = stored.read_for_index(@assessor)
     @assessor.add((key.0, correction.assessor))
 
-    // So a mark has at most one pending correction.
-    if correction.status == :pending { @pending_mark.add_unique(correction.mark_key(key.0)) }
+    if correction.status == :pending {
+      @pending_mark.add_unique(correction.mark_key(key.0))  // So a mark has at most one.
+      @pending_panel.add(key.0)
+    }
   }
 }
 
@@ -92,6 +95,9 @@ pub type State {
 
   // These are as private as marks.
   pub corrections: CorrectionTable = store.Table(),
+
+  // By panel.
+  pub signoffs: store.Table<Text, Signoff> = store.Table(),
 }
 
 pub State is store.Tables
@@ -126,13 +132,17 @@ pub fn State.candidate_numbers(self, panel_id: Str) -> List<Int> {
   @candidates.all().under(panel_id).keys().map(((_, number)) => number)
 }
 
+pub fn State.has_pending_correction(self, panel_id: Str) -> Bool {
+  @corrections.count_by(it => it.pending_panel, panel_id) > 0
+}
+
 pub State is saved_state.Stored {
   keeps_members = true
 
   // This runs after every change, whichever route made it. If a rule is broken, nothing is saved.
   fn rules(before: State, after: State, edit tx: Tx) {
     // A new table won't compile until it's listed here.
-    State { panels, seats, candidates, marks, corrections } = after
+    State { panels, seats, candidates, marks, corrections, signoffs } = after
 
     // Stations are fixed so that a pass mark can't be lowered for someone who has missed it.
     panel_rule = panels.all_changes(before.panels, (_, old_panel, new_panel) => {
@@ -233,6 +243,16 @@ pub State is saved_state.Stored {
       decisions_are_valid,
     )
     proved require kept_decisions
+
+    signoff_rule = signoffs.all_changes(before.signoffs, (panel_id, was, _) => {
+      was is none
+        and before.is_chair(panel_id, tx.user_id)
+        and not before.has_pending_correction(panel_id)
+    })
+
+    kept_signoff_rule =
+      tx.keeps_rule("only the chair signs off, once, and with no correction pending", signoff_rule)
+    proved require kept_signoff_rule
 
     // A request may go over a quota, so these have a message and get 409.
     tx.guard_rule(

@@ -234,3 +234,27 @@ test "an assessor asks for at most 100 corrections on a panel" {
   before.corrections.put(("q", "c"), Private("q", asked))
   expect before.allows("ann", state => state.record(asked)) == (count == 100)
 }
+
+// ## Signing off
+
+const signed = Signoff { basis: :raw, passed: [], signed_at: Moment.epoch() }
+
+test "only the chair signs off, once, and with no correction pending" {
+  var before = usual_state()
+  before.record(asked.decided(:declined), "earlier")
+  before.corrections.put(("q", "c"), Private("q", asked))
+  expect before.allows("chief", state => state.signoffs.put("p", signed))
+  expect not before.allows("ann", state => state.signoffs.put("p", signed))
+
+  var waiting = copy before
+  waiting.record(asked)
+  expect not waiting.allows("chief", state => state.signoffs.put("p", signed))
+
+  before.signoffs.put("p", signed)
+  expect not before.allows("chief", state => state.signoffs.put("p", Signoff {
+    ..signed,
+    passed: [1],
+  }))
+
+  expect not before.allows("chief", state => state.signoffs.remove("p"))
+}

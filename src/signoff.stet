@@ -1,0 +1,62 @@
+// The route by which the chair settles a panel's results.
+import error
+import json { Json }
+import server/http { Request, Response, SignedIn }
+import server/saved_state { Tx }
+import server/verbs { Verbs }
+import ./access
+import ./gathering { sheet_for_chair }
+import ./results
+import ./scoring { Basis, CandidateNumber, Signoff }
+import ./state { database, State }
+
+pub fn add_routes(edit router: http.Router<Text>) {
+  // This works out the results, and its list can't be sent in parts.
+  router.with(http.Options { cpu: 10s, max_body: 1 << 20 }, group => {
+    group.write("POST /panels/:panel/signoff", post)
+  })
+}
+
+data NewSignoff is Json { basis: Basis, passed: List<CandidateNumber> }
+
+fn post(caller: SignedIn<Text>, request: Request, panel: Str, new: NewSignoff) -> Response {
+  database.write(request, caller, (state, tx) => {
+    signed = sign_off(edit state, tx, caller, panel, new)
+    http.json_of(if signed.is_new { 201 } else { 200 }, signed.record)
+  })
+}
+
+data Signed { record: Signoff, is_new: Bool }
+
+// The results are checked in the change that signs them, so that no write can come in between.
+fn sign_off(
+  edit state: State,
+  tx: Tx,
+  caller: SignedIn<Text>,
+  panel: Str,
+  new: NewSignoff,
+) -> Signed {
+  access.writer(state, tx, panel).must_be(:chair)
+  passed = Set.of(new.passed.map(number => Int(number))).keys().sorted()
+  if state.signoffs.get(panel) is some(first) {
+    if first.basis == new.basis and first.passed == passed {
+      return Signed { record: first, is_new: false }
+    }
+
+    fail error.conflict("the panel has been signed off", code: "signed_off")
+  }
+
+  if state.has_pending_correction(panel) {
+    fail error.conflict("decide every correction first", code: "correction_pending")
+  }
+
+  rows = results.report(sheet_for_chair(state, caller, panel)).candidates
+  meeting = rows.filter(row => row.outcome_on(new.basis) == :meets_cutoff)
+  if meeting.map(row => row.candidate).sorted() != passed {
+    fail error.conflict("those aren't the candidates who meet the cutoff", code: "results_changed")
+  }
+
+  record = Signoff { basis: new.basis, passed, signed_at: tx.now }
+  state.signoffs.insert(panel, record)
+  Signed { record, is_new: true }
+}
