@@ -2,6 +2,7 @@
 // drawing strict or generous assessors. NOTES.md lists the rules that must always hold.
 
 import cores
+import error
 import settings
 import system
 import server/auth
@@ -39,6 +40,10 @@ fn sign_in(request: http.SignInRequest) -> auth.SignIn<Text> {
   members.identify_caller(request, database.members())
 }
 
+fn error_response(request: http.Request, failure: error.Error) -> http.Response {
+  http.coded_errors(request, signoff.with_own_code(failure))
+}
+
 // HOSTS lists the names that the server answers to, and DATA is the folder for its data.
 fn main() {
   system.private_file_modes()  // so that this machine's other users can't read what it saves
@@ -55,7 +60,7 @@ fn main() {
         port,
         http_config,
         sign_in,
-        http.coded_errors,
+        error_response,
         add_routes,
         store: database.upkeep(),
       )

@@ -998,6 +998,65 @@ test "a high total isn't signed off over a mandatory failure, and nobody has to 
   })
 }
 
+test "a signed-off panel refuses every change but a removal, and outlasts a crash" with scenarios {
+  with_server(() => {
+    intake = set_up_marked_intake()
+    Intake { path, chair, ann, bo } = copy intake
+    cat = intake.new_assessor("cat")
+    intake.mark(cat, 4, "interview", "15")
+    id = intake.ask(cat, 4, "interview", "5")
+    intake.decide(id, "declined")
+    signed = intake.sign_off("adjusted", "[4,2,1,2]")
+    expect signed.status() == 201
+    (results, record) = (chair.get("{path}/results").body, intake.record_for(chair).body)
+
+    wait(1m)
+    for reply in [
+      intake.post_mark(ann, 5, "interview", "12"),
+      intake.post_correction(ann, 2, "interview", "12"),
+      chair.post("{path}/candidates", `{"numbers":[5,6]}`),
+      chair.put("{path}/cutoff", `{"cutoff":11}`),
+      intake.seat(sign_up("dan").name),
+      intake.sign_off("raw", "[1,3,4]"),
+    ] {
+      expect refusal_in(reply) == "409 signed_off"
+    }
+
+    // Repeats that change nothing, and other refusals, are as before.
+    expect intake.post_mark(ann, 2, "interview", "11").status() == 200
+    expect chair.put("{path}/cutoff", `{"cutoff":12}`).status() == 200
+    expect chair.post("{path}/candidates", `{"numbers":[5]}`).status() == 204
+    again = intake.sign_off("adjusted", "[1,2,4]")
+    expect again.status() == 200 and again.body == signed.body
+    intake.decide(id, "declined")
+    expect refusal_in(intake.put_decision(id, "approved")) == "409 already_decided"
+    expect refusal_in(intake.post_mark(ann, 2, "interview", "12")) == "409 mark_is_final"
+    expect refusal_in(intake.post_correction(ann, 2, "interview", "11")) == "422 same_score"
+    expect refusal_in(intake.seat("chief")) == "409 is_chair"
+
+    intake.remove(bo)
+    expect refusal_in(intake.seat("bob")) == "409 signed_off"
+    kill()
+    start([])
+    expect chair.get("{path}/results").body == results and intake.record_for(chair).body == record
+    expect refusal_in(intake.post_mark(ann, 5, "interview", "12")) == "409 signed_off"
+
+    other = set_up_intake("rival")
+    _ = other.seat("ann")
+    other.mark(ann, 1, "ladder", "6")
+  })
+}
+
+test "a write that's over a quota is refused just as it was before sign-off" with scenarios {
+  with_server(() => {
+    intake = set_up_intake()
+    too_many = json.object().put("numbers", List.filled_by(5_001, i => i + 1)).finish()
+    earlier = intake.chair.post("{intake.path}/candidates", too_many)
+    expect earlier.status() == 409 and intake.sign_off("raw", "[]").status() == 201
+    expect intake.chair.post("{intake.path}/candidates", too_many).body == earlier.body
+  })
+}
+
 // ## Against a plain model
 
 // One panel, and what should be on it.
@@ -1177,6 +1236,8 @@ fn set_up_customer(name: Str) -> Customer {
   deputy = sign_up("{name}_deputy")
   their_path = "/panels/{post_panel(deputy).text_at("id")}"
   expect Intake { ..intake, path: their_path, chair: deputy }.seat(name).status() == 200
+  settled = Intake { ..intake, path: "/panels/{post_panel(intake.chair).text_at("id")}" }
+  expect settled.sign_off("raw", "[]").status() == 201
 
   intake.mark(intake.ann, 1, "ladder", "4")
   intake.mark(intake.bo, 1, "ladder", "7")

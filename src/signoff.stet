@@ -8,7 +8,7 @@ import ./access
 import ./gathering { sheet_for_chair }
 import ./results
 import ./scoring { Basis, CandidateNumber, Signoff }
-import ./state { database, State }
+import ./state { database, signed_off_message, State }
 
 pub fn add_routes(edit router: http.Router<Text>) {
   // This works out the results, and its list can't be sent in parts.
@@ -43,7 +43,7 @@ fn sign_off(
       return Signed { record: first, is_new: false }
     }
 
-    fail error.conflict("the panel has been signed off", code: "signed_off")
+    fail signed_off()
   }
 
   if state.has_pending_correction(panel) {
@@ -59,4 +59,13 @@ fn sign_off(
   record = Signoff { basis: new.basis, passed, signed_at: tx.now }
   state.signoffs.insert(panel, record)
   Signed { record, is_new: true }
+}
+
+fn signed_off() -> error.Error {
+  error.conflict("the panel has been signed off", code: "signed_off")
+}
+
+// `State.rules` refuses any change to a panel that's signed off, but a rule can't name a code.
+pub fn with_own_code(refusal: error.Error) -> error.Error {
+  if refusal.public_message() == signed_off_message { signed_off() } else { refusal }
 }

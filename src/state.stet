@@ -136,6 +136,8 @@ pub fn State.has_pending_correction(self, panel_id: Str) -> Bool {
   @corrections.count_by(it => it.pending_panel, panel_id) > 0
 }
 
+pub const signed_off_message: Literal = "The panel has been signed off."
+
 pub State is saved_state.Stored {
   keeps_members = true
 
@@ -290,6 +292,22 @@ pub State is saved_state.Stored {
         corrections.count_by(it => it.assessor, (panel_id, tx.user_id)) <= 100
       }),
       message: "You can ask for at most 100 corrections on one panel.",
+    )
+
+    // No route tests this itself, so a repeat that changes nothing gets through. It comes last, so
+    // that a write which was refused anyway is told why.
+    is_settled = panels.all_changes(before.panels, (panel_id, _, _) => not signoffs.has(panel_id))
+      and candidates.all_changes(before.candidates, (key, _, _) => not signoffs.has(key.0))
+      and marks.all_changes(before.marks, (key, _, _) => not signoffs.has(key.0))
+      and corrections.all_changes(before.corrections, (key, _, _) => not signoffs.has(key.0))
+      and seats.all_changes(before.seats, (key, was, now) => {
+        not signoffs.has(key.0) or (was is some(seat) and now == Seat { ..seat, is_active: false })
+      })
+
+    tx.guard_rule(
+      "after sign-off, a panel changes only by an assessor's removal",
+      is_settled,
+      message: signed_off_message,
     )
   }
 }

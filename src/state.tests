@@ -258,3 +258,23 @@ test "only the chair signs off, once, and with no correction pending" {
 
   expect not before.allows("chief", state => state.signoffs.remove("p"))
 }
+
+test "after sign-off, a panel changes only by an assessor's removal" {
+  var before = usual_state()
+  before.signoffs.put(each("p", "q"), signed)
+  is_open = not before.signoffs.has("p")
+  raised = Panel { ..panel_of("chief"), cutoff: 7 }
+  renamed = Seat { name: "another", is_active: false }
+  expect is_open == before.allows("chief", state => state.panels.put("p", raised))
+  expect is_open == before.allows("chief", state => state.candidates.put(("p", 3), Candidate {}))
+  expect is_open == before.allows("chief", state => state.seats.put(("p", "cy"), renamed))
+  expect is_open == before.allows("chief", state => state.seats.put(("p", "bo"), active_seat))
+  expect is_open == before.allows("chief", state => state.seats.put(("p", "ann"), renamed))
+  expect is_open
+    == before.allows("ann", state => state.marks.put(("p", "ann", 0, 2), mark_by("ann", 5)))
+  expect is_open == before.allows("ann", state => state.record(asked))
+  expect before.allows("chief", state => state.seats.put(("p", "ann"), Seat {
+    ..active_seat,
+    is_active: false,
+  }))
+}
