@@ -927,6 +927,48 @@ test "another assessor can't even tell that Ann has asked for a correction" with
   })
 }
 
+test "of two corrections or two decisions that are sent at once, only one is kept" with scenarios {
+  with_server(() => {
+    intake = set_up_intake()
+    intake.mark(intake.ann, 1, "ladder", "6")
+    (scores, statuses) = (["7.00", "8.00"], ["approved", "declined"])
+    (asks, decisions) = simulate(only: [], () => {
+      asked = tasks.map_index(2, i => intake.post_correction(intake.ann, 1, "ladder", scores[i]))
+      id = intake.record_for(intake.chair).text_at("corrections.0.id")
+      (asked, tasks.map_index(2, i => intake.put_decision(id, statuses[i])))
+    })
+
+    ask = asks.find_where(reply => reply.status() == 201) else panic("neither was kept")
+    decision = decisions.find_where(reply => reply.status() == 200) else panic("neither was kept")
+    expect refusal_in(asks[1 - ask]) == "409 correction_pending"
+    expect refusal_in(decisions[1 - decision]) == "409 already_decided"
+    expect intake.record_for(intake.ann).json_at("corrections") == "[{decisions[decision].body}]"
+    expect intake.ann.get("{intake.path}/marks").json_at("marks.0.score")
+      == if decision == 0 { scores[ask] } else { "6.00" }
+  })
+}
+
+test "whatever fails, a mark changes just when its approval is on record" with scenarios {
+  with_server(() => {
+    intake = set_up_intake()
+    for assessor in [intake.ann, intake.bo] { intake.mark(assessor, 1, "ladder", "6") }
+    id = intake.ask(intake.ann, 1, "ladder", "7")
+    replies = simulate(() => tasks.map_index(2, i => match i {
+      0 => intake.put_decision(id, "approved")
+      else => intake.post_correction(intake.bo, 1, "ladder", "null")
+    }))
+
+    is_approved = intake.record_for(intake.ann).text_at("corrections.0.status") == "approved"
+    expect is_approved or replies[0].end is not :status(200)
+    expect intake.ann.get("{intake.path}/marks").json_at("marks.0.score")
+      == if is_approved { "7.00" } else { "6.00" }
+
+    retried = intake.post_correction(intake.bo, 1, "ladder", "null").status()
+    expect retried == 200 or (retried == 201 and replies[1].end is not :status(201))
+    expect intake.record_for(intake.chair).int_at("corrections.size") == 2
+  })
+}
+
 // ## Signing off
 
 fn Intake.sign_off(self, basis: Str, passed: Str) -> Reply {
@@ -1054,6 +1096,48 @@ test "a write that's over a quota is refused just as it was before sign-off" wit
     earlier = intake.chair.post("{intake.path}/candidates", too_many)
     expect earlier.status() == 409 and intake.sign_off("raw", "[]").status() == 201
     expect intake.chair.post("{intake.path}/candidates", too_many).body == earlier.body
+  })
+}
+
+// Each of these writes spoils the chair's list, so just one of the two can succeed.
+test "a write that races the sign-off either stops it or is refused" with scenarios {
+  racer = each(0..3)
+  with_server(() => {
+    intake = set_up_marked_intake()
+    replies = simulate(only: [], () => tasks.map_index(2, i => match (i, racer) {
+      (0, _) => intake.sign_off("raw", "[1,3]")
+      (_, 0) => intake.post_mark(intake.ann, 4, "interview", "15")
+      (_, 1) => intake.chair.put("{intake.path}/cutoff", `{"cutoff":11}`)
+      else => intake.post_correction(intake.ann, 2, "interview", "15")
+    }))
+
+    if replies[0].status() == 201 {
+      expect refusal_in(replies[1]) == "409 signed_off"
+      expect intake.result("signoff") == replies[0].body
+      intake.expect_rows("raw_total", ["16.00", "11.00", "13.00", "null", "null"])
+      intake.expect_rows("pending_stations", ["[]", "[]", "[]", "[]", "[]"])
+      expect intake.result("cutoff") == "12.00"
+    } else {
+      expect refusal_in(replies[0])
+        == if racer == 2 { "409 correction_pending" } else { "409 results_changed" }
+      expect replies[1].status() == [201, 200, 201][racer] and intake.result("signoff") == "null"
+    }
+  })
+}
+
+test "whatever fails, an acknowledged sign-off is kept, and names those who meet the cutoff"
+    with scenarios {
+  with_server(() => {
+    intake = set_up_marked_intake()
+    replies = simulate(() => tasks.map_index(2, i => match i {
+      0 => intake.sign_off("raw", "[1,3]")
+      else => intake.post_mark(intake.ann, 4, "interview", "15")
+    }))
+
+    (record, late_total) = (intake.result("signoff"), intake.result("candidates.3.raw_total"))
+    expect record == "null" or late_total == "null"
+    if replies[0].end is :status(201) { expect record == replies[0].body }
+    if replies[1].end is :status(201) { expect late_total == "15.00" }
   })
 }
 
@@ -1236,8 +1320,12 @@ fn set_up_customer(name: Str) -> Customer {
   deputy = sign_up("{name}_deputy")
   their_path = "/panels/{post_panel(deputy).text_at("id")}"
   expect Intake { ..intake, path: their_path, chair: deputy }.seat(name).status() == 200
-  settled = Intake { ..intake, path: "/panels/{post_panel(intake.chair).text_at("id")}" }
-  expect settled.sign_off("raw", "[]").status() == 201
+  settled_path = "/panels/{post_panel(intake.chair, interview_alone, "0").text_at("id")}"
+  settled = Intake { ..intake, path: settled_path }
+  expect settled.seat(intake.ann.name).status() == 200
+  expect intake.chair.post("{settled_path}/candidates", `{"numbers":[1,2]}`).status() == 204
+  for candidate in 1..=2 { settled.mark(intake.ann, candidate, "interview", "12") }
+  expect settled.sign_off("adjusted", "[1,2]").status() == 201
 
   intake.mark(intake.ann, 1, "ladder", "4")
   intake.mark(intake.bo, 1, "ladder", "7")
