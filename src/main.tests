@@ -8,9 +8,10 @@ import server/scenarios { Reply, TestClient, anonymous, as_user, kill, start, wa
 import server/two_worlds
 import ./agreement { Agreement }
 import ./drift { Drift }
-import ./model { ByName, Model, Posted }
+import ./model { Asked, ByName, Model, Posted }
 import ./results { Breakdown, Results }
-import ./scoring { Points, Score, Station }
+import ./scoring { Basis, Points, Score, Signoff, Station }
+import ./state { Status }
 import ./strictness { ShownStrictness }
 import ./samples
 
@@ -1153,7 +1154,9 @@ fn Tracked.take_step(edit self, edit rng: random.Rng, assessors: [TestClient]) {
   candidate = [1, 2, 3, 4, 30][rng.below(5)]
   match rng.below(16) {
     0 | 1 => {
-      id = @intake.seat(assessor.name).text_at("id")
+      reply = @intake.seat(assessor.name)
+      if @is_too_late(reply, is_change: not @seated.has(assessor.name)) { return }
+      id = reply.text_at("id")
       @model.assessors.push_unique(assessor.name)
       @seated.add(assessor.name)
       if rng.below(3) == 0 {
@@ -1162,12 +1165,17 @@ fn Tracked.take_step(edit self, edit rng: random.Rng, assessors: [TestClient]) {
       }
     }
     2 => {
-      expect chair.post("{path}/candidates", "\{\"numbers\":[{candidate}]}").status() == 204
+      reply = chair.post("{path}/candidates", "\{\"numbers\":[{candidate}]}")
+      if @is_too_late(reply, is_change: not @model.candidates.has(candidate)) { return }
+      expect reply.status() == 204
       @model.candidates.push_unique(candidate)
     }
     3 => {
-      @model.cutoff = Points.units(1_400 + rng.below(800))
-      expect chair.put("{path}/cutoff", "\{\"cutoff\":{@model.cutoff}}").status() == 200
+      cutoff = Points.units(1_400 + rng.below(800))
+      reply = chair.put("{path}/cutoff", "\{\"cutoff\":{cutoff}}")
+      if @is_too_late(reply, is_change: cutoff != @model.cutoff) { return }
+      expect reply.status() == 200
+      @model.cutoff = cutoff
     }
     else => {
       station = rng.below(@model.stations.size)
@@ -1180,6 +1188,13 @@ fn Tracked.take_step(edit self, edit rng: random.Rng, assessors: [TestClient]) {
       })
     }
   }
+}
+
+// Expects a change to be refused if the panel is signed off, and returns whether that's so.
+fn Tracked.is_too_late(self, reply: Reply, is_change: Bool) -> Bool {
+  if not is_change or @model.signoff is none { return false }
+  expect refusal_in(reply) == "409 signed_off"
+  true
 }
 
 // Half of the scores are on an edge: the bottom, the pass mark, the top or just above that.
@@ -1208,8 +1223,108 @@ fn Tracked.try_mark(edit self, assessor: TestClient, mark: Posted) {
   }
 
   reply = assessor.post("{@intake.path}/marks", json.encode(@model.body_of(mark)))
+  if @is_too_late(reply, is_change: expected == 201) { return }
   expect reply.status() == expected
   if expected == 201 { @model.marks.push(mark) }
+}
+
+// Asks about a mark or decides on one. Half of the time, it's one that's been asked about before.
+fn Tracked.take_correction_step(edit self, edit rng: random.Rng, assessors: [TestClient]) {
+  earlier = if rng.below(2) == 0 { rng.choice(@model.corrections) } else { none }
+  if earlier is some(asked) and rng.below(4) > 0 {
+    return @try_decision(asked.id, if rng.below(3) == 0 { :declined } else { :approved })
+  }
+
+  mark = earlier?.mark else rng.choice(@model.marks) else return
+  assessor = assessors.first_where(client => client.name == mark.assessor) else panic("who?")
+  score = if rng.below(3) == 0 {
+    none
+  } else {
+    some(random_score(edit rng, @model.stations[mark.station]))
+  }
+
+  @try_correction(assessor, mark, score)
+}
+
+fn is_same_mark(one: Posted, other: Posted) -> Bool {
+  (one.assessor, one.candidate, one.station) == (other.assessor, other.candidate, other.station)
+}
+
+fn Tracked.try_correction(edit self, assessor: TestClient, place: Posted, new_score: Score?) {
+  station = @model.stations[place.station]
+  reply = @intake.post_correction(assessor, place.candidate, station.name, json.encode(new_score))
+  if not @seated.has(assessor.name) { return expect_status(reply, 404) }
+  if new_score is some(score) and score > station.max_mark { return expect_status(reply, 422) }
+  mark = @model.marks.first_where(other => is_same_mark(other, place))
+    else return expect_status(reply, 422)
+  if new_score == mark.score { return expect_status(reply, 422) }
+  for asked in @model.corrections {
+    if asked.status == :pending and is_same_mark(asked.mark, mark) {
+      return expect_status(reply, if asked.new_score == new_score { 200 } else { 409 })
+    }
+  }
+
+  if @is_too_late(reply, is_change: true) { return }
+  expect reply.status() == 201
+  @model.corrections.push(Asked { id: reply.text_at("id"), mark, new_score })
+}
+
+fn expect_status(reply: Reply, status: Int) { expect reply.status() == status }
+
+fn Tracked.try_decision(edit self, id: Str, status: Status) {
+  reply = @intake.put_decision(id, status.name)
+  edit asked = @model.corrections.first_where(other => other.id == id) else panic("no such id")
+  expect reply.status()
+    == if asked.status == :pending or asked.status == status { 200 } else { 409 }
+  if asked.status != :pending { return }
+
+  asked.status = status
+  if status == :declined { return }
+  Asked { mark, new_score, .. } = copy asked
+  @model.marks.retain(other => other != mark)
+  if new_score is some(score) { @model.marks.push(Posted { ..mark, score }) }
+}
+
+// Decides what's pending, and then signs off those whom the model passes.
+fn Tracked.sign_off(edit self, basis: Basis) {
+  for asked in @model.corrections.filter(other => other.status == :pending) {
+    expect refusal_in(@intake.sign_off(basis.name, "[]")) == "409 correction_pending"
+    @try_decision(asked.id, :approved)
+  }
+
+  passed = @model.passing(basis)
+  for number in @model.candidates {
+    wrong = if passed.has(number) {
+      passed.filter(other => other != number)
+    } else {
+      passed + [number]
+    }
+
+    expect refusal_in(@intake.sign_off(basis.name, json.encode(wrong))) == "409 results_changed"
+  }
+
+  reply = @intake.sign_off(basis.name, json.encode(passed.reversed()))
+  expect reply.status() == 201
+  @model.signoff = Signoff { basis, passed, signed_at: json.decode<Signoff>(reply.body).signed_at }
+}
+
+fn Tracked.check_corrections(self, member: TestClient) {
+  (reply, is_chair) = (@intake.record_for(member), member.name == @intake.chair.name)
+  if not is_chair and not @seated.has(member.name) { return expect_status(reply, 404) }
+
+  theirs = @model.corrections.filter(asked => is_chair or asked.mark.assessor == member.name)
+  expect reply.int_at("corrections.size") == theirs.size
+  for i, Asked { id, mark, new_score, status } in theirs {
+    at = "corrections.{i}"
+    expect ["id", "assessor", "station", "status"]
+        .map(field => reply.text_at("{at}.{field}"))
+        .join(" ")
+      == "{id} {mark.assessor} {@model.stations[mark.station].name} {status.name}"
+    expect ["candidate", "old_score", "new_score"]
+        .map(field => reply.json_at("{at}.{field}"))
+        .join(" ")
+      == "{mark.candidate} {mark.score} {json.encode(new_score)}"
+  }
 }
 
 data OwnMarks is Json { marks: List<MarkBody> }
@@ -1272,7 +1387,8 @@ fn Tracked.check_reports(self) {
 
 // The marks are checked while they're still sparse, when there are several groups and missing
 // marks, and again as they fill up. Two panels share the assessors, who join out of name order.
-test "every reply agrees with the marks that were posted" (seed: u64) with scenarios {
+// One is signed off before the last round.
+test "every reply agrees with the marks that were posted, as corrected" (seed: u64) with scenarios {
   set_time_limit(120s)
   with_server(() => {
     var rng = random.new(seed)
@@ -1293,9 +1409,13 @@ test "every reply agrees with the marks that were posted" (seed: u64) with scena
       Tracked { intake, model, seated: Set.of(names) }
     })
 
-    for steps in [12, 16, 32] {
+    for round, steps in [12, 16, 32, 16] {
+      if round == 3 { panels[0].sign_off(Basis.all[rng.below(2)]) }
       for edit panel in panels {
-        for _ in 0..steps { panel.take_step(edit rng, assessors) }
+        for _ in 0..steps {
+          panel.take_step(edit rng, assessors)
+          if rng.below(2) == 0 { panel.take_correction_step(edit rng, assessors) }
+        }
       }
 
       if rng.below(3) == 0 {
@@ -1306,6 +1426,8 @@ test "every reply agrees with the marks that were posted" (seed: u64) with scena
       for panel in panels {
         panel.check_reports()
         for assessor in assessors { panel.check_own_marks(assessor) }
+        panel.check_corrections(chair)
+        for assessor in assessors { panel.check_corrections(assessor) }
       }
     }
   })

@@ -4,7 +4,7 @@ import ./agreement { Agreement, Gap }
 import ./drift { Drift, Trend }
 import ./fraction { Fraction }
 import ./results { Breakdown, CandidateResult, MarkDetail, Results, StationDetail }
-import ./scoring { Percent, Points, Score, Signoff, Station }
+import ./scoring { Basis, Percent, Points, Score, Signoff, Station }
 import ./sheet { Mark, Sheet }
 import ./state { Status }
 import ./strictness { ShownStrictness }
@@ -272,6 +272,13 @@ pub fn Model.results(self, by_name: ByName, listed: [Text]) -> Results {
     unlinked_stations: @unlinked_stations(listed),
     candidates,
   }
+}
+
+// Those whom the chair may sign off, in rising order.
+pub fn Model.passing(self, basis: Basis) -> List<Int> {
+  by_name = if basis == :adjusted { @best_fit() } else { ByName() }
+  @candidates.sorted()
+    .filter(number => @result_of(number, by_name).adjusted_outcome == :meets_cutoff)
 }
 
 pub fn Model.breakdown(self, candidate: Int, by_name: ByName) -> Breakdown {
