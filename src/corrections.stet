@@ -12,8 +12,13 @@ import ./state { database, Correction, CorrectionKey, Mark, Reason, State, Statu
 
 pub fn add_routes(edit router: http.Router<Text>) {
   router.write("POST /panels/:panel/corrections", post)
-  router.read("GET /panels/:panel/corrections", list)
   router.write("PUT /panels/:panel/corrections/:id", put_decision)
+
+  // The chair's list can be as large as any report.
+  router.with(
+    http.Options { cpu: 10s },
+    group => group.read("GET /panels/:panel/corrections", list),
+  )
 }
 
 data CorrectionView {

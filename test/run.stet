@@ -1,6 +1,7 @@
 // Fills two large panels, on real sockets and files, kills the server, and reads every report. On
-// the first, each assessor has a planted strictness, which the service has to recover. The second
-// has the most warnings: every station is unlinked, and every candidate's marks are split.
+// the first, each assessor has a planted strictness, which the service has to recover once the
+// most corrections have been approved. The second has the most warnings: every station is unlinked,
+// and every candidate's marks are split. Both are then signed off.
 //
 // It's run in an empty folder, with the program's path in PROGRAM, a free port in PORT, and its
 // address in URL. The panels are a tenth of the largest that the quotas allow, unless TENTHS says
@@ -13,6 +14,7 @@ import unix
 import web
 
 const marks_each = 2_000
+const corrections_each = 100
 const stations = 30
 
 data Scale { assessors: Size, candidates: Size }
@@ -22,6 +24,8 @@ data NewStation is Json { name: Text, max_mark: Int, pass_mark: Int }
 data NewPanel is Json { name: Text, stations: List<NewStation>, cutoff: Int }
 data NewCandidates is Json { numbers: List<Int> }
 data NewMark is Json { candidate: Int, station: Text, score: Int }
+data NewCorrection is Json { candidate: Int, station: Text, score: Int, reason: Text }
+data NewSignoff is Json { basis: Text, passed: List<Int> }
 
 // Starts the server, and waits until it says that it's ready.
 fn start() -> exec.Child {
@@ -67,9 +71,41 @@ fn give_marks(client: web.Client, panel: Str, assessor: Int, scale: Scale) {
     place = (assessor * places / assessors + step) % places
     candidate = place % candidates + 1
     score = true_score(candidate) - planted_strictness(assessor)
-    mark = NewMark { candidate, station: "station {place / candidates}", score }
+    station = "station {place / candidates}"
+    is_mistyped = step < corrections_each
+    mark = NewMark { candidate, station, score: if is_mistyped { score / 10 } else { score } }
     _ = post(client, "/panels/{panel}/marks", json.encode(mark))
+    if is_mistyped {
+      asked = NewCorrection { candidate, station, score, reason: "🔥".repeat(200) }
+      _ = post(client, "/panels/{panel}/corrections", json.encode(asked))
+    }
   }
+}
+
+fn approve_all(chair: web.Client, panel: Str, scale: Scale) {
+  listed = chair.request("/panels/{panel}/corrections", web.Request { max_body: 32 << 20 })
+  record = json.decode<json.Tree>(listed.body).at("corrections")
+  body = copy `{"status":"approved"}`.bytes
+  approval = web.Request { method: "PUT", body: :bytes("application/json", body) }
+  _ = tasks.map_index(
+    scale.assessors,
+    batch => for i in 0..corrections_each {
+      id = record.item(batch * corrections_each + i).at("id").text()
+      _ = chair.request("/panels/{panel}/corrections/{id}", approval)
+    },
+  )
+}
+
+// The numbers are repeated, so that the body is larger than any other route takes.
+fn sign_off(chair: web.Client, panel: Str, passed: [Int]) {
+  repeated = List.filled_by(30_000, i => passed[i % passed.size])
+  _ = post(chair, "/panels/{panel}/signoff", json.encode(NewSignoff {
+    basis: "adjusted",
+    passed: repeated,
+  }))
+
+  signed = chair.get_json<json.Tree>("/panels/{panel}/results").at("signoff")
+  if signed.at("passed").decode<List<Int>>() != passed { panic("the sign-off is wrong") }
 }
 
 fn check_reports(chair: web.Client, panel: Str, scale: Scale) {
@@ -143,10 +179,14 @@ fn main() {
 
   _ = tasks.map_index(scale.assessors, i => give_marks(clients[i], panel, i, scale))
   _ = tasks.map_index(scale.assessors, i => give_divided_marks(clients[i], divided, i, scale))
+  approve_all(chair, panel, scale)
   _ = exec.stop(server, :kill, 0s)
   server = start()
   check_reports(chair, panel, scale)
   check_warnings(chair, divided, scale)
+  everyone = List.filled_by(scale.candidates, i => i + 1)
+  sign_off(chair, panel, everyone.filter(candidate => true_score(candidate) >= 50))
+  sign_off(chair, divided, everyone)
 
   // On Windows, :term is a kill.
   stopped = exec.stop(server, :term, 10s)
