@@ -83,6 +83,18 @@ fn post(caller: SignedIn<Text>, request: Request, panel: Str, new: NewCorrection
 data Asked { correction: CorrectionView, is_new: Bool }
 
 fn ask(edit state: State, tx: Tx, panel: Str, id: Str, new: NewCorrection, score: Score?) -> Asked {
+  // What's saved is what was sent, and no mark changes.
+  claim if succeeds and result.is_new {
+    state.saved_correction((panel, id)) is some(saved)
+      and saved.candidate == new.candidate
+      and state.panels.row(panel)?.stations.get(saved.station)?.name == new.station
+      and saved.new_score == score
+      and saved.reason == new.reason
+  }
+
+  claim identical(state.marks, old state.marks)
+  claim if fails or not result.is_new { identical(state, old state) }
+
   viewer = access.writer(state, tx, panel)
   viewer.must_be(:assessor)
   station = marks.check_fit(state, viewer, panel, new.candidate, new.station, score)
@@ -143,6 +155,23 @@ fn put_decision(
 }
 
 fn decide(edit state: State, tx: Tx, panel: Str, id: Str, decision: Decision) -> CorrectionView {
+  // The chair can decide any pending correction, whether or not its assessor is still seated.
+  claim if (old state).is_chair(panel, tx.user_id)
+      and (old state).saved_correction((panel, id))?.status == :pending {
+    succeeds
+  }
+
+  claim if succeeds {
+    state.saved_correction((panel, id)) is some(saved) and match decision {
+      :approved => saved.status == :approved
+      :declined => saved.status == :declined and identical(state.marks, old state.marks)
+    }
+  }
+
+  claim if (old state).saved_correction((panel, id))?.status != :pending {
+    identical(state, old state)
+  }
+
   chair = access.writer(state, tx, panel)
   chair.must_be(:chair)
   key = (Text(panel), Text(id))
@@ -181,11 +210,36 @@ fn list(caller: SignedIn<Text>, request: Request, panel: Str) -> CorrectionList 
 }
 
 fn record_for(state: State, caller: SignedIn<Text>, panel: Str) -> CorrectionList {
+  claim succeeds == access.sits_on(state, caller.id, panel)
+
+  // An assessor is shown only their own.
+  claim if succeeds {
+    every shown in result.corrections {
+      state.saved_correction((panel, shown.id)) is some(saved)
+        and (state.is_chair(panel, caller.id) or saved.assessor == caller.id)
+    }
+  }
+
+  claim every id: Text {
+    if succeeds
+        and state.saved_correction((panel, id)) is some(saved)
+        and (state.is_chair(panel, caller.id) or saved.assessor == caller.id) {
+      any shown in result.corrections { shown.id == id }
+    }
+  }
+
   viewer = access.viewer(state, caller, panel)
   rows = state.corrections.all().under(panel).to_list()
   corrections = rows.filter_map(((key, stored)) => {
     view(state, viewer, key, try viewer.read_correction(stored))
   })
+
+  prove every (key, _) in rows {
+    if state.saved_correction(key) is some(saved)
+        and (state.is_chair(panel, caller.id) or saved.assessor == caller.id) {
+      any shown in corrections { shown.id == key.1 }
+    }
+  }
 
   CorrectionList { corrections }
 }

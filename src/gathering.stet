@@ -11,6 +11,7 @@ pub fn sheet_for_chair(state: State, caller: SignedIn<Text>, panel_id: Str) -> S
     state.panels.row(panel_id) is some(panel)
       and result.stations == panel.stations
       and result.cutoff == panel.cutoff
+      and result.signoff == state.signoffs.row(panel_id)
   }
 
   // It has each entered candidate once, with just the marks that were saved for them.
@@ -25,6 +26,11 @@ pub fn sheet_for_chair(state: State, caller: SignedIn<Text>, panel_id: Str) -> S
           has_saved_marks(candidate, state, panel_id, assessors, result.stations.size)
         }
     }
+  }
+
+  claim if succeeds {
+    are_places_with(result.pending, state, panel_id, :pending)
+      and are_places_with(result.corrected, state, panel_id, :approved)
   }
 
   chair = access.viewer(state, caller, panel_id)
@@ -57,13 +63,44 @@ pub fn sheet_for_chair(state: State, caller: SignedIn<Text>, panel_id: Str) -> S
 
 // Where the panel has a correction with this status.
 fn places_with(state: State, chair: Viewer, panel_id: Str, status: Status) -> Set<Place> {
-  var places = Set<Place>()
-  for row in state.corrections.all().under(panel_id) {
-    saved = chair.read_correction(row.value()) else panic("the chair may read every correction")
-    if saved.status == status { places.add((saved.candidate, saved.station)) }
+  proved require chair.is_chair_of(panel_id)
+  claim are_places_with(result, state, panel_id, status)
+
+  rows = state.corrections.all().under(panel_id).to_list()
+  saved = rows.map(((_, stored)) => {
+    chair.read_correction(stored) else panic("the chair may read the panel's corrections")
+  })
+
+  prove every i in 0..rows.size { state.saved_correction((panel_id, rows[i].0.1)) == saved[i] }
+  prove every id: Text {
+    if state.saved_correction((panel_id, id)) is some(one) {
+      any i in 0..rows.size { rows[i].0 == (panel_id, id) and saved[i] == one }
+    }
   }
 
-  places
+  Set.of(saved.filter(one => one.status == status).map(one => (one.candidate, one.station)))
+}
+
+pub spec fn are_places_with(
+  places: Set<Place>,
+  state: State,
+  panel_id: Str,
+  status: Status,
+) -> Bool {
+  opaque
+
+  (every id: Text {
+    if state.saved_correction((panel_id, id)) is some(saved) and saved.status == status {
+      places.has((saved.candidate, saved.station))
+    }
+  })
+    and every place in places {
+      any id: Text {
+        state.saved_correction((panel_id, id)) is some(saved)
+          and saved.status == status
+          and place == (saved.candidate, saved.station)
+      }
+    }
 }
 
 pub data Assessor { member_id: Text, name: Text }

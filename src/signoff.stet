@@ -36,6 +36,30 @@ fn sign_off(
   panel: Str,
   new: NewSignoff,
 ) -> Signed {
+  // The record has just the numbers that were sent, and they're just those who meet the cutoff.
+  claim if succeeds {
+    state.signoffs.row(panel) == result.record
+      and result.record.basis == new.basis
+      and every number: Int {
+        result.record.passed.has(number) == new.passed.any(sent => sent == number)
+      }
+  }
+
+  claim if succeeds and result.is_new {
+    if sheet_for_chair(old state, caller, panel) returns sheet
+        and results.report(sheet) returns shown {
+      every number: Int {
+        result.record.passed.has(number) == shown.candidates.any(row => {
+          row.candidate == number
+            and (if new.basis == :raw { row.raw_outcome } else { row.adjusted_outcome })
+              == :meets_cutoff
+        })
+      }
+    }
+  }
+
+  claim if fails or not result.is_new { identical(state, old state) }
+
   access.writer(state, tx, panel).must_be(:chair)
   passed = Set.of(new.passed.map(number => Int(number))).keys().sorted()
   if state.signoffs.get(panel) is some(first) {

@@ -121,6 +121,10 @@ pub spec fn State.saved_mark(self, key: MarkKey) -> Mark? {
   (try @marks.row(key)).read(private_rows.read_as(key.0))
 }
 
+pub spec fn State.saved_correction(self, key: CorrectionKey) -> Correction? {
+  (try @corrections.row(key)).read(private_rows.read_as(key.0))
+}
+
 // In rising order.
 pub fn State.candidate_numbers(self, panel_id: Str) -> List<Int> {
   claim every number: Int {
@@ -179,9 +183,13 @@ pub State is saved_state.Stored {
 
     // The rule on decisions, below, says who may approve, and what the mark then has to be.
     changes_are_approved = marks.all_changes(before.marks, (key, was, _) => {
-      was is none
-        or (before.corrections.find(it => it.pending_mark, key) is some((asked_key, _))
-          and corrections.get(asked_key)?.read(private_rows.read_as(key.0))?.status == :approved)
+      if was is none { return true }
+      lacks_approval = corrections.all_changes(before.corrections, ((panel_id, _), _, now) => {
+        decided = now?.read(private_rows.read_as(panel_id)) else return true
+        not (decided.status == :approved and decided.mark_key(panel_id) == key)
+      })
+
+      not lacks_approval
     })
 
     kept_approved =
