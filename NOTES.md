@@ -54,6 +54,7 @@ None.
 - Sign-off can't be undone. The same basis and numbers again get 200 and the same record, and any
   others get 409 `signed_off`. So does any write that would otherwise have changed the panel, except
   that the chair can still remove an assessor. Every other refusal comes first, even a quota's.
+- A request's body is at most 64 KiB, or 1 MiB for a sign-off.
 - A write to a panel that repeats an `Idempotency-Key` within a day gets its first reply, unless its
   sender has been removed from that panel.
 - `marked_at` is when the mark was posted, unless it's given. It can't be before 1970, or over five

@@ -13,8 +13,8 @@ reached by a host name, list that in `HOSTS`.
 
 **Run it where only your own people can reach it,** because anyone who can reach it can sign up. A
 stranger could take a name that looks like a colleague's, be seated by mistake and give marks, which
-are final. They could also fill the store until it refuses everyone's writes, and nothing can be
-deleted: 13 accounts filled a 256 MB server in about half a minute.
+only they can ask to withdraw. They could also fill the store until it refuses everyone's writes,
+and you couldn't delete any of it: 13 accounts filled a 256 MB server in about half a minute.
 
 ## A short day
 
@@ -43,6 +43,22 @@ as $chief $panel/results
 Ann marks four points below Bob. So candidate 2 goes from 11 to 13 and candidate 3 from 13 to 11,
 and the reply has `"depends_on_adjustment":[2,3]`. Candidate 4 is `incomplete`, and has no total.
 
+Then Ann types 1.5 for 15. She asks for a correction, and the chair approves it and signs off.
+
+```sh
+as $ann $panel/marks --json '{"candidate": 4, "station": "ladder", "score": 1.5}'
+fix=$(as $ann $panel/corrections --json '{"candidate": 4, "station": "ladder", "score": 15,
+  "reason": "typed 1.5 for 15"}' | field id)
+as $chief $panel/corrections
+as $chief $panel/corrections/$fix -X PUT --json '{"status": "approved"}'
+as $chief $panel/signoff --json '{"basis": "adjusted", "passed": [1, 2, 4]}'
+as $chief $panel/results
+```
+
+Candidate 4 now has a raw total of 15 and `"corrected_stations":["ladder"]`, and the reply has the
+`signoff`. Any other `passed` would have got 409 `results_changed`. Signing off can't be undone:
+from here on, a new mark, correction, candidate, cutoff or seat gets 409 `signed_off`.
+
 ## Routes
 
 Here P stands for `/panels/ID`. An error is `{"error": CODE, "message": TEXT}`.
@@ -57,6 +73,10 @@ Here P stands for `/panels/ID`. An error is `{"error": CODE, "message": TEXT}`.
 | `GET P`, `GET P/candidates` | chair, assessor | The stations and cutoff; the candidates' numbers |
 | `POST P/marks` | assessor | Takes `candidate`, `station`, `score`, and optionally `marked_at` (RFC 3339) |
 | `GET P/marks` | assessor | Your own marks |
+| `POST P/corrections` | assessor | Asks to change your mark. Takes `candidate`, `station`, `score` (null to withdraw it) and `reason` |
+| `GET P/corrections` | chair, assessor | In the order asked: all of them for the chair, and your own for an assessor |
+| `PUT P/corrections/ID` | chair | Takes a `status` of `approved` or `declined` |
+| `POST P/signoff` | chair | Takes `basis` (`raw` or `adjusted`) and `passed`, the numbers of those who meet the cutoff |
 | `PUT P/cutoff` | chair | Takes `cutoff` |
 | `POST P/candidates` | chair | Adds `numbers` |
 | `POST P/assessors`, `GET P/assessors` | chair | Seats the member with this `name`; lists them |
@@ -75,6 +95,9 @@ Here P stands for `/panels/ID`. An error is `{"error": CODE, "message": TEXT}`.
 - **Split marks.** The mean decides a mandatory station, so a 0 and a 10 pass a pass mark of 5. A
   row's `split_stations` names those at which one assessor passed the candidate and another failed
   them.
+- **Corrections.** Every report uses the marks as corrected. A row's `pending_stations` names those
+  at which a correction awaits the chair, and `corrected_stations` those at which one was approved.
+  `signoff` in `P/results` is null, or has the `basis`, `passed` and `signed_at`.
 - **Strictness** is what's added to an assessor's marks, as a percentage of each station's
   `max_mark`, so it's negative for a generous one. It's the least-squares fit to shared candidates,
   centered so that each linked group's mean mark stays put. Don't compare it between groups, and
@@ -103,16 +126,17 @@ Proved, about adjusting:
   same raw and adjusted total.
 
 Proved, about `P/results` and `P/results/NUMBER` (src/result_rules.stet):
-- They're worked out from exactly the saved marks. None is dropped, counted twice, or put under the
-  wrong assessor, station or candidate, and no entered candidate is left out.
+- They're worked out from exactly the saved marks, as corrected. None is dropped, counted twice, or
+  put under the wrong assessor, station or candidate, and no entered candidate is left out.
 - A candidate has a total, raw or adjusted, exactly when every station has a mark. Without one
   they're on neither side of the cutoff.
 - A total is the sum of the stations' mean marks, rounded as NOTES.md says. An adjusted score adds
   each marker's own strictness, and stays within its station's scale.
 - A candidate fails, raw and adjusted alike, exactly when their mean raw mark at a mandatory station
   is below its pass mark. Anyone else who has a total is placed by comparing it with the cutoff.
-- `missing_stations`, `failed_stations`, `unchecked_stations` and `split_stations` name exactly
-  those stations, in the panel's order.
+- `missing_stations`, `failed_stations`, `unchecked_stations`, `split_stations`, `pending_stations`
+  and `corrected_stations` name exactly those stations, in the panel's order. `signoff` is the one
+  that's saved.
 - If one assessor passed a candidate at a mandatory station and another failed them, their row says
   so.
 - If assessors with no chain between them marked at a station, it's in `unlinked_stations`, and in
@@ -122,30 +146,45 @@ Proved, about `P/results` and `P/results/NUMBER` (src/result_rules.stet):
 - One candidate's breakdown shows each of their marks, under the name on its assessor's seat.
 
 Proved, about marks and access:
-- No route changes or removes a mark, or changes a panel's stations. A mark comes from a seated
-  assessor, in their own name, for an entered candidate and within the scale. Only the chair changes
-  a panel's cutoff, assessors or candidates.
-- A new mark that fits the panel is accepted, unless it's over the quota, and is saved with the
-  score, station, candidate and time that were posted.
+- No route changes a panel's stations. A mark comes from a seated assessor, in their own name, for
+  an entered candidate and within the scale. Only the chair changes a panel's cutoff, assessors or
+  candidates.
+- A new mark that fits the panel is accepted, unless it's over the quota or after sign-off, and is
+  saved with the score, station, candidate and time that were posted.
 - The access check admits a panel's chair and its seated assessors, each in their own role, and
   nobody else. The marks are gathered for a report exactly when the chair asks.
-- A request can read a saved score only for its assessor or the panel's chair.
+- A request can read a saved score or correction only for its assessor or the panel's chair.
 - An assessor's list has all of their own marks and no others. The reply to a posted mark, even a
   refusal, doesn't depend on anyone else's marks (src/privacy.stet).
+
+Proved, about corrections and sign-off:
+- A mark is changed or removed only as the chair approves a pending correction of it. It then has
+  the score that was asked for and its old `marked_at`, or is gone if it was withdrawn.
+- A correction comes from a seated assessor, about their own mark and within the scale. It's saved
+  with the score, station, candidate and reason that were sent.
+- No route removes or rewrites a correction. The chair decides it once, and can even if its assessor
+  has been removed. Asking, declining and repeating a decision change no mark.
+- An assessor's list of corrections has all of their own and no others. The chair's has them all.
+- Only the chair signs off, and no route changes or removes that record. It has the basis and the
+  numbers that were sent, and those are exactly who met the cutoff on that basis as it was saved.
+
+Checked as each change is saved, and not proved (src/state.stet):
+- After sign-off, a panel's cutoff, candidates, marks, corrections and seats don't change, except
+  that an assessor can be removed.
+- A mark has at most one pending correction, and no panel is signed off while it has one.
+- The quotas. So it's only tested that an assessor's count nobody else's marks or corrections.
 
 Where the proofs stop:
 - They trust sign-in and the store, and say nothing of a request that panics or runs out of time.
 - Except for the rules on what's saved and on who can read a score, they're about the functions that
   the routes call. That each route calls the right one and sends its answer as JSON is only tested.
 - They say which marks a strictness comes from, and not what it is. Giving everyone 0 would pass.
-- The quotas are checked as each change is saved, and aren't proved. So it's only tested that a
-  mark's quota counts no other assessor's marks.
 
 Only tested:
 - That strictness is the least-squares fit, and everything in the strictness, agreement and drift
   reports. These and the adjusted totals are checked on generated panels against a plain model
   (src/model.tests), which finds the fit in exact fractions. The same model checks each report from
-  a simulated server, after random marks, removals and crashes.
+  a simulated server, after random marks, corrections, removals, crashes and a sign-off.
 - That nobody is adjusted if everyone drew the same assessors, and that drift doesn't depend on the
   hour at which a day of under twelve hours starts.
 - That an unlinked station's groups and candidates are in order, that its assessors are in the order
@@ -154,9 +193,14 @@ Only tested:
 - That stations, the cutoff, candidates and seats are saved as the chair sent them, that a removal
   takes effect, and that whoever can sign up can be seated.
 - That an assessor can't tell from any other route, or from the order of their own list, that
-  someone else has given a mark. How long a reply takes isn't tested.
-- That an acknowledged mark survives crashes, disk faults, retries and races.
-- On the built server, the largest panel, of 400,000 marks, and one with every warning on each of
-  5,000 rows. That's slow/largest.sh, which is run by hand; `stet test --scripts` runs a tenth of it.
-  Measured by hand, each report on either took under half a second, and the server used at most
-  about 300 MB. Thirty reports at once took about 550 MB.
+  someone else has given a mark or asked for a correction. How long a reply takes isn't tested.
+- That a fitting correction and a correct sign-off are accepted, which refusal any other gets, the
+  order and fields of the list of corrections, and that `passed` is ascending.
+- That the results stay as they were at sign-off, through a removal, a racing write and a restart.
+- That an acknowledged mark, correction, decision or sign-off survives crashes, disk faults, retries
+  and races.
+- On the built server, the largest panel, of 400,000 marks and 20,000 corrections, and one with
+  every warning on each of 5,000 rows. That's slow/largest.sh, which is run by hand;
+  `stet test --scripts` runs a tenth of it. Measured by hand, each report on either took under half
+  a second, and the server used at most about 300 MB. Thirty reports at once took about 550 MB.
+  Signing off 400,000 marks took up to a quarter of a second, during which other writes wait.
