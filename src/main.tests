@@ -579,14 +579,19 @@ test "a stranger who seats and removes Ann doesn't spoil her retry on another pa
 
 // Makes each kind of write on one panel. A second call repeats them, with the same keys.
 fn Intake.write_with_keys(self, bo_id: Str) -> List<Reply> {
-  chair = List.filled_by(5, i => @chair.with_header("idempotency-key", "{i}"))
+  chair = List.filled_by(7, i => @chair.with_header("idempotency-key", "{i}"))
+  marked = @post_mark(@ann.with_header("idempotency-key", "0"), 1, "ladder", "6")
+  asked = @post_correction(@ann.with_header("idempotency-key", "1"), 1, "ladder", "7")
   [
-    @post_mark(@ann.with_header("idempotency-key", "0"), 1, "ladder", "6"),
+    marked,
+    asked,
     post_panel(chair[0]),
     chair[1].put("{@path}/cutoff", `{"cutoff":17}`),
     chair[2].post("{@path}/candidates", `{"numbers":[5]}`),
     Intake { ..self, chair: chair[3] }.seat(@bo.name),
     chair[4].delete("{@path}/assessors/{bo_id}"),
+    Intake { ..self, chair: chair[5] }.put_decision(asked.text_at("id"), "approved"),
+    Intake { ..self, chair: chair[6] }.sign_off("raw", "[]"),
   ]
 }
 
@@ -595,7 +600,7 @@ test "a repeated write gets its first reply, whatever was done on another panel"
     (ours, theirs) = (set_up_intake(), set_up_intake("rival"))
     bo_id = ours.seat(ours.bo.name).text_at("id")
     first = ours.write_with_keys(bo_id)
-    expect first.map(reply => reply.status()) == [201, 201, 200, 204, 200, 204]
+    expect first.map(reply => reply.status()) == [201, 201, 201, 200, 204, 200, 204, 200, 201]
 
     for member in [ours.chair, ours.ann, ours.bo] {
       id = theirs.seat(member.name).text_at("id")
