@@ -1,7 +1,9 @@
 # Notes
 
 ## Open questions
-None.
+- The ticket for `P/offers` takes "the candidates whose total on that basis is at or above the
+  cutoff". Someone who failed a mandatory station can have such a total, and offering them a place
+  would break rule 3. So they're left out of the order. Is that what was meant?
 
 ## Rules that must always hold
 1. Assessors with no chain of shared candidates are never adjusted against each other.
@@ -20,6 +22,8 @@ None.
 10. Every total, outcome and strictness is what it would be if the marks, as corrected, had been the
     only ones given.
 11. Once a panel is signed off, nothing in its results changes, even if a write races the sign-off.
+12. There are never more offers than places.
+13. A candidate's number never decides whether they get an offer.
 
 ## Other rules
 - Anyone who can reach the service may sign up. A chair seats a member by name without their
@@ -65,7 +69,13 @@ None.
 - A row's `split_stations` has the mandatory stations at which the candidate has a raw mark below
   the pass mark and another at or above it, whether they passed or failed. It agrees with
   `split_on_pass_mark`.
-- The cutoff is a total, and not a number of places, so a tie needs no breaking.
+- The cutoff is a total, so everyone who ties on it meets it. Only `P/offers` counts places, and it
+  leaves a tie for the last of them to the chair.
+- `P/offers` orders those whose outcome on its `basis` is `meets_cutoff`, by the totals that
+  `P/results` shows. Anyone else is in no list, and takes up no rank or place.
+- `P/offers` needs `places`, a whole number from 1 to 5,000, and a `basis` of `raw` or `adjusted`.
+  Anything else gets 400, which comes before a 403 or a 404. It saves nothing, and can be read on
+  either basis, whichever was signed off.
 - The chair chooses whether the raw or the adjusted total decides.
 - A total is rounded once, half up, to two places, and that's what is compared with the cutoff. The
   scores that it adds are kept to eight places, rounded up. Equaling the cutoff or a pass mark is
