@@ -9,6 +9,7 @@ import server/two_worlds
 import ./agreement { Agreement }
 import ./drift { Drift }
 import ./model { Asked, ByName, Model, Posted }
+import ./offers { Offers, Ranked }
 import ./results { Breakdown, Results }
 import ./scoring { Basis, Points, Score, Signoff, Station }
 import ./state { Status }
@@ -1147,6 +1148,115 @@ test "whatever fails, an acknowledged sign-off is kept, and names those who meet
   })
 }
 
+// ## Offers
+
+fn Intake.get_offers(self, places: Int, basis: Str) -> Reply {
+  @chair.get("{@path}/offers?places={places}&basis={basis}")
+}
+
+fn in_brief(entries: [Ranked]) -> Text {
+  if entries.is_empty() { return "none" }
+  entries.map(entry => "{entry.candidate} ({entry.total}, #{entry.rank})").join(" ")
+}
+
+// The three lists and the places left, with each candidate as "number (total, #rank)".
+fn Intake.filled(self, places: Int, basis: Str) -> Text {
+  found = json.decode<Offers>(@get_offers(places, basis).body)
+  expect found.places == places and found.basis.name == basis
+  "offers {in_brief(found.offers)}; tied {in_brief(found.tied)}; "
+    + "reserves {in_brief(found.reserves)}; {found.places_left} left"
+}
+
+test "places go to the best, and a tie for the last is left to the chair" with scenarios {
+  with_server(() => {
+    basis = each("raw", "adjusted")
+    intake = set_up_small_intake(interview_alone, cutoff: "12", candidates: 7)
+    _ = intake.new_assessor("cat")
+    for i, score in ["15", "18", "15", "12", "11.99", "13"] {
+      intake.mark(intake.ann, i + 1, "interview", score)
+    }
+
+    (best, pair) = ("2 (18.00, #1)", "1 (15.00, #2) 3 (15.00, #2)")
+    rest = "6 (13.00, #4) 4 (12.00, #5)"
+    expect intake.filled(3, basis) == "offers {best} {pair}; tied none; reserves {rest}; 0 left"
+    expect intake.filled(2, basis) == "offers {best}; tied {pair}; reserves {rest}; 1 left"
+    expect intake.filled(1, basis) == "offers {best}; tied none; reserves {pair} {rest}; 0 left"
+    expect intake.filled(10, basis)
+      == "offers {best} {pair} {rest}; tied none; reserves none; 5 left"
+
+    expect intake.chair.put("{intake.path}/cutoff", `{"cutoff":0}`).status() == 200
+    expect intake.filled(10, basis)
+      == "offers {best} {pair} {rest} 5 (11.99, #6); tied none; reserves none; 4 left"
+    expect intake.chair.put("{intake.path}/cutoff", `{"cutoff":19}`).status() == 200
+    expect intake.filled(10, basis) == "offers none; tied none; reserves none; 10 left"
+  })
+}
+
+// Candidate 10 is a third of a hundredth ahead of 9, and 11 has had no interview.
+fn set_up_close_intake() -> Intake {
+  stations = `[{"name":"interview","max_mark":20},{"name":"written","max_mark":10}]`
+  intake = set_up_small_intake(stations, cutoff: "20", candidates: 0)
+  expect intake.chair.post("{intake.path}/candidates", `{"numbers":[9,10,11]}`).status() == 204
+  for candidate in 9..=11 { intake.mark(intake.ann, candidate, "written", "8") }
+  intake.mark(intake.ann, 10, "interview", "15")
+  intake.mark(intake.bo, 10, "interview", "15")
+  intake.mark(intake.new_assessor("cat"), 10, "interview", "15.01")
+  intake.mark(intake.ann, 9, "interview", "15")
+  intake
+}
+
+test "totals that are shown as equal are tied" with scenarios {
+  with_server(() => {
+    intake = set_up_close_intake()
+    for basis in ["raw", "adjusted"] {
+      expect intake.filled(1, basis)
+        == "offers none; tied 9 (23.00, #1) 10 (23.00, #1); reserves none; 1 left"
+    }
+  })
+}
+
+test "only the chair sees the offers, and has to give the places and the basis" with scenarios {
+  with_server(() => {
+    intake = set_up_close_intake()
+    path = "{intake.path}/offers"
+    for places in ["0", "5001", "1.5", "two", "", "-1", "1e1", "99999999999999999999"] {
+      expect intake.chair.get("{path}?places={places}&basis=raw").status() == 400
+    }
+
+    for query in [
+      "basis=raw", "places=1", "places=1&basis=best", "places=1&basis=", "places=1&basis=RAW",
+    ] {
+      expect intake.chair.get("{path}?{query}").status() == 400
+    }
+
+    expect intake.get_offers(5_000, "raw").int_at("places_left") == 4_998
+    for (client, status) in [(intake.ann, 403), (sign_up("di"), 404), (anonymous(), 401)] {
+      expect client.get("{path}?places=1&basis=raw").status() == status
+      expect client.get(path).status() == if status == 401 { 401 } else { 400 }
+    }
+  })
+}
+
+test "a mandatory failure or a missing mark takes no place, however high the other marks"
+    with scenarios {
+  with_server(() => {
+    intake = set_up_intake()
+    for i, (interview, ladder) in [("20", "4.99"), ("15", "5"), ("14", "5")] {
+      intake.mark(intake.ann, i + 1, "interview", interview)
+      intake.mark(intake.ann, i + 1, "ladder", ladder)
+    }
+
+    intake.mark(intake.ann, 4, "interview", "20")
+    expect intake.result("candidates.0.raw_total") == "24.99"
+    for basis in ["raw", "adjusted"] {
+      expect intake.filled(1, basis)
+        == "offers 2 (20.00, #1); tied none; reserves 3 (19.00, #2); 0 left"
+      expect intake.filled(4, basis)
+        == "offers 2 (20.00, #1) 3 (19.00, #2); tied none; reserves none; 2 left"
+    }
+  })
+}
+
 // ## Against a plain model
 
 // One panel, and what should be on it.
@@ -1450,13 +1560,18 @@ fn set_up_customer(name: Str) -> Customer {
   settled_path = "/panels/{post_panel(intake.chair, interview_alone, "0").text_at("id")}"
   settled = Intake { ..intake, path: settled_path }
   expect settled.seat(intake.ann.name).status() == 200
-  expect intake.chair.post("{settled_path}/candidates", `{"numbers":[1,2]}`).status() == 204
-  for candidate in 1..=2 { settled.mark(intake.ann, candidate, "interview", "12") }
-  expect settled.sign_off("adjusted", "[1,2]").status() == 201
+
+  // The offers have no text, so each customer has a candidate's number that's theirs alone.
+  numbers: List<Int> = [1, 2, 987_650_000 + name.bytes.sum(byte => Int(byte))]
+  entry = json.object().put("numbers", numbers).finish()
+  expect intake.chair.post("{settled_path}/candidates", entry).status() == 204
+  for candidate in numbers { settled.mark(intake.ann, candidate, "interview", "12") }
+  expect settled.sign_off("adjusted", json.encode(numbers)).status() == 201
 
   intake.mark(intake.ann, 1, "ladder", "4")
   intake.mark(intake.bo, 1, "ladder", "7")
   _ = intake.chair.get("{intake.path}/drift?time_zone=Europe/London")
+  expect settled.get_offers(1, "raw").status() == 200
   intake.decide(intake.ask(intake.bo, 1, "ladder", "8"), "approved")
   intake.decide(intake.ask(intake.bo, 1, "ladder", "9"), "declined")
   _ = intake.ask(intake.ann, 1, "ladder", "5")

@@ -8,7 +8,9 @@ import server/verbs { Verbs }
 import ./agreement
 import ./drift
 import ./gathering { sheet_for_chair }
+import ./offers { Offers, Places }
 import ./results
+import ./scoring { Basis }
 import ./sheet { Sheet }
 import ./state { database }
 import ./strictness { ShownStrictness }
@@ -17,6 +19,7 @@ pub fn add_routes(edit router: http.Router<Text>) {
   router.with(http.Options { cpu: 10s }, group => {
     group.read("GET /panels/:panel/results", show_results)
     group.read("GET /panels/:panel/results/:candidate", show_breakdown)
+    group.read("GET /panels/:panel/offers", show_offers)
     group.read("GET /panels/:panel/strictness", show_strictness)
     group.read("GET /panels/:panel/agreement", show_agreement)
     group.read("GET /panels/:panel/drift", show_drift)
@@ -35,6 +38,15 @@ fn show_breakdown(
 ) -> results.Breakdown {
   database.read(request, state => {
     error.found(results.breakdown(sheet_for_chair(state, caller, panel), candidate))
+  })
+}
+
+data OffersQuery is http.Query { places: Places, basis: Basis }
+
+fn show_offers(caller: SignedIn<Text>, request: Request, panel: Str, query: OffersQuery) -> Offers {
+  database.read(request, state => {
+    rows = results.report(sheet_for_chair(state, caller, panel)).candidates
+    offers.report(rows, query.places, query.basis)
   })
 }
 

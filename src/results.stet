@@ -38,6 +38,13 @@ pub fn CandidateResult.outcome_on(self, basis: Basis) -> Outcome {
   }
 }
 
+pub fn CandidateResult.total_on(self, basis: Basis) -> Points? {
+  match basis {
+    :raw => @raw_total
+    :adjusted => @adjusted_total
+  }
+}
+
 pub data Results {
   cutoff: Points,
   signoff: Signoff?,
