@@ -1167,6 +1167,13 @@ fn Intake.filled(self, places: Int, basis: Str) -> Text {
     + "reserves {in_brief(found.reserves)}; {found.places_left} left"
 }
 
+// Expects the same `depends_on_adjustment` on both bases, and returns it.
+fn Intake.dependent_offers(self, places: Int) -> Text {
+  on_raw = @get_offers(places, "raw").json_at("depends_on_adjustment")
+  expect @get_offers(places, "adjusted").json_at("depends_on_adjustment") == on_raw
+  on_raw
+}
+
 test "places go to the best, and a tie for the last is left to the chair" with scenarios {
   with_server(() => {
     basis = each("raw", "adjusted")
@@ -1183,12 +1190,65 @@ test "places go to the best, and a tie for the last is left to the chair" with s
     expect intake.filled(1, basis) == "offers {best}; tied none; reserves {pair} {rest}; 0 left"
     expect intake.filled(10, basis)
       == "offers {best} {pair} {rest}; tied none; reserves none; 5 left"
+    for places in [1, 2, 3, 10] { expect intake.dependent_offers(places) == "[]" }
 
     expect intake.chair.put("{intake.path}/cutoff", `{"cutoff":0}`).status() == 200
     expect intake.filled(10, basis)
       == "offers {best} {pair} {rest} 5 (11.99, #6); tied none; reserves none; 4 left"
     expect intake.chair.put("{intake.path}/cutoff", `{"cutoff":19}`).status() == 200
     expect intake.filled(10, basis) == "offers none; tied none; reserves none; 10 left"
+    expect intake.dependent_offers(10) == "[]"
+  })
+}
+
+// Everyone meets the cutoff, but the adjustment swaps candidates 2 and 3.
+fn set_up_swapped_intake() -> Intake {
+  intake = set_up_small_intake(interview_alone, cutoff: "10", candidates: 3)
+  _ = intake.new_assessor("cat")
+  intake.mark(intake.ann, 1, "interview", "14")
+  intake.mark(intake.ann, 2, "interview", "11")
+  intake.mark(intake.bo, 1, "interview", "18")
+  intake.mark(intake.bo, 3, "interview", "13")
+  intake
+}
+
+test "an offer can depend on the adjustment, though no outcome does" with scenarios {
+  with_server(() => {
+    intake = set_up_swapped_intake()
+    expect intake.get_offers(2, "raw").body
+      == `{"places":2,"basis":"raw","offers":[{"candidate":1,"total":16.00,"rank":1},`
+        + `{"candidate":3,"total":13.00,"rank":2}],"tied":[],`
+        + `"reserves":[{"candidate":2,"total":11.00,"rank":3}],`
+        + `"places_left":0,"depends_on_adjustment":[2,3]}`
+    expect intake.filled(2, "adjusted")
+      == "offers 1 (16.00, #1) 2 (13.00, #2); tied none; reserves 3 (11.00, #3); 0 left"
+    expect intake.dependent_offers(2) == "[2,3]" and intake.result("depends_on_adjustment") == "[]"
+    for places in [1, 3] { expect intake.dependent_offers(places) == "[]" }
+  })
+}
+
+// The replies for one to three places, on each basis.
+fn Intake.all_offers(self) -> List<Text> {
+  List.filled_by(6, i => @get_offers(1 + i / 2, Basis.all[i % 2].name).body)
+}
+
+test "the offers follow a correction once it's approved, and outlast the sign-off" with scenarios {
+  with_server(() => {
+    intake = set_up_swapped_intake()
+    uncorrected = intake.all_offers()
+    id = intake.ask(intake.ann, 2, "interview", "14")
+    expect intake.all_offers() == uncorrected
+
+    intake.decide(id, "approved")
+    expect intake.filled(1, "raw")
+      == "offers 1 (16.00, #1); tied none; reserves 2 (14.00, #2) 3 (13.00, #3); 0 left"
+    expect intake.filled(1, "adjusted")
+      == "offers none; tied 1 (16.00, #1) 2 (16.00, #1); reserves 3 (11.00, #3); 1 left"
+    expect intake.dependent_offers(1) == "[1]"
+
+    corrected = intake.all_offers()
+    expect intake.sign_off("raw", "[1,2,3]").status() == 201
+    expect intake.all_offers() == corrected
   })
 }
 
@@ -1212,6 +1272,8 @@ test "totals that are shown as equal are tied" with scenarios {
       expect intake.filled(1, basis)
         == "offers none; tied 9 (23.00, #1) 10 (23.00, #1); reserves none; 1 left"
     }
+
+    expect intake.dependent_offers(1) == "[]"
   })
 }
 

@@ -15,6 +15,7 @@ pub data Offers is Json {
   tied: List<Ranked>,  // Places remain for some of these, but not for all.
   reserves: List<Ranked>,
   places_left: Int,
+  depends_on_adjustment: List<Int>,  // those who have an offer on just one basis
 }
 
 pub fn report(rows: [CandidateResult], places: Places, basis: Basis) -> Offers {
@@ -33,7 +34,18 @@ pub fn report(rows: [CandidateResult], places: Places, basis: Basis) -> Offers {
     tied: order[offered..first_reserve],
     reserves: order[first_reserve..],
     places_left: places - offered,
+    depends_on_adjustment: offered_on_one_basis(rows, places),
   }
+}
+
+fn offered_on_one_basis(rows: [CandidateResult], places: Places) -> List<Int> {
+  (raw, adjusted) = (offered_numbers(rows, places, :raw), offered_numbers(rows, places, :adjusted))
+  raw.union(adjusted).keys().filter(number => raw.has(number) != adjusted.has(number)).sorted()
+}
+
+fn offered_numbers(rows: [CandidateResult], places: Places, basis: Basis) -> Set<Int> {
+  order = ranked(rows, basis)
+  Set.of(order[..offer_count(order, places)].map(entry => entry.candidate))
 }
 
 // An offer goes to everyone who outranks the first candidate for whom there's no place.
