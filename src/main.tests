@@ -1549,7 +1549,15 @@ fn Tracked.report(self, name: Str) -> Text { @intake.chair.get("{@intake.path}/{
 fn Tracked.check_reports(self) {
   by_name = @model.best_fit()
   listed = @check_strictness(by_name)
-  expect json.decode<Results>(@report("results")) == @model.results(by_name, listed)
+  expected = @model.results(by_name, listed)
+  expect json.decode<Results>(@report("results")) == expected
+  for places in 1..=2 {
+    for basis in Basis.all {
+      expect json.decode<Offers>(@intake.get_offers(places, basis.name).body)
+        == @model.offers(expected.candidates, places, basis)
+    }
+  }
+
   for number in @model.candidates {
     expect json.decode<Breakdown>(@report("results/{number}")) == @model.breakdown(number, by_name)
   }

@@ -3,6 +3,7 @@
 import ./agreement { Agreement, Gap }
 import ./drift { Drift, Trend }
 import ./fraction { Fraction }
+import ./offers { Offers, Places, Ranked }
 import ./results { Breakdown, CandidateResult, MarkDetail, Results, StationDetail }
 import ./scoring { Basis, Percent, Points, Score, Signoff, Station }
 import ./sheet { Mark, Sheet }
@@ -294,6 +295,48 @@ pub fn Model.breakdown(self, candidate: Int, by_name: ByName) -> Breakdown {
   })
 
   Breakdown { summary: @result_of(candidate, by_name), stations }
+}
+
+// ## Offers
+
+// Those whose total reaches the cutoff, and who have failed no station, best first.
+fn Model.order(self, rows: [CandidateResult], basis: Basis) -> List<Ranked> {
+  var left = List<(Int, Points)>(), order = List<Ranked>()
+  for row in rows.sorted_by(row => row.candidate) {
+    total = (if basis == :raw { row.raw_total } else { row.adjusted_total }) else continue
+    if total >= @cutoff and row.failed_stations.is_empty() { left.push((row.candidate, total)) }
+  }
+
+  while left.find_where(one => left.all(other => other.1 <= one.1)) is some(best) {
+    (candidate, total) = left.remove(best)
+    order.push(Ranked { candidate, total, rank: 1 + order.count(other => other.total > total) })
+  }
+
+  order
+}
+
+// They have a place even if they lose every tie.
+fn is_sure(entry: Ranked, order: [Ranked], places: Places) -> Bool {
+  order.count(other => other.total >= entry.total) <= places
+}
+
+// `rows` are the model's own results.
+pub fn Model.offers(self, rows: [CandidateResult], places: Places, basis: Basis) -> Offers {
+  order = @order(rows, basis)
+  sure = order.filter(entry => is_sure(entry, order, places))
+  both = [@order(rows, :raw), @order(rows, :adjusted)]
+  Offers {
+    places,
+    basis,
+    offers: sure,
+    tied: order.filter(entry => entry.rank <= places and not sure.has(entry)),
+    reserves: order.filter(entry => entry.rank > places),
+    places_left: places - sure.size,
+    depends_on_adjustment: @candidates.sorted().filter(number => {
+      both.count(one => one.any(entry => entry.candidate == number and is_sure(entry, one, places)))
+        == 1
+    }),
+  }
 }
 
 // ## Agreement
