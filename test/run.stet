@@ -1,7 +1,7 @@
 // Fills two large panels, on real sockets and files, kills the server, and reads every report. On
 // the first, each assessor has a planted strictness, which the service has to recover once the
 // most corrections have been approved. The second has the most warnings: every station is unlinked,
-// and every candidate's marks are split. Both are then signed off.
+// and every candidate's marks are split. Places are filled on both, and both are then signed off.
 //
 // It's run in an empty folder, with the program's path in PROGRAM, a free port in PORT, and its
 // address in URL. The panels are a tenth of the largest that the quotas allow, unless TENTHS says
@@ -161,6 +161,19 @@ fn check_warnings(chair: web.Client, panel: Str, scale: Scale) {
   _ = chair.get("/panels/{panel}/results/{candidates}")
 }
 
+data Ranked is Json { candidate: Int }
+data Offers is Json { offers: List<Ranked>, tied: List<Ranked>, reserves: List<Ranked> }
+
+// `order` is everyone who meets the cutoff, and the last `tied_last` of them have equal totals.
+fn check_offers(chair: web.Client, panel: Str, order: [Int], tied_last: Size) {
+  for (places, offered) in [(5_000, order.size), (order.size - 1, order.size - tied_last)] {
+    found = chair.get_json<Offers>("/panels/{panel}/offers?places={places}&basis=adjusted")
+    if found.offers.map(entry => entry.candidate) != order[..offered] { panic("an offer is wrong") }
+    if found.tied.map(entry => entry.candidate) != order[offered..] { panic("the tie is wrong") }
+    if not found.reserves.is_empty() { panic("nobody should be in reserve") }
+  }
+}
+
 fn main() {
   tenths = settings.int("TENTHS", 1, 10) else 1
   scale = Scale { assessors: 20 * tenths, candidates: 500 * tenths }
@@ -185,7 +198,11 @@ fn main() {
   check_reports(chair, panel, scale)
   check_warnings(chair, divided, scale)
   everyone = List.filled_by(scale.candidates, i => i + 1)
-  sign_off(chair, panel, everyone.filter(candidate => true_score(candidate) >= 50))
+  passed = everyone.filter(candidate => true_score(candidate) >= 50)
+  best_first = passed.sorted_by(candidate => -true_score(candidate))
+  check_offers(chair, panel, best_first, passed.count(candidate => true_score(candidate) == 50))
+  check_offers(chair, divided, everyone, everyone.size)
+  sign_off(chair, panel, passed)
   sign_off(chair, divided, everyone)
 
   // On Windows, :term is a kill.
