@@ -1,7 +1,11 @@
 // Fills a number of places from the results, best first.
+part offer_rules
+
 import json { Json }
 import ./results { CandidateResult }
 import ./scoring { Basis, Points }
+import ./sheet { Sheet }
+import ./totals
 
 pub type Places = Int where 1 <= it <= 5_000
 
@@ -19,6 +23,26 @@ pub data Offers is Json {
 }
 
 pub fn report(rows: [CandidateResult], places: Places, basis: Basis) -> Offers {
+  claim result.places == places and result.basis == basis
+  claim result.offers.size <= places and result.places_left == places - result.offers.size
+
+  // Together, the three lists are the whole order.
+  claim is_the_order(result.offers + result.tied + result.reserves, rows, basis)
+
+  // Only the totals decide which list someone is in.
+  claim every entry in result.offers { count_at_or_above(rows, basis, entry.total) <= places }
+  claim every entry in result.tied {
+    count_above(rows, basis, entry.total) < places < count_at_or_above(rows, basis, entry.total)
+  }
+
+  claim every entry in result.reserves { places <= count_above(rows, basis, entry.total) }
+  claim every number: Int {
+    result.offers.any(entry => entry.candidate == number)
+      == is_due_an_offer(number, rows, places, basis)
+  }
+
+  claim lists_the_dependent(result.depends_on_adjustment, rows, places)
+
   order = ranked(rows, basis)
   offered = offer_count(order, places)
   first_reserve = if offered < places < order.size {
@@ -39,11 +63,23 @@ pub fn report(rows: [CandidateResult], places: Places, basis: Basis) -> Offers {
 }
 
 fn offered_on_one_basis(rows: [CandidateResult], places: Places) -> List<Int> {
-  (raw, adjusted) = (offered_numbers(rows, places, :raw), offered_numbers(rows, places, :adjusted))
-  raw.union(adjusted).keys().filter(number => raw.has(number) != adjusted.has(number)).sorted()
+  claim lists_the_dependent(result, rows, places)
+
+  in_just_one(offered_numbers(rows, places, :raw), offered_numbers(rows, places, :adjusted))
+}
+
+fn in_just_one(one: Set<Int>, other: Set<Int>) -> List<Int> {
+  claim every number: Int { result.has(number) == (one.has(number) != other.has(number)) }
+  claim every i in 1..result.size { result[i - 1] < result[i] }
+
+  one.union(other).keys().filter(number => one.has(number) != other.has(number)).sorted()
 }
 
 fn offered_numbers(rows: [CandidateResult], places: Places, basis: Basis) -> Set<Int> {
+  claim every number: Int {
+    result.has(number) == is_due_an_offer(number, rows, places, basis)
+  }
+
   order = ranked(rows, basis)
   Set.of(order[..offer_count(order, places)].map(entry => entry.candidate))
 }
@@ -53,11 +89,20 @@ fn offer_count(order: [Ranked], places: Places) -> Int {
   if order.get(places) is some(first_out) { first_out.rank - 1 } else { order.size }
 }
 
-data Contender { candidate: Int, total: Points }
-
 fn ranked(rows: [CandidateResult], basis: Basis) -> List<Ranked> {
-  contenders = rows.filter_map(row => contender(row, basis))
-  order = contenders.sorted_by(one => (-one.total.units, one.candidate))
+  claim is_the_order(result, rows, basis)
+  claim is_counted(result, rows, basis)
+
+  order = best_first(rows, basis)
+  prove every one in order {
+    every i in 0..order.size {
+      (order[i].total > one.total) == (i < count_above(rows, basis, one.total))
+        and (order[i].total >= one.total) == (i < count_at_or_above(rows, basis, one.total))
+    }
+  } by {
+    higher_come_first(order, one.total)
+  }
+
   order.map(one => Ranked {
     candidate: one.candidate,
     total: one.total,
@@ -65,9 +110,20 @@ fn ranked(rows: [CandidateResult], basis: Basis) -> List<Ranked> {
   })
 }
 
-// This goes by the outcome, since a total can reach the cutoff despite a mandatory failure.
-fn contender(row: CandidateResult, basis: Basis) -> Contender? {
-  if row.outcome_on(basis) != :meets_cutoff { return none }
-  total = row.total_on(basis) else panic("whoever meets the cutoff has a total")
-  Contender { candidate: row.candidate, total }
+data Contender { candidate: Int, total: Points }
+
+fn best_first(rows: [CandidateResult], basis: Basis) -> List<Contender> {
+  claim every total: Points {
+    result.count(one => one.total > total) == count_above(rows, basis, total)
+      and result.count(one => one.total >= total) == count_at_or_above(rows, basis, total)
+  }
+
+  // This goes by the outcome, since a total can reach the cutoff despite a mandatory failure.
+  passing = rows.filter(row => row.outcome_on(basis) == :meets_cutoff)
+  contenders = passing.map(row => Contender {
+    candidate: row.candidate,
+    total: row.total_on(basis) else panic("whoever meets the cutoff has a total"),
+  })
+
+  contenders.sorted_by(one => (-one.total.units, one.candidate))
 }
