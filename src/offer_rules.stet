@@ -106,10 +106,6 @@ pub proof fn a_number_decides_nothing(
     == is_sure(rows[person], rows, places, basis)
   prove is_due_an_offer(renumbered[person].candidate, renumbered, places, basis)
     == is_sure(renumbered[person], renumbered, places, basis)
-
-  if passing_total(rows[person], basis) is some(total) {
-    same_count(rows, renumbered, basis, total)
-  }
 }
 
 // Nobody who meets the cutoff goes without an offer while someone who did no better has one.
@@ -170,17 +166,4 @@ proof fn higher_come_first(order: [Contender], total: Points) {
   }
 
   if not order.is_empty() { higher_come_first(order[..order.size - 1], total) }
-}
-
-proof fn same_count(one: [CandidateResult], other: [CandidateResult], basis: Basis, total: Points) {
-  require one.size == other.size
-  require every i in 0..one.size {
-    passing_total(one[i], basis) == passing_total(other[i], basis)
-  }
-
-  claim count_at_or_above(one, basis, total) == count_at_or_above(other, basis, total)
-
-  if not one.is_empty() {
-    same_count(one[..one.size - 1], other[..one.size - 1], basis, total)
-  }
 }
