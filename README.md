@@ -59,6 +59,17 @@ Candidate 4 now has a raw total of 15 and `"corrected_stations":["ladder"]`, and
 `signoff`. Any other `passed` would have got 409 `results_changed`. Signing off can't be undone:
 from here on, a new mark, correction, candidate, cutoff or seat gets 409 `signed_off`.
 
+Three have passed, but there are only two places.
+
+```sh
+as $chief "$panel/offers?places=2&basis=adjusted"
+as $chief "$panel/offers?places=1&basis=adjusted"
+```
+
+The `offers` go to candidates 4 (16.60) and 1 (15.60), with 2 (12.60) in `reserves`. The raw totals
+would pick the same two. But a single place would go to 4 adjusted and to 1 raw, so the second reply
+has `"depends_on_adjustment":[1,4]`.
+
 ## Routes
 
 Here P stands for `/panels/ID`. An error is `{"error": CODE, "message": TEXT}`.
@@ -83,6 +94,7 @@ Here P stands for `/panels/ID`. An error is `{"error": CODE, "message": TEXT}`.
 | `DELETE P/assessors/ID` | chair | Removes one |
 | `GET P/results` | chair | Raw and adjusted totals and outcomes, and whose place depends on the adjustment |
 | `GET P/results/NUMBER` | chair | One candidate's result, with every mark behind it |
+| `GET P/offers?places=N&basis=B` | chair | Fills N places (1 to 5,000), best first, by the `raw` or `adjusted` totals |
 | `GET P/strictness` | chair | Each assessor's strictness, by linked group |
 | `GET P/agreement` | chair | Agreement by station |
 | `GET P/drift` | chair | Drift by the hour, in UTC or in `?time_zone=Europe/London` |
@@ -98,6 +110,13 @@ Here P stands for `/panels/ID`. An error is `{"error": CODE, "message": TEXT}`.
 - **Corrections.** Every report uses the marks as corrected. A row's `pending_stations` names those
   at which a correction awaits the chair, and `corrected_stations` those at which one was approved.
   `signoff` in `P/results` is null, or has the `basis`, `passed` and `signed_at`.
+- **Offers.** Those whose outcome is `meets_cutoff` are put in order of total, so nobody who failed
+  a mandatory station is in any list. Each has a `candidate`, `total` and `rank`. Equal totals
+  share a rank, as in 1, 2, 2, 4, and are listed by number. `offers` get a place however a tie is
+  broken, `tied` straddle the last place, and `reserves` are the rest. `places_left` is N less the
+  offers, and the chair chooses which of the tied get those. Here `depends_on_adjustment` has those
+  who are in `offers` on just one basis. Nothing is saved, and either basis can be read after
+  sign-off. The warnings are in `P/results`, so read that too.
 - **Strictness** is what's added to an assessor's marks, as a percentage of each station's
   `max_mark`, so it's negative for a generous one. It's the least-squares fit to shared candidates,
   centered so that each linked group's mean mark stays put. Don't compare it between groups, and
@@ -145,6 +164,17 @@ Proved, about `P/results` and `P/results/NUMBER` (src/result_rules.stet):
 - `depends_on_adjustment` lists exactly the candidates whose two outcomes differ.
 - One candidate's breakdown shows each of their marks, under the name on its assessor's seat.
 
+Proved, about `P/offers`, given the rows of `P/results` (src/offer_rules.stet):
+- There are never more offers than places, and `places_left` is the difference.
+- The three lists together have exactly those who meet the cutoff on that basis, with their totals
+  and ranks, best first and then by number. Nobody who failed a mandatory station or lacks a mark is
+  in any of them.
+- Someone has an offer exactly when they'd have a place even if they lost every tie, and is in
+  reserve exactly when higher totals fill every place. The others are tied. So nobody in the order
+  goes without an offer while someone who did no better has one.
+- With the same totals and outcomes, the same people get the offers, however they're numbered.
+- `depends_on_adjustment` has exactly those with an offer on just one basis, ascending.
+
 Proved, about marks and access:
 - No route changes a panel's stations. A mark comes from a seated assessor, in their own name, for
   an entered candidate and within the scale. Only the chair changes a panel's cutoff, assessors or
@@ -187,6 +217,8 @@ Only tested:
   a simulated server, after random marks, corrections, removals, crashes and a sign-off.
 - That nobody is adjusted if everyone drew the same assessors, and that drift doesn't depend on the
   hour at which a day of under twelve hours starts.
+- That numbering the candidates differently doesn't move an offer by way of the fit, which adds up
+  floats in the order of their numbers.
 - That an unlinked station's groups and candidates are in order, that its assessors are in the order
   of `P/strictness`, and that `split_stations` agrees with `split_on_pass_mark`.
 - That each mark counts at its own local time when the clocks change, forward or back.
