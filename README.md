@@ -149,13 +149,13 @@ Proved, about `P/results` and `P/results/NUMBER` (src/result_rules.stet):
   put under the wrong assessor, station or candidate, and no entered candidate is left out.
 - A candidate has a total, raw or adjusted, exactly when every station has a mark. Without one
   they're on neither side of the cutoff.
-- A total is the sum of the stations' mean marks, rounded as NOTES.md says. An adjusted score adds
-  each marker's own strictness, and stays within its station's scale.
+- A raw total is the sum of the stations' mean marks, rounded as NOTES.md says. For an adjusted one,
+  each mark has its assessor's strictness added, and each mean is held between 0 and `max_mark`.
 - A candidate fails, raw and adjusted alike, exactly when their mean raw mark at a mandatory station
   is below its pass mark. Anyone else who has a total is placed by comparing it with the cutoff.
 - `missing_stations`, `failed_stations`, `unchecked_stations`, `split_stations`, `pending_stations`
-  and `corrected_stations` name exactly those stations, in the panel's order. `signoff` is the one
-  that's saved.
+  and `corrected_stations` each name every station that they apply to and no other, in the panel's
+  order. `signoff` is the saved record.
 - If one assessor passed a candidate at a mandatory station and another failed them, their row says
   so.
 - If assessors with no chain between them marked at a station, it's in `unlinked_stations`, and in
@@ -173,19 +173,23 @@ Proved, about `P/offers`, given the rows of `P/results` (src/offer_rules.stet):
   reserve exactly when higher totals fill every place. The others are tied. So nobody in the order
   goes without an offer while someone who did no better has one.
 - With the same totals and outcomes, the same people get the offers, however they're numbered.
-- `depends_on_adjustment` has exactly those with an offer on just one basis, ascending.
+  That the numbers don't change an adjusted total isn't proved: see "Known to fail", below.
+- `depends_on_adjustment` has exactly those with an offer on just one basis, ascending. So it can be
+  empty even though the adjustment changes who is tied for the last place.
 
 Proved, about marks and access:
 - No route changes a panel's stations. A mark comes from a seated assessor, in their own name, for
   an entered candidate and within the scale. Only the chair changes a panel's cutoff, assessors or
   candidates.
-- A new mark that fits the panel is accepted, unless it's over the quota or after sign-off, and is
-  saved with the score, station, candidate and time that were posted.
+- A new mark that fits the panel is accepted, unless the checks on quotas and sign-off refuse it.
+  It's saved with the score, station, candidate and time that were posted.
 - The access check admits a panel's chair and its seated assessors, each in their own role, and
-  nobody else. The marks are gathered for a report exactly when the chair asks.
-- A request can read a saved score or correction only for its assessor or the panel's chair.
-- An assessor's list has all of their own marks and no others. The reply to a posted mark, even a
-  refusal, doesn't depend on anyone else's marks (src/privacy.stet).
+  nobody else. The chair can have a report worked out, and nobody else can.
+- Only its assessor and the panel's chair can read a saved score, or a correction's scores and
+  reason. Hiding who has marked whom, and who has asked for a correction, is only tested.
+- An assessor's list has all of their own marks and no others. The reply to a posted mark doesn't
+  depend on anyone else's marks (src/privacy.stet). That covers refusals too, except for a quota or
+  a sign-off.
 
 Proved, about corrections and sign-off:
 - A mark is changed or removed only as the chair approves a pending correction of it. It then has
@@ -195,30 +199,38 @@ Proved, about corrections and sign-off:
 - No route removes or rewrites a correction. The chair decides it once, and can even if its assessor
   has been removed. Asking, declining and repeating a decision change no mark.
 - An assessor's list of corrections has all of their own and no others. The chair's has them all.
+  That an entry shows the saved candidate, station, scores and reason is only tested.
 - Only the chair signs off, and no route changes or removes that record. It has the basis and the
-  numbers that were sent, and those are exactly who met the cutoff on that basis as it was saved.
+  numbers that were sent, and those are exactly who met the cutoff on that basis at that moment.
 
 Checked as each change is saved, and not proved (src/state.stet):
 - After sign-off, a panel's cutoff, candidates, marks, corrections and seats don't change, except
   that an assessor can be removed.
 - A mark has at most one pending correction, and no panel is signed off while it has one.
-- The quotas. So it's only tested that an assessor's count nobody else's marks or corrections.
+- Nobody goes over a quota.
 
 Where the proofs stop:
 - They trust sign-in and the store, and say nothing of a request that panics or runs out of time.
 - Except for the rules on what's saved and on who can read a score, they're about the functions that
   the routes call. That each route calls the right one and sends its answer as JSON is only tested.
-- They say which marks a strictness comes from, and not what it is. Giving everyone 0 would pass.
+- They leave out the checks on quotas and sign-off. It's only tested that those refuse nothing that
+  they should allow, and that an assessor's quota counts nobody else's marks or corrections.
+- They say which marks a strictness comes from, and not what it is. Giving everyone 0 would pass. So
+  they don't show that an adjusted total, or an offer that rests on one, is fair.
+
+Known to fail, although their tests pass (REVIEWS.md has the inputs):
+- Nobody should be adjusted if everyone drew the same assessors. That's tested only where every
+  assessor marks at every station, and all stations have one scale. If the stations have different
+  teams, candidates can lose points, and with them a place.
+- Numbering the candidates differently shouldn't move an offer. That's tested only on small panels.
+  With thousands of marks it can, rarely, move an adjusted total by a hundredth and so break a tie.
 
 Only tested:
 - That strictness is the least-squares fit, and everything in the strictness, agreement and drift
   reports. These and the adjusted totals are checked on generated panels against a plain model
   (src/model.tests), which finds the fit in exact fractions. The same model checks each report from
   a simulated server, after random marks, corrections, removals, crashes and a sign-off.
-- That nobody is adjusted if everyone drew the same assessors, and that drift doesn't depend on the
-  hour at which a day of under twelve hours starts.
-- That numbering the candidates differently doesn't move an offer by way of the fit, which adds up
-  floats in the order of their numbers.
+- That drift doesn't depend on the hour at which a day of under twelve hours starts.
 - That an unlinked station's groups and candidates are in order, that its assessors are in the order
   of `P/strictness`, and that `split_stations` agrees with `split_on_pass_mark`.
 - That each mark counts at its own local time when the clocks change, forward or back.
@@ -227,7 +239,7 @@ Only tested:
 - That an assessor can't tell from any other route, or from the order of their own list, that
   someone else has given a mark or asked for a correction. How long a reply takes isn't tested.
 - That a fitting correction and a correct sign-off are accepted, which refusal any other gets, the
-  order and fields of the list of corrections, and that `passed` is ascending.
+  order of the list of corrections, and that `passed` is ascending.
 - That the results stay as they were at sign-off, through a removal, a racing write and a restart.
 - That an acknowledged mark, correction, decision or sign-off survives crashes, disk faults, retries
   and races.
