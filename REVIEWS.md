@@ -95,3 +95,76 @@ README.md asks for, or it's how the store works.
   six assessors were posting lost no acknowledged mark.
 - It won't start on data that's in use or has a flipped bit, and does start through a link.
 - slow/largest.sh passes.
+
+## 2027-01-07, at 5ad89c8
+
+This looked where the review above didn't: drift, agreement, accounts, old data, quotas and a full
+store. It found one minor bug. The code hasn't changed since that review, so its two bugs stand.
+
+### Bug 3 (minor): on a half-full server, a repeated sign-off gets 409
+
+**Input.** With `STET_MEMORY=256M`, eight accounts each make 200 panels of 5,000 candidates, which
+still leaves room for writes. On another panel, candidates 1 to 600 all meet the cutoff. Its chair
+signs them off under an `Idempotency-Key`, gets 201, and at once sends the same request again.
+
+**Right answer.** 201 and the same record. NOTES.md says that a write which repeats a key within a
+day "gets its first reply", and with seven such accounts it did.
+
+**What it did.** 409 `already_done`. Nothing is lost: the panel is signed off, and the request gets
+200 without its key. `stet doc saved_state.Database.write` describes this for replies of over 2,000
+bytes, so it may be NOTES.md that promises too much.
+
+### For the owner to decide
+
+Each was seen on the built server. None is counted as a bug, since each follows the method that
+README.md or NOTES.md gives, but the first three matter more than bug 3. A station is out of 20
+unless it says otherwise.
+
+8. **The draw can decide a mandatory station with no warning.** The ladder's pass mark is 10. Ann and
+   bob give candidate 1 a 12 and a 16. Ann gives candidate 2 a 9 (11 adjusted), and bob gives
+   candidate 3 a 10 (8 adjusted). Two others give everyone 15 at the interview, and the cutoff is
+   20. Candidate 2 fails, as SPEC.md requires, and candidate 3 gets the second of two places. But
+   both `depends_on_adjustment` lists are `[]`, and neither row has a warning. Should a row say when
+   an adjusted score is on the other side of a pass mark, so that the chair can get a second mark?
+9. **Raising a candidate's mark can cost them their place.** An interview, a ladder out of 100, and
+   a cutoff of 75. Ann and bob each give candidates 1 and 2 a 15 at the interview. At the ladder,
+   ann gives 1 a 60 and bob gives 2 a 58. Ann's 15 for candidate 1 is then corrected to 17. Adjusted,
+   candidate 1 falls from 75 to 73.50, and candidate 2 rises from 73 to 75.50 and takes the offer.
+   Both are in `depends_on_adjustment`. Should strictness at a small station carry to a large one?
+10. **Zeros for those who drop out hide a strict assessor.** Take the first four marks of README.md's
+    day, and have ann and bob each give candidates 4 and 5 a 0. Those count as agreement, so the
+    adjustment shrinks from 2 to 0.67. Candidates 2 and 3 swap sides of the cutoff, and
+    `depends_on_adjustment` goes from `[2,3]` to `[]`. Should such marks be left out of the fit?
+11. **Drift compares unlinked groups with no warning.** Ann and bob give 16s at 09:00 and 10:00. Cat
+    and dan, who share nobody with them, give 10s at 14:00 and 15:00. Nobody's marking moved, yet the
+    station's adjusted marks fall by 5.77% an hour. Should `P/drift` say that a station is unlinked?
+12. **A change of partner hides an assessor's drift.** At those same hours, ann gives 14, 14, 10 and
+    10. Her partner always gives 14, but is bob in the morning and cat after lunch. Her
+    `change_per_hour` is 0, cat is called generous, and the afternoon's candidates are adjusted down,
+    from 12 to 11. The marks can't tell the two causes apart. Should the report say so, and not 0?
+13. **A morning and an evening session can be read backwards.** Beside bob's 14s, ann gives 14 at
+    07:00 and 08:00, and 10 at 20:00 and 21:00 on the same date. The day is taken to start at 20:00,
+    so she's shown growing more generous (-1.80 an hour). With the evening an hour earlier, it's
+    +1.66. Should marks from one date keep their order?
+14. **Two slips about time get 200.** A mark that's sent again to add a forgotten `marked_at` keeps
+    the time at which it was first posted, and only withdrawing it can change that.
+    `P/drift?timezone=Europe/London`, with no underscore, is accepted, and the reply doesn't say
+    which zone it used. Should either be refused?
+
+### What else was tried, with nothing wrong
+
+- Every figure in `P/strictness`, `P/agreement` and `P/drift` on 300 random panels, with corrections,
+  withdrawals and clock changes, against a separate model in exact fractions. 299 matched. The other
+  was in Europe/Tiraspol, one of 15 zones out of 597 whose hours through 2026 differ from Python's.
+  The server has newer zone data (2026f against 2025b), which is the likely reason.
+- 200 assessors who all mark the same 2,000 candidates, and 300,000 marks at 30 stations with
+  80-character names. Each report and sign-off took under half a second, even a 97 MB `P/results`.
+  A chain of 200 assessors, each 100% stricter than the next, gave those exact differences.
+- The quotas on marks, corrections, candidates and panels, each with 16 callers racing for the last
+  of it. A withdrawal frees exactly one mark, and a removed assessor can return to a full panel.
+- Data from the first release (0a9c1aa) opens with its marks, sessions and keys, and can be corrected
+  and signed off. That release then refuses to start on it, and leaves it intact.
+- When the data file can't grow, marks get 507, reads go on, and no acknowledged mark is lost. A
+  store that nearly fills memory restarts and gives results, though sign-ups get 503.
+- Odd names at sign-up, login and seating, a logout across a kill, and a login's key sent again with
+  a wrong password. Odd paths and reasons, a misspelled `pass_mark`, and scores that resemble null.
