@@ -1319,6 +1319,67 @@ test "a mandatory failure or a missing mark takes no place, however high the oth
   })
 }
 
+// ## The draw
+
+const small_and_large = `[{"name":"interview","max_mark":20},{"name":"ladder","max_mark":100}]`
+
+// Gives a score to each candidate in turn, from number 1.
+fn Intake.mark_each(self, assessor: TestClient, station: Str, scores: [Str]) {
+  for i, score in scores { @mark(assessor, i + 1, station, score) }
+}
+
+test "candidates who all drew the same two teams keep their totals and their places"
+    with scenarios {
+  with_server(() => {
+    intake = set_up_small_intake(small_and_large, cutoff: "70", candidates: 2)
+    intake.mark_each(intake.ann, "interview", ["10", "14"])
+    intake.mark_each(intake.bo, "interview", ["12", "16"])
+    intake.mark_each(intake.bo, "ladder", ["55", "70"])
+    intake.mark_each(intake.new_assessor("cat"), "ladder", ["65", "80"])
+    intake.expect_totals(["71.00", "90.00"])
+    expect intake.result("depends_on_adjustment") == "[]"
+    expect intake.filled(2, "adjusted")
+      == "offers 2 (90.00, #1) 1 (71.00, #2); tied none; reserves none; 0 left"
+
+    report = intake.chair.get("{intake.path}/strictness")
+    for i, expected in ["10.0000", "0.0000", "-10.0000"] {
+      expect report.json_at("groups.0.assessors.{i}.strictness") == expected
+    }
+
+    rows = intake.result("candidates")
+    expect intake.sign_off("adjusted", "[1,2]").status() == 201
+    expect intake.result("candidates") == rows
+    kill()
+    start([])
+    expect intake.result("candidates") == rows
+  })
+}
+
+test "an assessor who helps with everyone at one station moves no total" with scenarios {
+  with_server(() => {
+    intake = set_up_small_intake(small_and_large, cutoff: "65", candidates: 2)
+    intake.mark_each(intake.ann, "interview", ["10", "10"])
+    intake.mark_each(intake.bo, "interview", ["14", "14"])
+    intake.mark_each(intake.bo, "ladder", ["55", "70"])
+    intake.expect_totals(["67.00", "82.00"])
+  })
+}
+
+test "the top of the scale doesn't break a tie between two who had the same draw" with scenarios {
+  with_server(() => {
+    intake = set_up_small_intake(small_and_large.replace("100", "20"), cutoff: "30", candidates: 2)
+    intake.mark_each(intake.ann, "interview", ["18", "13"])
+    intake.mark_each(intake.bo, "interview", ["20", "15"])
+    intake.mark_each(intake.bo, "ladder", ["9", "14"])
+    intake.mark_each(intake.new_assessor("cat"), "ladder", ["13", "18"])
+    intake.expect_totals(["30.00", "30.00"])
+    for basis in ["raw", "adjusted"] {
+      expect intake.filled(1, basis)
+        == "offers none; tied 1 (30.00, #1) 2 (30.00, #1); reserves none; 1 left"
+    }
+  })
+}
+
 // ## Against a plain model
 
 // One panel, and what should be on it.
