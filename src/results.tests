@@ -118,3 +118,32 @@ test "nobody is adjusted if everyone drew the same assessors" (seed: u64) {
   mark_at_random(edit sheet, edit rng, 100)
   for row in report(sheet).candidates { expect row.adjustment == 0 }
 }
+
+// Each station has its own scale. At about half of them, one team marks whoever turns up. The
+// others are marked at random, so that the teams' members differ in strictness and in workload.
+test "no score is adjusted at a station where everyone drew the same assessors" (seed: u64) {
+  var rng = random.new(seed)
+  var sheet = blank_sheet(1 + rng.below(5), 1, 2 + rng.below(6), 1 + rng.below(6))
+  for edit station in sheet.stations { station.max_mark = scales[rng.below(scales.size)] }
+  mark_at_random(edit sheet, edit rng, 40)
+
+  everyone = List.filled_by(sheet.assessor_names.size, i => Size(i))
+  with_one_team = List.filled_by(sheet.stations.size, i => i).filter(_ => rng.below(2) == 0)
+  for station in with_one_team {
+    (team, top) = (everyone.filter(_ => rng.below(3) > 0), sheet.stations[station].max_mark.units)
+    for candidate in 0..sheet.candidates.size {
+      sheet.candidates[candidate].marks[station].clear()
+      if rng.below(5) == 0 { continue }
+      give(edit sheet, candidate, station, team.map(one => (one, Score.units(rng.below(top + 1)))))
+    }
+  }
+
+  for candidate in sheet.candidates {
+    found = breakdown(sheet, candidate.number) else panic("they were entered")
+    for station in with_one_team {
+      expect found.stations[station].adjusted_score == found.stations[station].raw_score
+    }
+
+    if with_one_team.size == sheet.stations.size { expect (found.summary.adjustment else 0) == 0 }
+  }
+}
