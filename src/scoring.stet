@@ -1,5 +1,6 @@
 // Stations, the points that are given at them, and the sign-off that settles who passed.
 import json { Json }
+import server/store
 
 pub type Points = Decimal(2)
 pub type Score = Points where 0 <= it <= 1_000
@@ -30,4 +31,9 @@ pub fn mean_percent(values: [F64]) -> Percent? {
 pub type Basis = raw | adjusted
 
 // `passed` has the numbers of those who met the cutoff on this basis, ascending and once each.
-pub data Signoff is Json { basis: Basis, passed: List<Int>, signed_at: Moment }
+//
+// A sign-off that was saved without `is_legacy` is from before mean draws came in. Its panel's
+// results have to go on being worked out as they were then.
+pub data Signoff { basis: Basis, passed: List<Int>, signed_at: Moment, is_legacy: Bool = true }
+pub Signoff is Json { skip is_legacy }
+pub Signoff is store.Row

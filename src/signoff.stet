@@ -80,7 +80,7 @@ fn sign_off(
     fail error.conflict("those aren't the candidates who meet the cutoff", code: "results_changed")
   }
 
-  record = Signoff { basis: new.basis, passed, signed_at: tx.now }
+  record = Signoff { basis: new.basis, passed, signed_at: tx.now, is_legacy: false }
   state.signoffs.insert(panel, record)
   Signed { record, is_new: true }
 }

@@ -254,8 +254,10 @@ pub State is saved_state.Stored {
     )
     proved require kept_decisions
 
-    signoff_rule = signoffs.all_changes(before.signoffs, (panel_id, was, _) => {
+    // A legacy sign-off would change the results that it signs.
+    signoff_rule = signoffs.all_changes(before.signoffs, (panel_id, was, now) => {
       was is none
+        and now?.is_legacy == false
         and before.is_chair(panel_id, tx.user_id)
         and not before.has_pending_correction(panel_id)
     })

@@ -237,7 +237,7 @@ test "an assessor asks for at most 100 corrections on a panel" {
 
 // ## Signing off
 
-const signed = Signoff { basis: :raw, passed: [], signed_at: Moment.epoch() }
+const signed = Signoff { basis: :raw, passed: [], signed_at: Moment.epoch(), is_legacy: false }
 
 test "only the chair signs off, once, and with no correction pending" {
   var before = usual_state()
@@ -257,6 +257,13 @@ test "only the chair signs off, once, and with no correction pending" {
   }))
 
   expect not before.allows("chief", state => state.signoffs.remove("p"))
+}
+
+test "a new sign-off isn't a legacy one" {
+  expect not is_allowed("chief", state => state.signoffs.put("p", Signoff {
+    ..signed,
+    is_legacy: true,
+  }))
 }
 
 test "after sign-off, a panel changes only by an assessor's removal" {

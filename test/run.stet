@@ -12,6 +12,7 @@ import settings
 import tasks
 import unix
 import web
+import ./program
 
 const marks_each = 2_000
 const corrections_each = 100
@@ -19,7 +20,6 @@ const stations = 30
 
 data Scale { assessors: Size, candidates: Size }
 
-data Login is Json { name: Text, password: Text }
 data NewStation is Json { name: Text, max_mark: Int, pass_mark: Int }
 data NewPanel is Json { name: Text, stations: List<NewStation>, cutoff: Int }
 data NewCandidates is Json { numbers: List<Int> }
@@ -27,25 +27,11 @@ data NewMark is Json { candidate: Int, station: Text, score: Int }
 data NewCorrection is Json { candidate: Int, station: Text, score: Int, reason: Text }
 data NewSignoff is Json { basis: Text, passed: List<Int> }
 
-// Starts the server, and waits until it says that it's ready.
-fn start() -> exec.Child {
-  program = settings.program("PROGRAM") else panic("PROGRAM isn't set")
-  options = exec.Start { output: :pipe, overrides: exec.any_environment() }
-  :started(server) = exec.start(program, options) else panic("the server didn't start")
-  if Exec.stream(server, :output)?.next() is none { panic("the server didn't start") }
-  server
-}
-
 fn post(client: web.Client, path: Url, body: json.Whole) -> json.Tree {
   client.post_json<json.Tree>(path, body)
 }
 
-fn sign_up(name: Str) -> web.Client {
-  url = settings.url("URL") else panic("URL isn't set")
-  guest = web.Client { site: web.site(url) }
-  joined = post(guest, "/join", json.encode(Login { name, password: "a long password" }))
-  web.Client { ..guest, auth: web.bearer_from_secret(Text(joined.at("token").text()), url) }
-}
+fn sign_up(name: Str) -> web.Client { program.sign_in("/join", name, "a long password") }
 
 // Returns the panel's id.
 fn set_up_panel(chair: web.Client, candidates: Size) -> Text {
@@ -177,7 +163,7 @@ fn check_offers(chair: web.Client, panel: Str, order: [Int], tied_last: Size) {
 fn main() {
   tenths = settings.int("TENTHS", 1, 10) else 1
   scale = Scale { assessors: 20 * tenths, candidates: 500 * tenths }
-  var server = start()
+  var server = program.start()
   chair = sign_up("chief")
   (panel, divided) = (set_up_panel(chair, scale.candidates), set_up_panel(chair, scale.candidates))
   clients = List.filled_by(scale.assessors, i => {
@@ -194,7 +180,7 @@ fn main() {
   _ = tasks.map_index(scale.assessors, i => give_divided_marks(clients[i], divided, i, scale))
   approve_all(chair, panel, scale)
   _ = exec.stop(server, :kill, 0s)
-  server = start()
+  server = program.start()
   check_reports(chair, panel, scale)
   check_warnings(chair, divided, scale)
   everyone = List.filled_by(scale.candidates, i => i + 1)
