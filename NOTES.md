@@ -24,6 +24,8 @@
 11. Once a panel is signed off, nothing in its results changes, even if a write races the sign-off.
 12. There are never more offers than places.
 13. A candidate's number never decides whether they get an offer.
+14. If everyone who was marked at a station drew the same assessors there, nobody's score there is
+    adjusted, except on a legacy panel.
 
 ## Other rules
 - Anyone who can reach the service may sign up. A chair seats a member by name without their
@@ -77,11 +79,13 @@
   Anything else gets 400, which comes before a 403 or a 404. It saves nothing, and can be read on
   either basis, whichever was signed off.
 - The chair chooses whether the raw or the adjusted total decides.
+- A legacy panel is one that was signed off by a release that had no mean draws. It keeps its
+  results, by taking every mean draw as 0. A panel that's signed off now keeps its mean draws.
 - A total is rounded once, half up, to two places, and that's what is compared with the cutoff. The
   scores that it adds are kept to eight places, rounded up. Equaling the cutoff or a pass mark is
   enough. A station's score isn't rounded for its pass mark.
-- A strictness is shown to four places, but twelve are used, so an adjusted total that's worked out
-  by hand from a report may differ by a hundredth or two.
+- A strictness and a mean draw are shown to four places, but twelve are used, so an adjusted total
+  that's worked out by hand from a report may differ by a hundredth or two.
 - An adjustment can't fail someone at a mandatory station either.
 - A candidate is shared only by assessors who marked them at the same station. So a panel that never
   marks a station twice gets no adjustment.

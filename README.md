@@ -66,7 +66,7 @@ as $chief "$panel/offers?places=2&basis=adjusted"
 as $chief "$panel/offers?places=1&basis=adjusted"
 ```
 
-The `offers` go to candidates 4 (16.60) and 1 (15.60), with 2 (12.60) in `reserves`. The raw totals
+The `offers` go to candidates 4 (16.50) and 1 (15.50), with 2 (12.50) in `reserves`. The raw totals
 would pick the same two. But a single place would go to 4 adjusted and to 1 raw, so the second reply
 has `"depends_on_adjustment":[1,4]`.
 
@@ -104,6 +104,12 @@ Here P stands for `/panels/ID`. An error is `{"error": CODE, "message": TEXT}`.
 
 - **Totals.** A station's score is the mean of its marks, and a total adds the stations' scores. An
   outcome is `failed_mandatory`, `incomplete`, `below_cutoff` or `meets_cutoff`: the first that fits.
+- **Adjusted scores.** A candidate's *draw* at a station is the mean strictness of those who marked
+  them there. The *mean draw* is the mean of that over everyone whom the same linked group marked at
+  that station, counting each once, even if they're incomplete or have failed. The adjusted score is
+  the raw score plus the draw less the mean draw, as a percentage of `max_mark`, and is held within
+  the scale. `P/results/NUMBER` has each station's `mean_draw`, which is null if there's no mark or
+  its assessor shares nobody. It's 0 on a panel that was signed off before mean draws came in.
 - **Split marks.** The mean decides a mandatory station, so a 0 and a 10 pass a pass mark of 5. A
   row's `split_stations` names those at which one assessor passed the candidate and another failed
   them.
@@ -219,9 +225,6 @@ Where the proofs stop:
   they don't show that an adjusted total, or an offer that rests on one, is fair.
 
 Known to fail, although their tests pass (REVIEWS.md has the inputs):
-- Nobody should be adjusted if everyone drew the same assessors. That's tested only where every
-  assessor marks at every station, and all stations have one scale. If the stations have different
-  teams, candidates can lose points, and with them a place.
 - Numbering the candidates differently shouldn't move an offer. That's tested only on small panels.
   With thousands of marks it can, rarely, move an adjusted total by a hundredth and so break a tie.
 

@@ -59,8 +59,9 @@ pub proof fn unshared_marks_are_left_alone(
 
   claim row.adjusted_total == row.raw_total and not row.depends_on_adjustment
 
+  means = draws.means_for(sheet, estimate, candidate)
   prove every i in 0..sheet.stations.size {
-    totals.adjusted_mean(sheet.stations[i], candidate.marks[i], estimate.strictness)
+    totals.adjusted_mean(sheet.stations[i], candidate.marks[i], estimate.strictness, means[i])
       == totals.raw_mean(candidate.marks[i])
   } by {
     adds_nothing(sheet.stations[i], candidate.marks[i], estimate.strictness)
@@ -72,7 +73,7 @@ proof fn adds_nothing(station: Station, marks: [Mark], by_assessor: [Strictness]
     totals.strictness_of(mark, by_assessor) == 0 and mark.score <= station.max_mark
   }
 
-  claim totals.adjusted_mean(station, marks, by_assessor) == totals.raw_mean(marks)
+  claim totals.adjusted_mean(station, marks, by_assessor, 0) == totals.raw_mean(marks)
 
   prove marks.sum(mark => totals.strictness_of(mark, by_assessor)) == 0
 }

@@ -437,7 +437,7 @@ test "two pairs who share nobody are warned of, until one candidate links them" 
     expect intake.result("unlinked_stations") == "[]"
     intake.expect_rows("unchecked_stations", ["[]", "[]", "[]", "[]", "[]"])
     intake.expect_rows("raw_total", ["9.00", "12.00", "15.00", "16.00", "null"])
-    intake.expect_rows("adjusted_total", ["12.33", "13.33", "12.33", "13.33", "null"])
+    intake.expect_rows("adjusted_total", ["12.50", "13.50", "12.50", "13.50", "null"])
     expect intake.result("depends_on_adjustment") == "[1]"
   })
 }
@@ -806,7 +806,7 @@ test "a withdrawn mark is as if never given" with scenarios {
       intake.mark(bob, candidate, "interview", score)
     }
 
-    intake.expect_rows("adjusted_total", ["16.40", "13.40", "11.40", "7.40"])
+    intake.expect_rows("adjusted_total", ["16.50", "13.50", "11.50", "7.50"])
     ids = [1, 4].map(candidate => intake.ask(bob, candidate, "interview", "null"))
     for id in ids { intake.decide(id, "approved") }
     intake.expect_totals(["14.00", "11.00", "13.00", "null"])
@@ -1328,6 +1328,13 @@ fn Intake.mark_each(self, assessor: TestClient, station: Str, scores: [Str]) {
   for i, score in scores { @mark(assessor, i + 1, station, score) }
 }
 
+// Expects the mean draw at one station for each candidate in turn, from number 1.
+fn Intake.expect_mean_draws(self, station: Int, expected: [Str]) {
+  for i, value in expected {
+    expect @chair.get("{@path}/results/{i + 1}").json_at("stations.{station}.mean_draw") == value
+  }
+}
+
 test "candidates who all drew the same two teams keep their totals and their places"
     with scenarios {
   with_server(() => {
@@ -1338,6 +1345,8 @@ test "candidates who all drew the same two teams keep their totals and their pla
     intake.mark_each(intake.new_assessor("cat"), "ladder", ["65", "80"])
     intake.expect_totals(["71.00", "90.00"])
     expect intake.result("depends_on_adjustment") == "[]"
+    intake.expect_mean_draws(0, ["5.0000", "5.0000"])
+    intake.expect_mean_draws(1, ["-5.0000", "-5.0000"])
     expect intake.filled(2, "adjusted")
       == "offers 2 (90.00, #1) 1 (71.00, #2); tied none; reserves none; 0 left"
 
@@ -1377,6 +1386,32 @@ test "the top of the scale doesn't break a tie between two who had the same draw
       expect intake.filled(1, basis)
         == "offers none; tied 1 (30.00, #1) 2 (30.00, #1); reserves none; 1 left"
     }
+  })
+}
+
+test "a mean draw counts each candidate once, and only those whom the same group marked"
+    with scenarios {
+  with_server(() => {
+    intake = set_up_marked_intake()
+    intake.mark(intake.ann, 4, "interview", "15")
+    first_four = ["15.50", "12.50", "10.50", "16.50"]
+    intake.expect_rows("adjusted_total", first_four + ["null"])
+    intake.expect_mean_draws(0, ["0.5000", "0.5000", "0.5000", "0.5000", "null"])
+    report = intake.chair.get("{intake.path}/strictness")
+    for i, expected in ["8.0000", "-12.0000"] {
+      expect report.json_at("groups.0.assessors.{i}.strictness") == expected
+    }
+
+    expect intake.chair.post("{intake.path}/candidates", `{"numbers":[6,7,8]}`).status() == 204
+    dan = intake.new_assessor("dan")
+    intake.mark(intake.new_assessor("cat"), 5, "interview", "10")
+    intake.mark(dan, 5, "interview", "12")
+    intake.mark(dan, 6, "interview", "14")
+    intake.mark(intake.new_assessor("eve"), 7, "interview", "13")
+    intake.expect_rows("adjusted_total", first_four + ["11.50", "13.50", "13.00", "null"])
+    intake.expect_mean_draws(0, [
+      "0.5000", "0.5000", "0.5000", "0.5000", "-0.8333", "-0.8333", "null", "null",
+    ])
   })
 }
 

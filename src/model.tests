@@ -25,6 +25,7 @@ pub data Model {
   marks: List<Posted> = [],  // as corrected
   corrections: List<Asked> = [],
   signoff: Signoff? = none,
+  is_legacy: Bool = false,  // It was signed off before mean draws came in.
 }
 
 pub fn Model.marks_at(self, candidate: Int, station: Size) -> List<Posted> {
@@ -174,20 +175,45 @@ fn Model.unlinked_stations(self, listed: [Text]) -> List<UnlinkedStation> {
 
 // ## Results
 
+fn exact_mean(values: [Fraction]) -> Fraction {
+  var sum = Fraction(0)
+  for value in values { sum = sum.plus(value) }
+  sum.over(Fraction(values.size))
+}
+
+fn draw_of(marks: [Posted], by_name: ByName) -> Fraction {
+  exact_mean(marks.map(mark => added_to(mark, by_name)))
+}
+
+// It's none if there's no mark, or no strictness for its assessor.
+fn Model.mean_draw(self, candidate: Int, station: Size, by_name: ByName) -> Fraction? {
+  assessor = (try @marks_at(candidate, station).first()).assessor
+  if not by_name.has(assessor) { return none }
+  if @is_legacy { return Fraction(0) }
+
+  chain = @chain_of(assessor)
+  given = @candidates.map(number => @marks_at(number, station))
+  theirs = given.filter(marks => marks.any(mark => chain.has(mark.assessor)))
+  exact_mean(theirs.map(marks => draw_of(marks, by_name)))
+}
+
+// In percent, and not yet held within the scale. There has to be a mark.
+fn Model.exact_score(self, candidate: Int, station: Size, by_name: ByName) -> Fraction {
+  marks = @marks_at(candidate, station)
+  exact_mean(marks.map(mark => @exact_percent(mark)))
+    .plus(draw_of(marks, by_name))
+    .minus(@mean_draw(candidate, station, by_name) else Fraction(0))
+}
+
 // A score is worked out exactly, and is then rounded up to eight places.
 const parts_per_hundredth = 1_000_000
 
 fn Model.score_in_parts(self, candidate: Int, station: Size, by_name: ByName) -> Int? {
-  marks = @marks_at(candidate, station)
-  if marks.is_empty() { return none }
+  if @marks_at(candidate, station).is_empty() { return none }
 
   top = @stations[station].max_mark.units * parts_per_hundredth
-  var percents = Fraction(0)
-  for mark in marks {
-    percents = percents.plus(@exact_percent(mark)).plus(added_to(mark, by_name))
-  }
-
-  min(max(percents.times(Fraction(top, 100 * marks.size)).to_int(:ceiling), 0), top)
+  percent = @exact_score(candidate, station, by_name)
+  min(max(percent.times(Fraction(top, 100)).to_int(:ceiling), 0), top)
 }
 
 fn to_points(parts: Int) -> Points {
@@ -287,6 +313,7 @@ pub fn Model.breakdown(self, candidate: Int, by_name: ByName) -> Breakdown {
     station: @stations[position].name,
     raw_score: @score_in_parts(candidate, position, Map()).map(parts => to_points(parts)),
     adjusted_score: @score_in_parts(candidate, position, by_name).map(parts => to_points(parts)),
+    mean_draw: @mean_draw(candidate, position, by_name).map(exact => shown(exact)),
     marks: @marks_at(candidate, position).map(mark => MarkDetail {
       assessor: mark.assessor,
       score: mark.score,
@@ -493,5 +520,7 @@ pub fn of_sheet(sheet: Sheet) -> Model {
     assessors: sheet.assessor_names,
     candidates: sheet.candidates.map(candidate => candidate.number),
     marks,
+    signoff: sheet.signoff,
+    is_legacy: sheet.signoff is some(signed) and signed.is_legacy,
   }
 }

@@ -10,7 +10,8 @@ pub spec fn is_right(
   opaque
 
   if candidate.marks.size != sheet.stations.size { return false }
-  adjusted_sum = totals.adjusted_sum(sheet.stations, candidate.marks, estimate.strictness)
+  means = draws.means_for(sheet, estimate, candidate)
+  adjusted_sum = totals.adjusted_sum(sheet.stations, candidate.marks, estimate.strictness, means)
   (linked, count) = (estimate.groups, sheet.stations.size)
   row.candidate == candidate.number
     and is_placed(row.raw_total, row.raw_outcome, totals.raw_sum(candidate.marks), sheet, candidate)
@@ -130,11 +131,18 @@ pub spec fn explains(
   candidate: Candidate,
   estimate: Estimate,
 ) -> Bool {
-  by_assessor = estimate.strictness
+  (by_assessor, means) = (estimate.strictness, draws.means_for(sheet, estimate, candidate))
   is_right(found.summary, sheet, candidate, estimate)
     and found.stations.size == sheet.stations.size
     and every i in 0..sheet.stations.size {
-      shows_station(found.stations[i], sheet, sheet.stations[i], candidate.marks[i], by_assessor)
+      shows_station(
+        found.stations[i],
+        sheet,
+        sheet.stations[i],
+        candidate.marks[i],
+        by_assessor,
+        means[i],
+      )
     }
 }
 
@@ -144,10 +152,16 @@ pub spec fn shows_station(
   station: Station,
   marks: [Mark],
   by_assessor: [Strictness],
+  mean_draw: Int,
 ) -> Bool {
   detail.station == station.name
     and shows_score(detail.raw_score, marks, totals.raw_mean(marks))
-    and shows_score(detail.adjusted_score, marks, totals.adjusted_mean(station, marks, by_assessor))
+    and shows_score(
+      detail.adjusted_score,
+      marks,
+      totals.adjusted_mean(station, marks, by_assessor, mean_draw),
+    )
+    and shows_mean_draw(detail.mean_draw, sheet, marks, mean_draw)
     and detail.marks.size == marks.size
     and every i in 0..marks.size { shows_mark(detail.marks[i], sheet, marks[i], by_assessor) }
 }
@@ -156,6 +170,20 @@ pub spec fn shows_score(score: Points?, marks: [Mark], mean: Int) -> Bool {
   match score {
     some(points) => not marks.is_empty() and totals.rounds_to(mean, points)
     none => marks.is_empty()
+  }
+}
+
+// It's within half of the fourth place, and half of the tenth.
+pub spec fn shows_mean_draw(
+  shown: ShownStrictness?,
+  sheet: Sheet,
+  marks: [Mark],
+  mean_draw: Int,
+) -> Bool {
+  is_known = marks.first() is some(mark) and not groups.shares_nobody(sheet, mark.assessor)
+  match shown {
+    some(value) => is_known and (value.units * 100_000_000 - mean_draw).abs() <= 50_000_050
+    none => not is_known
   }
 }
 

@@ -2,6 +2,7 @@
 part result_rules, harms
 
 import json { Json }
+import ./draws
 import ./groups
 import ./scoring { Basis, Points, Signoff, Station }
 import ./sheet { Candidate, Mark, Sheet }
@@ -82,7 +83,10 @@ pub fn report(sheet: Sheet) -> Results {
 
   estimate = strictness.estimate(sheet)
   divided = unlinked.by_station(sheet, estimate.groups)
-  candidates = sheet.candidates.map(candidate => result_of(sheet, estimate, divided, candidate))
+  means = draws.mean_draws(sheet, estimate)
+  candidates = sheet.candidates.map(
+    candidate => result_of(sheet, estimate, divided, means.for_candidate(candidate), candidate)
+  )
 
   prove every row in candidates {
     row.depends_on_adjustment == (row.raw_outcome != row.adjusted_outcome)
@@ -109,11 +113,12 @@ fn only_unlinked(
   divided.filter_map(station => station)
 }
 
-// `divided` has an item for each station.
+// `divided` and `mean_draws` have an item for each station.
 fn result_of(
   sheet: Sheet,
   estimate: Estimate,
   divided: [UnlinkedStation?],
+  mean_draws: [Strictness],
   candidate: Candidate,
 ) -> CandidateResult {
   proved require estimate.knows_who_shares(sheet)
@@ -122,7 +127,8 @@ fn result_of(
   claim result.depends_on_adjustment == (result.raw_outcome != result.adjusted_outcome)
   claim is_right(result, sheet, candidate, estimate)
 
-  found = totals.assess(sheet.stations, sheet.cutoff, candidate.marks, estimate.strictness)
+  found =
+    totals.assess(sheet.stations, sheet.cutoff, candidate.marks, estimate.strictness, mean_draws)
   CandidateResult {
     candidate: candidate.number,
     raw_total: found.raw.total,
@@ -185,6 +191,7 @@ pub data StationDetail {
   station: Text,
   raw_score: Points?,
   adjusted_score: Points?,
+  mean_draw: ShownStrictness?,  // none if there's no mark, or its assessor shares nobody
   marks: List<MarkDetail>,
 }
 
@@ -203,23 +210,32 @@ pub fn breakdown(sheet: Sheet, number: Int) -> Breakdown? {
 
   candidate = try sheet.candidates.first_where(other => other.number == number)
   estimate = strictness.estimate(sheet)
-  stations = List.filled_by(sheet.stations.size, position => {
-    detail_of(sheet, estimate, sheet.stations[position], candidate.marks[position])
+  mean_draws = draws.mean_draws(sheet, estimate).for_candidate(candidate)
+  stations = List.filled_by(sheet.stations.size, i => {
+    detail_of(sheet, estimate, sheet.stations[i], candidate.marks[i], mean_draws[i])
   })
 
   divided = unlinked.by_station(sheet, estimate.groups)
-  Breakdown { summary: result_of(sheet, estimate, divided, candidate), stations }
+  Breakdown { summary: result_of(sheet, estimate, divided, mean_draws, candidate), stations }
 }
 
-fn detail_of(sheet: Sheet, estimate: Estimate, station: Station, marks: [Mark]) -> StationDetail {
+fn detail_of(
+  sheet: Sheet,
+  estimate: Estimate,
+  station: Station,
+  marks: [Mark],
+  mean_draw: Strictness,
+) -> StationDetail {
   proved require estimate.knows_who_shares(sheet)
-  claim shows_station(result, sheet, station, marks, estimate.strictness)
+  claim shows_station(result, sheet, station, marks, estimate.strictness, mean_draw.units)
 
-  adjusted = totals.adjusted_score(station, marks, estimate.strictness)
+  adjusted = totals.adjusted_score(station, marks, estimate.strictness, mean_draw)
+  is_known = marks.first() is some(mark) and estimate.known_strictness(mark.assessor) is not none
   StationDetail {
     station: station.name,
     raw_score: totals.raw_score(marks).map(score => totals.rounded(score)),
     adjusted_score: adjusted.map(score => totals.rounded(score)),
+    mean_draw: if is_known { draws.shown(mean_draw) } else { none },
     marks: marks.map(mark => MarkDetail {
       assessor: sheet.assessor_names[mark.assessor],
       score: mark.score,

@@ -81,8 +81,11 @@ fn expect_as_in_model(sheet: Sheet) {
   plain = model.of_sheet(sheet)
   listed = groups.linked_groups(sheet).flat_map(group => group.map(i => sheet.assessor_names[i]))
   found = report(sheet)
-  expect found == plain.results(plain.best_fit(), listed)
-  for row in found.candidates { expect breakdown(sheet, row.candidate)?.summary == row }
+  exact = plain.best_fit()
+  expect found == plain.results(exact, listed)
+  for row in found.candidates {
+    expect breakdown(sheet, row.candidate) == plain.breakdown(row.candidate, exact)
+  }
 }
 
 const scales: List<scoring.MaxScore> = [1, 7.5, 30, 999.99, 1_000]
@@ -95,6 +98,14 @@ test "totals are those of the exact fit, on every scale" (seed: u64) {
   }
 
   mark_at_random(edit sheet, edit rng, 75)
+  expect_as_in_model(sheet)
+}
+
+const legacy = Signoff { basis: :adjusted, passed: [], signed_at: Moment.epoch(), is_legacy: true }
+
+test "a panel that an earlier release signed off takes every mean draw as 0" (seed: u64) {
+  var rng = random.new(seed), sheet = Sheet { ..blank_sheet(2, 20, 4, 3), signoff: legacy }
+  mark_at_random(edit sheet, edit rng, 40)
   expect_as_in_model(sheet)
 }
 

@@ -20,6 +20,9 @@ pub data Sheet {
   signoff: Signoff? = none,
 }
 
+// Whether an earlier release signed it off, so that its results have to stay as that gave them.
+pub fn Sheet.is_legacy(self) -> Bool { @signoff?.is_legacy == true }
+
 // The marks that one candidate was given at one station.
 pub data Sitting { station: read Station, marks: [Mark] }
 

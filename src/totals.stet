@@ -20,11 +20,17 @@ pub spec fn strictness_of(mark: Mark, by_assessor: [Strictness]) -> Int {
   by_assessor.get(mark.assessor)?.units else 0
 }
 
-pub spec fn adjusted_mean(station: Station, marks: [Mark], by_assessor: [Strictness]) -> Int {
+pub spec fn adjusted_mean(
+  station: Station,
+  marks: [Mark],
+  by_assessor: [Strictness],
+  mean_draw: Int,
+) -> Int {
   if marks.is_empty() { return 0 }
   top = station.max_mark.units
   given = marks.sum(mark => mark.score.units) * 1_000_000
-  added = (top * marks.sum(mark => strictness_of(mark, by_assessor))).ceil_div(100_000_000)
+  excess = marks.sum(mark => strictness_of(mark, by_assessor)) - marks.size * mean_draw
+  added = (top * excess).ceil_div(100_000_000)
   max(0, min((given + added).ceil_div(marks.size), top * 1_000_000))
 }
 
@@ -39,10 +45,12 @@ pub spec fn adjusted_sum(
   stations: [Station],
   marks: [List<Mark>],
   by_assessor: [Strictness],
+  mean_draws: [Int],
 ) -> Int {
-  require marks.size == stations.size
+  require marks.size == stations.size and mean_draws.size == stations.size
 
-  range_list(0, marks.size).sum(i => adjusted_mean(stations[i], marks[i], by_assessor))
+  range_list(0, marks.size)
+    .sum(i => adjusted_mean(stations[i], marks[i], by_assessor, mean_draws[i]))
 }
 
 // ## Working them out
@@ -69,18 +77,25 @@ pub fn raw_score(marks: [Mark]) -> Precise? {
   Precise.units((marks.sum(mark => mark.score.units) * per_hundredth).ceil_div(marks.size))
 }
 
-// The same mean, with each assessor's strictness added to their mark. It's kept within the
-// station's scale, so that no adjustment gives a score that couldn't have been earned.
-pub fn adjusted_score(station: Station, marks: [Mark], by_assessor: [Strictness]) -> Precise? {
+// The same mean, plus the candidate's draw and less the mean draw. It's kept within the station's
+// scale, so that no adjustment gives a score that couldn't have been earned.
+pub fn adjusted_score(
+  station: Station,
+  marks: [Mark],
+  by_assessor: [Strictness],
+  mean_draw: Strictness,
+) -> Precise? {
   claim (result is none) == marks.is_empty()
   claim if result is some(score) { 0 <= score.units <= station.max_mark.units * 1_000_000 }
-  claim if result is some(score) { score.units == adjusted_mean(station, marks, by_assessor) }
+  claim if result is some(score) {
+    score.units == adjusted_mean(station, marks, by_assessor, mean_draw.units)
+  }
 
   if marks.is_empty() { return none }
 
   // Hundredths of a point times a Strictness's units have eight more places than a Precise.
-  strictness_sum = marks.sum(mark => by_assessor[mark.assessor].units)
-  added = strictness_sum.mul_div(station.max_mark.units, 100_000_000, :ceiling)
+  excess = marks.sum(mark => by_assessor[mark.assessor].units) - marks.size * mean_draw.units
+  added = excess.mul_div(station.max_mark.units, 100_000_000, :ceiling)
     else panic("a max_mark is far less than the divisor")
   sum = marks.sum(mark => mark.score.units) * per_hundredth + added
   Precise.units(sum.ceil_div(marks.size).clamp(0, station.max_mark.units * per_hundredth))
@@ -112,14 +127,15 @@ pub data Standing { total: Points?, outcome: Outcome }
 
 pub data Assessment { raw: Standing, adjusted: Standing }
 
-// `marks` has a list for each station.
+// `marks` and `mean_draws` have an item for each station.
 pub fn assess(
   stations: [Station],
   cutoff: Points,
   marks: [List<Mark>],
   by_assessor: [Strictness],
+  mean_draws: [Strictness],
 ) -> Assessment {
-  require marks.size == stations.size
+  require marks.size == stations.size and mean_draws.size == stations.size
 
   // A missing mark is never a zero: there's no total, and no place on either side of the cutoff.
   claim every side in [result.raw, result.adjusted] {
@@ -130,7 +146,7 @@ pub fn assess(
   // A total adds up the stations' means, and is rounded once.
   claim if result.raw.total is some(total) { rounds_to(raw_sum(marks), total) }
   claim if result.adjusted.total is some(total) {
-    rounds_to(adjusted_sum(stations, marks, by_assessor), total)
+    rounds_to(adjusted_sum(stations, marks, by_assessor, mean_draws.map(mean => mean.units)), total)
   }
 
   // A mandatory station is decided by its own raw marks, whatever else is given or added.
@@ -147,8 +163,10 @@ pub fn assess(
   }
 
   raw_scores = marks.map(given => raw_score(given))
-  adjusted_scores =
-    List.filled_by(marks.size, i => adjusted_score(stations[i], marks[i], by_assessor))
+  adjusted_scores = List.filled_by(
+    marks.size,
+    i => adjusted_score(stations[i], marks[i], by_assessor, mean_draws[i]),
+  )
 
   has_failed_a_station = has_failed(stations, marks)
   Assessment {

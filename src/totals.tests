@@ -15,7 +15,7 @@ fn raw(at_interview: [Score], at_ladder: [Score]) -> Standing {
 }
 
 fn assessed(at_interview: [Score], at_ladder: [Score], by_assessor: [Strictness]) -> Assessment {
-  assess([interview, ladder], 18, [given(at_interview), given(at_ladder)], by_assessor)
+  assess([interview, ladder], 18, [given(at_interview), given(at_ladder)], by_assessor, [0, 0])
 }
 
 test "a total adds each station's mean, and meets a cutoff that it equals" {
@@ -26,7 +26,7 @@ test "a total adds each station's mean, and meets a cutoff that it equals" {
 
 test "thirds add up to a whole" {
   thirds = given([6, 6, 7])
-  found = assess([ladder, ladder, ladder], 19, [thirds, thirds, thirds], [0, 0, 0])
+  found = assess([ladder, ladder, ladder], 19, [thirds, thirds, thirds], [0, 0, 0], [0, 0, 0])
   expect found.raw.total == 19 and found.adjusted == found.raw
 }
 

@@ -4,20 +4,20 @@
 // This is a script because a scene can't check a password that was hashed outside it.
 import exec
 import io
-import json { Json }
+import json
 import web
 import ./program
 
 const old_files = embed "old_data/"
 
-type Total = Decimal(2)
-
-data Row is Json { adjusted_total: Total }
-data Results is Json { candidates: List<Row> }
-
-fn check_totals(chair: web.Client, panel: Str, expected: [Total]) {
-  rows = chair.get_json<Results>("/panels/{panel}/results").candidates
-  if rows.map(row => row.adjusted_total) != expected { panic("an adjusted total is wrong") }
+fn check_results(chair: web.Client, panel: Str, totals: [F64], mean_draw: F64) {
+  for i, total in totals {
+    found = chair.get_json<json.Tree>("/panels/{panel}/results/{i + 1}")
+    if found.at("summary").at("adjusted_total").float() != total { panic("a total is wrong") }
+    if found.at("stations").item(0).at("mean_draw").float() != mean_draw {
+      panic("a mean draw is wrong")
+    }
+  }
 }
 
 // Returns the reply's status.
@@ -31,12 +31,16 @@ fn main() {
   io.make_folders("data")
   for (name, bytes) in old_files { io.save("data/{name}", bytes) }
 
-  running = program.start()
-  chair = program.sign_in("/login", "chief", "chief password")
-  listed = chair.get_json<json.Tree>("/panels").at("panels")
-  (signed, open) = (listed.item(0).at("id").text(), listed.item(1).at("id").text())
-  if sign_off(chair, signed) != 200 { panic("the old sign-off wasn't repeated") }
-  check_totals(chair, signed, [15.60, 12.60, 10.60, 16.60])
-  if sign_off(chair, open) != 201 { panic("the open panel wasn't signed off") }
-  _ = exec.stop(running, :kill, 0s)
+  // The open panel is signed off before the restart, and keeps the totals that it had then.
+  for status in [201, 200] {
+    server = program.start()
+    chair = program.sign_in("/login", "chief", "chief password")
+    listed = chair.get_json<json.Tree>("/panels").at("panels")
+    (signed, open) = (listed.item(0).at("id").text(), listed.item(1).at("id").text())
+    if sign_off(chair, signed) != 200 { panic("the old sign-off wasn't repeated") }
+    check_results(chair, signed, [15.60, 12.60, 10.60, 16.60], mean_draw: 0.0)
+    check_results(chair, open, [15.50, 12.50, 10.50, 16.50], mean_draw: 0.5)
+    if sign_off(chair, open) != status { panic("the open panel wasn't signed off") }
+    _ = exec.stop(server, :kill, 0s)
+  }
 }

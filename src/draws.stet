@@ -1,0 +1,103 @@
+// The mean draw at each station, against which a candidate's own draw is measured.
+//
+// A candidate's draw is the mean strictness of those who marked them at a station. Adding all of it
+// would move a whole station's scores when its team is stricter than another's, although nobody
+// could have drawn better. So only the difference from the mean draw is added.
+import ./groups
+import ./sheet { Candidate, Mark, Sheet }
+import ./strictness { Estimate, ShownStrictness, Strictness }
+import ./totals
+import ./unlinked { marks_at }
+
+// ## What it should be
+// These count in the units of a Strictness, and a mean is rounded up to the next one.
+
+pub spec fn mean_of(values: [Int]) -> Int {
+  if values.is_empty() { 0 } else { values.sum().ceil_div(values.size) }
+}
+
+pub spec fn draw_of(marks: [Mark], by_assessor: [Strictness]) -> Int {
+  mean_of(marks.map(mark => totals.strictness_of(mark, by_assessor)))
+}
+
+// The draw of everyone whom the group marked at the station, whatever their outcome.
+pub spec fn draws_from(
+  group: [Size],
+  candidates: [Candidate],
+  position: Int,
+  by_assessor: [Strictness],
+) -> [Int] {
+  candidates
+    .filter(candidate => marks_at(candidate, position).any(mark => group.has(mark.assessor)))
+    .map(candidate => draw_of(marks_at(candidate, position), by_assessor))
+}
+
+// The mean draw of this assessor's group.
+pub spec fn group_mean(sheet: Sheet, estimate: Estimate, position: Int, assessor: Size) -> Int {
+  if sheet.is_legacy() { return 0 }
+  at = estimate.groups.find_where(group => group.has(assessor)) else return 0
+  mean_of(draws_from(estimate.groups[at], sheet.candidates, position, estimate.strictness))
+}
+
+// The mean draw that applies to a candidate, by station.
+pub spec fn means_for(sheet: Sheet, estimate: Estimate, candidate: Candidate) -> [Int] {
+  range_list(0, candidate.marks.size).map(i => {
+    if candidate.marks[i].first() is some(mark) {
+      group_mean(sheet, estimate, i, mark.assessor)
+    } else {
+      0
+    }
+  })
+}
+
+// ## Working it out
+
+// For each station, the mean draw of each assessor's group.
+pub data MeanDraws { by_station: List<List<Strictness>> }
+
+pub fn mean_draws(sheet: Sheet, estimate: Estimate) -> MeanDraws {
+  by_station = List.filled_by(sheet.stations.size, position => {
+    if sheet.is_legacy() { return List.filled(sheet.assessor_names.size, Strictness(0)) }
+    at_station(sheet, estimate, position)
+  })
+
+  MeanDraws { by_station }
+}
+
+// Returns an item for each station, which is 0 where the candidate has no mark.
+pub fn MeanDraws.for_candidate(self, candidate: Candidate) -> List<Strictness> {
+  List.filled_by(candidate.marks.size, position => {
+    // These marks' assessors share this candidate, so they're all in the first one's group.
+    first = candidate.marks[position].first() else return Strictness(0)
+    @by_station[position][first.assessor]
+  })
+}
+
+fn at_station(sheet: Sheet, estimate: Estimate, position: Size) -> List<Strictness> {
+  group_of = groups.by_assessor(sheet, estimate.groups)
+  var draws = List.filled(estimate.groups.size, List<Int>())
+  for candidate in sheet.candidates {
+    marks = candidate.marks[position]
+    first = marks.first() else continue
+    group = group_of[first.assessor] else panic("every assessor is in a group")
+    draws[group].push(mean(marks.map(mark => estimate.strictness[mark.assessor].units)))
+  }
+
+  means = draws.map(theirs => Strictness.units(mean(theirs)))
+  group_of.map(group => means[group else panic("every assessor is in a group")])
+}
+
+// It's rounded up so that what's left of a draw that everyone shares is never above 0. A score is
+// rounded up too, which then takes that away.
+fn mean(values: [Int]) -> Int {
+  claim result == mean_of(values)
+
+  if values.is_empty() { return 0 }
+  sum = values.sum(value => i128(value))
+  Int(-(-sum).floor_div(values.size))
+}
+
+// Rounding has put the last place or two out, and they mustn't decide an exact half.
+pub fn shown(mean_draw: Strictness) -> ShownStrictness {
+  strictness.shown(mean_draw.round(10, :half_even) else panic("a strictness is bounded"))
+}
