@@ -1415,6 +1415,44 @@ test "a mean draw counts each candidate once, and only those whom the same group
   })
 }
 
+// Ann marks four points below Bob. Adjusted, the ladder scores are 14, 11, 8, 10, 10, 9.99 and
+// 9.99.
+test "a row says when the adjustment would carry a score across a pass mark" with scenarios {
+  with_server(() => {
+    stations = `[{"name":"interview","max_mark":20},{"name":"ladder","max_mark":20,"pass_mark":10}]`
+    intake = set_up_small_intake(stations, cutoff: "20", candidates: 7)
+    for (candidate, score) in [(1, "12"), (2, "9"), (4, "8"), (6, "7.99")] {
+      intake.mark(intake.ann, candidate, "ladder", score)
+    }
+
+    for (candidate, score) in [(1, "16"), (3, "10"), (5, "12"), (7, "11.99")] {
+      intake.mark(intake.bo, candidate, "ladder", score)
+    }
+
+    warned = `["ladder"]`
+    warnings = ["[]", warned, warned, warned, "[]", "[]", warned]
+    intake.expect_rows("draw_dependent_stations", warnings)
+    for name in ["cat", "dan"] {
+      intake.mark_each(intake.new_assessor(name), "interview", ["15"; 7])
+    }
+
+    intake.expect_rows("draw_dependent_stations", warnings)
+    intake.expect_rows("adjusted_total", [
+      "29.00", "26.00", "23.00", "25.00", "25.00", "24.99", "24.99",
+    ])
+
+    (meets, failed) = (`"meets_cutoff"`, `"failed_mandatory"`)
+    for basis in ["raw", "adjusted"] {
+      intake.expect_rows("{basis}_outcome", [meets, failed, meets, failed, meets, failed, meets])
+      found = json.decode<Offers>(intake.get_offers(7, basis).body)
+      expect (found.offers + found.tied + found.reserves).map(entry => entry.candidate)
+        == [1, 5, 7, 3]
+    }
+
+    expect intake.result("depends_on_adjustment") == "[]"
+  })
+}
+
 // ## Against a plain model
 
 // One panel, and what should be on it.
