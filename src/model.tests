@@ -239,6 +239,24 @@ fn is_split(station: Station, marks: [Posted]) -> Bool {
   0 < marks.count(mark => mark.score >= needed) < marks.size
 }
 
+// This compares the exact score, which is held within the scale, so it's never below 0.
+fn Model.is_below_pass_mark(self, candidate: Int, position: Size, by_name: ByName) -> Bool {
+  station = @stations[position]
+  needed = Fraction(100 * (station.pass_mark else return false).units, station.max_mark.units)
+  if needed == Fraction(0) or @marks_at(candidate, position).is_empty() { return false }
+  @exact_score(candidate, position, by_name).minus(needed).top.negative
+}
+
+pub fn Model.draw_dependent_stations(self, candidate: Int, by_name: ByName) -> List<Text> {
+  var names = List<Text>()
+  for position, station in @stations {
+    is_below = @is_below_pass_mark(candidate, position, Map())
+    if is_below != @is_below_pass_mark(candidate, position, by_name) { names.push(station.name) }
+  }
+
+  names
+}
+
 fn Model.stations_with(self, candidate: Int, status: Status) -> List<Text> {
   theirs =
     @corrections.filter(asked => asked.mark.candidate == candidate and asked.status == status)

@@ -158,3 +158,28 @@ test "no score is adjusted at a station where everyone drew the same assessors" 
     if with_one_team.size == sheet.stations.size { expect (found.summary.adjustment else 0) == 0 }
   }
 }
+
+// Marks and pass marks are in quarters of the scale, so that a score often lands just on a pass
+// mark, or off either end of the scale.
+test "a row names just the stations where the adjustment crosses the pass mark" (seed: u64) {
+  var rng = random.new(seed), sheet = blank_sheet(3, 1, 3, 4)
+  for position in 0..3 {
+    quarter = [25, 75, 175, 25_000][rng.below(4)]
+    edit station = sheet.stations[position]
+    station.max_mark = scoring.MaxScore.units(4 * quarter)
+    if rng.below(6) > 0 { station.pass_mark = Score.units(quarter * rng.below(5)) }
+    for candidate in 0..4 {
+      for assessor in 0..3 {
+        if rng.below(5) > 1 { continue }
+        give(edit sheet, candidate, position, [(assessor, Score.units(quarter * rng.below(5)))])
+      }
+    }
+  }
+
+  plain = model.of_sheet(sheet)
+  exact = plain.best_fit()
+  for row in report(sheet).candidates {
+    expect json.parse(json.encode(row)).at("draw_dependent_stations").decode<List<Text>>()
+      == plain.draw_dependent_stations(row.candidate, exact)
+  }
+}
