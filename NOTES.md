@@ -26,6 +26,8 @@
 13. A candidate's number never decides whether they get an offer.
 14. If everyone who was marked at a station drew the same assessors there, nobody's score there is
     adjusted, except on a legacy panel.
+15. The chair is told whenever the adjustment would carry a score across a pass mark. That warning
+    changes no total, outcome or other list.
 
 ## Other rules
 - Anyone who can reach the service may sign up. A chair seats a member by name without their
@@ -71,6 +73,9 @@
 - A row's `split_stations` has the mandatory stations at which the candidate has a raw mark below
   the pass mark and another at or above it, whether they passed or failed. It agrees with
   `split_on_pass_mark`.
+- A row's `draw_dependent_stations` doesn't wait for the other stations' marks, and a legacy panel
+  has it too. An adjusted score that's under a pass mark by less than a ten-billionth of a point may
+  count as on it, since that's as exactly as a strictness is known.
 - The cutoff is a total, so everyone who ties on it meets it. Only `P/offers` counts places, and it
   leaves a tie for the last of them to the chair.
 - `P/offers` orders those whose outcome on its `basis` is `meets_cutoff`, by the totals that

@@ -113,6 +113,9 @@ Here P stands for `/panels/ID`. An error is `{"error": CODE, "message": TEXT}`.
 - **Split marks.** The mean decides a mandatory station, so a 0 and a 10 pass a pass mark of 5. A
   row's `split_stations` names those at which one assessor passed the candidate and another failed
   them.
+- **Pass marks and the draw.** The raw marks decide a mandatory station. A row's
+  `draw_dependent_stations` names those at which just one of the raw and adjusted scores is below
+  the pass mark, so that the chair can get a second mark. Neither is rounded to hundredths for this.
 - **Corrections.** Every report uses the marks as corrected. A row's `pending_stations` names those
   at which a correction awaits the chair, and `corrected_stations` those at which one was approved.
   `signoff` in `P/results` is null, or has the `basis`, `passed` and `signed_at`.

@@ -39,15 +39,14 @@ pub spec fn group_mean(sheet: Sheet, estimate: Estimate, position: Int, assessor
   mean_of(draws_from(estimate.groups[at], sheet.candidates, position, estimate.strictness))
 }
 
-// The mean draw that applies to a candidate, by station.
+// The mean draw that applies to one candidate's marks at a station.
+pub spec fn mean_for(sheet: Sheet, estimate: Estimate, position: Int, marks: [Mark]) -> Int {
+  first = marks.first() else return 0
+  group_mean(sheet, estimate, position, first.assessor)
+}
+
 pub spec fn means_for(sheet: Sheet, estimate: Estimate, candidate: Candidate) -> [Int] {
-  range_list(0, candidate.marks.size).map(i => {
-    if candidate.marks[i].first() is some(mark) {
-      group_mean(sheet, estimate, i, mark.assessor)
-    } else {
-      0
-    }
-  })
+  range_list(0, candidate.marks.size).map(i => mean_for(sheet, estimate, i, candidate.marks[i]))
 }
 
 // ## Working it out

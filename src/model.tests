@@ -247,7 +247,7 @@ fn Model.is_below_pass_mark(self, candidate: Int, position: Size, by_name: ByNam
   @exact_score(candidate, position, by_name).minus(needed).top.negative
 }
 
-pub fn Model.draw_dependent_stations(self, candidate: Int, by_name: ByName) -> List<Text> {
+fn Model.draw_dependent_stations(self, candidate: Int, by_name: ByName) -> List<Text> {
   var names = List<Text>()
   for position, station in @stations {
     is_below = @is_below_pass_mark(candidate, position, Map())
@@ -302,6 +302,7 @@ fn Model.result_of(self, candidate: Int, by_name: ByName) -> CandidateResult {
     failed_stations,
     unchecked_stations,
     split_stations,
+    draw_dependent_stations: @draw_dependent_stations(candidate, by_name),
     pending_stations: @stations_with(candidate, :pending),
     corrected_stations: @stations_with(candidate, :approved),
   }

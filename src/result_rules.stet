@@ -12,17 +12,18 @@ pub spec fn is_right(
   if candidate.marks.size != sheet.stations.size { return false }
   means = draws.means_for(sheet, estimate, candidate)
   adjusted_sum = totals.adjusted_sum(sheet.stations, candidate.marks, estimate.strictness, means)
-  (linked, count) = (estimate.groups, sheet.stations.size)
+  count = sheet.stations.size
   row.candidate == candidate.number
     and is_placed(row.raw_total, row.raw_outcome, totals.raw_sum(candidate.marks), sheet, candidate)
     and is_placed(row.adjusted_total, row.adjusted_outcome, adjusted_sum, sheet, candidate)
     and shows_the_difference(row)
-    and row.missing_stations == flagged(sheet, linked, candidate, :missing, count)
-    and row.failed_stations == flagged(sheet, linked, candidate, :failed, count)
-    and row.unchecked_stations == flagged(sheet, linked, candidate, :unchecked, count)
-    and row.split_stations == flagged(sheet, linked, candidate, :split, count)
-    and row.pending_stations == flagged(sheet, linked, candidate, :pending, count)
-    and row.corrected_stations == flagged(sheet, linked, candidate, :corrected, count)
+    and row.missing_stations == flagged(sheet, estimate, candidate, :missing, count)
+    and row.failed_stations == flagged(sheet, estimate, candidate, :failed, count)
+    and row.unchecked_stations == flagged(sheet, estimate, candidate, :unchecked, count)
+    and row.split_stations == flagged(sheet, estimate, candidate, :split, count)
+    and row.draw_dependent_stations == flagged(sheet, estimate, candidate, :draw_dependent, count)
+    and row.pending_stations == flagged(sheet, estimate, candidate, :pending, count)
+    and row.corrected_stations == flagged(sheet, estimate, candidate, :corrected, count)
 }
 
 // `sum` is the candidate's station scores added up, which means nothing if one is missing.
@@ -62,7 +63,7 @@ pub spec fn shows_the_difference(row: CandidateResult) -> Bool {
 // The names of those of the first `count` stations that should have this flag, in order.
 pub spec fn flagged(
   sheet: Sheet,
-  linked: [List<Size>],
+  estimate: Estimate,
   candidate: Candidate,
   flag: Flag,
   count: Int,
@@ -70,13 +71,13 @@ pub spec fn flagged(
   require 0 <= count <= sheet.stations.size and candidate.marks.size == sheet.stations.size
 
   range_list(0, count)
-    .filter(i => deserves(sheet, linked, candidate.number, i, candidate.marks[i], flag))
+    .filter(i => deserves(sheet, estimate, candidate.number, i, candidate.marks[i], flag))
     .map(i => sheet.stations[i].name)
 }
 
 pub spec fn deserves(
   sheet: Sheet,
-  linked: [List<Size>],
+  estimate: Estimate,
   number: Int,
   position: Int,
   marks: [Mark],
@@ -92,9 +93,14 @@ pub spec fn deserves(
     :failed => totals.misses_pass_mark(station, marks)
     // With a second mark, the candidate would be shared.
     :unchecked => (marks is [only] and groups.shares_nobody(sheet, only.assessor))
-      or (not marks.is_empty() and unlinked.is_unlinked(sheet, linked, position))
+      or (not marks.is_empty() and unlinked.is_unlinked(sheet, estimate.groups, position))
     :split => station.pass_mark is some(needed) and any low in marks {
       any high in marks { low.score < needed <= high.score }
+    }
+    :draw_dependent => {
+      mean_draw = draws.mean_for(sheet, estimate, position, marks)
+      totals.misses_pass_mark(station, marks)
+        != totals.adjusted_misses_pass_mark(station, marks, estimate.strictness, mean_draw)
     }
     :pending => sheet.pending.has((number, position))
     :corrected => sheet.corrected.has((number, position))

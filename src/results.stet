@@ -13,6 +13,7 @@ import ./unlinked { UnlinkedStation }
 // At an `unchecked` station, a mark came from an assessor who shares no candidate, or who has no
 // chain to someone else who marked there. So an adjustment of 0 doesn't show that the mark was
 // fair. At a `split` one, an assessor passed the candidate and another failed them. At a
+// `draw_dependent` one, just one of the raw and adjusted scores is below the pass mark. At a
 // `pending` one a correction awaits the chair, and at a `corrected` one the chair has approved one.
 pub data CandidateResult {
   candidate: Int,
@@ -26,6 +27,7 @@ pub data CandidateResult {
   failed_stations: List<Text>,
   unchecked_stations: List<Text>,
   split_stations: List<Text>,
+  draw_dependent_stations: List<Text>,
   pending_stations: List<Text>,
   corrected_stations: List<Text>,
 }
@@ -137,32 +139,36 @@ fn result_of(
     raw_outcome: found.raw.outcome,
     adjusted_outcome: found.adjusted.outcome,
     depends_on_adjustment: found.depends_on_adjustment(),
-    missing_stations: station_names(sheet, estimate, divided, candidate, :missing),
-    failed_stations: station_names(sheet, estimate, divided, candidate, :failed),
-    unchecked_stations: station_names(sheet, estimate, divided, candidate, :unchecked),
-    split_stations: station_names(sheet, estimate, divided, candidate, :split),
-    pending_stations: station_names(sheet, estimate, divided, candidate, :pending),
-    corrected_stations: station_names(sheet, estimate, divided, candidate, :corrected),
+    missing_stations: station_names(sheet, estimate, divided, mean_draws, candidate, :missing),
+    failed_stations: station_names(sheet, estimate, divided, mean_draws, candidate, :failed),
+    unchecked_stations: station_names(sheet, estimate, divided, mean_draws, candidate, :unchecked),
+    split_stations: station_names(sheet, estimate, divided, mean_draws, candidate, :split),
+    draw_dependent_stations: station_names(
+      sheet, estimate, divided, mean_draws, candidate, :draw_dependent,
+    ),
+    pending_stations: station_names(sheet, estimate, divided, mean_draws, candidate, :pending),
+    corrected_stations: station_names(sheet, estimate, divided, mean_draws, candidate, :corrected),
   }
 }
 
-pub type Flag = missing | failed | unchecked | split | pending | corrected
+pub type Flag = missing | failed | unchecked | split | draw_dependent | pending | corrected
 
 fn station_names(
   sheet: Sheet,
   estimate: Estimate,
   divided: [UnlinkedStation?],
+  mean_draws: [Strictness],
   candidate: Candidate,
   flag: Flag,
 ) -> List<Text> {
   require candidate.marks.size == sheet.stations.size
   proved require estimate.knows_who_shares(sheet)
   proved require unlinked.are_found(divided, sheet, estimate.groups)
-  claim result == flagged(sheet, estimate.groups, candidate, flag, sheet.stations.size)
+  claim result == flagged(sheet, estimate, candidate, flag, sheet.stations.size)
 
   var names = List<Text>()
   for position, station in sheet.stations {
-    invariant names == flagged(sheet, estimate.groups, candidate, flag, position)
+    invariant names == flagged(sheet, estimate, candidate, flag, position)
 
     marks = candidate.marks[position]
     applies = match flag {
@@ -171,11 +177,13 @@ fn station_names(
       :unchecked => (marks is [only] and estimate.known_strictness(only.assessor) is none)
         or (not marks.is_empty() and divided[position] is not none)
       :split => totals.is_split(station, marks)
+      :draw_dependent =>
+        totals.depends_on_draw(station, marks, estimate.strictness, mean_draws[position])
       :pending => sheet.pending.has((candidate.number, position))
       :corrected => sheet.corrected.has((candidate.number, position))
     }
 
-    prove applies == deserves(sheet, estimate.groups, candidate.number, position, marks, flag)
+    prove applies == deserves(sheet, estimate, candidate.number, position, marks, flag)
     if applies { names.push(station.name) }
   }
 

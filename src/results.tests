@@ -176,10 +176,19 @@ test "a row names just the stations where the adjustment crosses the pass mark" 
     }
   }
 
-  plain = model.of_sheet(sheet)
-  exact = plain.best_fit()
-  for row in report(sheet).candidates {
-    expect json.parse(json.encode(row)).at("draw_dependent_stations").decode<List<Text>>()
-      == plain.draw_dependent_stations(row.candidate, exact)
-  }
+  expect_as_in_model(sheet)
+}
+
+// Assessor 0 is stricter by a hundredth in a thousand marks, and only the last candidate drew them
+// alone. That takes about five billionths of a point from everyone else.
+test "the least adjustment that crosses a pass mark is shown" {
+  var sheet = blank_sheet(1, 20, 2, 1_001)
+  sheet.stations[0].pass_mark = 10
+  give(edit sheet, 0, 0, [(0, 15), (1, 15.01)])
+  for candidate in 1..1_000 { give(edit sheet, candidate, 0, [(0, 10), (1, 10)]) }
+  expect report(sheet).candidates.all(row => row.draw_dependent_stations.is_empty())
+
+  give(edit sheet, 1_000, 0, [(0, 15)])
+  row = report(sheet).candidates[1]
+  expect row.draw_dependent_stations == ["station 0"] and row.adjusted_total == 10
 }

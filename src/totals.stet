@@ -94,11 +94,16 @@ pub fn adjusted_score(
   if marks.is_empty() { return none }
 
   // Hundredths of a point times a Strictness's units have eight more places than a Precise.
-  excess = marks.sum(mark => by_assessor[mark.assessor].units) - marks.size * mean_draw.units
-  added = excess.mul_div(station.max_mark.units, 100_000_000, :ceiling)
+  added = excess_strictness(marks, by_assessor, mean_draw)
+      .mul_div(station.max_mark.units, 100_000_000, :ceiling)
     else panic("a max_mark is far less than the divisor")
   sum = marks.sum(mark => mark.score.units) * per_hundredth + added
   Precise.units(sum.ceil_div(marks.size).clamp(0, station.max_mark.units * per_hundredth))
+}
+
+// How far each mark's strictness is above the mean draw, added up in the units of a Strictness.
+fn excess_strictness(marks: [Mark], by_assessor: [Strictness], mean_draw: Strictness) -> Int {
+  marks.sum(mark => by_assessor[mark.assessor].units) - marks.size * mean_draw.units
 }
 
 pub spec fn misses_pass_mark(station: Station, marks: [Mark]) -> Bool {
@@ -112,6 +117,44 @@ pub fn is_failed(station: Station, marks: [Mark]) -> Bool {
 
   pass_mark = station.pass_mark else return false
   marks.sum(mark => mark.score) < pass_mark * marks.size
+}
+
+// The rounding of strictnesses and mean draws takes less than this from an adjustment, in the units
+// of a Strictness. It's given back, so that a score which is just on a pass mark isn't below it.
+const rounding_allowance = 4
+
+// A score is held within the scale, so none is below a pass mark of 0.
+pub spec fn adjusted_misses_pass_mark(
+  station: Station,
+  marks: [Mark],
+  by_assessor: [Strictness],
+  mean_draw: Int,
+) -> Bool {
+  needed = station.pass_mark else return false
+  short = needed.units * marks.size - marks.sum(mark => mark.score.units)
+  excess = marks.sum(mark => strictness_of(mark, by_assessor)) - marks.size * (mean_draw - 4)
+  needed > 0 and station.max_mark.units * excess < short * 100_000_000_000_000
+}
+
+// One of the raw and adjusted scores is below the pass mark, and the other isn't. The raw one still
+// decides. This doesn't use a Precise, which could have been rounded up to the pass mark.
+pub fn depends_on_draw(
+  station: Station,
+  marks: [Mark],
+  by_assessor: [Strictness],
+  mean_draw: Strictness,
+) -> Bool {
+  claim result
+    == (misses_pass_mark(station, marks)
+      != adjusted_misses_pass_mark(station, marks, by_assessor, mean_draw.units))
+
+  pass_mark = station.pass_mark else return false
+  short = pass_mark * marks.size - marks.sum(mark => mark.score)
+  excess = excess_strictness(marks, by_assessor, mean_draw) + marks.size * rounding_allowance
+
+  // Hundredths of a point times a Strictness's units have fourteen more places than hundredths.
+  is_made_up = i128(excess) * station.max_mark.units >= i128(short.units) * 100_000_000_000_000
+  is_failed(station, marks) != (pass_mark > 0 and not is_made_up)
 }
 
 // One assessor passed the candidate and another failed them. The mean still decides.
