@@ -1227,6 +1227,22 @@ test "an offer can depend on the adjustment, though no outcome does" with scenar
   })
 }
 
+test "the chair is told when the adjustment changes who is tied for a place" with scenarios {
+  with_server(() => {
+    intake = set_up_small_intake(interview_alone, cutoff: "10", candidates: 5)
+    intake.mark_each(intake.ann, "interview", ["10", "15", "15"])
+    for (candidate, score) in [(1, "14"), (4, "16"), (5, "16")] {
+      intake.mark(intake.bo, candidate, "interview", score)
+    }
+
+    expect intake.filled(1, "raw").starts_with("offers none; tied 4 (16.00, #1) 5 (16.00, #1);")
+    expect intake.filled(1, "adjusted")
+      .starts_with("offers none; tied 2 (17.00, #1) 3 (17.00, #1);")
+    for places in 1..=3 { expect intake.dependent_offers(places) == "[2,3,4,5]" }
+    expect intake.dependent_offers(4) == "[]"
+  })
+}
+
 // The replies for one to three places, on each basis.
 fn Intake.all_offers(self) -> List<Text> {
   List.filled_by(6, i => @get_offers(1 + i / 2, Basis.all[i % 2].name).body)
