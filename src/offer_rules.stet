@@ -124,6 +124,17 @@ pub proof fn nobody_is_passed_over(
   }
 }
 
+// The chair is told of anyone who has an offer, or is tied for one, in just one of the two replies.
+pub proof fn a_changed_place_is_shown(rows: List<CandidateResult>, places: Places, number: Int) {
+  claim if report(rows, places, :raw) returns raw
+      and report(rows, places, :adjusted) returns adjusted {
+    is_moved = names(raw.offers, number) != names(adjusted.offers, number)
+      or names(raw.tied, number) != names(adjusted.tied, number)
+    raw.depends_on_adjustment.has(number) == is_moved
+      and adjusted.depends_on_adjustment.has(number) == is_moved
+  }
+}
+
 // Someone who failed a mandatory station, or who lacks a mark, is in no list, whatever else they
 // got.
 pub proof fn a_failure_or_a_gap_gets_no_place(

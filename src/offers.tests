@@ -38,6 +38,23 @@ test "places are filled as in the plain model, whatever order the rows are in" (
   }
 }
 
+fn place_in(found: Offers, number: Int) -> Str {
+  if found.offers.any(entry => entry.candidate == number) { return "offered" }
+  if found.tied.any(entry => entry.candidate == number) { "tied" } else { "out" }
+}
+
+test "the chair is told of just those whom the two replies treat differently" (seed: u64) {
+  var rng = random.new(seed)
+  rows = results.report(crowded_sheet(edit rng)).candidates
+  for places in 1..=candidate_count {
+    (raw, adjusted) = (report(rows, places, :raw), report(rows, places, :adjusted))
+    moved = rows
+      .map(row => row.candidate)
+      .filter(number => place_in(raw, number) != place_in(adjusted, number))
+    expect raw.depends_on_adjustment == moved and adjusted.depends_on_adjustment == moved
+  }
+}
+
 // This starts from the marks, since the fit adds up floats in the order of the numbers.
 test "the same people get the offers, however they're numbered" (seed: u64) {
   var rng = random.new(seed)
