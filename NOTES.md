@@ -26,8 +26,8 @@
 13. A candidate's number never decides whether they get an offer.
 14. If everyone who was marked at a station drew the same assessors there, nobody's score there is
     adjusted, except on a legacy panel.
-15. The chair is told whenever the adjustment would carry a score across a pass mark. That warning
-    changes no total, outcome or other list.
+15. The chair is told whenever the adjustment would carry a score across a pass mark, or changes who
+    has an offer or is tied for one. The first warning changes no total, outcome or other list.
 
 ## Other rules
 - Anyone who can reach the service may sign up. A chair seats a member by name without their

@@ -124,8 +124,8 @@ Here P stands for `/panels/ID`. An error is `{"error": CODE, "message": TEXT}`.
   share a rank, as in 1, 2, 2, 4, and are listed by number. `offers` get a place however a tie is
   broken, `tied` straddle the last place, and `reserves` are the rest. `places_left` is N less the
   offers, and the chair chooses which of the tied get those. Here `depends_on_adjustment` has those
-  who are in `offers` on just one basis. Nothing is saved, and either basis can be read after
-  sign-off. The warnings are in `P/results`, so read that too.
+  who are in `offers` on just one basis, or in `tied` on just one. Nothing is saved, and either
+  basis can be read after sign-off. The warnings are in `P/results`, so read that too.
 - **Strictness** is what's added to an assessor's marks, as a percentage of each station's
   `max_mark`, so it's negative for a generous one. It's the least-squares fit to shared candidates,
   centered so that each linked group's mean mark stays put. Don't compare it between groups, and
@@ -183,8 +183,8 @@ Proved, about `P/offers`, given the rows of `P/results` (src/offer_rules.stet):
   goes without an offer while someone who did no better has one.
 - With the same totals and outcomes, the same people get the offers, however they're numbered.
   That the numbers don't change an adjusted total isn't proved: see "Known to fail", below.
-- `depends_on_adjustment` has exactly those with an offer on just one basis, ascending. So it can be
-  empty even though the adjustment changes who is tied for the last place.
+- `depends_on_adjustment` has exactly those who have an offer on just one basis, or are tied on just
+  one, ascending and once each.
 
 Proved, about marks and access:
 - No route changes a panel's stations. A mark comes from a seated assessor, in their own name, for

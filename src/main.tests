@@ -1260,7 +1260,7 @@ test "the offers follow a correction once it's approved, and outlast the sign-of
       == "offers 1 (16.00, #1); tied none; reserves 2 (14.00, #2) 3 (13.00, #3); 0 left"
     expect intake.filled(1, "adjusted")
       == "offers none; tied 1 (16.00, #1) 2 (16.00, #1); reserves 3 (11.00, #3); 1 left"
-    expect intake.dependent_offers(1) == "[1]"
+    expect intake.dependent_offers(1) == "[1,2]"
 
     corrected = intake.all_offers()
     expect intake.sign_off("raw", "[1,2,3]").status() == 201

@@ -366,21 +366,28 @@ fn is_sure(entry: Ranked, order: [Ranked], places: Places) -> Bool {
   order.count(other => other.total >= entry.total) <= places
 }
 
+fn is_tied(entry: Ranked, order: [Ranked], places: Places) -> Bool {
+  entry.rank <= places and not is_sure(entry, order, places)
+}
+
 // `rows` are the model's own results.
 pub fn Model.offers(self, rows: [CandidateResult], places: Places, basis: Basis) -> Offers {
   order = @order(rows, basis)
   sure = order.filter(entry => is_sure(entry, order, places))
   both = [@order(rows, :raw), @order(rows, :adjusted)]
+  with_offers = both.map(one => one.filter(entry => is_sure(entry, one, places)))
+  with_ties = both.map(one => one.filter(entry => is_tied(entry, one, places)))
   Offers {
     places,
     basis,
     offers: sure,
-    tied: order.filter(entry => entry.rank <= places and not sure.has(entry)),
+    tied: order.filter(entry => is_tied(entry, order, places)),
     reserves: order.filter(entry => entry.rank > places),
     places_left: places - sure.size,
     depends_on_adjustment: @candidates.sorted().filter(number => {
-      both.count(one => one.any(entry => entry.candidate == number and is_sure(entry, one, places)))
-        == 1
+      [with_offers, with_ties].any(
+        lists => lists.count(one => one.any(entry => entry.candidate == number)) == 1
+      )
     }),
   }
 }

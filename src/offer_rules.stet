@@ -69,11 +69,21 @@ pub spec fn is_due_an_offer(
   }
 }
 
+// They have a place if they win every tie, but not if they lose every one.
+pub spec fn is_tied(number: Int, rows: [CandidateResult], places: Int, basis: Basis) -> Bool {
+  any row in rows {
+    row.candidate == number
+      and passing_total(row, basis) is some(total)
+      and count_above(rows, basis, total) < places < count_at_or_above(rows, basis, total)
+  }
+}
+
 pub spec fn lists_the_dependent(numbers: [Int], rows: [CandidateResult], places: Int) -> Bool {
   (every i in 1..numbers.size { numbers[i - 1] < numbers[i] }) and every number: Int {
     numbers.has(number)
       == (is_due_an_offer(number, rows, places, :raw)
-        != is_due_an_offer(number, rows, places, :adjusted))
+          != is_due_an_offer(number, rows, places, :adjusted)
+        or is_tied(number, rows, places, :raw) != is_tied(number, rows, places, :adjusted))
   }
 }
 

@@ -19,7 +19,7 @@ pub data Offers is Json {
   tied: List<Ranked>,  // Places remain for some of these, but not for all.
   reserves: List<Ranked>,
   places_left: Int,
-  depends_on_adjustment: List<Int>,  // those who have an offer on just one basis
+  depends_on_adjustment: List<Int>,  // those who have an offer, or are tied, on just one basis
 }
 
 pub fn report(rows: [CandidateResult], places: Places, basis: Basis) -> Offers {
@@ -41,16 +41,14 @@ pub fn report(rows: [CandidateResult], places: Places, basis: Basis) -> Offers {
       == is_due_an_offer(number, rows, places, basis)
   }
 
+  claim every number: Int {
+    result.tied.any(entry => entry.candidate == number) == is_tied(number, rows, places, basis)
+  }
+
   claim lists_the_dependent(result.depends_on_adjustment, rows, places)
 
   order = ranked(rows, basis)
-  offered = offer_count(order, places)
-  first_reserve = if offered < places < order.size {
-    order.partition_point(entry => entry.total >= order[places].total)
-  } else {
-    offered
-  }
-
+  (offered, first_reserve) = (offer_count(order, places), reserves_start(order, places))
   Offers {
     places,
     basis,
@@ -58,35 +56,59 @@ pub fn report(rows: [CandidateResult], places: Places, basis: Basis) -> Offers {
     tied: order[offered..first_reserve],
     reserves: order[first_reserve..],
     places_left: places - offered,
-    depends_on_adjustment: offered_on_one_basis(rows, places),
+    depends_on_adjustment: placed_differently(rows, places),
   }
 }
 
-fn offered_on_one_basis(rows: [CandidateResult], places: Places) -> List<Int> {
+fn placed_differently(rows: [CandidateResult], places: Places) -> List<Int> {
   claim lists_the_dependent(result, rows, places)
 
-  in_just_one(offered_numbers(rows, places, :raw), offered_numbers(rows, places, :adjusted))
+  (raw, adjusted) = (placed(rows, places, :raw), placed(rows, places, :adjusted))
+  in_just_one(raw.offered, adjusted.offered)
+    .union(in_just_one(raw.tied, adjusted.tied))
+    .keys()
+    .sorted()
 }
 
-fn in_just_one(one: Set<Int>, other: Set<Int>) -> List<Int> {
+fn in_just_one(one: Set<Int>, other: Set<Int>) -> Set<Int> {
   claim every number: Int { result.has(number) == (one.has(number) != other.has(number)) }
-  claim every i in 1..result.size { result[i - 1] < result[i] }
 
-  one.union(other).keys().filter(number => one.has(number) != other.has(number)).sorted()
+  one.difference(other).union(other.difference(one))
 }
 
-fn offered_numbers(rows: [CandidateResult], places: Places, basis: Basis) -> Set<Int> {
+// Candidates' numbers.
+data Placed { offered: Set<Int>, tied: Set<Int> }
+
+fn placed(rows: [CandidateResult], places: Places, basis: Basis) -> Placed {
   claim every number: Int {
-    result.has(number) == is_due_an_offer(number, rows, places, basis)
+    result.offered.has(number) == is_due_an_offer(number, rows, places, basis)
+  }
+
+  claim every number: Int {
+    result.tied.has(number) == is_tied(number, rows, places, basis)
   }
 
   order = ranked(rows, basis)
-  Set.of(order[..offer_count(order, places)].map(entry => entry.candidate))
+  (offered, first_reserve) = (offer_count(order, places), reserves_start(order, places))
+  Placed {
+    offered: Set.of(order[..offered].map(entry => entry.candidate)),
+    tied: Set.of(order[offered..first_reserve].map(entry => entry.candidate)),
+  }
 }
 
 // An offer goes to everyone who outranks the first candidate for whom there's no place.
 fn offer_count(order: [Ranked], places: Places) -> Int {
   if order.get(places) is some(first_out) { first_out.rank - 1 } else { order.size }
+}
+
+// If a place is left, everyone who equals that candidate is tied for it.
+fn reserves_start(order: [Ranked], places: Places) -> Int {
+  offered = offer_count(order, places)
+  if offered < places < order.size {
+    order.partition_point(entry => entry.total >= order[places].total)
+  } else {
+    offered
+  }
 }
 
 fn ranked(rows: [CandidateResult], basis: Basis) -> List<Ranked> {
