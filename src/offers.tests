@@ -1,7 +1,7 @@
 import random
 import ./model
 import ./samples { give }
-import ./scoring { Score }
+import ./scoring { Score, Station }
 import ./sheet { Candidate, Sheet }
 
 const candidate_count = 8
@@ -72,6 +72,38 @@ test "the same people get the offers, however they're numbered" (seed: u64) {
         == before.offers.map(entry => entry.candidate).sorted()
     }
   }
+}
+
+// Two teams of four, which only candidate 5 links. The exact fit is 10% for the first and -10% for
+// the second, so candidates 1 and 2 both have 800.125. Each team also marks two runs of 950
+// candidates, and `team_sizes` says how many of its members mark each.
+fn two_large_teams(team_sizes: [Size; 2]) -> Sheet {
+  var sheet = Sheet {
+    ..samples.blank_sheet(8, 0),
+    stations: [Station { name: "written", max_mark: 1_000 }],
+    cutoff: 500,
+    candidates: List.filled_by(3_805, i => Candidate { number: i + 1, marks: [[]] }),
+  }
+
+  give(edit sheet, 0, 0, [(0, 700), (1, 700.25)])
+  give(edit sheet, 1, 0, [(4, 900), (5, 900.25)])
+  give(edit sheet, 2, 0, [(0, 400.25), (1, 400)])
+  give(edit sheet, 3, 0, [(4, 600.25), (5, 600)])
+  give(edit sheet, 4, 0, [(0, 400), (4, 600)])
+  for i in 0..3_800 {
+    (team, size) = (i / 1_900, team_sizes[i / 950 % 2])
+    marks = List.filled_by(size, member => (Size(4 * team + member), Score(400 + 200 * team)))
+    give(edit sheet, 5 + i, 0, marks)
+  }
+
+  sheet
+}
+
+test "two exact halves tie on a large panel, however the others are numbered" {
+  sheet = two_large_teams(if each(true, false) { [4, 3] } else { [3, 4] })
+  found = report(results.report(sheet).candidates, 1, :adjusted)
+  expect found.tied == [1, 2].map(candidate => Ranked { candidate, total: 800.13, rank: 1 })
+  expect found.offers.is_empty() and found.depends_on_adjustment == [1, 2]
 }
 
 test "a panel with no candidates has every place left" {
