@@ -1,3 +1,4 @@
+import random
 import ./samples { Drawn, blank_sheet, drawn_sheet, give }
 
 test "strictness follows a chain across stations of different scales" {
@@ -50,6 +51,54 @@ test "the floats' errors don't build up over a full quota of marks" {
   for i in 0..6 {
     expect (F64(found[i]) - F64(planted[i]) / 10.0).abs() < 1e-11
   }
+}
+
+// Teams of four mark many candidates each, and one candidate joins each team to the next. Floats
+// are at their worst on such a panel. Each mark is the candidate's ability less what's planted for
+// its assessor, in hundredths, and less up to `noise`.
+fn weakly_linked(edit rng: random.Rng, planted: [Int], noise: Int) -> Sheet {
+  var visits =
+    List.filled_by(planted.size / 4 - 1, team => [4 * team + 3, 4 * team + 4].map(i => i))
+  for team in 0..planted.size / 4 {
+    for _ in 0..rng.below(400) {
+      visits.push(List.filled_by(1 + rng.below(4), member => 4 * team + member))
+    }
+
+    visits.push(List.filled_by(4, member => 4 * team + member))
+  }
+
+  var sheet = blank_sheet(planted.size, visits.size)
+  sheet.stations[0].max_mark = 30
+  for candidate, assessors in visits {
+    ability = 2_500 + rng.below(500)
+    give(edit sheet, candidate, 0, assessors.map(i => {
+      (Size(i), scoring.Score.units(ability - planted[i] - rng.below(noise + 1)))
+    }))
+  }
+
+  sheet
+}
+
+test "on a large panel, a strictness is right to its last place" (seed: u64) {
+  var rng = random.new(seed)
+  planted = List.filled_by(4 * (2 + rng.below(3)), _ => rng.below(2_000))
+  sheet = weakly_linked(edit rng, planted, noise: 0)
+  marks = sheet.candidates.flat_map(candidate => candidate.marks[0])
+  center = marks.sum(mark => planted[mark.assessor])
+  expect estimate(sheet).strictness == planted.map(hundredths => {
+    Strictness.from_ratio(hundredths * marks.size - center, 30 * marks.size, :half_even)
+      else panic("it's small")
+  })
+}
+
+test "the candidates' numbers change no strictness, even in its last place" (seed: u64) {
+  var rng = random.new(seed)
+  planted = List.filled_by(4 * (2 + rng.below(3)), _ => rng.below(2_000))
+  sheet = weakly_linked(edit rng, planted, noise: 500)
+  var shuffled = copy sheet.candidates
+  rng.shuffle(edit shuffled)
+  renumbered = List.filled_by(shuffled.size, i => Candidate { ..shuffled[i], number: i + 1 })
+  expect estimate(Sheet { ..sheet, candidates: renumbered }) == estimate(sheet)
 }
 
 // A slow, plain search for everyone whom a chain of shared candidates joins to `first`.
