@@ -1,9 +1,9 @@
 # Notes
 
 ## Open questions
-- The ticket for `P/offers` takes "the candidates whose total on that basis is at or above the
-  cutoff". Someone who failed a mandatory station can have such a total, and offering them a place
-  would break rule 3. So they're left out of the order. Is that what was meant?
+- On a very large legacy panel (see below), the candidates' numbers may have put an adjusted total
+  out by a hundredth before it was signed off. Rule 11 says to keep that total, and rule 13 to mend
+  it. It's kept, since the record of who passed rests on it. Is that what was meant?
 
 ## Rules that must always hold
 1. Assessors with no chain of shared candidates are never adjusted against each other.
@@ -23,7 +23,7 @@
     only ones given.
 11. Once a panel is signed off, nothing in its results changes, even if a write races the sign-off.
 12. There are never more offers than places.
-13. A candidate's number never decides whether they get an offer.
+13. A candidate's number never changes anyone's total, or decides whether they get an offer.
 14. If everyone who was marked at a station drew the same assessors there, nobody's score there is
     adjusted, except on a legacy panel.
 15. The chair is told whenever the adjustment would carry a score across a pass mark, or changes who
@@ -79,7 +79,8 @@
 - The cutoff is a total, so everyone who ties on it meets it. Only `P/offers` counts places, and it
   leaves a tie for the last of them to the chair.
 - `P/offers` orders those whose outcome on its `basis` is `meets_cutoff`, by the totals that
-  `P/results` shows. Anyone else is in no list, and takes up no rank or place.
+  `P/results` shows. Anyone else, such as someone who failed a mandatory station, is in no list, and
+  takes up no rank or place.
 - `P/offers` needs `places`, a whole number from 1 to 5,000, and a `basis` of `raw` or `adjusted`.
   Anything else gets 400, which comes before a 403 or a 404. It saves nothing, and can be read on
   either basis, whichever was signed off.

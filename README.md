@@ -182,7 +182,7 @@ Proved, about `P/offers`, given the rows of `P/results` (src/offer_rules.stet):
   reserve exactly when higher totals fill every place. The others are tied. So nobody in the order
   goes without an offer while someone who did no better has one.
 - With the same totals and outcomes, the same people get the offers, however they're numbered.
-  That the numbers don't change an adjusted total isn't proved: see "Known to fail", below.
+  That the numbers don't change an adjusted total is only tested.
 - `depends_on_adjustment` has exactly those who have an offer on just one basis, or are tied on just
   one, ascending and once each.
 
@@ -227,15 +227,13 @@ Where the proofs stop:
 - They say which marks a strictness comes from, and not what it is. Giving everyone 0 would pass. So
   they don't show that an adjusted total, or an offer that rests on one, is fair.
 
-Known to fail, although their tests pass (REVIEWS.md has the inputs):
-- Numbering the candidates differently shouldn't move an offer. That's tested only on small panels.
-  With thousands of marks it can, rarely, move an adjusted total by a hundredth and so break a tie.
-
 Only tested:
 - That strictness is the least-squares fit, and everything in the strictness, agreement and drift
   reports. These and the adjusted totals are checked on generated panels against a plain model
   (src/model.tests), which finds the fit in exact fractions. The same model checks each report from
   a simulated server, after random marks, corrections, removals, crashes and a sign-off.
+- That a strictness is right to twelve places on large, weakly linked panels, and that neither it
+  nor an offer changes when the candidates are renumbered.
 - That drift doesn't depend on the hour at which a day of under twelve hours starts.
 - That an unlinked station's groups and candidates are in order, that its assessors are in the order
   of `P/strictness`, and that `split_stations` agrees with `split_on_pass_mark`.

@@ -26,10 +26,11 @@ pub proof fn outsiders_make_no_difference(one: Sheet, other: Sheet, insiders: [S
   }
 }
 
-// They have the same stations, assessors and candidates, and the insiders' sittings are the same.
+// They're the same panel, and the insiders' sittings are the same.
 pub spec fn differ_only_outside(one: Sheet, other: Sheet, insiders: [Size]) -> Bool {
   one.stations == other.stations
     and one.assessor_names == other.assessor_names
+    and one.is_legacy() == other.is_legacy()
     and all_agree(one.candidates, other.candidates, insiders)
 }
 

@@ -106,6 +106,11 @@ test "two exact halves tie on a large panel, however the others are numbered" {
   expect found.offers.is_empty() and found.depends_on_adjustment == [1, 2]
 }
 
+test "a legacy panel keeps the totals that it was signed off with, though one is a hundredth out" {
+  sheet = Sheet { ..two_large_teams([4, 3]), signoff: samples.legacy_signoff }
+  expect results.report(sheet).candidates[..2].map(row => row.adjusted_total) == [800.12, 800.13]
+}
+
 test "a panel with no candidates has every place left" {
   found = report([], 3, each(Basis.all))
   expect (found.offers + found.tied + found.reserves).is_empty()

@@ -101,10 +101,9 @@ test "totals are those of the exact fit, on every scale" (seed: u64) {
   expect_as_in_model(sheet)
 }
 
-const legacy = Signoff { basis: :adjusted, passed: [], signed_at: Moment.epoch(), is_legacy: true }
-
 test "a panel that an earlier release signed off takes every mean draw as 0" (seed: u64) {
-  var rng = random.new(seed), sheet = Sheet { ..blank_sheet(2, 20, 4, 3), signoff: legacy }
+  var rng = random.new(seed)
+  var sheet = Sheet { ..blank_sheet(2, 20, 4, 3), signoff: samples.legacy_signoff }
   mark_at_random(edit sheet, edit rng, 40)
   expect_as_in_model(sheet)
 }

@@ -1,9 +1,16 @@
 // Small sheets for the tests of the reports.
-import ./scoring { Score, Station }
+import ./scoring { Score, Signoff, Station }
 import ./sheet { Candidate, Mark, Sheet }
 
 pub const interview = Station { name: "interview", max_mark: 20 }
 pub const ladder = Station { name: "ladder", max_mark: 10, pass_mark: 5 }
+
+pub const legacy_signoff = Signoff {
+  basis: :adjusted,
+  passed: [],
+  signed_at: Moment.epoch(),
+  is_legacy: true,
+}
 
 // A sheet with those two stations, a cutoff of 18 and no marks.
 pub fn blank_sheet(assessors: Size, candidates: Size) -> Sheet {

@@ -3,7 +3,7 @@
 // A mark is taken to be the candidate's performance at the station, less the assessor's strictness,
 // plus noise. The estimate is the least-squares fit of that model. Only shared candidates bear on
 // it, so an assessor who happens to draw weak candidates isn't taken for a strict one.
-part isolation
+part isolation, legacy_fit
 
 import ./groups
 import ./scoring { Station }
@@ -76,7 +76,8 @@ pub fn estimate(sheet: Sheet) -> Estimate {
     invariant every i in at..linked.size { linked[i].all(assessor => strictness[assessor] == 0) }
 
     if group.size == 1 { continue }
-    fitted = fit(strictness.size, sittings[at]) else panic("each link of a chain adds at most 100%")
+    fitted = fit(strictness.size, sittings[at], sheet.is_legacy())
+      else panic("each link of a chain adds at most 100%")
     copy_for(group, fitted, edit strictness)
   }
 
@@ -108,7 +109,7 @@ pub spec fn is_fitted_alone(sheet: Sheet, group: [Size], by_assessor: [Strictnes
 
   // Code's lists have this limit, and a spec's don't.
   own_sittings.size <= 1 << 48
-    and fit(sheet.assessor_names.size, own_sittings) is some(fitted)
+    and fit(sheet.assessor_names.size, own_sittings, sheet.is_legacy()) is some(fitted)
     and group.all(assessor => by_assessor.get(assessor) == fitted.get(assessor))
 }
 
@@ -134,57 +135,96 @@ fn split_by_group(sheet: Sheet, linked: [List<Size>]) -> List<List<Sitting>> {
   found
 }
 
-// One assessor's normal equation: the strictnesses times `coefficients` add up to `shortfall`,
-// which is how far their marks fell below the mean of each set of marks that they're in.
-data Evidence { coefficients: List<F64>, shortfall: F64 = 0.0, mark_count: Int = 0 }
-
-fn gather_evidence(count: Size, sittings: [Sitting]) -> List<Evidence> {
-  var evidence = List.filled(count, Evidence { coefficients: List.filled(count, 0.0) })
-  for Sitting { station, marks } in sittings {
-    for mark in marks { evidence[mark.assessor].mark_count += 1 }
-    if marks.size > 1 { add_shared(edit evidence, station, marks) }
-  }
-
-  evidence
-}
-
-fn add_shared(edit evidence: List<Evidence>, station: Station, marks: [Mark]) {
-  share = 1.0 / F64(marks.size)
-  mean = marks.sum(mark => station.percent(mark.score)) * share
-  for mark in marks {
-    edit own = evidence[mark.assessor]
-    own.shortfall += mean - station.percent(mark.score)
-    own.coefficients[mark.assessor] += 1.0
-    for other in marks { own.coefficients[other.assessor] -= share }
-  }
-}
-
 // Takes one group's sittings, and returns a list by assessor, which has 0 for those outside it.
 // It's none if a strictness is out of range.
+fn fit(assessor_count: Size, sittings: [Sitting], is_legacy: Bool) -> List<Strictness>? {
+  if is_legacy {
+    legacy_fit(assessor_count, sittings)
+  } else {
+    refined_fit(assessor_count, sittings)
+  }
+}
+
+// Each round gets about seven more digits right on the worst panel, and a strictness has up to 17.
+const rounds = 3
+
+// Floats alone can't find the last places of a weakly linked group. So each round measures in whole
+// numbers what the fit so far leaves unexplained, and solves for that. Every sum over the sittings
+// is of whole numbers too, so the candidates' order can't change the answer.
 //
 // Shared candidates only fix the differences between a group's assessors. Adding the products of
 // their weights picks the one solution that leaves the group's mean mark where it was.
-fn fit(assessor_count: Size, sittings: [Sitting]) -> List<Strictness>? {
-  evidence = gather_evidence(assessor_count, sittings)
-  group = List.filled_by(assessor_count, i => i).filter(i => evidence[i].mark_count > 0)
-  group_marks = F64(group.sum(assessor => evidence[assessor].mark_count))
-  weights = group.map(assessor => F64(evidence[assessor].mark_count) / group_marks)
+fn refined_fit(assessor_count: Size, sittings: [Sitting]) -> List<Strictness>? {
+  var mark_counts = List.filled(assessor_count, 0)
+  for sitting in sittings {
+    for mark in sitting.marks { mark_counts[mark.assessor] += 1 }
+  }
+
+  group = List.filled_by(assessor_count, i => i).filter(i => mark_counts[i] > 0)
+  weights = group.map(assessor => F64(mark_counts[assessor]) / F64(mark_counts.sum()))
+  shares = coefficients(assessor_count, sittings)
   matrix = List.filled_by(group.size, row => List.filled_by(group.size, column => {
-    evidence[group[row]].coefficients[group[column]] + weights[row] * weights[column]
+    F64(shares[group[row]][group[column]]) / F64(whole_share) + weights[row] * weights[column]
   }))
 
-  // The floats' errors mostly move the whole group together, so it's centered once more.
-  percents = solve(matrix, group.map(assessor => evidence[assessor].shortfall))
-  center = List.filled_by(group.size, i => weights[i] * percents[i]).sum()
   var fitted = List.filled(assessor_count, Strictness(0))
-  for position, percent in percents {
-    fitted[group[position]] = try Strictness.from_float(percent - center, :half_even)
+  for _ in 0..rounds {
+    left = shortfalls(sittings, fitted)
+    steps = solve(copy matrix, group.map(assessor => in_percent(left[assessor])))
+
+    // The steps also undo whatever they and the fit so far would add to the group's mean mark.
+    added = group.sum(assessor => in_parts(fitted[assessor]) * mark_counts[assessor])
+    center = in_percent(added) / F64(mark_counts.sum())
+      + List.filled_by(group.size, i => weights[i] * steps[i]).sum()
+    for position, step in steps {
+      fitted[group[position]] += try Strictness.from_float(step - center, :half_even)
+    }
   }
 
   fitted
 }
 
+const whole_share = 1 << 40
+
+// The left sides of the normal equations, by assessor, in which `whole_share` stands for 1.
+fn coefficients(assessor_count: Size, sittings: [Sitting]) -> List<List<Int>> {
+  var rows = List.filled(assessor_count, List.filled(assessor_count, 0))
+  for Sitting { marks, .. } in sittings {
+    if marks.size < 2 { continue }
+    share = whole_share / marks.size
+    for mark in marks {
+      edit row = rows[mark.assessor]
+      row[mark.assessor] += share * marks.size
+      for other in marks { row[other.assessor] -= share }
+    }
+  }
+
+  rows
+}
+
+// A shortfall has twice the places of a Strictness.
+const parts_per_percent: i128 = 1_000_000_000_000_000_000_000_000
+
+fn in_parts(strictness: Strictness) -> i128 { i128(strictness.units) * 1_000_000_000_000 }
+fn in_percent(parts: i128) -> F64 { F64(parts) / F64(parts_per_percent) }
+
+// The right sides: how far each assessor's adjusted marks fall below the means that they're in.
+fn shortfalls(sittings: [Sitting], by_assessor: [Strictness]) -> List<i128> {
+  var found = List.filled(by_assessor.size, i128(0))
+  for Sitting { station, marks } in sittings {
+    if marks.size < 2 { continue }
+    per_hundredth = 100 * parts_per_percent / station.max_mark.units
+    adjusted =
+      marks.map(mark => per_hundredth * mark.score.units + in_parts(by_assessor[mark.assessor]))
+    mean = adjusted.sum() / marks.size
+    for i, mark in marks { found[mark.assessor] += mean - adjusted[i] }
+  }
+
+  found
+}
+
 // Gauss-Jordan elimination. A linked group's matrix is positive definite, so it needs no pivoting.
+// A legacy panel's results depend on just how this rounds.
 fn solve(take matrix: List<List<F64>>, take values: List<F64>) -> List<F64> {
   for pivot in 0..values.size {
     pivot_row = copy matrix[pivot]

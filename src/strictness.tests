@@ -30,12 +30,15 @@ test "a low-marking group isn't adjusted against a high-marking one" {
   expect estimate(sheet) == Estimate { groups: [[0, 2], [1, 3]], strictness: [5, 10, -5, -10] }
 }
 
-test "the longest chain, with the widest gaps, is solved to seven places" {
-  var sheet = blank_sheet(200, 199)
-  for i in 0..199 { give(edit sheet, i, 1, [(i, 0), (i + 1, 10)]) }
-  found =
-    estimate(sheet).strictness.map(value => value.round(7, :half_even) else panic("it's small"))
-  expect found == List.filled_by(200, i => Strictness(9_950 - 100 * i))
+// Every other link has many shared candidates, and the rest have one.
+test "the longest chain, with the widest gaps, is solved to the last place" {
+  repeats = each(1, 500)
+  links = List
+    .filled_by(199, i => List.filled(if i % 2 == 0 { repeats } else { 1 }, i))
+    .flat_map(link => link)
+  var sheet = blank_sheet(200, links.size)
+  for candidate, i in links { give(edit sheet, candidate, 1, [(i, 0), (i + 1, 10)]) }
+  expect estimate(sheet).strictness == List.filled_by(200, i => Strictness(9_950 - 100 * i))
 }
 
 test "the floats' errors don't build up over a full quota of marks" {
