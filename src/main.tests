@@ -547,6 +547,34 @@ test "each mark counts at its own local time, though the clocks changed between 
   })
 }
 
+test "a morning and an evening on one date keep their order, unless it's a night's work"
+    with scenarios {
+  with_server(() => {
+    (morning, hours, slopes) = each(
+      ("2026-01-01", [7, 8, 20, 21], ["1.53", "-1.53", "-0.76"]),
+      ("2026-01-02", [20, 21, 7, 8], ["-1.80", "1.80", "0.90"]),
+    )
+
+    intake = set_up_small_intake(interview_alone, cutoff: "12", candidates: 4)
+    for i, hour in ["{morning}T07", "{morning}T08", "2026-01-01T20", "2026-01-01T21"] {
+      for (assessor, score) in [(intake.ann, if i < 2 { 14 } else { 10 }), (intake.bo, 14)] {
+        body = json.object()
+          .put("candidate", i + 1)
+          .put("station", "interview")
+          .put("score", score)
+          .put("marked_at", "{hour}:00:00Z")
+        expect assessor.post("{intake.path}/marks", body.finish()).status() == 201
+      }
+    }
+
+    found = json.decode<Drift>(intake.chair.get("{intake.path}/drift").body)
+    for i, trend in found.assessor_strictness + found.station_marks {
+      expect json.encode(trend.change_per_hour) == slopes[i]
+      expect trend.hours.map(row => row.hour) == hours
+    }
+  })
+}
+
 test "two panels that share an assessor don't share marks or reports" with scenarios {
   with_server(() => {
     (ours, theirs) = (set_up_intake(), set_up_intake("rival"))
