@@ -155,3 +155,24 @@ test "drift across a clock change is what the plain model finds" (seed: u64) {
     })
   }
 }
+
+// The marks are at any times of one local date, which is two dates in UTC for all but the first
+// zone.
+test "marks that fall through one date are never shown as rising" (seed: u64) {
+  var rng = random.new(seed)
+  for (zone_name, offset) in [("UTC", 0s), ("Asia/Kolkata", 330m), ("America/Lima", -5h)] {
+    local = tzdata.load(zone_name) else panic("it's a known zone")
+    minutes = List.filled_by(3 + rng.below(4), _ => rng.below(24 * 60))
+    var sheet = blank_sheet(1, minutes.size)
+    for candidate, minute in minutes {
+      marked_at = Moment.epoch() + 24h * 20_000 - offset + 1m * minute
+      give(edit sheet, candidate, 0, [(0, scoring.Score.units(2_000 - minute))], marked_at)
+    }
+
+    // A hundredth a minute is 3% of the interview's 20 points an hour.
+    found = report(sheet, local).station_marks[0]
+    spans_an_hour = minutes.any(early => minutes.any(late => late - early >= 60))
+    expect if spans_an_hour { found.change_per_hour == -3 } else { found.change_per_hour is none }
+    expect found.hours.map(row => row.hour).is_sorted()
+  }
+}
