@@ -109,10 +109,11 @@
   estimate it, and drift is reported but not corrected for.
 - If two candidates tie for a station's `widest_gap`, the lower number is shown.
 - Drift pools a panel's days by time of day. Each mark counts at the local time at which it was
-  given, even if the clocks have changed between marks. The working day starts after the longest
-  stretch of the clock in which the panel has no mark (the earliest start, in a tie), so it may run
-  past midnight, and `hours` is in that order. `change_per_hour` is null until there are three marks
-  that span an hour.
+  given, even if the clocks have changed between marks. If all of the panel's marks fall on one
+  local date, the working day starts with the earliest by the clock. Otherwise it starts after the
+  longest stretch of the clock in which the panel has no mark (the earliest start, in a tie), so it
+  may run past midnight. `hours` is in that order. `change_per_hour` is null until there are three
+  marks that span an hour.
 - Quotas, which get 409: 200 panels for a chair, and on each panel 200 assessors (removed ones
   count), 5,000 candidates, and from each assessor 2,000 marks and 100 corrections (whatever their
   status). A panel has at most 30 stations, and its name and theirs at most 80 characters.

@@ -143,6 +143,12 @@ Here P stands for `/panels/ID`. An error is `{"error": CODE, "message": TEXT}`.
   the same candidates, so if two only mark together, it can't say which one moved. `station_marks`
   is the mean adjusted mark, which shows everyone moving together, but also moves with the
   candidates' ability.
+- **When the day starts.** If all of a panel's marks fall on one date in the report's time zone,
+  drift starts with the earliest. Otherwise it starts after the longest stretch of the clock with no
+  mark, so that a night's work keeps its order. **That can misread a long day,** if a break in it is
+  longer than the night. With sessions at 07:00 to 08:00 and 20:00 to 21:00, and any mark on another
+  date, the evening is put first, and `change_per_hour` can have the wrong sign. So give your own
+  `time_zone`, and check that `hours` starts when your day did.
 
 ## What's proved, and what's tested
 
@@ -234,7 +240,8 @@ Only tested:
   a simulated server, after random marks, corrections, removals, crashes and a sign-off.
 - That a strictness is right to twelve places on large, weakly linked panels, and that neither it
   nor an offer changes when the candidates are renumbered.
-- That drift doesn't depend on the hour at which a day of under twelve hours starts.
+- That drift follows the clock when all marks are from one date. Over several dates, that it doesn't
+  depend on the hour at which a day of under twelve hours starts.
 - That an unlinked station's groups and candidates are in order, that its assessors are in the order
   of `P/strictness`, and that `split_stations` agrees with `split_on_pass_mark`.
 - That each mark counts at its own local time when the clocks change, forward or back.

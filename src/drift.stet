@@ -4,6 +4,7 @@
 // who saw the same candidates, which misses everyone tiring together. A station's mean mark shows
 // that, but also moves if the afternoon's candidates are weaker.
 import json { Json }
+import time { Date }
 import zone { Zone }
 import ./scoring { Percent }
 import ./sheet { Mark, Sheet }
@@ -30,15 +31,24 @@ fn time_of_day(mark: Mark, local: Zone) -> Int {
   local.to_local(mark.marked_at).time.ms_since_midnight()
 }
 
-// The working day begins with the mark that ends the longest stretch of the clock without one.
+// If every mark is from one date, the working day begins with the earliest. Otherwise it begins
+// with the mark that ends the longest stretch of the clock without one.
 fn start_of_day(sheet: Sheet, local: Zone) -> Int {
-  var times = List<Int>()
+  var times = List<Int>(), first_date: Date? = none, is_one_date = true
   for sitting in sheet.sittings() {
-    for mark in sitting.marks { times.push(time_of_day(mark, local)) }
+    for mark in sitting.marks {
+      at = local.to_local(mark.marked_at)
+      times.push(at.time.ms_since_midnight())
+      if first_date is none { first_date = at.date }
+      if first_date != at.date { is_one_date = false }
+    }
   }
 
   times.sort()
-  var previous = (times.last() else return 0) - ms_per_day, start = 0, longest = 0
+  last = times.last() else return 0
+  if is_one_date { return times[0] }
+
+  var previous = last - ms_per_day, start = 0, longest = 0
   for time in times {
     if time - previous > longest { (start, longest) = (time, time - previous) }
     previous = time

@@ -447,7 +447,10 @@ pub fn Model.expect_agreement(self, found: Agreement, by_name: ByName) {
 
 // `offset_at` says how far the local time is ahead of UTC at a given moment.
 pub fn Model.expect_drift(self, found: Drift, by_name: ByName, offset_at: fn(Moment) -> Duration) {
-  start = start_of_day(@marks.map(mark => time_of_day(mark, offset_at)))
+  times = @marks.map(mark => time_of_day(mark, offset_at))
+  dates =
+    Set.of(@marks.map(mark => (mark.marked_at + offset_at(mark.marked_at)).ms().floor_div(day_ms)))
+  start = if dates.size == 1 { times.min() else 0 } else { start_of_day(times) }
   expect found.assessor_strictness.map(trend => trend.name) == @assessors.sorted()
   for trend in found.assessor_strictness {
     expect_trend(trend, @shared_marks_by(trend.name), offset_at, start, mark => {
