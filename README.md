@@ -158,6 +158,9 @@ Proved, about adjusting:
   change their strictness (src/isolation.stet).
 - An assessor who shares nobody isn't adjusted. A candidate who only drew such assessors has the
   same raw and adjusted total.
+- If everyone who was marked at a station drew the same assessors there, nobody's score there is
+  adjusted, unless the panel was signed off before mean draws came in. No new sign-off counts as one
+  of those.
 
 Proved, about `P/results` and `P/results/NUMBER` (src/result_rules.stet):
 - They're worked out from exactly the saved marks, as corrected. None is dropped, counted twice, or
@@ -165,19 +168,24 @@ Proved, about `P/results` and `P/results/NUMBER` (src/result_rules.stet):
 - A candidate has a total, raw or adjusted, exactly when every station has a mark. Without one
   they're on neither side of the cutoff.
 - A raw total is the sum of the stations' mean marks, rounded as NOTES.md says. For an adjusted one,
-  each mark has its assessor's strictness added, and each mean is held between 0 and `max_mark`.
+  each mean has the candidate's draw added and the mean draw taken off, and is held between 0 and
+  `max_mark`. The mean draw counts just those whom the same group marked there, once each, or is 0
+  if the panel was signed off before mean draws came in.
 - A candidate fails, raw and adjusted alike, exactly when their mean raw mark at a mandatory station
   is below its pass mark. Anyone else who has a total is placed by comparing it with the cutoff.
-- `missing_stations`, `failed_stations`, `unchecked_stations`, `split_stations`, `pending_stations`
-  and `corrected_stations` each name every station that they apply to and no other, in the panel's
-  order. `signoff` is the saved record.
+- `missing_stations`, `failed_stations`, `unchecked_stations`, `split_stations`,
+  `draw_dependent_stations`, `pending_stations` and `corrected_stations` each name every station
+  that they apply to and no other, in the panel's order. `signoff` is the saved record.
+- If a candidate's breakdown shows a raw score on one side of a pass mark and an adjusted score on
+  the other, their row says so.
 - If one assessor passed a candidate at a mandatory station and another failed them, their row says
   so.
 - If assessors with no chain between them marked at a station, it's in `unlinked_stations`, and in
   the row of everyone who was marked there. No other station is in `unlinked_stations`. Each entry
   has just the groups that marked there, with just who marked there and whom they marked.
 - `depends_on_adjustment` lists exactly the candidates whose two outcomes differ.
-- One candidate's breakdown shows each of their marks, under the name on its assessor's seat.
+- One candidate's breakdown shows each of their marks, under the name on its assessor's seat, and
+  the mean draw that was used.
 
 Proved, about `P/offers`, given the rows of `P/results` (src/offer_rules.stet):
 - There are never more offers than places, and `places_left` is the difference.
@@ -251,11 +259,12 @@ Only tested:
   someone else has given a mark or asked for a correction. How long a reply takes isn't tested.
 - That a fitting correction and a correct sign-off are accepted, which refusal any other gets, the
   order of the list of corrections, and that `passed` is ascending.
-- That the results stay as they were at sign-off, through a removal, a racing write and a restart.
+- That the results stay as they were at sign-off, through a removal, a racing write and a restart,
+  and for a panel that was signed off before mean draws came in (test/upgrade.stet).
 - That an acknowledged mark, correction, decision or sign-off survives crashes, disk faults, retries
   and races.
 - On the built server, the largest panel, of 400,000 marks and 20,000 corrections, and one with
-  every warning on each of 5,000 rows. That's slow/largest.sh, which is run by hand;
-  `stet test --scripts` runs a tenth of it. Measured by hand, each report on either took under half
-  a second, and the server used at most about 300 MB. Thirty reports at once took about 550 MB.
+  every station unlinked and split on each of 5,000 rows. That's slow/largest.sh, which is run by
+  hand; `stet test --scripts` runs a tenth of it. Measured by hand, each report on either took under
+  half a second, and the server used at most about 300 MB. Thirty reports at once took about 550 MB.
   Signing off 400,000 marks took up to a quarter of a second, during which other writes wait.

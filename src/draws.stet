@@ -34,6 +34,8 @@ pub spec fn draws_from(
 
 // The mean draw of this assessor's group.
 pub spec fn group_mean(sheet: Sheet, estimate: Estimate, position: Int, assessor: Size) -> Int {
+  opaque
+
   if sheet.is_legacy() { return 0 }
   at = estimate.groups.find_where(group => group.has(assessor)) else return 0
   mean_of(draws_from(estimate.groups[at], sheet.candidates, position, estimate.strictness))
@@ -49,18 +51,38 @@ pub spec fn means_for(sheet: Sheet, estimate: Estimate, candidate: Candidate) ->
   range_list(0, candidate.marks.size).map(i => mean_for(sheet, estimate, i, candidate.marks[i]))
 }
 
+pub spec fn are_means_for(
+  means: [Strictness],
+  sheet: Sheet,
+  estimate: Estimate,
+  candidate: Candidate,
+) -> Bool {
+  means.map(mean => mean.units) == means_for(sheet, estimate, candidate)
+}
+
+spec fn are_group_means(
+  means: [Strictness],
+  sheet: Sheet,
+  estimate: Estimate,
+  position: Int,
+) -> Bool {
+  every assessor in 0..means.size {
+    means[assessor].units == group_mean(sheet, estimate, position, assessor)
+  }
+}
+
 // ## Working it out
 
 // For each station, the mean draw of each assessor's group.
 pub data MeanDraws { by_station: List<List<Strictness>> }
 
 pub fn mean_draws(sheet: Sheet, estimate: Estimate) -> MeanDraws {
-  by_station = List.filled_by(sheet.stations.size, position => {
-    if sheet.is_legacy() { return List.filled(sheet.assessor_names.size, Strictness(0)) }
-    at_station(sheet, estimate, position)
-  })
+  proved require groups.are_the_chains(sheet, estimate.groups)
+  claim every i in 0..result.by_station.size {
+    are_group_means(result.by_station[i], sheet, estimate, i)
+  }
 
-  MeanDraws { by_station }
+  MeanDraws { by_station: List.filled_by(sheet.stations.size, i => at_station(sheet, estimate, i)) }
 }
 
 // Returns an item for each station, which is 0 where the candidate has no mark.
@@ -73,9 +95,19 @@ pub fn MeanDraws.for_candidate(self, candidate: Candidate) -> List<Strictness> {
 }
 
 fn at_station(sheet: Sheet, estimate: Estimate, position: Size) -> List<Strictness> {
+  proved require groups.are_the_chains(sheet, estimate.groups)
+  claim are_group_means(result, sheet, estimate, position)
+
+  if sheet.is_legacy() { return List.filled(sheet.assessor_names.size, Strictness(0)) }
   group_of = groups.by_assessor(sheet, estimate.groups)
   var draws = List.filled(estimate.groups.size, List<Int>())
-  for candidate in sheet.candidates {
+  for at, candidate in sheet.candidates {
+    invariant draws.size == estimate.groups.size
+    invariant every i in 0..draws.size {
+      draws[i]
+        == draws_from(estimate.groups[i], sheet.candidates[..at], position, estimate.strictness)
+    }
+
     marks = candidate.marks[position]
     first = marks.first() else continue
     group = group_of[first.assessor] else panic("every assessor is in a group")
@@ -99,4 +131,36 @@ fn mean(values: [Int]) -> Int {
 // Rounding has put the last place or two out, and they mustn't decide an exact half.
 pub fn shown(mean_draw: Strictness) -> ShownStrictness {
   strictness.shown(mean_draw.round(10, :half_even) else panic("a strictness is bounded"))
+}
+
+// ## For the proofs
+
+// If everyone whom this candidate's group marked at the station had one draw, that's the mean draw.
+pub proof fn one_draw_is_the_mean(
+  sheet: Sheet,
+  estimate: Estimate,
+  candidate: Candidate,
+  position: Int,
+  draw: Int,
+) {
+  require groups.are_the_chains(sheet, estimate.groups), sheet.candidates.has(candidate)
+  require marks_at(candidate, position).first() is some(first)
+    and first.assessor < sheet.assessor_names.size
+  require every group in estimate.groups {
+    every other in sheet.candidates {
+      if group.has(marks_at(candidate, position)[0].assessor)
+          and marks_at(other, position).any(mark => group.has(mark.assessor)) {
+        draw_of(marks_at(other, position), estimate.strictness) == draw
+      }
+    }
+  }
+
+  claim mean_for(sheet, estimate, position, marks_at(candidate, position))
+    == if sheet.is_legacy() { 0 } else { draw }
+
+  at = estimate.groups.find_where(group => group.has(marks_at(candidate, position)[0].assessor))
+    else return
+  all = draws_from(estimate.groups[at], sheet.candidates, position, estimate.strictness)
+  prove all.size > 0 and all.all(one => one == draw)
+  prove all.sum() == all.size * draw
 }

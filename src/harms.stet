@@ -51,6 +51,7 @@ pub proof fn unshared_marks_are_left_alone(
   estimate: Estimate,
 ) {
   require estimate.knows_who_shares(sheet), is_right(row, sheet, candidate, estimate)
+  require groups.are_the_chains(sheet, estimate.groups), sheet.candidates.has(candidate)
   require every i in 0..sheet.stations.size {
     every mark in candidate.marks[i] {
       groups.shares_nobody(sheet, mark.assessor) and mark.score <= sheet.stations[i].max_mark
@@ -64,8 +65,38 @@ pub proof fn unshared_marks_are_left_alone(
     totals.adjusted_mean(sheet.stations[i], candidate.marks[i], estimate.strictness, means[i])
       == totals.raw_mean(candidate.marks[i])
   } by {
+    an_unshared_draw_is_zero(sheet, estimate, candidate, i)
     adds_nothing(sheet.stations[i], candidate.marks[i], estimate.strictness)
   }
+}
+
+proof fn an_unshared_draw_is_zero(
+  sheet: Sheet,
+  estimate: Estimate,
+  candidate: Candidate,
+  position: Size,
+) {
+  require estimate.knows_who_shares(sheet), groups.are_the_chains(sheet, estimate.groups)
+  require sheet.candidates.has(candidate), position < candidate.marks.size
+  require candidate.marks[position].all(mark => groups.shares_nobody(sheet, mark.assessor))
+  claim draws.mean_for(sheet, estimate, position, candidate.marks[position]) == 0
+
+  first = candidate.marks[position].first() else return
+  if first.assessor >= sheet.assessor_names.size { return }
+  prove every group in estimate.groups {
+    if group.has(first.assessor) { group == [first.assessor] }
+  } by {
+    groups.alone_means_unshared(sheet, group)
+  }
+
+  prove every other in sheet.candidates {
+    marks = unlinked.marks_at(other, position)
+    if marks.any(mark => mark.assessor == first.assessor) {
+      marks.all(mark => totals.strictness_of(mark, estimate.strictness) == 0)
+    }
+  }
+
+  draws.one_draw_is_the_mean(sheet, estimate, candidate, position, 0)
 }
 
 proof fn adds_nothing(station: Station, marks: [Mark], by_assessor: [Strictness]) {
@@ -76,6 +107,127 @@ proof fn adds_nothing(station: Station, marks: [Mark], by_assessor: [Strictness]
   claim totals.adjusted_mean(station, marks, by_assessor, 0) == totals.raw_mean(marks)
 
   prove marks.sum(mark => totals.strictness_of(mark, by_assessor)) == 0
+}
+
+// If everyone who was marked at a station drew the same assessors, a score there isn't adjusted,
+// even in the places that are added up and not shown. A panel has at most 200 assessors.
+pub proof fn the_only_draw_moves_nothing(
+  found: Breakdown,
+  sheet: Sheet,
+  candidate: Candidate,
+  estimate: Estimate,
+  position: Size,
+  team: [Size],
+) {
+  require groups.are_the_chains(sheet, estimate.groups), explains(found, sheet, candidate, estimate)
+  require not sheet.is_legacy(), sheet.candidates.has(candidate), position < sheet.stations.size
+  require team.size <= 200, team.all(assessor => assessor < sheet.assessor_names.size)
+  require candidate.marks[position].all(mark => mark.score <= sheet.stations[position].max_mark)
+  require every other in sheet.candidates {
+    theirs = unlinked.marks_at(other, position)
+    theirs.is_empty() or theirs.map(mark => mark.assessor) == team
+  }
+
+  claim found.stations[position].adjusted_score == found.stations[position].raw_score
+  claim totals.raw_mean(candidate.marks[position]) == totals.adjusted_mean(
+    sheet.stations[position],
+    candidate.marks[position],
+    estimate.strictness,
+    draws.means_for(sheet, estimate, candidate)[position],
+  )
+
+  marks = candidate.marks[position]
+  if marks.is_empty() { return }
+  draw = draws.draw_of(marks, estimate.strictness)
+  prove every other in sheet.candidates {
+    theirs = unlinked.marks_at(other, position)
+    theirs.is_empty()
+      or theirs.map(mark => totals.strictness_of(mark, estimate.strictness))
+        == marks.map(mark => totals.strictness_of(mark, estimate.strictness))
+  }
+
+  draws.one_draw_is_the_mean(sheet, estimate, candidate, position, draw)
+  own_draw_adds_nothing(sheet.stations[position], marks, estimate.strictness)
+}
+
+proof fn own_draw_adds_nothing(station: Station, marks: [Mark], by_assessor: [Strictness]) {
+  require 0 < marks.size <= 200, marks.all(mark => mark.score <= station.max_mark)
+  claim totals.adjusted_mean(station, marks, by_assessor, draws.draw_of(marks, by_assessor))
+    == totals.raw_mean(marks)
+
+  excess = marks.sum(mark => totals.strictness_of(mark, by_assessor))
+    - marks.size * draws.draw_of(marks, by_assessor)
+  prove -200 < excess <= 0
+  prove (station.max_mark.units * excess).ceil_div(100_000_000) == 0
+}
+
+// If the chair can see a raw score on one side of a pass mark and an adjusted one on the other, the
+// row says so.
+pub proof fn a_crossed_pass_mark_is_shown(
+  found: Breakdown,
+  sheet: Sheet,
+  candidate: Candidate,
+  estimate: Estimate,
+  position: Size,
+) {
+  require explains(found, sheet, candidate, estimate), position < sheet.stations.size
+  require sheet.stations[position].pass_mark is some(needed)
+    and needed <= sheet.stations[position].max_mark
+    and found.stations[position].raw_score is some(raw)
+    and found.stations[position].adjusted_score is some(adjusted)
+    and (raw < needed < adjusted or adjusted < needed < raw)
+  claim found.summary.draw_dependent_stations.has(sheet.stations[position].name)
+
+  (station, marks) = (sheet.stations[position], candidate.marks[position])
+  needed = station.pass_mark else return
+  scores_decide(
+    station,
+    marks,
+    estimate.strictness,
+    draws.mean_for(sheet, estimate, position, marks),
+    needed,
+  )
+  prove deserves(sheet, estimate, candidate.number, position, marks, :draw_dependent)
+  a_flag_is_listed(sheet, estimate, candidate, position, :draw_dependent)
+}
+
+// A score that's clearly on one side of a pass mark is found to be on that side.
+proof fn scores_decide(
+  station: Station,
+  marks: [Mark],
+  by_assessor: [Strictness],
+  mean_draw: Int,
+  needed: Points,
+) {
+  require marks.size > 0, station.pass_mark == needed, needed <= station.max_mark
+  claim if totals.raw_mean(marks) < needed.units * 1_000_000 {
+    totals.misses_pass_mark(station, marks)
+  }
+
+  claim if totals.raw_mean(marks) > needed.units * 1_000_000 {
+    not totals.misses_pass_mark(station, marks)
+  }
+
+  claim if totals.adjusted_mean(station, marks, by_assessor, mean_draw) < needed.units * 1_000_000 {
+    totals.adjusted_misses_pass_mark(station, marks, by_assessor, mean_draw)
+  }
+
+  claim if totals.adjusted_mean(station, marks, by_assessor, mean_draw) > needed.units * 1_000_000 {
+    not totals.adjusted_misses_pass_mark(station, marks, by_assessor, mean_draw)
+  }
+}
+
+proof fn a_flag_is_listed(
+  sheet: Sheet,
+  estimate: Estimate,
+  candidate: Candidate,
+  position: Size,
+  flag: Flag,
+) {
+  require candidate.marks.size == sheet.stations.size, position < sheet.stations.size
+  require deserves(sheet, estimate, candidate.number, position, candidate.marks[position], flag)
+  claim flagged(sheet, estimate, candidate, flag, sheet.stations.size)
+    .has(sheet.stations[position].name)
 }
 
 // A mean that passes, or one that fails, never hides that two assessors disagreed.

@@ -73,6 +73,7 @@ pub fn report(sheet: Sheet) -> Results {
   }
 
   claim result.cutoff == sheet.cutoff and result.signoff == sheet.signoff
+  claim strictness.estimate(sheet) returns _
   claim if strictness.estimate(sheet) returns found {
     every i in 0..sheet.candidates.size {
       is_right(result.candidates[i], sheet, sheet.candidates[i], found)
@@ -125,6 +126,7 @@ fn result_of(
 ) -> CandidateResult {
   proved require estimate.knows_who_shares(sheet)
   proved require unlinked.are_found(divided, sheet, estimate.groups)
+  proved require draws.are_means_for(mean_draws, sheet, estimate, candidate)
   claim result.candidate == candidate.number
   claim result.depends_on_adjustment == (result.raw_outcome != result.adjusted_outcome)
   claim is_right(result, sheet, candidate, estimate)
@@ -164,6 +166,7 @@ fn station_names(
   require candidate.marks.size == sheet.stations.size
   proved require estimate.knows_who_shares(sheet)
   proved require unlinked.are_found(divided, sheet, estimate.groups)
+  proved require draws.are_means_for(mean_draws, sheet, estimate, candidate)
   claim result == flagged(sheet, estimate, candidate, flag, sheet.stations.size)
 
   var names = List<Text>()
