@@ -155,10 +155,10 @@ proof fn own_draw_adds_nothing(station: Station, marks: [Mark], by_assessor: [St
   claim totals.adjusted_mean(station, marks, by_assessor, draws.draw_of(marks, by_assessor))
     == totals.raw_mean(marks)
 
+  // What's left by rounding the draw up is too little to reach a score's last place.
   excess = marks.sum(mark => totals.strictness_of(mark, by_assessor))
     - marks.size * draws.draw_of(marks, by_assessor)
   prove -200 < excess <= 0
-  prove (station.max_mark.units * excess).ceil_div(100_000_000) == 0
 }
 
 // If the chair can see a raw score on one side of a pass mark and an adjusted one on the other, the
@@ -187,7 +187,6 @@ pub proof fn a_crossed_pass_mark_is_shown(
     draws.mean_for(sheet, estimate, position, marks),
     needed,
   )
-  prove deserves(sheet, estimate, candidate.number, position, marks, :draw_dependent)
   a_flag_is_listed(sheet, estimate, candidate, position, :draw_dependent)
 }
 

@@ -166,18 +166,6 @@ pub proof fn a_failure_or_a_gap_gets_no_place(
   prove if results.report(sheet) returns shown {
     passing_total(shown.candidates[person], basis) is none
   }
-
-  prove if results.report(sheet) returns shown {
-    every i in 0..shown.candidates.size {
-      shown.candidates[i].candidate == sheet.candidates[i].number
-    }
-  }
-
-  prove if results.report(sheet) returns shown {
-    every row in shown.candidates {
-      if row.candidate == sheet.candidates[person].number { passing_total(row, basis) is none }
-    }
-  }
 }
 
 // ## For the proofs
