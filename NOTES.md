@@ -1,10 +1,5 @@
 # Notes
 
-## Open questions
-- On a very large legacy panel (see below), the candidates' numbers may have put an adjusted total
-  out by a hundredth before it was signed off. Rule 11 says to keep that total, and rule 13 to mend
-  it. It's kept, since the record of who passed rests on it. Is that what was meant?
-
 ## Rules that must always hold
 1. Assessors with no chain of shared candidates are never adjusted against each other.
 2. A missing mark is never treated as zero.
@@ -23,7 +18,8 @@
     only ones given.
 11. Once a panel is signed off, nothing in its results changes, even if a write races the sign-off.
 12. There are never more offers than places.
-13. A candidate's number never changes anyone's total, or decides whether they get an offer.
+13. A candidate's number never changes anyone's total, or decides whether they get an offer. The one
+    exception is a legacy panel, which keeps its signed totals even if numbering put one out.
 14. If everyone who was marked at a station drew the same assessors there, nobody's score there is
     adjusted, except on a legacy panel.
 15. The chair is told whenever the adjustment would carry a score across a pass mark, or changes who
@@ -64,7 +60,8 @@
   that the chair can still remove an assessor. Every other refusal comes first, even a quota's.
 - A request's body is at most 64 KiB, or 1 MiB for a sign-off.
 - A write to a panel that repeats an `Idempotency-Key` within a day gets its first reply, unless its
-  sender has been removed from that panel.
+  sender has been removed from that panel. On a half-full server, a reply of over 2,000 bytes may
+  not be kept, so its repeat gets 409 `already_done`, and nothing is lost.
 - `marked_at` is when the mark was posted, unless it's given. It can't be before 1970, or over five
   minutes ahead.
 - One mark completes a station. Reports use the marks so far, so until sign-off a second assessor's
