@@ -15,63 +15,12 @@ import ./scoring { Basis, Points, Score, Signoff, Station }
 import ./state { Status }
 import ./strictness { ShownStrictness }
 import ./samples
+import ./scenes/intake {
+  Intake, interview_alone, ladder_alone, post_panel, refusal_in, set_up_intake,
+  set_up_marked_intake, set_up_small_intake, sign_up, small_and_large, usual_stations,
+}
 
 fn with_server(scenario: fn()) { scenarios.run(main, scenario) }
-
-fn sign_up(name: Str) -> TestClient {
-  as_user(name).with_login(anonymous().post("/join", "name={name}&password={name}+password", :form))
-}
-
-const usual_stations =
-  `[{"name":"interview","max_mark":20},{"name":"ladder","max_mark":10,"pass_mark":5}]`
-
-const interview_alone = `[{"name":"interview","max_mark":20}]`
-const ladder_alone = `[{"name":"ladder","max_mark":10,"pass_mark":5}]`
-
-fn post_panel(chair: TestClient, stations: Str = usual_stations, cutoff: Str = "18") -> Reply {
-  chair.post(
-    "/panels",
-    "\{\"name\":\"{chair.name}'s intake\",\"stations\":{stations},\"cutoff\":{cutoff}}",
-  )
-}
-
-// A panel with the usual stations, its chair, two assessors and the candidates 1 to 4.
-data Intake { path: Text, chair: TestClient, ann: TestClient, bo: TestClient }
-
-fn set_up_intake(chair_name: Str = "chief", stations: Str = usual_stations) -> Intake {
-  chair = sign_up(chair_name)
-  path = "/panels/{post_panel(chair, stations).text_at("id")}"
-  intake = Intake { path, chair, ann: sign_up("{chair_name}_ann"), bo: sign_up("{chair_name}_bo") }
-  for assessor in [intake.ann, intake.bo] { expect intake.seat(assessor.name).status() == 200 }
-  expect chair.post("{path}/candidates", `{"numbers":[1,2,3,4]}`).status() == 204
-  intake
-}
-
-// A panel whose assessors are named ann and bob, and whose candidates are numbered from 1.
-fn set_up_small_intake(stations: Str, cutoff: Str, candidates: Size) -> Intake {
-  chair = sign_up("chief")
-  path = "/panels/{post_panel(chair, stations, cutoff).text_at("id")}"
-  intake = Intake { path, chair, ann: sign_up("ann"), bo: sign_up("bob") }
-  for assessor in [intake.ann, intake.bo] { expect intake.seat(assessor.name).status() == 200 }
-  numbers = json.object().put("numbers", List.filled_by(candidates, i => i + 1)).finish()
-  expect chair.post("{path}/candidates", numbers).status() == 204
-  intake
-}
-
-fn Intake.seat(self, name: Str) -> Reply {
-  @chair.post("{@path}/assessors", json.object().put("name", name).finish())
-}
-
-fn Intake.post_mark(self, assessor: TestClient, candidate: Int, station: Str, score: Str) -> Reply {
-  assessor.post(
-    "{@path}/marks",
-    "\{\"candidate\":{candidate},\"station\":\"{station}\",\"score\":{score}}",
-  )
-}
-
-fn Intake.mark(self, assessor: TestClient, candidate: Int, station: Str, score: Str) {
-  expect @post_mark(assessor, candidate, station, score).status() == 201
-}
 
 // ## Setting up
 
@@ -376,17 +325,6 @@ test "the chair is shown whose place depends on the adjustment, and why" with sc
   })
 }
 
-// Expects a field of each candidate's row, and that their own summary is the same row.
-fn Intake.expect_rows(self, field: Str, expected: [Str]) {
-  report = @chair.get("{@path}/results")
-  expect report.int_at("candidates.size") == expected.size
-  for i, value in expected {
-    expect report.json_at("candidates.{i}.{field}") == value
-    expect @chair.get("{@path}/results/{i + 1}").json_at("summary")
-      == report.json_at("candidates.{i}")
-  }
-}
-
 test "a row says when one assessor passed a candidate and another failed them" with scenarios {
   with_server(() => {
     intake = set_up_small_intake(ladder_alone, cutoff: "5", candidates: 5)
@@ -404,14 +342,6 @@ test "a row says when one assessor passed a candidate and another failed them" w
     expect agreement.json_at("stations.0.split_on_pass_mark") == "[1,2]"
   })
 }
-
-fn Intake.new_assessor(self, name: Str) -> TestClient {
-  assessor = sign_up(name)
-  expect @seat(name).status() == 200
-  assessor
-}
-
-fn Intake.result(self, field: Str) -> Text { @chair.get("{@path}/results").json_at(field) }
 
 test "two pairs who share nobody are warned of, until one candidate links them" with scenarios {
   with_server(() => {
@@ -656,42 +586,6 @@ test "a removed assessor can't get a stored reply by repeating a mark" with scen
 
 // ## Corrections
 
-fn Intake.post_correction(
-  self,
-  assessor: TestClient,
-  candidate: Int,
-  station: Str,
-  score: Str,
-  reason: Str = "mistyped",
-) -> Reply {
-  place = "\"candidate\":{candidate},\"station\":\"{station}\""
-  assessor.post("{@path}/corrections", "\{{place},\"score\":{score},\"reason\":\"{reason}\"}")
-}
-
-// Returns the new correction's id.
-fn Intake.ask(self, assessor: TestClient, candidate: Int, station: Str, score: Str) -> Text {
-  reply = @post_correction(assessor, candidate, station, score)
-  expect reply.status() == 201
-  reply.text_at("id")
-}
-
-fn Intake.put_decision(self, id: Str, status: Str) -> Reply {
-  @chair.put("{@path}/corrections/{id}", json.object().put("status", status).finish())
-}
-
-fn Intake.decide(self, id: Str, status: Str) {
-  reply = @put_decision(id, status)
-  expect reply.status() == 200 and reply.text_at("status") == status
-}
-
-fn Intake.record_for(self, member: TestClient) -> Reply { member.get("{@path}/corrections") }
-
-fn Intake.remove(self, assessor: TestClient) {
-  expect @chair.delete("{@path}/assessors/{@seat(assessor.name).text_at("id")}").status() == 204
-}
-
-fn refusal_in(reply: Reply) -> Text { "{reply.status()} {reply.text_at("error")}" }
-
 test "a correction is shown to its own assessor and the chair, and changes no mark" with scenarios {
   with_server(() => {
     intake = set_up_small_intake(usual_stations, cutoff: "18", candidates: 2)
@@ -733,10 +627,6 @@ test "a correction is checked as a mark is, before its mark is looked for" with 
     expect intake.post_correction(ann, 1, "ladder", "10", "é".repeat(200)).status() == 201
     expect refusal_in(intake.post_correction(ann, 1, "ladder", "6")) == "422 same_score"
   })
-}
-
-fn Intake.expect_totals(self, expected: [Str]) {
-  for total in ["raw_total", "adjusted_total"] { @expect_rows(total, expected) }
 }
 
 // Ann has typed 1.4 for 14, on a candidate whom she shares with Bob.
@@ -1006,20 +896,6 @@ test "whatever fails, a mark changes just when its approval is on record" with s
 
 // ## Signing off
 
-fn Intake.sign_off(self, basis: Str, passed: Str) -> Reply {
-  @chair.post("{@path}/signoff", "\{\"basis\":\"{basis}\",\"passed\":{passed}}")
-}
-
-// Candidates 1 and 3 meet the cutoff raw, and 1 and 2 adjusted. Nobody has marked 4 or 5.
-fn set_up_marked_intake() -> Intake {
-  intake = set_up_small_intake(interview_alone, cutoff: "12", candidates: 5)
-  intake.mark(intake.ann, 1, "interview", "14")
-  intake.mark(intake.ann, 2, "interview", "11")
-  intake.mark(intake.bo, 1, "interview", "18")
-  intake.mark(intake.bo, 3, "interview", "13")
-  intake
-}
-
 test "the chair signs off just those who meet the cutoff, once nothing is pending" with scenarios {
   with_server(() => {
     intake = set_up_marked_intake()
@@ -1177,30 +1053,6 @@ test "whatever fails, an acknowledged sign-off is kept, and names those who meet
 }
 
 // ## Offers
-
-fn Intake.get_offers(self, places: Int, basis: Str) -> Reply {
-  @chair.get("{@path}/offers?places={places}&basis={basis}")
-}
-
-fn in_brief(entries: [Ranked]) -> Text {
-  if entries.is_empty() { return "none" }
-  entries.map(entry => "{entry.candidate} ({entry.total}, #{entry.rank})").join(" ")
-}
-
-// The three lists and the places left, with each candidate as "number (total, #rank)".
-fn Intake.filled(self, places: Int, basis: Str) -> Text {
-  found = json.decode<Offers>(@get_offers(places, basis).body)
-  expect found.places == places and found.basis.name == basis
-  "offers {in_brief(found.offers)}; tied {in_brief(found.tied)}; "
-    + "reserves {in_brief(found.reserves)}; {found.places_left} left"
-}
-
-// Expects the same `depends_on_adjustment` on both bases, and returns it.
-fn Intake.dependent_offers(self, places: Int) -> Text {
-  on_raw = @get_offers(places, "raw").json_at("depends_on_adjustment")
-  expect @get_offers(places, "adjusted").json_at("depends_on_adjustment") == on_raw
-  on_raw
-}
 
 test "places go to the best, and a tie for the last is left to the chair" with scenarios {
   with_server(() => {
@@ -1364,13 +1216,6 @@ test "a mandatory failure or a missing mark takes no place, however high the oth
 }
 
 // ## The draw
-
-const small_and_large = `[{"name":"interview","max_mark":20},{"name":"ladder","max_mark":100}]`
-
-// Gives a score to each candidate in turn, from number 1.
-fn Intake.mark_each(self, assessor: TestClient, station: Str, scores: [Str]) {
-  for i, score in scores { @mark(assessor, i + 1, station, score) }
-}
 
 // Expects the mean draw at one station for each candidate in turn, from number 1.
 fn Intake.expect_mean_draws(self, station: Int, expected: [Str]) {

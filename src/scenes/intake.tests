@@ -1,0 +1,176 @@
+// What the scenes share: a panel with its people, and a helper for each request that they make.
+import json { Json }
+import server/scenarios { Reply, TestClient, anonymous, as_user }
+import ../offers { Offers, Ranked }
+
+pub fn sign_up(name: Str) -> TestClient {
+  as_user(name).with_login(anonymous().post("/join", "name={name}&password={name}+password", :form))
+}
+
+pub fn refusal_in(reply: Reply) -> Text { "{reply.status()} {reply.text_at("error")}" }
+
+// ## Setting up
+
+pub const usual_stations =
+  `[{"name":"interview","max_mark":20},{"name":"ladder","max_mark":10,"pass_mark":5}]`
+
+pub const interview_alone = `[{"name":"interview","max_mark":20}]`
+pub const ladder_alone = `[{"name":"ladder","max_mark":10,"pass_mark":5}]`
+pub const small_and_large = `[{"name":"interview","max_mark":20},{"name":"ladder","max_mark":100}]`
+
+pub fn post_panel(chair: TestClient, stations: Str = usual_stations, cutoff: Str = "18") -> Reply {
+  chair.post(
+    "/panels",
+    "\{\"name\":\"{chair.name}'s intake\",\"stations\":{stations},\"cutoff\":{cutoff}}",
+  )
+}
+
+// A panel with the usual stations, its chair, two assessors and the candidates 1 to 4.
+pub data Intake { path: Text, chair: TestClient, ann: TestClient, bo: TestClient }
+
+pub fn set_up_intake(chair_name: Str = "chief", stations: Str = usual_stations) -> Intake {
+  chair = sign_up(chair_name)
+  path = "/panels/{post_panel(chair, stations).text_at("id")}"
+  intake = Intake { path, chair, ann: sign_up("{chair_name}_ann"), bo: sign_up("{chair_name}_bo") }
+  for assessor in [intake.ann, intake.bo] { expect intake.seat(assessor.name).status() == 200 }
+  expect chair.post("{path}/candidates", `{"numbers":[1,2,3,4]}`).status() == 204
+  intake
+}
+
+// A panel whose assessors are named ann and bob, and whose candidates are numbered from 1.
+pub fn set_up_small_intake(stations: Str, cutoff: Str, candidates: Size) -> Intake {
+  chair = sign_up("chief")
+  path = "/panels/{post_panel(chair, stations, cutoff).text_at("id")}"
+  intake = Intake { path, chair, ann: sign_up("ann"), bo: sign_up("bob") }
+  for assessor in [intake.ann, intake.bo] { expect intake.seat(assessor.name).status() == 200 }
+  numbers = json.object().put("numbers", List.filled_by(candidates, i => i + 1)).finish()
+  expect chair.post("{path}/candidates", numbers).status() == 204
+  intake
+}
+
+// Candidates 1 and 3 meet the cutoff raw, and 1 and 2 adjusted. Nobody has marked 4 or 5.
+pub fn set_up_marked_intake() -> Intake {
+  intake = set_up_small_intake(interview_alone, cutoff: "12", candidates: 5)
+  intake.mark(intake.ann, 1, "interview", "14")
+  intake.mark(intake.ann, 2, "interview", "11")
+  intake.mark(intake.bo, 1, "interview", "18")
+  intake.mark(intake.bo, 3, "interview", "13")
+  intake
+}
+
+pub fn Intake.seat(self, name: Str) -> Reply {
+  @chair.post("{@path}/assessors", json.object().put("name", name).finish())
+}
+
+pub fn Intake.new_assessor(self, name: Str) -> TestClient {
+  assessor = sign_up(name)
+  expect @seat(name).status() == 200
+  assessor
+}
+
+pub fn Intake.remove(self, assessor: TestClient) {
+  expect @chair.delete("{@path}/assessors/{@seat(assessor.name).text_at("id")}").status() == 204
+}
+
+// ## Marks
+
+pub fn Intake.post_mark(
+  self,
+  assessor: TestClient,
+  candidate: Int,
+  station: Str,
+  score: Str,
+) -> Reply {
+  assessor.post(
+    "{@path}/marks",
+    "\{\"candidate\":{candidate},\"station\":\"{station}\",\"score\":{score}}",
+  )
+}
+
+pub fn Intake.mark(self, assessor: TestClient, candidate: Int, station: Str, score: Str) {
+  expect @post_mark(assessor, candidate, station, score).status() == 201
+}
+
+// Gives a score to each candidate in turn, from number 1.
+pub fn Intake.mark_each(self, assessor: TestClient, station: Str, scores: [Str]) {
+  for i, score in scores { @mark(assessor, i + 1, station, score) }
+}
+
+// ## Corrections and sign-off
+
+pub fn Intake.post_correction(
+  self,
+  assessor: TestClient,
+  candidate: Int,
+  station: Str,
+  score: Str,
+  reason: Str = "mistyped",
+) -> Reply {
+  place = "\"candidate\":{candidate},\"station\":\"{station}\""
+  assessor.post("{@path}/corrections", "\{{place},\"score\":{score},\"reason\":\"{reason}\"}")
+}
+
+// Returns the new correction's id.
+pub fn Intake.ask(self, assessor: TestClient, candidate: Int, station: Str, score: Str) -> Text {
+  reply = @post_correction(assessor, candidate, station, score)
+  expect reply.status() == 201
+  reply.text_at("id")
+}
+
+pub fn Intake.put_decision(self, id: Str, status: Str) -> Reply {
+  @chair.put("{@path}/corrections/{id}", json.object().put("status", status).finish())
+}
+
+pub fn Intake.decide(self, id: Str, status: Str) {
+  reply = @put_decision(id, status)
+  expect reply.status() == 200 and reply.text_at("status") == status
+}
+
+pub fn Intake.record_for(self, member: TestClient) -> Reply { member.get("{@path}/corrections") }
+
+pub fn Intake.sign_off(self, basis: Str, passed: Str) -> Reply {
+  @chair.post("{@path}/signoff", "\{\"basis\":\"{basis}\",\"passed\":{passed}}")
+}
+
+// ## Reports
+
+pub fn Intake.result(self, field: Str) -> Text { @chair.get("{@path}/results").json_at(field) }
+
+// Expects a field of each candidate's row, and that their own summary is the same row.
+pub fn Intake.expect_rows(self, field: Str, expected: [Str]) {
+  report = @chair.get("{@path}/results")
+  expect report.int_at("candidates.size") == expected.size
+  for i, value in expected {
+    expect report.json_at("candidates.{i}.{field}") == value
+    expect @chair.get("{@path}/results/{i + 1}").json_at("summary")
+      == report.json_at("candidates.{i}")
+  }
+}
+
+pub fn Intake.expect_totals(self, expected: [Str]) {
+  for total in ["raw_total", "adjusted_total"] { @expect_rows(total, expected) }
+}
+
+pub fn Intake.get_offers(self, places: Int, basis: Str) -> Reply {
+  @chair.get("{@path}/offers?places={places}&basis={basis}")
+}
+
+fn in_brief(entries: [Ranked]) -> Text {
+  if entries.is_empty() { return "none" }
+  entries.map(entry => "{entry.candidate} ({entry.total}, #{entry.rank})").join(" ")
+}
+
+// The three lists and the places left, with each candidate as "number (total, #rank)".
+pub fn Intake.filled(self, places: Int, basis: Str) -> Text {
+  found = json.decode<Offers>(@get_offers(places, basis).body)
+  expect found.places == places and found.basis.name == basis
+  "offers {in_brief(found.offers)}; tied {in_brief(found.tied)}; "
+    + "reserves {in_brief(found.reserves)}; {found.places_left} left"
+}
+
+// Expects the same `depends_on_adjustment` on both bases, and returns it.
+pub fn Intake.dependent_offers(self, places: Int) -> Text {
+  on_raw = @get_offers(places, "raw").json_at("depends_on_adjustment")
+  expect @get_offers(places, "adjusted").json_at("depends_on_adjustment") == on_raw
+  on_raw
+}
