@@ -16,8 +16,8 @@ import ./state { Status }
 import ./strictness { ShownStrictness }
 import ./samples
 import ./scenes/intake {
-  Intake, interview_alone, ladder_alone, post_panel, refusal_in, set_up_intake,
-  set_up_marked_intake, set_up_small_intake, sign_up, small_and_large, usual_stations,
+  Intake, interview_alone, ladder_alone, new_panel, post_panel, refusal_in, set_up_intake,
+  set_up_marked_intake, sign_up, small_and_large, usual_stations,
 }
 
 fn with_server(scenario: fn()) { scenarios.run(main, scenario) }
@@ -55,18 +55,18 @@ test "a panel that makes no sense is refused" with scenarios {
 
 test "an assessor sees a panel only while they sit on it" with scenarios {
   with_server(() => {
-    (intake, cy) = (set_up_intake(), sign_up("cy"))
-    expect cy.get(intake.path).status() == 404
+    (intake, cat) = (set_up_intake(), sign_up("cat"))
+    expect cat.get(intake.path).status() == 404
 
-    id = intake.seat("cy").text_at("id")
-    expect cy.get(intake.path).text_at("stations.1.name") == "ladder"
-    expect cy.get("/assignments").text_at("panels.0.name") == "chief's intake"
-    expect cy.get("/panels").int_at("panels.size") == 0
+    id = intake.post_seat("cat").text_at("id")
+    expect cat.get(intake.path).text_at("stations.1.name") == "ladder"
+    expect cat.get("/assignments").text_at("panels.0.name") == "chief's intake"
+    expect cat.get("/panels").int_at("panels.size") == 0
     expect intake.chair.get("/panels").int_at("panels.size") == 1
 
     expect intake.chair.delete("{intake.path}/assessors/{id}").status() == 204
-    expect cy.get(intake.path).status() == 404
-    expect cy.get("/assignments").int_at("panels.size") == 0
+    expect cat.get(intake.path).status() == 404
+    expect cat.get("/assignments").int_at("panels.size") == 0
     expect intake.chair.get("{intake.path}/assessors").int_at("assessors.size") == 3
   })
 }
@@ -74,8 +74,8 @@ test "an assessor sees a panel only while they sit on it" with scenarios {
 test "an assessor has an account, and isn't the chair" with scenarios {
   with_server(() => {
     intake = set_up_intake()
-    expect intake.seat("nobody").text_at("error") == "unknown_member"
-    expect intake.seat("Chief").text_at("error") == "is_chair"
+    expect intake.post_seat("nobody").text_at("error") == "unknown_member"
+    expect intake.post_seat("Chief").text_at("error") == "is_chair"
   })
 }
 
@@ -97,11 +97,13 @@ test "whoever can sign up can be seated, under the name that they typed" with sc
     intake = set_up_intake()
     punctuation =
       List.filled_by(95, i => "{Char(u8(32 + i))}").filter(text => not text[0].is_letter())
+
+    // None of these is like a name that the intake has taken.
     for odd in punctuation + ["é", "e\u{301}", "İ", "ß", "消", "\u{a0}"] {
-      for name in ["{odd}ann", "b{odd}o", "cy{odd}"] {
+      for name in ["{odd}eve", "d{odd}an", "cat{odd}"] {
         joined = try_joining(name)
         if joined.status() is 400 | 409 { continue }
-        seated = intake.seat(name)
+        seated = intake.post_seat(name)
         expect seated.status() == 200 and seated.text_at("id") == joined.text_at("id")
       }
     }
@@ -114,10 +116,9 @@ test "whoever can sign up can be seated, under the name that they typed" with sc
 test "a candidate is entered once, however often they're sent" with scenarios {
   with_server(() => {
     intake = set_up_intake()
-    path = "{intake.path}/candidates"
-    expect intake.chair.post(path, `{"numbers":[10,4,10]}`).status() == 204
-    expect intake.chair.post(path, `{"numbers":[11,0]}`).status() == 400
-    expect intake.ann.get(path).json_at("numbers") == "[1,2,3,4,10]"
+    intake.enter([10, 4, 10])
+    expect intake.post_candidates([11, 0]).status() == 400
+    expect intake.ann.get("{intake.path}/candidates").json_at("numbers") == "[1,2,3,4,10]"
   })
 }
 
@@ -143,7 +144,7 @@ test "posting again can't change a mark, which survives a crash" with scenarios 
 
     own = intake.ann.get("{intake.path}/marks")
     expect own.int_at("marks.size") == 1 and own.json_at("marks.0.score") == "6.50"
-    expect intake.bo.get("{intake.path}/marks").int_at("marks.size") == 0
+    expect intake.bob.get("{intake.path}/marks").int_at("marks.size") == 0
   })
 }
 
@@ -185,12 +186,12 @@ test "marks that race with a removal and a report count exactly if they were acc
     with scenarios {
   with_server(() => {
     intake = set_up_intake()
-    bo_seat = "{intake.path}/assessors/{intake.seat(intake.bo.name).text_at("id")}"
+    bob_seat = "{intake.path}/assessors/{intake.post_seat(intake.bob.name).text_at("id")}"
     result_path = "{intake.path}/results/1"
     replies = simulate(only: [], () => tasks.map_index(4, i => match i {
       0 => intake.post_mark(intake.ann, 1, "ladder", "8")
-      1 => intake.post_mark(intake.bo, 1, "ladder", "1")
-      2 => intake.chair.delete(bo_seat)
+      1 => intake.post_mark(intake.bob, 1, "ladder", "1")
+      2 => intake.chair.delete(bob_seat)
       else => intake.chair.get(result_path)
     }))
 
@@ -225,21 +226,21 @@ test "whatever fails, an acknowledged mark is kept and a retry doesn't save it t
   })
 }
 
-// This runs in two worlds, and Ann gives her mark in only one. Then Bo and a stranger try every
+// This runs in two worlds, and Ann gives her mark in only one. Then Bob and a stranger try every
 // route, and the test fails if they're sent anything different.
 test "another assessor can't even tell that Ann has given a mark" with scenarios {
   set_time_limit(120s)
   two_worlds.run(with_server, worlds => {
     intake = set_up_intake()
-    intake.mark(intake.bo, 1, "ladder", "7")
-    cy = sign_up("cy")
+    intake.mark(intake.bob, 1, "ladder", "7")
+    cat = sign_up("cat")
     _ = worlds.secretly(
       owner: intake.ann,
-      outsiders: [intake.bo, cy],
+      outsiders: [intake.bob, cat],
       () => intake.post_mark(intake.ann, 1, "ladder", "4"),
     )
 
-    for outsider in [intake.bo, cy] { _ = outsider.get("{intake.path}/drift?time_zone=UTC") }
+    for outsider in [intake.bob, cat] { _ = outsider.get("{intake.path}/drift?time_zone=UTC") }
   })
 }
 
@@ -250,9 +251,9 @@ test "the results say who has a total, who lacks a mark and who has failed" with
     intake = set_up_intake()
     intake.mark(intake.ann, 1, "interview", "14")
     intake.mark(intake.ann, 1, "ladder", "6")
-    intake.mark(intake.bo, 2, "interview", "20")
-    intake.mark(intake.bo, 2, "ladder", "4")
-    intake.mark(intake.bo, 3, "interview", "20")
+    intake.mark(intake.bob, 2, "interview", "20")
+    intake.mark(intake.bob, 2, "ladder", "4")
+    intake.mark(intake.bob, 3, "interview", "20")
 
     results = intake.chair.get("{intake.path}/results")
     expect results.json_at("candidates.0.raw_total") == "20.00"
@@ -268,38 +269,38 @@ test "the results say who has a total, who lacks a mark and who has failed" with
 
 test "strictness is shown by linked group, and outlasts an assessor's removal" with scenarios {
   with_server(() => {
-    (intake, cy) = (set_up_intake(), sign_up("cy"))
-    _ = intake.seat("cy")
+    intake = set_up_intake()
+    cat = intake.new_assessor("cat")
     intake.mark(intake.ann, 1, "ladder", "5")
-    intake.mark(intake.bo, 1, "ladder", "8")
-    intake.mark(intake.bo, 2, "ladder", "3")
-    intake.mark(cy, 3, "ladder", "10")
-    bo_id = intake.seat(intake.bo.name).text_at("id")
-    expect intake.chair.delete("{intake.path}/assessors/{bo_id}").status() == 204
-    expect intake.post_mark(intake.bo, 3, "ladder", "5").status() == 404
+    intake.mark(intake.bob, 1, "ladder", "8")
+    intake.mark(intake.bob, 2, "ladder", "3")
+    intake.mark(cat, 3, "ladder", "10")
+    bob_id = intake.post_seat(intake.bob.name).text_at("id")
+    expect intake.chair.delete("{intake.path}/assessors/{bob_id}").status() == 204
+    expect intake.post_mark(intake.bob, 3, "ladder", "5").status() == 404
 
     report = intake.chair.get("{intake.path}/strictness")
     expect report.json_at("groups.0.assessors.0")
-      == `{"name":"chief_ann","marks":1,"shared_marks":1,"strictness":20.0000}`
+      == `{"name":"ann","marks":1,"shared_marks":1,"strictness":20.0000}`
     expect report.json_at("groups.0.assessors.1")
-      == `{"name":"chief_bo","marks":2,"shared_marks":1,"strictness":-10.0000}`
+      == `{"name":"bob","marks":2,"shared_marks":1,"strictness":-10.0000}`
     expect report.json_at("groups.1.assessors")
-      == `[{"name":"cy","marks":1,"shared_marks":0,"strictness":null}]`
+      == `[{"name":"cat","marks":1,"shared_marks":0,"strictness":null}]`
   })
 }
 
 test "the chair is shown whose place depends on the adjustment, and why" with scenarios {
   with_server(() => {
-    (intake, cy) = (set_up_intake(), sign_up("cy"))
-    _ = intake.seat("cy")
+    intake = set_up_intake()
+    cat = intake.new_assessor("cat")
 
-    // Ann marks four points below Bo. Candidate 2 drew her, and candidate 3 drew him.
+    // Ann marks four points below Bob. Candidate 2 drew her, and candidate 3 drew him.
     intake.mark(intake.ann, 1, "interview", "14")
-    intake.mark(intake.bo, 1, "interview", "18")
+    intake.mark(intake.bob, 1, "interview", "18")
     intake.mark(intake.ann, 2, "interview", "11")
-    intake.mark(intake.bo, 3, "interview", "13")
-    intake.mark(cy, 4, "interview", "12")
-    for candidate in 1..=4 { intake.mark(cy, candidate, "ladder", "6") }
+    intake.mark(intake.bob, 3, "interview", "13")
+    intake.mark(cat, 4, "interview", "12")
+    for candidate in 1..=4 { intake.mark(cat, candidate, "ladder", "6") }
 
     report = intake.chair.get("{intake.path}/results")
     expect report.json_at("depends_on_adjustment") == "[2,3]"
@@ -311,7 +312,7 @@ test "the chair is shown whose place depends on the adjustment, and why" with sc
     expect report.text_at("candidates.1.adjusted_outcome") == "meets_cutoff"
     expect report.json_at("candidates.1.adjusted_total") == "19.00"
 
-    // Cy shares nobody. That leaves the ladder unchecked, and makes the interview unlinked.
+    // Cat shares nobody. That leaves the ladder unchecked, and makes the interview unlinked.
     expect report.json_at("candidates.1.unchecked_stations") == `["interview","ladder"]`
 
     detail = intake.chair.get("{intake.path}/results/2")
@@ -319,7 +320,7 @@ test "the chair is shown whose place depends on the adjustment, and why" with sc
     expect detail.json_at("stations.0.raw_score") == "11.00"
     expect detail.json_at("stations.0.adjusted_score") == "13.00"
     expect detail.json_at("stations.0.marks")
-      == `[{"assessor":"chief_ann","score":11.00,"strictness":10.0000}]`
+      == `[{"assessor":"ann","score":11.00,"strictness":10.0000}]`
     expect detail.json_at("stations.1.marks.0.strictness") == "null"
     expect intake.chair.get("{intake.path}/results/5").status() == 404
   })
@@ -327,10 +328,10 @@ test "the chair is shown whose place depends on the adjustment, and why" with sc
 
 test "a row says when one assessor passed a candidate and another failed them" with scenarios {
   with_server(() => {
-    intake = set_up_small_intake(ladder_alone, cutoff: "5", candidates: 5)
+    intake = set_up_intake(ladder_alone, cutoff: "5", candidates: 5)
     for i, (ann_gives, bob_gives) in [("0", "10"), ("4.99", "5"), ("5", "9"), ("3", "4")] {
       intake.mark(intake.ann, i + 1, "ladder", ann_gives)
-      intake.mark(intake.bo, i + 1, "ladder", bob_gives)
+      intake.mark(intake.bob, i + 1, "ladder", bob_gives)
     }
 
     intake.mark(intake.ann, 5, "ladder", "4")
@@ -345,14 +346,14 @@ test "a row says when one assessor passed a candidate and another failed them" w
 
 test "two pairs who share nobody are warned of, until one candidate links them" with scenarios {
   with_server(() => {
-    intake = set_up_small_intake(interview_alone, cutoff: "12", candidates: 5)
+    intake = set_up_intake(interview_alone, cutoff: "12", candidates: 5)
     (cat, dan) = (intake.new_assessor("cat"), intake.new_assessor("dan"))
     for i, score in ["9", "10", "15", "16"] {
-      pair = if i < 2 { [intake.ann, intake.bo] } else { [cat, dan] }
+      pair = if i < 2 { [intake.ann, intake.bob] } else { [cat, dan] }
       for assessor in pair { intake.mark(assessor, i + 1, "interview", score) }
     }
 
-    dan_seat = "{intake.path}/assessors/{intake.seat("dan").text_at("id")}"
+    dan_seat = "{intake.path}/assessors/{intake.post_seat("dan").text_at("id")}"
     expect intake.chair.delete(dan_seat).status() == 204
     expect intake.result("unlinked_stations")
       == `[{"station":"interview","groups":[{"assessors":["ann","bob"],"candidates":[1,2]},`
@@ -374,10 +375,10 @@ test "two pairs who share nobody are warned of, until one candidate links them" 
 
 test "different groups at different stations are no cause for a warning" with scenarios {
   with_server(() => {
-    intake = set_up_small_intake(usual_stations, cutoff: "18", candidates: 2)
+    intake = set_up_intake(candidates: 2)
     (cat, dan) = (intake.new_assessor("cat"), intake.new_assessor("dan"))
     for candidate in 1..=2 {
-      for one in [intake.ann, intake.bo] { intake.mark(one, candidate, "interview", "12") }
+      for one in [intake.ann, intake.bob] { intake.mark(one, candidate, "interview", "12") }
       for one in [cat, dan] { intake.mark(one, candidate, "ladder", "7") }
     }
 
@@ -390,13 +391,13 @@ test "different groups at different stations are no cause for a warning" with sc
 test "someone who shares nobody is a group of one, and a chain through any station links them"
     with scenarios {
   with_server(() => {
-    intake = set_up_small_intake(usual_stations, cutoff: "18", candidates: 2)
+    intake = set_up_intake(candidates: 2)
     cat = intake.new_assessor("cat")
     _ = intake.new_assessor("dan")
     intake.mark(cat, 1, "interview", "14")
     intake.mark(intake.ann, 2, "interview", "10")
-    for assessor in [intake.ann, intake.bo] { intake.mark(assessor, 1, "ladder", "6") }
-    intake.mark(intake.bo, 2, "ladder", "8")
+    for assessor in [intake.ann, intake.bob] { intake.mark(assessor, 1, "ladder", "6") }
+    intake.mark(intake.bob, 2, "ladder", "8")
     expect intake.result("unlinked_stations")
       == `[{"station":"interview","groups":[{"assessors":["cat"],"candidates":[1]},`
         + `{"assessors":["ann"],"candidates":[2]}]}]`
@@ -412,7 +413,7 @@ test "someone who shares nobody is a group of one, and a chain through any stati
 
 test "a station that one assessor marked alone isn't unlinked" with scenarios {
   with_server(() => {
-    intake = set_up_small_intake(interview_alone, cutoff: "12", candidates: 2)
+    intake = set_up_intake(interview_alone, cutoff: "12", candidates: 2)
     for name in ["cat", "dan"] { _ = intake.new_assessor(name) }
     intake.mark(intake.ann, 1, "interview", "10")
     intake.mark(intake.ann, 2, "interview", "14")
@@ -426,7 +427,7 @@ test "the chair sees agreement by station" with scenarios {
   with_server(() => {
     intake = set_up_intake()
     intake.mark(intake.ann, 3, "ladder", "4")
-    intake.mark(intake.bo, 3, "ladder", "7")
+    intake.mark(intake.bob, 3, "ladder", "7")
 
     report = intake.chair.get("{intake.path}/agreement")
     expect report.json_at("stations.0.mean_gap") == "null"
@@ -440,13 +441,13 @@ test "the chair sees drift by when marks were given, in local time" with scenari
     intake = set_up_intake()  // It's just after 09:00 UTC.
     for candidate in 1..=3 {
       intake.mark(intake.ann, candidate, "ladder", "{9 - candidate}")
-      intake.mark(intake.bo, candidate, "ladder", "7")
+      intake.mark(intake.bob, candidate, "ladder", "7")
       wait(1h)
     }
 
     from_paper =
       `{"candidate":4,"station":"interview","score":5,"marked_at":"2027-03-01T09:30:00+01:00"}`
-    expect intake.bo.post("{intake.path}/marks", from_paper).status() == 201
+    expect intake.bob.post("{intake.path}/marks", from_paper).status() == 201
 
     report = intake.chair.get("{intake.path}/drift")
     expect report.json_at("assessor_strictness.0.change_per_hour") == "10.00"
@@ -461,7 +462,7 @@ test "the chair sees drift by when marks were given, in local time" with scenari
 test "each mark counts at its own local time, though the clocks changed between them"
     with scenarios {
   with_server(() => {
-    intake = set_up_small_intake(interview_alone, cutoff: "12", candidates: 3)
+    intake = set_up_intake(interview_alone, cutoff: "12", candidates: 3)
     for body in [
       `{"candidate":1,"station":"interview","score":10,"marked_at":"2026-03-27T09:00:00Z"}`,
       `{"candidate":2,"station":"interview","score":12,"marked_at":"2026-03-30T08:00:00Z"}`,
@@ -485,9 +486,9 @@ test "a morning and an evening on one date keep their order, unless it's a night
       ("2026-01-02", [20, 21, 7, 8], ["-1.80", "1.80", "0.90"]),
     )
 
-    intake = set_up_small_intake(interview_alone, cutoff: "12", candidates: 4)
+    intake = set_up_intake(interview_alone, cutoff: "12", candidates: 4)
     for i, hour in ["{morning}T07", "{morning}T08", "2026-01-01T20", "2026-01-01T21"] {
-      for (assessor, score) in [(intake.ann, if i < 2 { 14 } else { 10 }), (intake.bo, 14)] {
+      for (assessor, score) in [(intake.ann, if i < 2 { 14 } else { 10 }), (intake.bob, 14)] {
         body = json.object()
           .put("candidate", i + 1)
           .put("station", "interview")
@@ -507,15 +508,15 @@ test "a morning and an evening on one date keep their order, unless it's a night
 
 test "two panels that share an assessor don't share marks or reports" with scenarios {
   with_server(() => {
-    (ours, theirs) = (set_up_intake(), set_up_intake("rival"))
-    _ = theirs.seat(ours.ann.name)
+    (ours, theirs) = (set_up_intake(), set_up_intake(prefix: "rival_"))
+    theirs.seat(ours.ann)
     ours.mark(ours.ann, 1, "ladder", "6")
     reports =
       ["results", "results/1", "strictness", "agreement", "drift"].map(name => "{ours.path}/{name}")
     earlier = reports.map(path => ours.chair.get(path).body)
 
     theirs.mark(ours.ann, 1, "ladder", "2")
-    theirs.mark(theirs.bo, 1, "ladder", "9")
+    theirs.mark(theirs.bob, 1, "ladder", "9")
     expect reports.map(path => ours.chair.get(path).body) == earlier
     expect ours.ann.get("{ours.path}/marks").int_at("marks.size") == 1
     expect theirs.chair.get("/assignments").int_at("panels.size") == 0
@@ -528,16 +529,16 @@ test "two panels that share an assessor don't share marks or reports" with scena
 test "a stranger who seats and removes Ann doesn't spoil her retry on another panel"
     with scenarios {
   with_server(() => {
-    (ours, theirs) = (set_up_intake(), set_up_intake("rival"))
+    (ours, theirs) = (set_up_intake(), set_up_intake(prefix: "rival_"))
     ann = ours.ann.with_header("idempotency-key", "first mark")
     ours.mark(ann, 1, "ladder", "6")
-    _ = theirs.chair.delete("{theirs.path}/assessors/{theirs.seat(ann.name).text_at("id")}")
+    _ = theirs.chair.delete("{theirs.path}/assessors/{theirs.post_seat(ann.name).text_at("id")}")
     expect ours.post_mark(ann, 1, "ladder", "6").status() == 201
   })
 }
 
 // Makes each kind of write on one panel. A second call repeats them, with the same keys.
-fn Intake.write_with_keys(self, bo_id: Str) -> List<Reply> {
+fn Intake.write_with_keys(self, bob_id: Str) -> List<Reply> {
   chair = List.filled_by(7, i => @chair.with_header("idempotency-key", "{i}"))
   marked = @post_mark(@ann.with_header("idempotency-key", "0"), 1, "ladder", "6")
   asked = @post_correction(@ann.with_header("idempotency-key", "1"), 1, "ladder", "7")
@@ -546,9 +547,9 @@ fn Intake.write_with_keys(self, bo_id: Str) -> List<Reply> {
     asked,
     post_panel(chair[0]),
     chair[1].put("{@path}/cutoff", `{"cutoff":17}`),
-    chair[2].post("{@path}/candidates", `{"numbers":[5]}`),
-    Intake { ..self, chair: chair[3] }.seat(@bo.name),
-    chair[4].delete("{@path}/assessors/{bo_id}"),
+    Intake { ..self, chair: chair[2] }.post_candidates([5]),
+    Intake { ..self, chair: chair[3] }.post_seat(@bob.name),
+    chair[4].delete("{@path}/assessors/{bob_id}"),
     Intake { ..self, chair: chair[5] }.put_decision(asked.text_at("id"), "approved"),
     Intake { ..self, chair: chair[6] }.sign_off("raw", "[]"),
   ]
@@ -556,19 +557,19 @@ fn Intake.write_with_keys(self, bo_id: Str) -> List<Reply> {
 
 test "a repeated write gets its first reply, whatever was done on another panel" with scenarios {
   with_server(() => {
-    (ours, theirs) = (set_up_intake(), set_up_intake("rival"))
-    bo_id = ours.seat(ours.bo.name).text_at("id")
-    first = ours.write_with_keys(bo_id)
+    (ours, theirs) = (set_up_intake(), set_up_intake(prefix: "rival_"))
+    bob_id = ours.post_seat(ours.bob.name).text_at("id")
+    first = ours.write_with_keys(bob_id)
     expect first.map(reply => reply.status()) == [201, 201, 201, 200, 204, 200, 204, 200, 201]
 
-    for member in [ours.chair, ours.ann, ours.bo] {
-      id = theirs.seat(member.name).text_at("id")
+    for member in [ours.chair, ours.ann, ours.bob] {
+      id = theirs.post_seat(member.name).text_at("id")
       theirs.mark(member, 1, "ladder", "2")
       expect theirs.chair.delete("{theirs.path}/assessors/{id}").status() == 204
     }
 
-    _ = theirs.write_with_keys(theirs.seat(theirs.bo.name).text_at("id"))
-    for i, again in ours.write_with_keys(bo_id) {
+    _ = theirs.write_with_keys(theirs.post_seat(theirs.bob.name).text_at("id"))
+    for i, again in ours.write_with_keys(bob_id) {
       expect again.status() == first[i].status() and again.body == first[i].body
     }
   })
@@ -579,7 +580,7 @@ test "a removed assessor can't get a stored reply by repeating a mark" with scen
     intake = set_up_intake()
     ann = intake.ann.with_header("idempotency-key", "first mark")
     intake.mark(ann, 1, "ladder", "6")
-    _ = intake.chair.delete("{intake.path}/assessors/{intake.seat(ann.name).text_at("id")}")
+    _ = intake.chair.delete("{intake.path}/assessors/{intake.post_seat(ann.name).text_at("id")}")
     expect intake.post_mark(ann, 1, "ladder", "6").status() == 404
   })
 }
@@ -588,9 +589,9 @@ test "a removed assessor can't get a stored reply by repeating a mark" with scen
 
 test "a correction is shown to its own assessor and the chair, and changes no mark" with scenarios {
   with_server(() => {
-    intake = set_up_small_intake(usual_stations, cutoff: "18", candidates: 2)
-    for assessor in [intake.ann, intake.bo] { intake.mark(assessor, 2, "ladder", "6") }
-    bobs = intake.post_correction(intake.bo, 2, "ladder", "null", "wrong candidate")
+    intake = set_up_intake(candidates: 2)
+    for assessor in [intake.ann, intake.bob] { intake.mark(assessor, 2, "ladder", "6") }
+    bobs = intake.post_correction(intake.bob, 2, "ladder", "null", "wrong candidate")
     anns = intake.post_correction(intake.ann, 2, "ladder", "0")
     expect bobs.status() == 201 and anns.status() == 201
     expect bobs.body
@@ -631,12 +632,12 @@ test "a correction is checked as a mark is, before its mark is looked for" with 
 
 // Ann has typed 1.4 for 14, on a candidate whom she shares with Bob.
 fn set_up_mistyped_intake() -> Intake {
-  intake = set_up_small_intake(interview_alone, cutoff: "12", candidates: 3)
+  intake = set_up_intake(interview_alone, cutoff: "12", candidates: 3)
   typed = `{"candidate":1,"station":"interview","score":1.4,"marked_at":"2026-03-02T09:00:00Z"}`
   expect intake.ann.post("{intake.path}/marks", typed).status() == 201
   intake.mark(intake.ann, 2, "interview", "10")
-  intake.mark(intake.bo, 1, "interview", "14")
-  intake.mark(intake.bo, 3, "interview", "15")
+  intake.mark(intake.bob, 1, "interview", "14")
+  intake.mark(intake.bob, 3, "interview", "15")
   intake
 }
 
@@ -710,20 +711,15 @@ test "a correction is asked once and decided once, and declining it changes no m
       expect intake.record_for(member).json_at("corrections") == "[{approved.body},{declined.body}]"
     }
 
-    expect intake.record_for(intake.bo).json_at("corrections") == "[]"
+    expect intake.record_for(intake.bob).json_at("corrections") == "[]"
   })
 }
 
 test "a withdrawn mark is as if never given" with scenarios {
   with_server(() => {
-    intake = set_up_small_intake(interview_alone, cutoff: "12", candidates: 4)
-    bob = intake.bo
-    intake.mark(intake.ann, 1, "interview", "14")
-    intake.mark(intake.ann, 2, "interview", "11")
-    for (candidate, score) in [(1, "18"), (3, "13"), (4, "9")] {
-      intake.mark(bob, candidate, "interview", score)
-    }
-
+    intake = set_up_marked_intake(candidates: 4)
+    bob = intake.bob
+    intake.mark(bob, 4, "interview", "9")
     intake.expect_rows("adjusted_total", ["16.50", "13.50", "11.50", "7.50"])
     ids = [1, 4].map(candidate => intake.ask(bob, candidate, "interview", "null"))
     for id in ids { intake.decide(id, "approved") }
@@ -751,12 +747,12 @@ test "a withdrawn mark is as if never given" with scenarios {
 test "a removed assessor's corrections can still fail or pass someone at a mandatory station"
     with scenarios {
   with_server(() => {
-    intake = set_up_small_intake(usual_stations, cutoff: "18", candidates: 2)
+    intake = set_up_intake(candidates: 2)
     (ann, cat) = (intake.ann, intake.new_assessor("cat"))
     for i, ann_gives in ["6", "2"] {
       intake.mark(cat, i + 1, "interview", "20")
       intake.mark(ann, i + 1, "ladder", ann_gives)
-      intake.mark(intake.bo, i + 1, "ladder", "6")
+      intake.mark(intake.bob, i + 1, "ladder", "6")
     }
 
     (meets, failed) = (`"meets_cutoff"`, `"failed_mandatory"`)
@@ -778,9 +774,9 @@ test "a removed assessor's corrections can still fail or pass someone at a manda
 
 test "a row names each pending or corrected station once, in the panel's order" with scenarios {
   with_server(() => {
-    intake = set_up_small_intake(usual_stations, cutoff: "18", candidates: 1)
+    intake = set_up_intake(candidates: 1)
     var ids = List<Text>()
-    for assessor in [intake.ann, intake.bo] {
+    for assessor in [intake.ann, intake.bob] {
       for station in ["ladder", "interview"] {
         intake.mark(assessor, 1, station, "6")
         ids.push(intake.ask(assessor, 1, station, "7"))
@@ -800,7 +796,7 @@ test "a correction can only be decided on its own panel" with scenarios {
     intake = set_up_intake()
     intake.mark(intake.ann, 1, "ladder", "6")
     id = intake.ask(intake.ann, 1, "ladder", "7")
-    other = Intake { ..intake, path: "/panels/{post_panel(intake.chair).text_at("id")}" }
+    other = Intake { ..intake, path: new_panel(intake.chair) }
     expect other.put_decision(id, "approved").status() == 404
     expect other.record_for(other.chair).json_at("corrections") == "[]"
     expect intake.put_decision("nothing", "approved").status() == 404
@@ -809,8 +805,8 @@ test "a correction can only be decided on its own panel" with scenarios {
 
 test "each assessor may have 100 corrections, whatever became of them" with scenarios {
   with_server(() => {
-    intake = set_up_small_intake(interview_alone, cutoff: "12", candidates: 1)
-    for assessor in [intake.ann, intake.bo] { intake.mark(assessor, 1, "interview", "10") }
+    intake = set_up_intake(interview_alone, cutoff: "12", candidates: 1)
+    for assessor in [intake.ann, intake.bob] { intake.mark(assessor, 1, "interview", "10") }
     var ids = List.filled_by(100, _ => {
       id = intake.ask(intake.ann, 1, "interview", "11")
       intake.decide(id, "declined")
@@ -818,7 +814,7 @@ test "each assessor may have 100 corrections, whatever became of them" with scen
     })
 
     expect intake.post_correction(intake.ann, 1, "interview", "11").status() == 409
-    ids.push(intake.ask(intake.bo, 1, "interview", "11"))
+    ids.push(intake.ask(intake.bob, 1, "interview", "11"))
     record = intake.record_for(intake.chair)
     expect record.int_at("corrections.size") == 101
     for i, id in ids { expect record.text_at("corrections.{i}.id") == id }
@@ -839,16 +835,16 @@ test "a removed assessor can't get a stored reply by repeating a correction" wit
 test "another assessor can't even tell that Ann has asked for a correction" with scenarios {
   set_time_limit(120s)
   two_worlds.run(with_server, worlds => {
-    (intake, cy) = (set_up_intake(), sign_up("cy"))
-    for assessor in [intake.ann, intake.bo] { intake.mark(assessor, 1, "ladder", "7") }
+    (intake, cat) = (set_up_intake(), sign_up("cat"))
+    for assessor in [intake.ann, intake.bob] { intake.mark(assessor, 1, "ladder", "7") }
     _ = worlds.secretly(
       owner: intake.ann,
-      outsiders: [intake.bo, cy],
+      outsiders: [intake.bob, cat],
       () => intake.post_correction(intake.ann, 1, "ladder", "4"),
     )
 
-    for score in ["4", "5"] { _ = intake.post_correction(intake.bo, 1, "ladder", score) }
-    for outsider in [intake.bo, cy] { _ = outsider.get("{intake.path}/drift?time_zone=UTC") }
+    for score in ["4", "5"] { _ = intake.post_correction(intake.bob, 1, "ladder", score) }
+    for outsider in [intake.bob, cat] { _ = outsider.get("{intake.path}/drift?time_zone=UTC") }
   })
 }
 
@@ -876,11 +872,11 @@ test "of two corrections or two decisions that are sent at once, only one is kep
 test "whatever fails, a mark changes just when its approval is on record" with scenarios {
   with_server(() => {
     intake = set_up_intake()
-    for assessor in [intake.ann, intake.bo] { intake.mark(assessor, 1, "ladder", "6") }
+    for assessor in [intake.ann, intake.bob] { intake.mark(assessor, 1, "ladder", "6") }
     id = intake.ask(intake.ann, 1, "ladder", "7")
     replies = simulate(() => tasks.map_index(2, i => match i {
       0 => intake.put_decision(id, "approved")
-      else => intake.post_correction(intake.bo, 1, "ladder", "null")
+      else => intake.post_correction(intake.bob, 1, "ladder", "null")
     }))
 
     is_approved = intake.record_for(intake.ann).text_at("corrections.0.status") == "approved"
@@ -888,7 +884,7 @@ test "whatever fails, a mark changes just when its approval is on record" with s
     expect intake.ann.get("{intake.path}/marks").json_at("marks.0.score")
       == if is_approved { "7.00" } else { "6.00" }
 
-    retried = intake.post_correction(intake.bo, 1, "ladder", "null").status()
+    retried = intake.post_correction(intake.bob, 1, "ladder", "null").status()
     expect retried == 200 or (retried == 201 and replies[1].end is not :status(201))
     expect intake.record_for(intake.chair).int_at("corrections.size") == 2
   })
@@ -954,7 +950,7 @@ test "a high total isn't signed off over a mandatory failure, and nobody has to 
 test "a signed-off panel refuses every change but a removal, and outlasts a crash" with scenarios {
   with_server(() => {
     intake = set_up_marked_intake()
-    Intake { path, chair, ann, bo } = copy intake
+    Intake { path, chair, ann, bob } = copy intake
     cat = intake.new_assessor("cat")
     intake.mark(cat, 4, "interview", "15")
     id = intake.ask(cat, 4, "interview", "5")
@@ -967,9 +963,9 @@ test "a signed-off panel refuses every change but a removal, and outlasts a cras
     for reply in [
       intake.post_mark(ann, 5, "interview", "12"),
       intake.post_correction(ann, 2, "interview", "12"),
-      chair.post("{path}/candidates", `{"numbers":[5,6]}`),
+      intake.post_candidates([5, 6]),
       chair.put("{path}/cutoff", `{"cutoff":11}`),
-      intake.seat(sign_up("dan").name),
+      intake.post_seat(sign_up("dan").name),
       intake.sign_off("raw", "[1,3,4]"),
     ] {
       expect refusal_in(reply) == "409 signed_off"
@@ -978,24 +974,24 @@ test "a signed-off panel refuses every change but a removal, and outlasts a cras
     // Repeats that change nothing, and other refusals, are as before.
     expect intake.post_mark(ann, 2, "interview", "11").status() == 200
     expect chair.put("{path}/cutoff", `{"cutoff":12}`).status() == 200
-    expect chair.post("{path}/candidates", `{"numbers":[5]}`).status() == 204
+    intake.enter([5])
     again = intake.sign_off("adjusted", "[1,2,4]")
     expect again.status() == 200 and again.body == signed.body
     intake.decide(id, "declined")
     expect refusal_in(intake.put_decision(id, "approved")) == "409 already_decided"
     expect refusal_in(intake.post_mark(ann, 2, "interview", "12")) == "409 mark_is_final"
     expect refusal_in(intake.post_correction(ann, 2, "interview", "11")) == "422 same_score"
-    expect refusal_in(intake.seat("chief")) == "409 is_chair"
+    expect refusal_in(intake.post_seat("chief")) == "409 is_chair"
 
-    intake.remove(bo)
-    expect refusal_in(intake.seat("bob")) == "409 signed_off"
+    intake.remove(bob)
+    expect refusal_in(intake.post_seat("bob")) == "409 signed_off"
     kill()
     start([])
     expect chair.get("{path}/results").body == results and intake.record_for(chair).body == record
     expect refusal_in(intake.post_mark(ann, 5, "interview", "12")) == "409 signed_off"
 
-    other = set_up_intake("rival")
-    _ = other.seat("ann")
+    other = set_up_intake(prefix: "rival_")
+    other.seat(ann)
     other.mark(ann, 1, "ladder", "6")
   })
 }
@@ -1003,10 +999,10 @@ test "a signed-off panel refuses every change but a removal, and outlasts a cras
 test "a write that's over a quota is refused just as it was before sign-off" with scenarios {
   with_server(() => {
     intake = set_up_intake()
-    too_many = json.object().put("numbers", List.filled_by(5_001, i => i + 1)).finish()
-    earlier = intake.chair.post("{intake.path}/candidates", too_many)
+    too_many = List.filled_by(5_001, i => i + 1)
+    earlier = intake.post_candidates(too_many)
     expect earlier.status() == 409 and intake.sign_off("raw", "[]").status() == 201
-    expect intake.chair.post("{intake.path}/candidates", too_many).body == earlier.body
+    expect intake.post_candidates(too_many).body == earlier.body
   })
 }
 
@@ -1057,7 +1053,7 @@ test "whatever fails, an acknowledged sign-off is kept, and names those who meet
 test "places go to the best, and a tie for the last is left to the chair" with scenarios {
   with_server(() => {
     basis = each("raw", "adjusted")
-    intake = set_up_small_intake(interview_alone, cutoff: "12", candidates: 7)
+    intake = set_up_intake(interview_alone, cutoff: "12", candidates: 7)
     _ = intake.new_assessor("cat")
     for i, score in ["15", "18", "15", "12", "11.99", "13"] {
       intake.mark(intake.ann, i + 1, "interview", score)
@@ -1081,20 +1077,10 @@ test "places go to the best, and a tie for the last is left to the chair" with s
   })
 }
 
-// Everyone meets the cutoff, but the adjustment swaps candidates 2 and 3.
-fn set_up_swapped_intake() -> Intake {
-  intake = set_up_small_intake(interview_alone, cutoff: "10", candidates: 3)
-  _ = intake.new_assessor("cat")
-  intake.mark(intake.ann, 1, "interview", "14")
-  intake.mark(intake.ann, 2, "interview", "11")
-  intake.mark(intake.bo, 1, "interview", "18")
-  intake.mark(intake.bo, 3, "interview", "13")
-  intake
-}
-
 test "an offer can depend on the adjustment, though no outcome does" with scenarios {
   with_server(() => {
-    intake = set_up_swapped_intake()
+    intake = set_up_marked_intake(cutoff: "10", candidates: 3)
+    _ = intake.new_assessor("cat")
     expect intake.get_offers(2, "raw").body
       == `{"places":2,"basis":"raw","offers":[{"candidate":1,"total":16.00,"rank":1},`
         + `{"candidate":3,"total":13.00,"rank":2}],"tied":[],`
@@ -1109,10 +1095,10 @@ test "an offer can depend on the adjustment, though no outcome does" with scenar
 
 test "the chair is told when the adjustment changes who is tied for a place" with scenarios {
   with_server(() => {
-    intake = set_up_small_intake(interview_alone, cutoff: "10", candidates: 5)
+    intake = set_up_intake(interview_alone, cutoff: "10", candidates: 5)
     intake.mark_each(intake.ann, "interview", ["10", "15", "15"])
     for (candidate, score) in [(1, "14"), (4, "16"), (5, "16")] {
-      intake.mark(intake.bo, candidate, "interview", score)
+      intake.mark(intake.bob, candidate, "interview", score)
     }
 
     expect intake.filled(1, "raw").starts_with("offers none; tied 4 (16.00, #1) 5 (16.00, #1);")
@@ -1130,7 +1116,8 @@ fn Intake.all_offers(self) -> List<Text> {
 
 test "the offers follow a correction once it's approved, and outlast the sign-off" with scenarios {
   with_server(() => {
-    intake = set_up_swapped_intake()
+    intake = set_up_marked_intake(cutoff: "10", candidates: 3)
+    _ = intake.new_assessor("cat")
     uncorrected = intake.all_offers()
     id = intake.ask(intake.ann, 2, "interview", "14")
     expect intake.all_offers() == uncorrected
@@ -1151,11 +1138,11 @@ test "the offers follow a correction once it's approved, and outlast the sign-of
 // Candidate 10 is a third of a hundredth ahead of 9, and 11 has had no interview.
 fn set_up_close_intake() -> Intake {
   stations = `[{"name":"interview","max_mark":20},{"name":"written","max_mark":10}]`
-  intake = set_up_small_intake(stations, cutoff: "20", candidates: 0)
-  expect intake.chair.post("{intake.path}/candidates", `{"numbers":[9,10,11]}`).status() == 204
+  intake = set_up_intake(stations, cutoff: "20", candidates: 0)
+  intake.enter([9, 10, 11])
   for candidate in 9..=11 { intake.mark(intake.ann, candidate, "written", "8") }
   intake.mark(intake.ann, 10, "interview", "15")
-  intake.mark(intake.bo, 10, "interview", "15")
+  intake.mark(intake.bob, 10, "interview", "15")
   intake.mark(intake.new_assessor("cat"), 10, "interview", "15.01")
   intake.mark(intake.ann, 9, "interview", "15")
   intake
@@ -1188,7 +1175,7 @@ test "only the chair sees the offers, and has to give the places and the basis" 
     }
 
     expect intake.get_offers(5_000, "raw").int_at("places_left") == 4_998
-    for (client, status) in [(intake.ann, 403), (sign_up("di"), 404), (anonymous(), 401)] {
+    for (client, status) in [(intake.ann, 403), (sign_up("dan"), 404), (anonymous(), 401)] {
       expect client.get("{path}?places=1&basis=raw").status() == status
       expect client.get(path).status() == if status == 401 { 401 } else { 400 }
     }
@@ -1227,10 +1214,10 @@ fn Intake.expect_mean_draws(self, station: Int, expected: [Str]) {
 test "candidates who all drew the same two teams keep their totals and their places"
     with scenarios {
   with_server(() => {
-    intake = set_up_small_intake(small_and_large, cutoff: "70", candidates: 2)
+    intake = set_up_intake(small_and_large, cutoff: "70", candidates: 2)
     intake.mark_each(intake.ann, "interview", ["10", "14"])
-    intake.mark_each(intake.bo, "interview", ["12", "16"])
-    intake.mark_each(intake.bo, "ladder", ["55", "70"])
+    intake.mark_each(intake.bob, "interview", ["12", "16"])
+    intake.mark_each(intake.bob, "ladder", ["55", "70"])
     intake.mark_each(intake.new_assessor("cat"), "ladder", ["65", "80"])
     intake.expect_totals(["71.00", "90.00"])
     expect intake.result("depends_on_adjustment") == "[]"
@@ -1255,20 +1242,20 @@ test "candidates who all drew the same two teams keep their totals and their pla
 
 test "an assessor who helps with everyone at one station moves no total" with scenarios {
   with_server(() => {
-    intake = set_up_small_intake(small_and_large, cutoff: "65", candidates: 2)
+    intake = set_up_intake(small_and_large, cutoff: "65", candidates: 2)
     intake.mark_each(intake.ann, "interview", ["10", "10"])
-    intake.mark_each(intake.bo, "interview", ["14", "14"])
-    intake.mark_each(intake.bo, "ladder", ["55", "70"])
+    intake.mark_each(intake.bob, "interview", ["14", "14"])
+    intake.mark_each(intake.bob, "ladder", ["55", "70"])
     intake.expect_totals(["67.00", "82.00"])
   })
 }
 
 test "the top of the scale doesn't break a tie between two who had the same draw" with scenarios {
   with_server(() => {
-    intake = set_up_small_intake(small_and_large.replace("100", "20"), cutoff: "30", candidates: 2)
+    intake = set_up_intake(small_and_large.replace("100", "20"), cutoff: "30", candidates: 2)
     intake.mark_each(intake.ann, "interview", ["18", "13"])
-    intake.mark_each(intake.bo, "interview", ["20", "15"])
-    intake.mark_each(intake.bo, "ladder", ["9", "14"])
+    intake.mark_each(intake.bob, "interview", ["20", "15"])
+    intake.mark_each(intake.bob, "ladder", ["9", "14"])
     intake.mark_each(intake.new_assessor("cat"), "ladder", ["13", "18"])
     intake.expect_totals(["30.00", "30.00"])
     for basis in ["raw", "adjusted"] {
@@ -1291,7 +1278,7 @@ test "a mean draw counts each candidate once, and only those whom the same group
       expect report.json_at("groups.0.assessors.{i}.strictness") == expected
     }
 
-    expect intake.chair.post("{intake.path}/candidates", `{"numbers":[6,7,8]}`).status() == 204
+    intake.enter([6, 7, 8])
     dan = intake.new_assessor("dan")
     intake.mark(intake.new_assessor("cat"), 5, "interview", "10")
     intake.mark(dan, 5, "interview", "12")
@@ -1309,13 +1296,13 @@ test "a mean draw counts each candidate once, and only those whom the same group
 test "a row says when the adjustment would carry a score across a pass mark" with scenarios {
   with_server(() => {
     stations = `[{"name":"interview","max_mark":20},{"name":"ladder","max_mark":20,"pass_mark":10}]`
-    intake = set_up_small_intake(stations, cutoff: "20", candidates: 7)
+    intake = set_up_intake(stations, cutoff: "20", candidates: 7)
     for (candidate, score) in [(1, "12"), (2, "9"), (4, "8"), (6, "7.99")] {
       intake.mark(intake.ann, candidate, "ladder", score)
     }
 
     for (candidate, score) in [(1, "16"), (3, "10"), (5, "12"), (7, "11.99")] {
-      intake.mark(intake.bo, candidate, "ladder", score)
+      intake.mark(intake.bob, candidate, "ladder", score)
     }
 
     warned = `["ladder"]`
@@ -1354,7 +1341,7 @@ fn Tracked.take_step(edit self, edit rng: random.Rng, assessors: [TestClient]) {
   candidate = [1, 2, 3, 4, 30][rng.below(5)]
   match rng.below(16) {
     0 | 1 => {
-      reply = @intake.seat(assessor.name)
+      reply = @intake.post_seat(assessor.name)
       if @is_too_late(reply, is_change: not @seated.has(assessor.name)) { return }
       id = reply.text_at("id")
       @model.assessors.push_unique(assessor.name)
@@ -1365,7 +1352,7 @@ fn Tracked.take_step(edit self, edit rng: random.Rng, assessors: [TestClient]) {
       }
     }
     2 => {
-      reply = chair.post("{path}/candidates", "\{\"numbers\":[{candidate}]}")
+      reply = @intake.post_candidates([candidate])
       if @is_too_late(reply, is_change: not @model.candidates.has(candidate)) { return }
       expect reply.status() == 204
       @model.candidates.push_unique(candidate)
@@ -1601,18 +1588,18 @@ test "every reply agrees with the marks that were posted, as corrected" (seed: u
   with_server(() => {
     var rng = random.new(seed)
     chair = sign_up("chief")
-    assessors = ["di", "ann", "ed", "cy", "bo"].map(name => sign_up(name))
+    assessors = ["dan", "ann", "eve", "cat", "bob"].map(name => sign_up(name))
     stations: List<Station> = [
       samples.interview,
       samples.ladder,
       Station { name: "hose", max_mark: 7.5, pass_mark: 1 },
     ]
     var panels = List.filled_by(2, _ => {
-      path = "/panels/{post_panel(chair, json.encode(stations)).text_at("id")}"
-      intake = Intake { path, chair, ann: assessors[1], bo: assessors[4] }
+      path = new_panel(chair, json.encode(stations))
+      intake = Intake { path, chair, ann: assessors[1], bob: assessors[4] }
       names = assessors[..4].map(assessor => assessor.name)
-      for name in names { expect intake.seat(name).status() == 200 }
-      expect chair.post("{path}/candidates", `{"numbers":[30,4,2]}`).status() == 204
+      for assessor in assessors[..4] { intake.seat(assessor) }
+      intake.enter([30, 4, 2])
       model = Model { stations, cutoff: 18, assessors: names, candidates: [30, 4, 2] }
       Tracked { intake, model, seated: Set.of(names) }
     })
@@ -1646,29 +1633,27 @@ test "every reply agrees with the marks that were posted, as corrected" (seed: u
 // A customer is one panel and its people. The next two tests find each route by themselves.
 fn set_up_customer(name: Str) -> Customer {
   // A leak is known by the customer's name, so the reports and /assignments have to show it.
-  intake = set_up_intake(name, usual_stations.replace("interview", "{name}'s interview"))
+  stations = usual_stations.replace("interview", "{name}'s interview")
+  intake = set_up_intake(stations, prefix: "{name}_")
   deputy = sign_up("{name}_deputy")
-  their_path = "/panels/{post_panel(deputy).text_at("id")}"
-  expect Intake { ..intake, path: their_path, chair: deputy }.seat(name).status() == 200
-  settled_path = "/panels/{post_panel(intake.chair, interview_alone, "0").text_at("id")}"
-  settled = Intake { ..intake, path: settled_path }
-  expect settled.seat(intake.ann.name).status() == 200
+  Intake { ..intake, path: new_panel(deputy), chair: deputy }.seat(intake.chair)
+  settled = Intake { ..intake, path: new_panel(intake.chair, interview_alone, "0") }
+  settled.seat(intake.ann)
 
   // The offers have no text, so each customer has a candidate's number that's theirs alone.
   numbers: List<Int> = [1, 2, 987_650_000 + name.bytes.sum(byte => Int(byte))]
-  entry = json.object().put("numbers", numbers).finish()
-  expect intake.chair.post("{settled_path}/candidates", entry).status() == 204
+  settled.enter(numbers)
   for candidate in numbers { settled.mark(intake.ann, candidate, "interview", "12") }
   expect settled.sign_off("adjusted", json.encode(numbers)).status() == 201
 
   intake.mark(intake.ann, 1, "ladder", "4")
-  intake.mark(intake.bo, 1, "ladder", "7")
+  intake.mark(intake.bob, 1, "ladder", "7")
   _ = intake.chair.get("{intake.path}/drift?time_zone=Europe/London")
   expect settled.get_offers(1, "raw").status() == 200
-  intake.decide(intake.ask(intake.bo, 1, "ladder", "8"), "approved")
-  intake.decide(intake.ask(intake.bo, 1, "ladder", "9"), "declined")
+  intake.decide(intake.ask(intake.bob, 1, "ladder", "8"), "approved")
+  intake.decide(intake.ask(intake.bob, 1, "ladder", "9"), "declined")
   _ = intake.ask(intake.ann, 1, "ladder", "5")
-  bo_seat = "{intake.path}/assessors/{intake.seat(intake.bo.name).text_at("id")}"
+  bob_seat = "{intake.path}/assessors/{intake.post_seat(intake.bob.name).text_at("id")}"
   Customer {
     people: [intake.chair, intake.ann],
     refused: [
@@ -1679,7 +1664,7 @@ fn set_up_customer(name: Str) -> Customer {
       ),
       (intake.ann, "POST /panels/:panel/candidates"),
     ],
-    leavers: [(intake.bo, intake.chair.new_request("DELETE", bo_seat, ""))],
+    leavers: [(intake.bob, intake.chair.new_request("DELETE", bob_seat, ""))],
   }
 }
 

@@ -25,51 +25,62 @@ pub fn post_panel(chair: TestClient, stations: Str = usual_stations, cutoff: Str
   )
 }
 
-// A panel with the usual stations, its chair, two assessors and the candidates 1 to 4.
-pub data Intake { path: Text, chair: TestClient, ann: TestClient, bo: TestClient }
+// Returns its path.
+pub fn new_panel(chair: TestClient, stations: Str = usual_stations, cutoff: Str = "18") -> Text {
+  "/panels/{post_panel(chair, stations, cutoff).text_at("id")}"
+}
 
-pub fn set_up_intake(chair_name: Str = "chief", stations: Str = usual_stations) -> Intake {
-  chair = sign_up(chair_name)
-  path = "/panels/{post_panel(chair, stations).text_at("id")}"
-  intake = Intake { path, chair, ann: sign_up("{chair_name}_ann"), bo: sign_up("{chair_name}_bo") }
-  for assessor in [intake.ann, intake.bo] { expect intake.seat(assessor.name).status() == 200 }
-  expect chair.post("{path}/candidates", `{"numbers":[1,2,3,4]}`).status() == 204
+// A panel, its chair and two assessors.
+pub data Intake { path: Text, chair: TestClient, ann: TestClient, bob: TestClient }
+
+// Signs up chief, ann and bob, seats the last two, and enters candidates who are numbered from 1. A
+// second intake on one server needs a `prefix` for those names.
+pub fn set_up_intake(
+  stations: Str = usual_stations,
+  cutoff: Str = "18",
+  candidates: Size = 4,
+  prefix: Str = "",
+) -> Intake {
+  chair = sign_up("{prefix}chief")
+  path = new_panel(chair, stations, cutoff)
+  intake = Intake { path, chair, ann: sign_up("{prefix}ann"), bob: sign_up("{prefix}bob") }
+  for assessor in [intake.ann, intake.bob] { intake.seat(assessor) }
+  intake.enter(List.filled_by(candidates, i => i + 1))
   intake
 }
 
-// A panel whose assessors are named ann and bob, and whose candidates are numbered from 1.
-pub fn set_up_small_intake(stations: Str, cutoff: Str, candidates: Size) -> Intake {
-  chair = sign_up("chief")
-  path = "/panels/{post_panel(chair, stations, cutoff).text_at("id")}"
-  intake = Intake { path, chair, ann: sign_up("ann"), bo: sign_up("bob") }
-  for assessor in [intake.ann, intake.bo] { expect intake.seat(assessor.name).status() == 200 }
-  numbers = json.object().put("numbers", List.filled_by(candidates, i => i + 1)).finish()
-  expect chair.post("{path}/candidates", numbers).status() == 204
-  intake
-}
-
-// Candidates 1 and 3 meet the cutoff raw, and 1 and 2 adjusted. Nobody has marked 4 or 5.
-pub fn set_up_marked_intake() -> Intake {
-  intake = set_up_small_intake(interview_alone, cutoff: "12", candidates: 5)
+// Ann marks four points below Bob. Candidates 1 to 3 have 16, 11 and 13 raw, and 16, 13 and 11
+// adjusted. Nobody has marked the others.
+pub fn set_up_marked_intake(cutoff: Str = "12", candidates: Size = 5) -> Intake {
+  intake = set_up_intake(interview_alone, cutoff, candidates)
   intake.mark(intake.ann, 1, "interview", "14")
   intake.mark(intake.ann, 2, "interview", "11")
-  intake.mark(intake.bo, 1, "interview", "18")
-  intake.mark(intake.bo, 3, "interview", "13")
+  intake.mark(intake.bob, 1, "interview", "18")
+  intake.mark(intake.bob, 3, "interview", "13")
   intake
 }
 
-pub fn Intake.seat(self, name: Str) -> Reply {
+pub fn Intake.post_candidates(self, numbers: [Int]) -> Reply {
+  @chair.post("{@path}/candidates", json.object().put("numbers", numbers).finish())
+}
+
+pub fn Intake.enter(self, numbers: [Int]) { expect @post_candidates(numbers).status() == 204 }
+
+pub fn Intake.post_seat(self, name: Str) -> Reply {
   @chair.post("{@path}/assessors", json.object().put("name", name).finish())
 }
 
+pub fn Intake.seat(self, member: TestClient) { expect @post_seat(member.name).status() == 200 }
+
 pub fn Intake.new_assessor(self, name: Str) -> TestClient {
   assessor = sign_up(name)
-  expect @seat(name).status() == 200
+  @seat(assessor)
   assessor
 }
 
 pub fn Intake.remove(self, assessor: TestClient) {
-  expect @chair.delete("{@path}/assessors/{@seat(assessor.name).text_at("id")}").status() == 204
+  expect @chair.delete("{@path}/assessors/{@post_seat(assessor.name).text_at("id")}").status()
+    == 204
 }
 
 // ## Marks
