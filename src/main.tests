@@ -58,13 +58,13 @@ test "an assessor sees a panel only while they sit on it" with scenarios {
     (intake, cat) = (set_up_intake(), sign_up("cat"))
     expect cat.get(intake.path).status() == 404
 
-    id = intake.post_seat("cat").text_at("id")
+    intake.seat(cat)
     expect cat.get(intake.path).text_at("stations.1.name") == "ladder"
     expect cat.get("/assignments").text_at("panels.0.name") == "chief's intake"
     expect cat.get("/panels").int_at("panels.size") == 0
     expect intake.chair.get("/panels").int_at("panels.size") == 1
 
-    expect intake.chair.delete("{intake.path}/assessors/{id}").status() == 204
+    intake.remove(cat)
     expect cat.get(intake.path).status() == 404
     expect cat.get("/assignments").int_at("panels.size") == 0
     expect intake.chair.get("{intake.path}/assessors").int_at("assessors.size") == 3
@@ -162,9 +162,10 @@ test "a mark that doesn't fit the panel is refused" with scenarios {
 
     path = "{intake.path}/marks"
     expect ann.post(path, `{"candidate":1,"station":"ladder"}`).status() == 400
-    tomorrow = `{"candidate":1,"station":"ladder","score":5,"marked_at":"2027-03-02T09:00:00Z"}`
-    expect ann.post(path, tomorrow).text_at("error") == "bad_time"
-    expect ann.post(path, tomorrow.replace("2027", "0000")).text_at("error") == "bad_time"
+    for marked_at in ["2027-03-02T09:00:00Z", "0000-03-02T09:00:00Z"] {
+      expect intake.post_mark(ann, 1, "ladder", "5", marked_at).text_at("error") == "bad_time"
+    }
+
     expect ann.get(path).int_at("marks.size") == 0
   })
 }
@@ -186,7 +187,7 @@ test "marks that race with a removal and a report count exactly if they were acc
     with scenarios {
   with_server(() => {
     intake = set_up_intake()
-    bob_seat = "{intake.path}/assessors/{intake.post_seat(intake.bob.name).text_at("id")}"
+    bob_seat = intake.seat_path(intake.bob)
     result_path = "{intake.path}/results/1"
     replies = simulate(only: [], () => tasks.map_index(4, i => match i {
       0 => intake.post_mark(intake.ann, 1, "ladder", "8")
@@ -275,8 +276,7 @@ test "strictness is shown by linked group, and outlasts an assessor's removal" w
     intake.mark(intake.bob, 1, "ladder", "8")
     intake.mark(intake.bob, 2, "ladder", "3")
     intake.mark(cat, 3, "ladder", "10")
-    bob_id = intake.post_seat(intake.bob.name).text_at("id")
-    expect intake.chair.delete("{intake.path}/assessors/{bob_id}").status() == 204
+    intake.remove(intake.bob)
     expect intake.post_mark(intake.bob, 3, "ladder", "5").status() == 404
 
     report = intake.chair.get("{intake.path}/strictness")
@@ -353,8 +353,7 @@ test "two pairs who share nobody are warned of, until one candidate links them" 
       for assessor in pair { intake.mark(assessor, i + 1, "interview", score) }
     }
 
-    dan_seat = "{intake.path}/assessors/{intake.post_seat("dan").text_at("id")}"
-    expect intake.chair.delete(dan_seat).status() == 204
+    intake.remove(dan)
     expect intake.result("unlinked_stations")
       == `[{"station":"interview","groups":[{"assessors":["ann","bob"],"candidates":[1,2]},`
         + `{"assessors":["cat","dan"],"candidates":[3,4]}]}]`
@@ -445,9 +444,7 @@ test "the chair sees drift by when marks were given, in local time" with scenari
       wait(1h)
     }
 
-    from_paper =
-      `{"candidate":4,"station":"interview","score":5,"marked_at":"2027-03-01T09:30:00+01:00"}`
-    expect intake.bob.post("{intake.path}/marks", from_paper).status() == 201
+    intake.mark(intake.bob, 4, "interview", "5", marked_at: "2027-03-01T09:30:00+01:00")
 
     report = intake.chair.get("{intake.path}/drift")
     expect report.json_at("assessor_strictness.0.change_per_hour") == "10.00"
@@ -463,13 +460,9 @@ test "each mark counts at its own local time, though the clocks changed between 
     with scenarios {
   with_server(() => {
     intake = set_up_intake(interview_alone, cutoff: "12", candidates: 3)
-    for body in [
-      `{"candidate":1,"station":"interview","score":10,"marked_at":"2026-03-27T09:00:00Z"}`,
-      `{"candidate":2,"station":"interview","score":12,"marked_at":"2026-03-30T08:00:00Z"}`,
-      `{"candidate":3,"station":"interview","score":14,"marked_at":"2026-03-30T10:00:00Z"}`,
-    ] {
-      expect intake.ann.post("{intake.path}/marks", body).status() == 201
-    }
+    intake.mark(intake.ann, 1, "interview", "10", marked_at: "2026-03-27T09:00:00Z")
+    intake.mark(intake.ann, 2, "interview", "12", marked_at: "2026-03-30T08:00:00Z")
+    intake.mark(intake.ann, 3, "interview", "14", marked_at: "2026-03-30T10:00:00Z")
 
     report = intake.chair.get("{intake.path}/drift?time_zone=Europe/London")
     expect report.json_at("station_marks.0.hours")
@@ -488,14 +481,8 @@ test "a morning and an evening on one date keep their order, unless it's a night
 
     intake = set_up_intake(interview_alone, cutoff: "12", candidates: 4)
     for i, hour in ["{morning}T07", "{morning}T08", "2026-01-01T20", "2026-01-01T21"] {
-      for (assessor, score) in [(intake.ann, if i < 2 { 14 } else { 10 }), (intake.bob, 14)] {
-        body = json.object()
-          .put("candidate", i + 1)
-          .put("station", "interview")
-          .put("score", score)
-          .put("marked_at", "{hour}:00:00Z")
-        expect assessor.post("{intake.path}/marks", body.finish()).status() == 201
-      }
+      intake.mark(intake.ann, i + 1, "interview", if i < 2 { "14" } else { "10" }, "{hour}:00:00Z")
+      intake.mark(intake.bob, i + 1, "interview", "14", "{hour}:00:00Z")
     }
 
     found = json.decode<Drift>(intake.chair.get("{intake.path}/drift").body)
@@ -532,13 +519,14 @@ test "a stranger who seats and removes Ann doesn't spoil her retry on another pa
     (ours, theirs) = (set_up_intake(), set_up_intake(prefix: "rival_"))
     ann = ours.ann.with_header("idempotency-key", "first mark")
     ours.mark(ann, 1, "ladder", "6")
-    _ = theirs.chair.delete("{theirs.path}/assessors/{theirs.post_seat(ann.name).text_at("id")}")
+    theirs.seat(ann)
+    theirs.remove(ann)
     expect ours.post_mark(ann, 1, "ladder", "6").status() == 201
   })
 }
 
 // Makes each kind of write on one panel. A second call repeats them, with the same keys.
-fn Intake.write_with_keys(self, bob_id: Str) -> List<Reply> {
+fn Intake.write_with_keys(self, bob_seat: Str) -> List<Reply> {
   chair = List.filled_by(7, i => @chair.with_header("idempotency-key", "{i}"))
   marked = @post_mark(@ann.with_header("idempotency-key", "0"), 1, "ladder", "6")
   asked = @post_correction(@ann.with_header("idempotency-key", "1"), 1, "ladder", "7")
@@ -549,7 +537,7 @@ fn Intake.write_with_keys(self, bob_id: Str) -> List<Reply> {
     chair[1].put("{@path}/cutoff", `{"cutoff":17}`),
     Intake { ..self, chair: chair[2] }.post_candidates([5]),
     Intake { ..self, chair: chair[3] }.post_seat(@bob.name),
-    chair[4].delete("{@path}/assessors/{bob_id}"),
+    chair[4].delete(bob_seat),
     Intake { ..self, chair: chair[5] }.put_decision(asked.text_at("id"), "approved"),
     Intake { ..self, chair: chair[6] }.sign_off("raw", "[]"),
   ]
@@ -558,18 +546,18 @@ fn Intake.write_with_keys(self, bob_id: Str) -> List<Reply> {
 test "a repeated write gets its first reply, whatever was done on another panel" with scenarios {
   with_server(() => {
     (ours, theirs) = (set_up_intake(), set_up_intake(prefix: "rival_"))
-    bob_id = ours.post_seat(ours.bob.name).text_at("id")
-    first = ours.write_with_keys(bob_id)
+    bob_seat = ours.seat_path(ours.bob)
+    first = ours.write_with_keys(bob_seat)
     expect first.map(reply => reply.status()) == [201, 201, 201, 200, 204, 200, 204, 200, 201]
 
     for member in [ours.chair, ours.ann, ours.bob] {
-      id = theirs.post_seat(member.name).text_at("id")
+      theirs.seat(member)
       theirs.mark(member, 1, "ladder", "2")
-      expect theirs.chair.delete("{theirs.path}/assessors/{id}").status() == 204
+      theirs.remove(member)
     }
 
-    _ = theirs.write_with_keys(theirs.post_seat(theirs.bob.name).text_at("id"))
-    for i, again in ours.write_with_keys(bob_id) {
+    _ = theirs.write_with_keys(theirs.seat_path(theirs.bob))
+    for i, again in ours.write_with_keys(bob_seat) {
       expect again.status() == first[i].status() and again.body == first[i].body
     }
   })
@@ -580,7 +568,7 @@ test "a removed assessor can't get a stored reply by repeating a mark" with scen
     intake = set_up_intake()
     ann = intake.ann.with_header("idempotency-key", "first mark")
     intake.mark(ann, 1, "ladder", "6")
-    _ = intake.chair.delete("{intake.path}/assessors/{intake.post_seat(ann.name).text_at("id")}")
+    intake.remove(ann)
     expect intake.post_mark(ann, 1, "ladder", "6").status() == 404
   })
 }
@@ -633,8 +621,7 @@ test "a correction is checked as a mark is, before its mark is looked for" with 
 // Ann has typed 1.4 for 14, on a candidate whom she shares with Bob.
 fn set_up_mistyped_intake() -> Intake {
   intake = set_up_intake(interview_alone, cutoff: "12", candidates: 3)
-  typed = `{"candidate":1,"station":"interview","score":1.4,"marked_at":"2026-03-02T09:00:00Z"}`
-  expect intake.ann.post("{intake.path}/marks", typed).status() == 201
+  intake.mark(intake.ann, 1, "interview", "1.4", marked_at: "2026-03-02T09:00:00Z")
   intake.mark(intake.ann, 2, "interview", "10")
   intake.mark(intake.bob, 1, "interview", "14")
   intake.mark(intake.bob, 3, "interview", "15")
@@ -1097,10 +1084,7 @@ test "the chair is told when the adjustment changes who is tied for a place" wit
   with_server(() => {
     intake = set_up_intake(interview_alone, cutoff: "10", candidates: 5)
     intake.mark_each(intake.ann, "interview", ["10", "15", "15"])
-    for (candidate, score) in [(1, "14"), (4, "16"), (5, "16")] {
-      intake.mark(intake.bob, candidate, "interview", score)
-    }
-
+    intake.mark_some(intake.bob, "interview", [(1, "14"), (4, "16"), (5, "16")])
     expect intake.filled(1, "raw").starts_with("offers none; tied 4 (16.00, #1) 5 (16.00, #1);")
     expect intake.filled(1, "adjusted")
       .starts_with("offers none; tied 2 (17.00, #1) 3 (17.00, #1);")
@@ -1297,14 +1281,8 @@ test "a row says when the adjustment would carry a score across a pass mark" wit
   with_server(() => {
     stations = `[{"name":"interview","max_mark":20},{"name":"ladder","max_mark":20,"pass_mark":10}]`
     intake = set_up_intake(stations, cutoff: "20", candidates: 7)
-    for (candidate, score) in [(1, "12"), (2, "9"), (4, "8"), (6, "7.99")] {
-      intake.mark(intake.ann, candidate, "ladder", score)
-    }
-
-    for (candidate, score) in [(1, "16"), (3, "10"), (5, "12"), (7, "11.99")] {
-      intake.mark(intake.bob, candidate, "ladder", score)
-    }
-
+    intake.mark_some(intake.ann, "ladder", [(1, "12"), (2, "9"), (4, "8"), (6, "7.99")])
+    intake.mark_some(intake.bob, "ladder", [(1, "16"), (3, "10"), (5, "12"), (7, "11.99")])
     warned = `["ladder"]`
     warnings = ["[]", warned, warned, warned, "[]", "[]", warned]
     intake.expect_rows("draw_dependent_stations", warnings)
@@ -1343,11 +1321,11 @@ fn Tracked.take_step(edit self, edit rng: random.Rng, assessors: [TestClient]) {
     0 | 1 => {
       reply = @intake.post_seat(assessor.name)
       if @is_too_late(reply, is_change: not @seated.has(assessor.name)) { return }
-      id = reply.text_at("id")
+      expect reply.status() == 200
       @model.assessors.push_unique(assessor.name)
       @seated.add(assessor.name)
       if rng.below(3) == 0 {
-        expect chair.delete("{path}/assessors/{id}").status() == 204
+        @intake.remove(assessor)
         @seated.swap_remove(assessor.name)
       }
     }
@@ -1391,13 +1369,6 @@ fn random_score(edit rng: random.Rng, station: Station) -> Score {
   Points.units(edges.get(rng.below(8)) else rng.below(top))
 }
 
-data MarkBody is Json { candidate: Int, station: Text, score: Score, marked_at: Moment }
-
-fn Model.body_of(self, mark: Posted) -> MarkBody {
-  Posted { candidate, station, score, marked_at, .. } = mark
-  MarkBody { candidate, station: @stations[station].name, score, marked_at }
-}
-
 fn Tracked.try_mark(edit self, assessor: TestClient, mark: Posted) {
   given = @model.marks_at(mark.candidate, mark.station)
   is_valid =
@@ -1409,7 +1380,8 @@ fn Tracked.try_mark(edit self, assessor: TestClient, mark: Posted) {
     none => 201
   }
 
-  reply = assessor.post("{@intake.path}/marks", json.encode(@model.body_of(mark)))
+  station = @model.stations[mark.station].name
+  reply = @intake.post_mark(assessor, mark.candidate, station, "{mark.score}", "{mark.marked_at}")
   if @is_too_late(reply, is_change: expected == 201) { return }
   expect reply.status() == expected
   if expected == 201 { @model.marks.push(mark) }
@@ -1437,12 +1409,12 @@ fn is_same_mark(one: Posted, other: Posted) -> Bool {
   (one.assessor, one.candidate, one.station) == (other.assessor, other.candidate, other.station)
 }
 
-fn Tracked.try_correction(edit self, assessor: TestClient, place: Posted, new_score: Score?) {
-  station = @model.stations[place.station]
-  reply = @intake.post_correction(assessor, place.candidate, station.name, json.encode(new_score))
+fn Tracked.try_correction(edit self, assessor: TestClient, about: Posted, new_score: Score?) {
+  station = @model.stations[about.station]
+  reply = @intake.post_correction(assessor, about.candidate, station.name, json.encode(new_score))
   if not @seated.has(assessor.name) { return expect_status(reply, 404) }
   if new_score is some(score) and score > station.max_mark { return expect_status(reply, 422) }
-  mark = @model.marks.first_where(other => is_same_mark(other, place))
+  mark = @model.marks.first_where(other => is_same_mark(other, about))
     else return expect_status(reply, 422)
   if new_score == mark.score { return expect_status(reply, 422) }
   for asked in @model.corrections {
@@ -1514,7 +1486,8 @@ fn Tracked.check_corrections(self, member: TestClient) {
   }
 }
 
-data OwnMarks is Json { marks: List<MarkBody> }
+data OwnMark is Json { candidate: Int, station: Text, score: Score, marked_at: Moment }
+data OwnMarks is Json { marks: List<OwnMark> }
 
 fn Tracked.check_own_marks(self, assessor: TestClient) {
   reply = assessor.get("{@intake.path}/marks")
@@ -1522,7 +1495,10 @@ fn Tracked.check_own_marks(self, assessor: TestClient) {
   if reply.status() == 404 { return }
 
   own = @model.marks_by(assessor.name).sorted_by(mark => (mark.station, mark.candidate))
-  expect json.decode<OwnMarks>(reply.body).marks == own.map(mark => @model.body_of(mark))
+  expect json.decode<OwnMarks>(reply.body).marks == own.map(mark => {
+    Posted { candidate, station, score, marked_at, .. } = mark
+    OwnMark { candidate, station: @model.stations[station].name, score, marked_at }
+  })
 }
 
 data ShownAssessor is Json {
@@ -1653,7 +1629,7 @@ fn set_up_customer(name: Str) -> Customer {
   intake.decide(intake.ask(intake.bob, 1, "ladder", "8"), "approved")
   intake.decide(intake.ask(intake.bob, 1, "ladder", "9"), "declined")
   _ = intake.ask(intake.ann, 1, "ladder", "5")
-  bob_seat = "{intake.path}/assessors/{intake.post_seat(intake.bob.name).text_at("id")}"
+  bob_seat = intake.seat_path(intake.bob)
   Customer {
     people: [intake.chair, intake.ann],
     refused: [

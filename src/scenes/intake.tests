@@ -78,33 +78,54 @@ pub fn Intake.new_assessor(self, name: Str) -> TestClient {
   assessor
 }
 
+// This seats them again to learn their id, so call it ahead of a removal that has to race or
+// repeat.
+pub fn Intake.seat_path(self, assessor: TestClient) -> Text {
+  "{@path}/assessors/{@post_seat(assessor.name).text_at("id")}"
+}
+
 pub fn Intake.remove(self, assessor: TestClient) {
-  expect @chair.delete("{@path}/assessors/{@post_seat(assessor.name).text_at("id")}").status()
-    == 204
+  expect @chair.delete(@seat_path(assessor)).status() == 204
 }
 
 // ## Marks
 
+// The score and the time are sent as they're written, so that a scene can send bad ones.
 pub fn Intake.post_mark(
   self,
   assessor: TestClient,
   candidate: Int,
   station: Str,
   score: Str,
+  marked_at: Str? = none,
 ) -> Reply {
-  assessor.post(
-    "{@path}/marks",
-    "\{\"candidate\":{candidate},\"station\":\"{station}\",\"score\":{score}}",
-  )
+  time = if marked_at is some(given) { ",\"marked_at\":\"{given}\"" } else { "" }
+  assessor.post("{@path}/marks", "\{{mark_fields(candidate, station, score)}{time}}")
 }
 
-pub fn Intake.mark(self, assessor: TestClient, candidate: Int, station: Str, score: Str) {
-  expect @post_mark(assessor, candidate, station, score).status() == 201
+fn mark_fields(candidate: Int, station: Str, score: Str) -> Text {
+  "\"candidate\":{candidate},\"station\":\"{station}\",\"score\":{score}"
+}
+
+pub fn Intake.mark(
+  self,
+  assessor: TestClient,
+  candidate: Int,
+  station: Str,
+  score: Str,
+  marked_at: Str? = none,
+) {
+  expect @post_mark(assessor, candidate, station, score, marked_at).status() == 201
 }
 
 // Gives a score to each candidate in turn, from number 1.
 pub fn Intake.mark_each(self, assessor: TestClient, station: Str, scores: [Str]) {
   for i, score in scores { @mark(assessor, i + 1, station, score) }
+}
+
+// Each pair is a candidate's number and their score.
+pub fn Intake.mark_some(self, assessor: TestClient, station: Str, scores: [(Int, Str)]) {
+  for (candidate, score) in scores { @mark(assessor, candidate, station, score) }
 }
 
 // ## Corrections and sign-off
@@ -117,8 +138,8 @@ pub fn Intake.post_correction(
   score: Str,
   reason: Str = "mistyped",
 ) -> Reply {
-  place = "\"candidate\":{candidate},\"station\":\"{station}\""
-  assessor.post("{@path}/corrections", "\{{place},\"score\":{score},\"reason\":\"{reason}\"}")
+  fields = mark_fields(candidate, station, score)
+  assessor.post("{@path}/corrections", "\{{fields},\"reason\":\"{reason}\"}")
 }
 
 // Returns the new correction's id.
