@@ -4,7 +4,7 @@ import random
 import tasks
 import server/access_test { Customer }
 import server/request_search
-import server/scenarios { Reply, TestClient, anonymous, as_user, kill, start, wait }
+import server/scenarios { Reply, TestClient, anonymous, wait }
 import server/two_worlds
 import ./agreement { Agreement }
 import ./drift { Drift }
@@ -16,8 +16,9 @@ import ./state { Status }
 import ./strictness { ShownStrictness }
 import ./samples
 import ./scenes/intake {
-  Intake, interview_alone, ladder_alone, new_panel, post_panel, refusal_in, set_up_intake,
-  set_up_marked_intake, sign_up, small_and_large, usual_stations,
+  Intake, crash_and_restart, failed, meets, with_key, interview_alone, ladder_alone, new_panel,
+  post_panel, refusal_in, set_up_intake, set_up_marked_intake, sign_up, small_and_large,
+  usual_stations,
 }
 
 fn with_server(scenario: fn()) { scenarios.run(main, scenario) }
@@ -125,8 +126,8 @@ test "a candidate is entered once, however often they're sent" with scenarios {
 test "the chair can move the cutoff, up to the highest total" with scenarios {
   with_server(() => {
     intake = set_up_intake()
-    expect intake.chair.put("{intake.path}/cutoff", `{"cutoff":19.5}`).status() == 200
-    expect intake.chair.put("{intake.path}/cutoff", `{"cutoff":31}`).status() == 400
+    expect intake.put_cutoff("19.5").status() == 200
+    expect intake.put_cutoff("31").status() == 400
     expect intake.chair.get(intake.path).json_at("cutoff") == "19.50"
   })
 }
@@ -137,14 +138,13 @@ test "posting again can't change a mark, which survives a crash" with scenarios 
   with_server(() => {
     intake = set_up_intake()
     intake.mark(intake.ann, 1, "ladder", "6.5")
-    kill()
-    start([])
+    crash_and_restart()
     expect intake.post_mark(intake.ann, 1, "ladder", "6.50").status() == 200
     expect intake.post_mark(intake.ann, 1, "ladder", "7").text_at("error") == "mark_is_final"
 
-    own = intake.ann.get("{intake.path}/marks")
+    own = intake.own_marks(intake.ann)
     expect own.int_at("marks.size") == 1 and own.json_at("marks.0.score") == "6.50"
-    expect intake.bob.get("{intake.path}/marks").int_at("marks.size") == 0
+    expect intake.own_marks(intake.bob).int_at("marks.size") == 0
   })
 }
 
@@ -160,13 +160,12 @@ test "a mark that doesn't fit the panel is refused" with scenarios {
       expect intake.post_mark(ann, 1, "ladder", score).status() == 400
     }
 
-    path = "{intake.path}/marks"
-    expect ann.post(path, `{"candidate":1,"station":"ladder"}`).status() == 400
+    expect ann.post("{intake.path}/marks", `{"candidate":1,"station":"ladder"}`).status() == 400
     for marked_at in ["2027-03-02T09:00:00Z", "0000-03-02T09:00:00Z"] {
       expect intake.post_mark(ann, 1, "ladder", "5", marked_at).text_at("error") == "bad_time"
     }
 
-    expect ann.get(path).int_at("marks.size") == 0
+    expect intake.own_marks(ann).int_at("marks.size") == 0
   })
 }
 
@@ -179,7 +178,7 @@ test "of two different scores that are sent at once, only one is kept" with scen
 
     expect statuses.has(409)
     winner = statuses.find(201) else panic("neither was kept")
-    expect intake.ann.get("{intake.path}/marks").json_at("marks.0.score") == "{winner}.00"
+    expect intake.own_marks(intake.ann).json_at("marks.0.score") == "{winner}.00"
   })
 }
 
@@ -188,12 +187,11 @@ test "marks that race with a removal and a report count exactly if they were acc
   with_server(() => {
     intake = set_up_intake()
     bob_seat = intake.seat_path(intake.bob)
-    result_path = "{intake.path}/results/1"
     replies = simulate(only: [], () => tasks.map_index(4, i => match i {
       0 => intake.post_mark(intake.ann, 1, "ladder", "8")
       1 => intake.post_mark(intake.bob, 1, "ladder", "1")
       2 => intake.chair.delete(bob_seat)
-      else => intake.chair.get(result_path)
+      else => intake.report("results/1")
     }))
 
     expect replies[0].status() == 201 and replies[2].status() == 204
@@ -206,7 +204,7 @@ test "marks that race with a removal and a report count exactly if they were acc
     expect (replies[3].text_at("summary.raw_outcome") == "failed_mandatory")
       == (score is "1.00" | "4.50")
 
-    settled = intake.chair.get(result_path).json_at("stations.1.raw_score")
+    settled = intake.report("results/1").json_at("stations.1.raw_score")
     expect settled == if has_both { "4.50" } else { "8.00" }
   })
 }
@@ -223,7 +221,7 @@ test "whatever fails, an acknowledged mark is kept and a retry doesn't save it t
       expect retried == 200 or (retried == 201 and reply.end is not :status(201))
     }
 
-    expect intake.ann.get("{intake.path}/marks").int_at("marks.size") == 3
+    expect intake.own_marks(intake.ann).int_at("marks.size") == 3
   })
 }
 
@@ -256,7 +254,7 @@ test "the results say who has a total, who lacks a mark and who has failed" with
     intake.mark(intake.bob, 2, "ladder", "4")
     intake.mark(intake.bob, 3, "interview", "20")
 
-    results = intake.chair.get("{intake.path}/results")
+    results = intake.report("results")
     expect results.json_at("candidates.0.raw_total") == "20.00"
     expect results.text_at("candidates.0.raw_outcome") == "meets_cutoff"
     expect results.text_at("candidates.1.raw_outcome") == "failed_mandatory"
@@ -279,7 +277,7 @@ test "strictness is shown by linked group, and outlasts an assessor's removal" w
     intake.remove(intake.bob)
     expect intake.post_mark(intake.bob, 3, "ladder", "5").status() == 404
 
-    report = intake.chair.get("{intake.path}/strictness")
+    report = intake.report("strictness")
     expect report.json_at("groups.0.assessors.0")
       == `{"name":"ann","marks":1,"shared_marks":1,"strictness":20.0000}`
     expect report.json_at("groups.0.assessors.1")
@@ -302,7 +300,7 @@ test "the chair is shown whose place depends on the adjustment, and why" with sc
     intake.mark(cat, 4, "interview", "12")
     for candidate in 1..=4 { intake.mark(cat, candidate, "ladder", "6") }
 
-    report = intake.chair.get("{intake.path}/results")
+    report = intake.report("results")
     expect report.json_at("depends_on_adjustment") == "[2,3]"
     for i, adjustment in ["0.00", "2.00", "-2.00", "0.00"] {
       expect report.json_at("candidates.{i}.adjustment") == adjustment
@@ -315,14 +313,14 @@ test "the chair is shown whose place depends on the adjustment, and why" with sc
     // Cat shares nobody. That leaves the ladder unchecked, and makes the interview unlinked.
     expect report.json_at("candidates.1.unchecked_stations") == `["interview","ladder"]`
 
-    detail = intake.chair.get("{intake.path}/results/2")
+    detail = intake.report("results/2")
     expect detail.json_at("summary") == report.json_at("candidates.1")
     expect detail.json_at("stations.0.raw_score") == "11.00"
     expect detail.json_at("stations.0.adjusted_score") == "13.00"
     expect detail.json_at("stations.0.marks")
       == `[{"assessor":"ann","score":11.00,"strictness":10.0000}]`
     expect detail.json_at("stations.1.marks.0.strictness") == "null"
-    expect intake.chair.get("{intake.path}/results/5").status() == 404
+    expect intake.report("results/5").status() == 404
   })
 }
 
@@ -336,10 +334,9 @@ test "a row says when one assessor passed a candidate and another failed them" w
 
     intake.mark(intake.ann, 5, "ladder", "4")
     intake.expect_rows("split_stations", [`["ladder"]`, `["ladder"]`, "[]", "[]", "[]"])
-    (meets, failed) = (`"meets_cutoff"`, `"failed_mandatory"`)
     intake.expect_rows("raw_outcome", [meets, failed, meets, failed, failed])
 
-    agreement = intake.chair.get("{intake.path}/agreement")
+    agreement = intake.report("agreement")
     expect agreement.json_at("stations.0.split_on_pass_mark") == "[1,2]"
   })
 }
@@ -381,7 +378,7 @@ test "different groups at different stations are no cause for a warning" with sc
       for one in [cat, dan] { intake.mark(one, candidate, "ladder", "7") }
     }
 
-    expect intake.chair.get("{intake.path}/strictness").int_at("groups.size") == 2
+    expect intake.report("strictness").int_at("groups.size") == 2
     expect intake.result("unlinked_stations") == "[]"
     intake.expect_rows("unchecked_stations", ["[]", "[]"])
   })
@@ -401,12 +398,12 @@ test "someone who shares nobody is a group of one, and a chain through any stati
       == `[{"station":"interview","groups":[{"assessors":["cat"],"candidates":[1]},`
         + `{"assessors":["ann"],"candidates":[2]}]}]`
     intake.expect_rows("unchecked_stations", [`["interview"]`, `["interview"]`])
-    for total in ["raw_total", "adjusted_total"] { intake.expect_rows(total, ["20.00", "18.00"]) }
+    intake.expect_totals(["20.00", "18.00"])
 
     intake.mark(cat, 2, "ladder", "8")
     expect intake.result("unlinked_stations") == "[]"
     intake.expect_rows("unchecked_stations", ["[]", "[]"])
-    for total in ["raw_total", "adjusted_total"] { intake.expect_rows(total, ["20.00", "18.00"]) }
+    intake.expect_totals(["20.00", "18.00"])
   })
 }
 
@@ -428,7 +425,7 @@ test "the chair sees agreement by station" with scenarios {
     intake.mark(intake.ann, 3, "ladder", "4")
     intake.mark(intake.bob, 3, "ladder", "7")
 
-    report = intake.chair.get("{intake.path}/agreement")
+    report = intake.report("agreement")
     expect report.json_at("stations.0.mean_gap") == "null"
     expect report.json_at("stations.1.mean_gap") == "30.00"
     expect report.json_at("stations.1.split_on_pass_mark") == "[3]"
@@ -446,13 +443,13 @@ test "the chair sees drift by when marks were given, in local time" with scenari
 
     intake.mark(intake.bob, 4, "interview", "5", marked_at: "2027-03-01T09:30:00+01:00")
 
-    report = intake.chair.get("{intake.path}/drift")
+    report = intake.report("drift")
     expect report.json_at("assessor_strictness.0.change_per_hour") == "10.00"
     expect report.json_at("station_marks.0.hours") == `[{"hour":8,"marks":1,"mean":25.00}]`
 
-    in_sydney = intake.chair.get("{intake.path}/drift?time_zone=Australia/Sydney")
+    in_sydney = intake.report("drift?time_zone=Australia/Sydney")
     expect in_sydney.int_at("station_marks.0.hours.0.hour") == 19
-    expect intake.chair.get("{intake.path}/drift?time_zone=Mars").status() == 400
+    expect intake.report("drift?time_zone=Mars").status() == 400
   })
 }
 
@@ -464,7 +461,7 @@ test "each mark counts at its own local time, though the clocks changed between 
     intake.mark(intake.ann, 2, "interview", "12", marked_at: "2026-03-30T08:00:00Z")
     intake.mark(intake.ann, 3, "interview", "14", marked_at: "2026-03-30T10:00:00Z")
 
-    report = intake.chair.get("{intake.path}/drift?time_zone=Europe/London")
+    report = intake.report("drift?time_zone=Europe/London")
     expect report.json_at("station_marks.0.hours")
       == `[{"hour":9,"marks":2,"mean":55.00},{"hour":11,"marks":1,"mean":70.00}]`
     expect report.json_at("station_marks.0.change_per_hour") == "7.50"
@@ -485,7 +482,7 @@ test "a morning and an evening on one date keep their order, unless it's a night
       intake.mark(intake.bob, i + 1, "interview", "14", "{hour}:00:00Z")
     }
 
-    found = json.decode<Drift>(intake.chair.get("{intake.path}/drift").body)
+    found = json.decode<Drift>(intake.report("drift").body)
     for i, trend in found.assessor_strictness + found.station_marks {
       expect json.encode(trend.change_per_hour) == slopes[i]
       expect trend.hours.map(row => row.hour) == hours
@@ -505,7 +502,7 @@ test "two panels that share an assessor don't share marks or reports" with scena
     theirs.mark(ours.ann, 1, "ladder", "2")
     theirs.mark(theirs.bob, 1, "ladder", "9")
     expect reports.map(path => ours.chair.get(path).body) == earlier
-    expect ours.ann.get("{ours.path}/marks").int_at("marks.size") == 1
+    expect ours.own_marks(ours.ann).int_at("marks.size") == 1
     expect theirs.chair.get("/assignments").int_at("panels.size") == 0
     for path in reports {
       expect theirs.chair.get(path).status() == 404 and ours.ann.get(path).status() == 403
@@ -517,7 +514,7 @@ test "a stranger who seats and removes Ann doesn't spoil her retry on another pa
     with scenarios {
   with_server(() => {
     (ours, theirs) = (set_up_intake(), set_up_intake(prefix: "rival_"))
-    ann = ours.ann.with_header("idempotency-key", "first mark")
+    ann = with_key(ours.ann, "first mark")
     ours.mark(ann, 1, "ladder", "6")
     theirs.seat(ann)
     theirs.remove(ann)
@@ -527,19 +524,19 @@ test "a stranger who seats and removes Ann doesn't spoil her retry on another pa
 
 // Makes each kind of write on one panel. A second call repeats them, with the same keys.
 fn Intake.write_with_keys(self, bob_seat: Str) -> List<Reply> {
-  chair = List.filled_by(7, i => @chair.with_header("idempotency-key", "{i}"))
-  marked = @post_mark(@ann.with_header("idempotency-key", "0"), 1, "ladder", "6")
-  asked = @post_correction(@ann.with_header("idempotency-key", "1"), 1, "ladder", "7")
+  chair = List.filled_by(7, i => with_key(@chair, "{i}"))
+  marked = @post_mark(with_key(@ann, "0"), 1, "ladder", "6")
+  asked = @post_correction(with_key(@ann, "1"), 1, "ladder", "7")
   [
     marked,
     asked,
     post_panel(chair[0]),
-    chair[1].put("{@path}/cutoff", `{"cutoff":17}`),
-    Intake { ..self, chair: chair[2] }.post_candidates([5]),
-    Intake { ..self, chair: chair[3] }.post_seat(@bob.name),
+    @sent_by(chair[1]).put_cutoff("17"),
+    @sent_by(chair[2]).post_candidates([5]),
+    @sent_by(chair[3]).post_seat(@bob.name),
     chair[4].delete(bob_seat),
-    Intake { ..self, chair: chair[5] }.put_decision(asked.text_at("id"), "approved"),
-    Intake { ..self, chair: chair[6] }.sign_off("raw", "[]"),
+    @sent_by(chair[5]).put_decision(asked.text_at("id"), "approved"),
+    @sent_by(chair[6]).sign_off("raw", "[]"),
   ]
 }
 
@@ -566,7 +563,7 @@ test "a repeated write gets its first reply, whatever was done on another panel"
 test "a removed assessor can't get a stored reply by repeating a mark" with scenarios {
   with_server(() => {
     intake = set_up_intake()
-    ann = intake.ann.with_header("idempotency-key", "first mark")
+    ann = with_key(intake.ann, "first mark")
     intake.mark(ann, 1, "ladder", "6")
     intake.remove(ann)
     expect intake.post_mark(ann, 1, "ladder", "6").status() == 404
@@ -589,12 +586,11 @@ test "a correction is shown to its own assessor and the chair, and changes no ma
         + "\"requested_at\":{bobs.json_at("requested_at")},\"decided_at\":null}"
     expect bobs.text_at("requested_at").starts_with("2027-03-01T09:0")
 
-    kill()
-    start([])
+    crash_and_restart()
     expect intake.record_for(intake.chair).json_at("corrections") == "[{bobs.body},{anns.body}]"
     expect intake.record_for(intake.ann).json_at("corrections") == "[{anns.body}]"
     expect intake.record_for(sign_up("cat")).status() == 404
-    expect intake.ann.get("{intake.path}/marks").json_at("marks.0.score") == "6.00"
+    expect intake.own_marks(intake.ann).json_at("marks.0.score") == "6.00"
   })
 }
 
@@ -650,7 +646,7 @@ test "approving a correction puts right the mark, and every total that it had mo
     intake.expect_totals(["14.00", "10.00", "15.00"])
     expect intake.result("depends_on_adjustment") == "[]"
 
-    own = ann.get("{intake.path}/marks")
+    own = intake.own_marks(ann)
     expect own.json_at("marks.0.score") == "14.00"
     expect own.text_at("marks.0.marked_at") == "2026-03-02T09:00:00.000Z"
     expect intake.post_mark(ann, 1, "interview", "14").status() == 200
@@ -680,7 +676,7 @@ test "a correction is asked once and decided once, and declining it changes no m
       == "409 correction_pending"
 
     id = first.text_at("id")
-    expect Intake { ..intake, chair: ann }.put_decision(id, "approved").status() == 403
+    expect intake.sent_by(ann).put_decision(id, "approved").status() == 403
     expect intake.post_correction(intake.chair, 2, "interview", "12").status() == 403
     expect intake.put_decision(id, "pending").status() == 400
     declined = intake.put_decision(id, "declined")
@@ -715,12 +711,12 @@ test "a withdrawn mark is as if never given" with scenarios {
     intake.expect_rows("corrected_stations", corrected)
     expect intake.result("candidates.3.raw_outcome") == `"incomplete"`
     expect intake.result("unlinked_stations.0.station") == `"interview"`
-    report = intake.chair.get("{intake.path}/strictness")
+    report = intake.report("strictness")
     for group in 0..2 {
       expect report.json_at("groups.{group}.assessors.0.strictness") == "null"
     }
 
-    own = bob.get("{intake.path}/marks")
+    own = intake.own_marks(bob)
     expect own.int_at("marks.size") == 1 and own.int_at("marks.0.candidate") == 3
 
     // A late repeat of the approval mustn't withdraw the new mark.
@@ -742,7 +738,6 @@ test "a removed assessor's corrections can still fail or pass someone at a manda
       intake.mark(intake.bob, i + 1, "ladder", "6")
     }
 
-    (meets, failed) = (`"meets_cutoff"`, `"failed_mandatory"`)
     intake.expect_rows("raw_outcome", [meets, failed])
     intake.expect_rows("split_stations", ["[]", `["ladder"]`])
 
@@ -812,7 +807,7 @@ test "a removed assessor can't get a stored reply by repeating a correction" wit
   with_server(() => {
     intake = set_up_intake()
     intake.mark(intake.ann, 1, "ladder", "6")
-    ann = intake.ann.with_header("idempotency-key", "first correction")
+    ann = with_key(intake.ann, "first correction")
     expect intake.ask(ann, 1, "ladder", "7") == intake.ask(ann, 1, "ladder", "7")
     intake.remove(ann)
     expect intake.post_correction(ann, 1, "ladder", "7").status() == 404
@@ -851,7 +846,7 @@ test "of two corrections or two decisions that are sent at once, only one is kep
     expect refusal_in(asks[1 - ask]) == "409 correction_pending"
     expect refusal_in(decisions[1 - decision]) == "409 already_decided"
     expect intake.record_for(intake.ann).json_at("corrections") == "[{decisions[decision].body}]"
-    expect intake.ann.get("{intake.path}/marks").json_at("marks.0.score")
+    expect intake.own_marks(intake.ann).json_at("marks.0.score")
       == if decision == 0 { scores[ask] } else { "6.00" }
   })
 }
@@ -868,7 +863,7 @@ test "whatever fails, a mark changes just when its approval is on record" with s
 
     is_approved = intake.record_for(intake.ann).text_at("corrections.0.status") == "approved"
     expect is_approved or replies[0].end is not :status(200)
-    expect intake.ann.get("{intake.path}/marks").json_at("marks.0.score")
+    expect intake.own_marks(intake.ann).json_at("marks.0.score")
       == if is_approved { "7.00" } else { "6.00" }
 
     retried = intake.post_correction(intake.bob, 1, "ladder", "null").status()
@@ -895,7 +890,7 @@ test "the chair signs off just those who meet the cutoff, once nothing is pendin
     }
 
     intake.decide(id, "declined")
-    expect Intake { ..intake, chair: intake.ann }.sign_off("adjusted", "[1,2,4]").status() == 403
+    expect intake.sent_by(intake.ann).sign_off("adjusted", "[1,2,4]").status() == 403
     expect intake.sign_off("either", "[1,2,4]").status() == 400
     expect intake.chair.post("{intake.path}/signoff", `{"basis":"raw"}`).status() == 400
     expect intake.result("signoff") == "null"
@@ -937,21 +932,21 @@ test "a high total isn't signed off over a mandatory failure, and nobody has to 
 test "a signed-off panel refuses every change but a removal, and outlasts a crash" with scenarios {
   with_server(() => {
     intake = set_up_marked_intake()
-    Intake { path, chair, ann, bob } = copy intake
+    Intake { chair, ann, bob, .. } = copy intake
     cat = intake.new_assessor("cat")
     intake.mark(cat, 4, "interview", "15")
     id = intake.ask(cat, 4, "interview", "5")
     intake.decide(id, "declined")
     signed = intake.sign_off("adjusted", "[4,2,1,2]")
     expect signed.status() == 201
-    (results, record) = (chair.get("{path}/results").body, intake.record_for(chair).body)
+    (results, record) = (intake.report("results").body, intake.record_for(chair).body)
 
     wait(1m)
     for reply in [
       intake.post_mark(ann, 5, "interview", "12"),
       intake.post_correction(ann, 2, "interview", "12"),
       intake.post_candidates([5, 6]),
-      chair.put("{path}/cutoff", `{"cutoff":11}`),
+      intake.put_cutoff("11"),
       intake.post_seat(sign_up("dan").name),
       intake.sign_off("raw", "[1,3,4]"),
     ] {
@@ -960,7 +955,7 @@ test "a signed-off panel refuses every change but a removal, and outlasts a cras
 
     // Repeats that change nothing, and other refusals, are as before.
     expect intake.post_mark(ann, 2, "interview", "11").status() == 200
-    expect chair.put("{path}/cutoff", `{"cutoff":12}`).status() == 200
+    expect intake.put_cutoff("12").status() == 200
     intake.enter([5])
     again = intake.sign_off("adjusted", "[1,2,4]")
     expect again.status() == 200 and again.body == signed.body
@@ -972,9 +967,8 @@ test "a signed-off panel refuses every change but a removal, and outlasts a cras
 
     intake.remove(bob)
     expect refusal_in(intake.post_seat("bob")) == "409 signed_off"
-    kill()
-    start([])
-    expect chair.get("{path}/results").body == results and intake.record_for(chair).body == record
+    crash_and_restart()
+    expect intake.report("results").body == results and intake.record_for(chair).body == record
     expect refusal_in(intake.post_mark(ann, 5, "interview", "12")) == "409 signed_off"
 
     other = set_up_intake(prefix: "rival_")
@@ -1001,7 +995,7 @@ test "a write that races the sign-off either stops it or is refused" with scenar
     replies = simulate(only: [], () => tasks.map_index(2, i => match (i, racer) {
       (0, _) => intake.sign_off("raw", "[1,3]")
       (_, 0) => intake.post_mark(intake.ann, 4, "interview", "15")
-      (_, 1) => intake.chair.put("{intake.path}/cutoff", `{"cutoff":11}`)
+      (_, 1) => intake.put_cutoff("11")
       else => intake.post_correction(intake.ann, 2, "interview", "15")
     }))
 
@@ -1055,10 +1049,10 @@ test "places go to the best, and a tie for the last is left to the chair" with s
       == "offers {best} {pair} {rest}; tied none; reserves none; 5 left"
     for places in [1, 2, 3, 10] { expect intake.dependent_offers(places) == "[]" }
 
-    expect intake.chair.put("{intake.path}/cutoff", `{"cutoff":0}`).status() == 200
+    expect intake.put_cutoff("0").status() == 200
     expect intake.filled(10, basis)
       == "offers {best} {pair} {rest} 5 (11.99, #6); tied none; reserves none; 4 left"
-    expect intake.chair.put("{intake.path}/cutoff", `{"cutoff":19}`).status() == 200
+    expect intake.put_cutoff("19").status() == 200
     expect intake.filled(10, basis) == "offers none; tied none; reserves none; 10 left"
     expect intake.dependent_offers(10) == "[]"
   })
@@ -1147,18 +1141,18 @@ test "totals that are shown as equal are tied" with scenarios {
 test "only the chair sees the offers, and has to give the places and the basis" with scenarios {
   with_server(() => {
     intake = set_up_close_intake()
-    path = "{intake.path}/offers"
     for places in ["0", "5001", "1.5", "two", "", "-1", "1e1", "99999999999999999999"] {
-      expect intake.chair.get("{path}?places={places}&basis=raw").status() == 400
+      expect intake.report("offers?places={places}&basis=raw").status() == 400
     }
 
     for query in [
       "basis=raw", "places=1", "places=1&basis=best", "places=1&basis=", "places=1&basis=RAW",
     ] {
-      expect intake.chair.get("{path}?{query}").status() == 400
+      expect intake.report("offers?{query}").status() == 400
     }
 
     expect intake.get_offers(5_000, "raw").int_at("places_left") == 4_998
+    path = "{intake.path}/offers"
     for (client, status) in [(intake.ann, 403), (sign_up("dan"), 404), (anonymous(), 401)] {
       expect client.get("{path}?places=1&basis=raw").status() == status
       expect client.get(path).status() == if status == 401 { 401 } else { 400 }
@@ -1191,7 +1185,7 @@ test "a mandatory failure or a missing mark takes no place, however high the oth
 // Expects the mean draw at one station for each candidate in turn, from number 1.
 fn Intake.expect_mean_draws(self, station: Int, expected: [Str]) {
   for i, value in expected {
-    expect @chair.get("{@path}/results/{i + 1}").json_at("stations.{station}.mean_draw") == value
+    expect @report("results/{i + 1}").json_at("stations.{station}.mean_draw") == value
   }
 }
 
@@ -1210,7 +1204,7 @@ test "candidates who all drew the same two teams keep their totals and their pla
     expect intake.filled(2, "adjusted")
       == "offers 2 (90.00, #1) 1 (71.00, #2); tied none; reserves none; 0 left"
 
-    report = intake.chair.get("{intake.path}/strictness")
+    report = intake.report("strictness")
     for i, expected in ["10.0000", "0.0000", "-10.0000"] {
       expect report.json_at("groups.0.assessors.{i}.strictness") == expected
     }
@@ -1218,8 +1212,7 @@ test "candidates who all drew the same two teams keep their totals and their pla
     rows = intake.result("candidates")
     expect intake.sign_off("adjusted", "[1,2]").status() == 201
     expect intake.result("candidates") == rows
-    kill()
-    start([])
+    crash_and_restart()
     expect intake.result("candidates") == rows
   })
 }
@@ -1257,7 +1250,7 @@ test "a mean draw counts each candidate once, and only those whom the same group
     first_four = ["15.50", "12.50", "10.50", "16.50"]
     intake.expect_rows("adjusted_total", first_four + ["null"])
     intake.expect_mean_draws(0, ["0.5000", "0.5000", "0.5000", "0.5000", "null"])
-    report = intake.chair.get("{intake.path}/strictness")
+    report = intake.report("strictness")
     for i, expected in ["8.0000", "-12.0000"] {
       expect report.json_at("groups.0.assessors.{i}.strictness") == expected
     }
@@ -1295,7 +1288,6 @@ test "a row says when the adjustment would carry a score across a pass mark" wit
       "29.00", "26.00", "23.00", "25.00", "25.00", "24.99", "24.99",
     ])
 
-    (meets, failed) = (`"meets_cutoff"`, `"failed_mandatory"`)
     for basis in ["raw", "adjusted"] {
       intake.expect_rows("{basis}_outcome", [meets, failed, meets, failed, meets, failed, meets])
       found = json.decode<Offers>(intake.get_offers(7, basis).body)
@@ -1314,7 +1306,6 @@ data Tracked { intake: Intake, model: Model, seated: Set<Text> }
 
 // Takes one random step on both the server and the model, and expects the exact status.
 fn Tracked.take_step(edit self, edit rng: random.Rng, assessors: [TestClient]) {
-  (chair, path) = (@intake.chair, @intake.path)
   assessor = assessors[rng.below(assessors.size)]
   candidate = [1, 2, 3, 4, 30][rng.below(5)]
   match rng.below(16) {
@@ -1337,7 +1328,7 @@ fn Tracked.take_step(edit self, edit rng: random.Rng, assessors: [TestClient]) {
     }
     3 => {
       cutoff = Points.units(1_400 + rng.below(800))
-      reply = chair.put("{path}/cutoff", "\{\"cutoff\":{cutoff}}")
+      reply = @intake.put_cutoff("{cutoff}")
       if @is_too_late(reply, is_change: cutoff != @model.cutoff) { return }
       expect reply.status() == 200
       @model.cutoff = cutoff
@@ -1490,7 +1481,7 @@ data OwnMark is Json { candidate: Int, station: Text, score: Score, marked_at: M
 data OwnMarks is Json { marks: List<OwnMark> }
 
 fn Tracked.check_own_marks(self, assessor: TestClient) {
-  reply = assessor.get("{@intake.path}/marks")
+  reply = @intake.own_marks(assessor)
   expect reply.status() == if @seated.has(assessor.name) { 200 } else { 404 }
   if reply.status() == 404 { return }
 
@@ -1514,7 +1505,7 @@ data ShownGroups is Json { groups: List<ShownGroup> }
 // Returns the assessors' names, in the report's order.
 fn Tracked.check_strictness(self, exact: ByName) -> List<Text> {
   var by_name = Map<Text, ShownStrictness>(), listed = List<Text>()
-  for group in json.decode<ShownGroups>(@report("strictness")).groups {
+  for group in json.decode<ShownGroups>(@intake.report("strictness").body).groups {
     for row in group.assessors {
       expect Set.of(group.assessors.map(other => other.name)) == @model.chain_of(row.name)
       expect row.marks == @model.marks_by(row.name).size
@@ -1530,13 +1521,11 @@ fn Tracked.check_strictness(self, exact: ByName) -> List<Text> {
   listed
 }
 
-fn Tracked.report(self, name: Str) -> Text { @intake.chair.get("{@intake.path}/{name}").body }
-
 fn Tracked.check_reports(self) {
   by_name = @model.best_fit()
   listed = @check_strictness(by_name)
   expected = @model.results(by_name, listed)
-  expect json.decode<Results>(@report("results")) == expected
+  expect json.decode<Results>(@intake.report("results").body) == expected
   for places in 1..=2 {
     for basis in Basis.all {
       expect json.decode<Offers>(@intake.get_offers(places, basis.name).body)
@@ -1545,12 +1534,13 @@ fn Tracked.check_reports(self) {
   }
 
   for number in @model.candidates {
-    expect json.decode<Breakdown>(@report("results/{number}")) == @model.breakdown(number, by_name)
+    expect json.decode<Breakdown>(@intake.report("results/{number}").body)
+      == @model.breakdown(number, by_name)
   }
 
-  @model.expect_agreement(json.decode<Agreement>(@report("agreement")), by_name)
+  @model.expect_agreement(json.decode<Agreement>(@intake.report("agreement").body), by_name)
   @model.expect_drift(
-    json.decode<Drift>(@report("drift?time_zone=Asia/Kolkata")),
+    json.decode<Drift>(@intake.report("drift?time_zone=Asia/Kolkata").body),
     by_name,
     _ => 330m,
   )
@@ -1589,10 +1579,7 @@ test "every reply agrees with the marks that were posted, as corrected" (seed: u
         }
       }
 
-      if rng.below(3) == 0 {
-        kill()
-        start([])
-      }
+      if rng.below(3) == 0 { crash_and_restart() }
 
       for panel in panels {
         panel.check_reports()
@@ -1624,7 +1611,7 @@ fn set_up_customer(name: Str) -> Customer {
 
   intake.mark(intake.ann, 1, "ladder", "4")
   intake.mark(intake.bob, 1, "ladder", "7")
-  _ = intake.chair.get("{intake.path}/drift?time_zone=Europe/London")
+  _ = intake.report("drift?time_zone=Europe/London")
   expect settled.get_offers(1, "raw").status() == 200
   intake.decide(intake.ask(intake.bob, 1, "ladder", "8"), "approved")
   intake.decide(intake.ask(intake.bob, 1, "ladder", "9"), "declined")

@@ -1,10 +1,19 @@
 // What the scenes share: a panel with its people, and a helper for each request that they make.
 import json { Json }
-import server/scenarios { Reply, TestClient, anonymous, as_user }
+import server/scenarios { Reply, TestClient, anonymous, as_user, kill, start }
 import ../offers { Offers, Ranked }
 
 pub fn sign_up(name: Str) -> TestClient {
   as_user(name).with_login(anonymous().post("/join", "name={name}&password={name}+password", :form))
+}
+
+pub fn with_key(client: TestClient, key: Str) -> TestClient {
+  client.with_header("idempotency-key", key)
+}
+
+pub fn crash_and_restart() {
+  kill()
+  start([])
 }
 
 pub fn refusal_in(reply: Reply) -> Text { "{reply.status()} {reply.text_at("error")}" }
@@ -58,6 +67,13 @@ pub fn set_up_marked_intake(cutoff: Str = "12", candidates: Size = 5) -> Intake 
   intake.mark(intake.bob, 1, "interview", "18")
   intake.mark(intake.bob, 3, "interview", "13")
   intake
+}
+
+// The same intake, but with the chair's requests sent by this client.
+pub fn Intake.sent_by(self, client: TestClient) -> Intake { Intake { ..self, chair: client } }
+
+pub fn Intake.put_cutoff(self, cutoff: Str) -> Reply {
+  @chair.put("{@path}/cutoff", "\{\"cutoff\":{cutoff}}")
 }
 
 pub fn Intake.post_candidates(self, numbers: [Int]) -> Reply {
@@ -128,6 +144,8 @@ pub fn Intake.mark_some(self, assessor: TestClient, station: Str, scores: [(Int,
   for (candidate, score) in scores { @mark(assessor, candidate, station, score) }
 }
 
+pub fn Intake.own_marks(self, assessor: TestClient) -> Reply { assessor.get("{@path}/marks") }
+
 // ## Corrections and sign-off
 
 pub fn Intake.post_correction(
@@ -166,16 +184,22 @@ pub fn Intake.sign_off(self, basis: Str, passed: Str) -> Reply {
 
 // ## Reports
 
-pub fn Intake.result(self, field: Str) -> Text { @chair.get("{@path}/results").json_at(field) }
+// `name` is what follows the panel's path, as in "results/2".
+pub fn Intake.report(self, name: Str) -> Reply { @chair.get("{@path}/{name}") }
+
+pub fn Intake.result(self, field: Str) -> Text { @report("results").json_at(field) }
+
+// Outcomes, as `expect_rows` takes them.
+pub const meets = `"meets_cutoff"`
+pub const failed = `"failed_mandatory"`
 
 // Expects a field of each candidate's row, and that their own summary is the same row.
 pub fn Intake.expect_rows(self, field: Str, expected: [Str]) {
-  report = @chair.get("{@path}/results")
+  report = @report("results")
   expect report.int_at("candidates.size") == expected.size
   for i, value in expected {
     expect report.json_at("candidates.{i}.{field}") == value
-    expect @chair.get("{@path}/results/{i + 1}").json_at("summary")
-      == report.json_at("candidates.{i}")
+    expect @report("results/{i + 1}").json_at("summary") == report.json_at("candidates.{i}")
   }
 }
 
@@ -184,7 +208,7 @@ pub fn Intake.expect_totals(self, expected: [Str]) {
 }
 
 pub fn Intake.get_offers(self, places: Int, basis: Str) -> Reply {
-  @chair.get("{@path}/offers?places={places}&basis={basis}")
+  @report("offers?places={places}&basis={basis}")
 }
 
 fn in_brief(entries: [Ranked]) -> Text {
