@@ -5,243 +5,22 @@ import tasks
 import server/access_test { Customer }
 import server/request_search
 import server/scenarios { Reply, TestClient, anonymous, wait }
-import server/two_worlds
 import ./agreement { Agreement }
 import ./drift { Drift }
 import ./model { Asked, ByName, Model, Posted }
-import ./offers { Offers, Ranked }
+import ./offers { Offers }
 import ./results { Breakdown, Results }
+import ./samples
 import ./scoring { Basis, Points, Score, Signoff, Station }
 import ./state { Status }
 import ./strictness { ShownStrictness }
-import ./samples
 import ./scenes/intake {
-  Intake, crash_and_restart, failed, meets, with_key, interview_alone, ladder_alone, new_panel,
-  post_panel, refusal_in, set_up_intake, set_up_marked_intake, sign_up, small_and_large,
-  usual_stations,
+  Intake, crash_and_restart, failed, interview_alone, ladder_alone, meets, new_panel, post_panel,
+  refusal_in, set_up_intake, set_up_marked_intake, sign_up, small_and_large, usual_stations,
+  with_key,
 }
 
-fn with_server(scenario: fn()) { scenarios.run(main, scenario) }
-
-// ## Setting up
-
-test "a panel is made with its stations" with scenarios {
-  with_server(() => {
-    expect post_panel(anonymous()).status() == 401
-    made = post_panel(sign_up("chief"))
-    expect made.status() == 201
-    expect made.json_at("stations.0") == `{"name":"interview","max_mark":20.00,"pass_mark":null}`
-    expect made.json_at("stations.1.pass_mark") == "5.00"
-  })
-}
-
-test "a panel that makes no sense is refused" with scenarios {
-  with_server(() => {
-    chair = sign_up("chief")
-    for stations in [
-      `[]`,
-      `[{"name":" ","max_mark":20}]`,
-      `[{"name":"hose","max_mark":0}]`,
-      `[{"name":"hose","max_mark":20,"pass_mark":20.01}]`,
-      `[{"name":"hose","max_mark":20,"passmark":5}]`,
-      `[{"name":"hose","max_mark":20},{"name":"Hose ","max_mark":20}]`,
-    ] {
-      expect post_panel(chair, stations, "0").status() == 400
-    }
-
-    expect post_panel(chair, cutoff: "30.01").status() == 400
-    expect post_panel(chair, cutoff: "30").status() == 201
-  })
-}
-
-test "an assessor sees a panel only while they sit on it" with scenarios {
-  with_server(() => {
-    (intake, cat) = (set_up_intake(), sign_up("cat"))
-    expect cat.get(intake.path).status() == 404
-
-    intake.seat(cat)
-    expect cat.get(intake.path).text_at("stations.1.name") == "ladder"
-    expect cat.get("/assignments").text_at("panels.0.name") == "chief's intake"
-    expect cat.get("/panels").int_at("panels.size") == 0
-    expect intake.chair.get("/panels").int_at("panels.size") == 1
-
-    intake.remove(cat)
-    expect cat.get(intake.path).status() == 404
-    expect cat.get("/assignments").int_at("panels.size") == 0
-    expect intake.chair.get("{intake.path}/assessors").int_at("assessors.size") == 3
-  })
-}
-
-test "an assessor has an account, and isn't the chair" with scenarios {
-  with_server(() => {
-    intake = set_up_intake()
-    expect intake.post_seat("nobody").text_at("error") == "unknown_member"
-    expect intake.post_seat("Chief").text_at("error") == "is_chair"
-  })
-}
-
-fn try_joining(name: Str) -> Reply {
-  anonymous()
-    .post("/join", json.object().put("name", name).put("password", "a long password").finish())
-}
-
-test "an email address isn't taken as a name, since its owner could never be seated"
-    with scenarios {
-  with_server(() => {
-    refusal = try_joining("ann@fire.example")
-    expect refusal.status() == 400 and refusal.text_at("error") == "bad_name"
-  })
-}
-
-test "whoever can sign up can be seated, under the name that they typed" with scenarios {
-  with_server(() => {
-    intake = set_up_intake()
-    punctuation =
-      List.filled_by(95, i => "{Char(u8(32 + i))}").filter(text => not text[0].is_letter())
-
-    // None of these is like a name that the intake has taken.
-    for odd in punctuation + ["é", "e\u{301}", "İ", "ß", "消", "\u{a0}"] {
-      for name in ["{odd}eve", "d{odd}an", "cat{odd}"] {
-        joined = try_joining(name)
-        if joined.status() is 400 | 409 { continue }
-        seated = intake.post_seat(name)
-        expect seated.status() == 200 and seated.text_at("id") == joined.text_at("id")
-      }
-    }
-
-    // Refusing every odd name isn't the answer.
-    expect try_joining("Zoë O'Neil-Lee").status() == 200
-  })
-}
-
-test "a candidate is entered once, however often they're sent" with scenarios {
-  with_server(() => {
-    intake = set_up_intake()
-    intake.enter([10, 4, 10])
-    expect intake.post_candidates([11, 0]).status() == 400
-    expect intake.ann.get("{intake.path}/candidates").json_at("numbers") == "[1,2,3,4,10]"
-  })
-}
-
-test "the chair can move the cutoff, up to the highest total" with scenarios {
-  with_server(() => {
-    intake = set_up_intake()
-    expect intake.put_cutoff("19.5").status() == 200
-    expect intake.put_cutoff("31").status() == 400
-    expect intake.chair.get(intake.path).json_at("cutoff") == "19.50"
-  })
-}
-
-// ## Marks
-
-test "posting again can't change a mark, which survives a crash" with scenarios {
-  with_server(() => {
-    intake = set_up_intake()
-    intake.mark(intake.ann, 1, "ladder", "6.5")
-    crash_and_restart()
-    expect intake.post_mark(intake.ann, 1, "ladder", "6.50").status() == 200
-    expect intake.post_mark(intake.ann, 1, "ladder", "7").text_at("error") == "mark_is_final"
-
-    own = intake.own_marks(intake.ann)
-    expect own.int_at("marks.size") == 1 and own.json_at("marks.0.score") == "6.50"
-    expect intake.own_marks(intake.bob).int_at("marks.size") == 0
-  })
-}
-
-test "a mark that doesn't fit the panel is refused" with scenarios {
-  with_server(() => {
-    intake = set_up_intake()
-    ann = intake.ann
-    expect intake.post_mark(intake.chair, 1, "ladder", "5").status() == 403
-    expect intake.post_mark(ann, 5, "ladder", "5").text_at("error") == "unknown_candidate"
-    expect intake.post_mark(ann, 1, "hose", "5").text_at("error") == "unknown_station"
-    expect intake.post_mark(ann, 1, "ladder", "10.01").text_at("error") == "score_too_high"
-    for score in ["-1", "4.999", "null"] {
-      expect intake.post_mark(ann, 1, "ladder", score).status() == 400
-    }
-
-    expect ann.post("{intake.path}/marks", `{"candidate":1,"station":"ladder"}`).status() == 400
-    for marked_at in ["2027-03-02T09:00:00Z", "0000-03-02T09:00:00Z"] {
-      expect intake.post_mark(ann, 1, "ladder", "5", marked_at).text_at("error") == "bad_time"
-    }
-
-    expect intake.own_marks(ann).int_at("marks.size") == 0
-  })
-}
-
-test "of two different scores that are sent at once, only one is kept" with scenarios {
-  with_server(() => {
-    intake = set_up_intake()
-    statuses = simulate(only: [], () => {
-      tasks.map_index(2, score => intake.post_mark(intake.ann, 1, "ladder", "{score}").status())
-    })
-
-    expect statuses.has(409)
-    winner = statuses.find(201) else panic("neither was kept")
-    expect intake.own_marks(intake.ann).json_at("marks.0.score") == "{winner}.00"
-  })
-}
-
-test "marks that race with a removal and a report count exactly if they were accepted"
-    with scenarios {
-  with_server(() => {
-    intake = set_up_intake()
-    bob_seat = intake.seat_path(intake.bob)
-    replies = simulate(only: [], () => tasks.map_index(4, i => match i {
-      0 => intake.post_mark(intake.ann, 1, "ladder", "8")
-      1 => intake.post_mark(intake.bob, 1, "ladder", "1")
-      2 => intake.chair.delete(bob_seat)
-      else => intake.report("results/1")
-    }))
-
-    expect replies[0].status() == 201 and replies[2].status() == 204
-    has_both = replies[1].status() == 201
-    expect has_both or replies[1].status() == 404
-
-    // The report that raced is of one moment, so its outcome goes with the score that it shows.
-    score = replies[3].json_at("stations.1.raw_score")
-    expect score is "null" | "8.00" or (has_both and score is "1.00" | "4.50")
-    expect (replies[3].text_at("summary.raw_outcome") == "failed_mandatory")
-      == (score is "1.00" | "4.50")
-
-    settled = intake.report("results/1").json_at("stations.1.raw_score")
-    expect settled == if has_both { "4.50" } else { "8.00" }
-  })
-}
-
-test "whatever fails, an acknowledged mark is kept and a retry doesn't save it twice"
-    with scenarios {
-  with_server(() => {
-    intake = set_up_intake()
-    replies =
-      simulate(() => tasks.map_index(3, i => intake.post_mark(intake.ann, i + 1, "ladder", "5")))
-
-    for i, reply in replies {
-      retried = intake.post_mark(intake.ann, i + 1, "ladder", "5").status()
-      expect retried == 200 or (retried == 201 and reply.end is not :status(201))
-    }
-
-    expect intake.own_marks(intake.ann).int_at("marks.size") == 3
-  })
-}
-
-// This runs in two worlds, and Ann gives her mark in only one. Then Bob and a stranger try every
-// route, and the test fails if they're sent anything different.
-test "another assessor can't even tell that Ann has given a mark" with scenarios {
-  set_time_limit(120s)
-  two_worlds.run(with_server, worlds => {
-    intake = set_up_intake()
-    intake.mark(intake.bob, 1, "ladder", "7")
-    cat = sign_up("cat")
-    _ = worlds.secretly(
-      owner: intake.ann,
-      outsiders: [intake.bob, cat],
-      () => intake.post_mark(intake.ann, 1, "ladder", "4"),
-    )
-
-    for outsider in [intake.bob, cat] { _ = outsider.get("{intake.path}/drift?time_zone=UTC") }
-  })
-}
+pub fn with_server(scenario: fn()) { scenarios.run(main, scenario) }
 
 // ## Reports
 
@@ -486,26 +265,6 @@ test "a morning and an evening on one date keep their order, unless it's a night
     for i, trend in found.assessor_strictness + found.station_marks {
       expect json.encode(trend.change_per_hour) == slopes[i]
       expect trend.hours.map(row => row.hour) == hours
-    }
-  })
-}
-
-test "two panels that share an assessor don't share marks or reports" with scenarios {
-  with_server(() => {
-    (ours, theirs) = (set_up_intake(), set_up_intake(prefix: "rival_"))
-    theirs.seat(ours.ann)
-    ours.mark(ours.ann, 1, "ladder", "6")
-    reports =
-      ["results", "results/1", "strictness", "agreement", "drift"].map(name => "{ours.path}/{name}")
-    earlier = reports.map(path => ours.chair.get(path).body)
-
-    theirs.mark(ours.ann, 1, "ladder", "2")
-    theirs.mark(theirs.bob, 1, "ladder", "9")
-    expect reports.map(path => ours.chair.get(path).body) == earlier
-    expect ours.own_marks(ours.ann).int_at("marks.size") == 1
-    expect theirs.chair.get("/assignments").int_at("panels.size") == 0
-    for path in reports {
-      expect theirs.chair.get(path).status() == 404 and ours.ann.get(path).status() == 403
     }
   })
 }
@@ -811,22 +570,6 @@ test "a removed assessor can't get a stored reply by repeating a correction" wit
     expect intake.ask(ann, 1, "ladder", "7") == intake.ask(ann, 1, "ladder", "7")
     intake.remove(ann)
     expect intake.post_correction(ann, 1, "ladder", "7").status() == 404
-  })
-}
-
-test "another assessor can't even tell that Ann has asked for a correction" with scenarios {
-  set_time_limit(120s)
-  two_worlds.run(with_server, worlds => {
-    (intake, cat) = (set_up_intake(), sign_up("cat"))
-    for assessor in [intake.ann, intake.bob] { intake.mark(assessor, 1, "ladder", "7") }
-    _ = worlds.secretly(
-      owner: intake.ann,
-      outsiders: [intake.bob, cat],
-      () => intake.post_correction(intake.ann, 1, "ladder", "4"),
-    )
-
-    for score in ["4", "5"] { _ = intake.post_correction(intake.bob, 1, "ladder", score) }
-    for outsider in [intake.bob, cat] { _ = outsider.get("{intake.path}/drift?time_zone=UTC") }
   })
 }
 
