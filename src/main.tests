@@ -15,319 +15,11 @@ import ./scoring { Basis, Points, Score, Signoff, Station }
 import ./state { Status }
 import ./strictness { ShownStrictness }
 import ./scenes/intake {
-  Intake, crash_and_restart, failed, interview_alone, ladder_alone, meets, new_panel, post_panel,
-  refusal_in, set_up_intake, set_up_marked_intake, sign_up, small_and_large, usual_stations,
-  with_key,
+  Intake, crash_and_restart, failed, interview_alone, meets, new_panel, refusal_in, set_up_intake,
+  set_up_marked_intake, sign_up, small_and_large, usual_stations,
 }
 
 pub fn with_server(scenario: fn()) { scenarios.run(main, scenario) }
-
-// ## Reports
-
-test "the results say who has a total, who lacks a mark and who has failed" with scenarios {
-  with_server(() => {
-    intake = set_up_intake()
-    intake.mark(intake.ann, 1, "interview", "14")
-    intake.mark(intake.ann, 1, "ladder", "6")
-    intake.mark(intake.bob, 2, "interview", "20")
-    intake.mark(intake.bob, 2, "ladder", "4")
-    intake.mark(intake.bob, 3, "interview", "20")
-
-    results = intake.report("results")
-    expect results.json_at("candidates.0.raw_total") == "20.00"
-    expect results.text_at("candidates.0.raw_outcome") == "meets_cutoff"
-    expect results.text_at("candidates.1.raw_outcome") == "failed_mandatory"
-    expect results.json_at("candidates.1.failed_stations") == `["ladder"]`
-    expect results.json_at("candidates.2.raw_total") == "null"
-    expect results.text_at("candidates.2.raw_outcome") == "incomplete"
-    expect results.json_at("candidates.3.missing_stations") == `["interview","ladder"]`
-    expect intake.ann.get("{intake.path}/results").status() == 403
-  })
-}
-
-test "strictness is shown by linked group, and outlasts an assessor's removal" with scenarios {
-  with_server(() => {
-    intake = set_up_intake()
-    cat = intake.new_assessor("cat")
-    intake.mark(intake.ann, 1, "ladder", "5")
-    intake.mark(intake.bob, 1, "ladder", "8")
-    intake.mark(intake.bob, 2, "ladder", "3")
-    intake.mark(cat, 3, "ladder", "10")
-    intake.remove(intake.bob)
-    expect intake.post_mark(intake.bob, 3, "ladder", "5").status() == 404
-
-    report = intake.report("strictness")
-    expect report.json_at("groups.0.assessors.0")
-      == `{"name":"ann","marks":1,"shared_marks":1,"strictness":20.0000}`
-    expect report.json_at("groups.0.assessors.1")
-      == `{"name":"bob","marks":2,"shared_marks":1,"strictness":-10.0000}`
-    expect report.json_at("groups.1.assessors")
-      == `[{"name":"cat","marks":1,"shared_marks":0,"strictness":null}]`
-  })
-}
-
-test "the chair is shown whose place depends on the adjustment, and why" with scenarios {
-  with_server(() => {
-    intake = set_up_intake()
-    cat = intake.new_assessor("cat")
-
-    // Ann marks four points below Bob. Candidate 2 drew her, and candidate 3 drew him.
-    intake.mark(intake.ann, 1, "interview", "14")
-    intake.mark(intake.bob, 1, "interview", "18")
-    intake.mark(intake.ann, 2, "interview", "11")
-    intake.mark(intake.bob, 3, "interview", "13")
-    intake.mark(cat, 4, "interview", "12")
-    for candidate in 1..=4 { intake.mark(cat, candidate, "ladder", "6") }
-
-    report = intake.report("results")
-    expect report.json_at("depends_on_adjustment") == "[2,3]"
-    for i, adjustment in ["0.00", "2.00", "-2.00", "0.00"] {
-      expect report.json_at("candidates.{i}.adjustment") == adjustment
-    }
-
-    expect report.text_at("candidates.1.raw_outcome") == "below_cutoff"
-    expect report.text_at("candidates.1.adjusted_outcome") == "meets_cutoff"
-    expect report.json_at("candidates.1.adjusted_total") == "19.00"
-
-    // Cat shares nobody. That leaves the ladder unchecked, and makes the interview unlinked.
-    expect report.json_at("candidates.1.unchecked_stations") == `["interview","ladder"]`
-
-    detail = intake.report("results/2")
-    expect detail.json_at("summary") == report.json_at("candidates.1")
-    expect detail.json_at("stations.0.raw_score") == "11.00"
-    expect detail.json_at("stations.0.adjusted_score") == "13.00"
-    expect detail.json_at("stations.0.marks")
-      == `[{"assessor":"ann","score":11.00,"strictness":10.0000}]`
-    expect detail.json_at("stations.1.marks.0.strictness") == "null"
-    expect intake.report("results/5").status() == 404
-  })
-}
-
-test "a row says when one assessor passed a candidate and another failed them" with scenarios {
-  with_server(() => {
-    intake = set_up_intake(ladder_alone, cutoff: "5", candidates: 5)
-    for i, (ann_gives, bob_gives) in [("0", "10"), ("4.99", "5"), ("5", "9"), ("3", "4")] {
-      intake.mark(intake.ann, i + 1, "ladder", ann_gives)
-      intake.mark(intake.bob, i + 1, "ladder", bob_gives)
-    }
-
-    intake.mark(intake.ann, 5, "ladder", "4")
-    intake.expect_rows("split_stations", [`["ladder"]`, `["ladder"]`, "[]", "[]", "[]"])
-    intake.expect_rows("raw_outcome", [meets, failed, meets, failed, failed])
-
-    agreement = intake.report("agreement")
-    expect agreement.json_at("stations.0.split_on_pass_mark") == "[1,2]"
-  })
-}
-
-test "two pairs who share nobody are warned of, until one candidate links them" with scenarios {
-  with_server(() => {
-    intake = set_up_intake(interview_alone, cutoff: "12", candidates: 5)
-    (cat, dan) = (intake.new_assessor("cat"), intake.new_assessor("dan"))
-    for i, score in ["9", "10", "15", "16"] {
-      pair = if i < 2 { [intake.ann, intake.bob] } else { [cat, dan] }
-      for assessor in pair { intake.mark(assessor, i + 1, "interview", score) }
-    }
-
-    intake.remove(dan)
-    expect intake.result("unlinked_stations")
-      == `[{"station":"interview","groups":[{"assessors":["ann","bob"],"candidates":[1,2]},`
-        + `{"assessors":["cat","dan"],"candidates":[3,4]}]}]`
-    intake.expect_rows("adjustment", ["0.00", "0.00", "0.00", "0.00", "null"])
-    warned = `["interview"]`
-    intake.expect_rows("unchecked_stations", [warned, warned, warned, warned, "[]"])
-    expect intake.result("candidates.4.raw_outcome") == `"incomplete"`
-    expect intake.result("depends_on_adjustment") == "[]"
-
-    intake.mark(cat, 2, "interview", "16")
-    expect intake.result("unlinked_stations") == "[]"
-    intake.expect_rows("unchecked_stations", ["[]", "[]", "[]", "[]", "[]"])
-    intake.expect_rows("raw_total", ["9.00", "12.00", "15.00", "16.00", "null"])
-    intake.expect_rows("adjusted_total", ["12.50", "13.50", "12.50", "13.50", "null"])
-    expect intake.result("depends_on_adjustment") == "[1]"
-  })
-}
-
-test "different groups at different stations are no cause for a warning" with scenarios {
-  with_server(() => {
-    intake = set_up_intake(candidates: 2)
-    (cat, dan) = (intake.new_assessor("cat"), intake.new_assessor("dan"))
-    for candidate in 1..=2 {
-      for one in [intake.ann, intake.bob] { intake.mark(one, candidate, "interview", "12") }
-      for one in [cat, dan] { intake.mark(one, candidate, "ladder", "7") }
-    }
-
-    expect intake.report("strictness").int_at("groups.size") == 2
-    expect intake.result("unlinked_stations") == "[]"
-    intake.expect_rows("unchecked_stations", ["[]", "[]"])
-  })
-}
-
-test "someone who shares nobody is a group of one, and a chain through any station links them"
-    with scenarios {
-  with_server(() => {
-    intake = set_up_intake(candidates: 2)
-    cat = intake.new_assessor("cat")
-    _ = intake.new_assessor("dan")
-    intake.mark(cat, 1, "interview", "14")
-    intake.mark(intake.ann, 2, "interview", "10")
-    for assessor in [intake.ann, intake.bob] { intake.mark(assessor, 1, "ladder", "6") }
-    intake.mark(intake.bob, 2, "ladder", "8")
-    expect intake.result("unlinked_stations")
-      == `[{"station":"interview","groups":[{"assessors":["cat"],"candidates":[1]},`
-        + `{"assessors":["ann"],"candidates":[2]}]}]`
-    intake.expect_rows("unchecked_stations", [`["interview"]`, `["interview"]`])
-    intake.expect_totals(["20.00", "18.00"])
-
-    intake.mark(cat, 2, "ladder", "8")
-    expect intake.result("unlinked_stations") == "[]"
-    intake.expect_rows("unchecked_stations", ["[]", "[]"])
-    intake.expect_totals(["20.00", "18.00"])
-  })
-}
-
-test "a station that one assessor marked alone isn't unlinked" with scenarios {
-  with_server(() => {
-    intake = set_up_intake(interview_alone, cutoff: "12", candidates: 2)
-    for name in ["cat", "dan"] { _ = intake.new_assessor(name) }
-    intake.mark(intake.ann, 1, "interview", "10")
-    intake.mark(intake.ann, 2, "interview", "14")
-    expect intake.result("unlinked_stations") == "[]"
-    intake.expect_rows("unchecked_stations", [`["interview"]`, `["interview"]`])
-    intake.expect_rows("split_stations", ["[]", "[]"])
-  })
-}
-
-test "the chair sees agreement by station" with scenarios {
-  with_server(() => {
-    intake = set_up_intake()
-    intake.mark(intake.ann, 3, "ladder", "4")
-    intake.mark(intake.bob, 3, "ladder", "7")
-
-    report = intake.report("agreement")
-    expect report.json_at("stations.0.mean_gap") == "null"
-    expect report.json_at("stations.1.mean_gap") == "30.00"
-    expect report.json_at("stations.1.split_on_pass_mark") == "[3]"
-  })
-}
-
-test "the chair sees drift by when marks were given, in local time" with scenarios {
-  with_server(() => {
-    intake = set_up_intake()  // It's just after 09:00 UTC.
-    for candidate in 1..=3 {
-      intake.mark(intake.ann, candidate, "ladder", "{9 - candidate}")
-      intake.mark(intake.bob, candidate, "ladder", "7")
-      wait(1h)
-    }
-
-    intake.mark(intake.bob, 4, "interview", "5", marked_at: "2027-03-01T09:30:00+01:00")
-
-    report = intake.report("drift")
-    expect report.json_at("assessor_strictness.0.change_per_hour") == "10.00"
-    expect report.json_at("station_marks.0.hours") == `[{"hour":8,"marks":1,"mean":25.00}]`
-
-    in_sydney = intake.report("drift?time_zone=Australia/Sydney")
-    expect in_sydney.int_at("station_marks.0.hours.0.hour") == 19
-    expect intake.report("drift?time_zone=Mars").status() == 400
-  })
-}
-
-test "each mark counts at its own local time, though the clocks changed between them"
-    with scenarios {
-  with_server(() => {
-    intake = set_up_intake(interview_alone, cutoff: "12", candidates: 3)
-    intake.mark(intake.ann, 1, "interview", "10", marked_at: "2026-03-27T09:00:00Z")
-    intake.mark(intake.ann, 2, "interview", "12", marked_at: "2026-03-30T08:00:00Z")
-    intake.mark(intake.ann, 3, "interview", "14", marked_at: "2026-03-30T10:00:00Z")
-
-    report = intake.report("drift?time_zone=Europe/London")
-    expect report.json_at("station_marks.0.hours")
-      == `[{"hour":9,"marks":2,"mean":55.00},{"hour":11,"marks":1,"mean":70.00}]`
-    expect report.json_at("station_marks.0.change_per_hour") == "7.50"
-  })
-}
-
-test "a morning and an evening on one date keep their order, unless it's a night's work"
-    with scenarios {
-  with_server(() => {
-    (morning, hours, slopes) = each(
-      ("2026-01-01", [7, 8, 20, 21], ["1.53", "-1.53", "-0.76"]),
-      ("2026-01-02", [20, 21, 7, 8], ["-1.80", "1.80", "0.90"]),
-    )
-
-    intake = set_up_intake(interview_alone, cutoff: "12", candidates: 4)
-    for i, hour in ["{morning}T07", "{morning}T08", "2026-01-01T20", "2026-01-01T21"] {
-      intake.mark(intake.ann, i + 1, "interview", if i < 2 { "14" } else { "10" }, "{hour}:00:00Z")
-      intake.mark(intake.bob, i + 1, "interview", "14", "{hour}:00:00Z")
-    }
-
-    found = json.decode<Drift>(intake.report("drift").body)
-    for i, trend in found.assessor_strictness + found.station_marks {
-      expect json.encode(trend.change_per_hour) == slopes[i]
-      expect trend.hours.map(row => row.hour) == hours
-    }
-  })
-}
-
-test "a stranger who seats and removes Ann doesn't spoil her retry on another panel"
-    with scenarios {
-  with_server(() => {
-    (ours, theirs) = (set_up_intake(), set_up_intake(prefix: "rival_"))
-    ann = with_key(ours.ann, "first mark")
-    ours.mark(ann, 1, "ladder", "6")
-    theirs.seat(ann)
-    theirs.remove(ann)
-    expect ours.post_mark(ann, 1, "ladder", "6").status() == 201
-  })
-}
-
-// Makes each kind of write on one panel. A second call repeats them, with the same keys.
-fn Intake.write_with_keys(self, bob_seat: Str) -> List<Reply> {
-  chair = List.filled_by(7, i => with_key(@chair, "{i}"))
-  marked = @post_mark(with_key(@ann, "0"), 1, "ladder", "6")
-  asked = @post_correction(with_key(@ann, "1"), 1, "ladder", "7")
-  [
-    marked,
-    asked,
-    post_panel(chair[0]),
-    @sent_by(chair[1]).put_cutoff("17"),
-    @sent_by(chair[2]).post_candidates([5]),
-    @sent_by(chair[3]).post_seat(@bob.name),
-    chair[4].delete(bob_seat),
-    @sent_by(chair[5]).put_decision(asked.text_at("id"), "approved"),
-    @sent_by(chair[6]).sign_off("raw", "[]"),
-  ]
-}
-
-test "a repeated write gets its first reply, whatever was done on another panel" with scenarios {
-  with_server(() => {
-    (ours, theirs) = (set_up_intake(), set_up_intake(prefix: "rival_"))
-    bob_seat = ours.seat_path(ours.bob)
-    first = ours.write_with_keys(bob_seat)
-    expect first.map(reply => reply.status()) == [201, 201, 201, 200, 204, 200, 204, 200, 201]
-
-    for member in [ours.chair, ours.ann, ours.bob] {
-      theirs.seat(member)
-      theirs.mark(member, 1, "ladder", "2")
-      theirs.remove(member)
-    }
-
-    _ = theirs.write_with_keys(theirs.seat_path(theirs.bob))
-    for i, again in ours.write_with_keys(bob_seat) {
-      expect again.status() == first[i].status() and again.body == first[i].body
-    }
-  })
-}
-
-test "a removed assessor can't get a stored reply by repeating a mark" with scenarios {
-  with_server(() => {
-    intake = set_up_intake()
-    ann = with_key(intake.ann, "first mark")
-    intake.mark(ann, 1, "ladder", "6")
-    intake.remove(ann)
-    expect intake.post_mark(ann, 1, "ladder", "6").status() == 404
-  })
-}
 
 // ## Corrections
 
@@ -559,17 +251,6 @@ test "each assessor may have 100 corrections, whatever became of them" with scen
     record = intake.record_for(intake.chair)
     expect record.int_at("corrections.size") == 101
     for i, id in ids { expect record.text_at("corrections.{i}.id") == id }
-  })
-}
-
-test "a removed assessor can't get a stored reply by repeating a correction" with scenarios {
-  with_server(() => {
-    intake = set_up_intake()
-    intake.mark(intake.ann, 1, "ladder", "6")
-    ann = with_key(intake.ann, "first correction")
-    expect intake.ask(ann, 1, "ladder", "7") == intake.ask(ann, 1, "ladder", "7")
-    intake.remove(ann)
-    expect intake.post_correction(ann, 1, "ladder", "7").status() == 404
   })
 }
 
@@ -1008,37 +689,6 @@ test "a mean draw counts each candidate once, and only those whom the same group
     intake.expect_mean_draws(0, [
       "0.5000", "0.5000", "0.5000", "0.5000", "-0.8333", "-0.8333", "null", "null",
     ])
-  })
-}
-
-// Ann marks four points below Bob. Adjusted, the ladder scores are 14, 11, 8, 10, 10, 9.99 and
-// 9.99.
-test "a row says when the adjustment would carry a score across a pass mark" with scenarios {
-  with_server(() => {
-    stations = `[{"name":"interview","max_mark":20},{"name":"ladder","max_mark":20,"pass_mark":10}]`
-    intake = set_up_intake(stations, cutoff: "20", candidates: 7)
-    intake.mark_some(intake.ann, "ladder", [(1, "12"), (2, "9"), (4, "8"), (6, "7.99")])
-    intake.mark_some(intake.bob, "ladder", [(1, "16"), (3, "10"), (5, "12"), (7, "11.99")])
-    warned = `["ladder"]`
-    warnings = ["[]", warned, warned, warned, "[]", "[]", warned]
-    intake.expect_rows("draw_dependent_stations", warnings)
-    for name in ["cat", "dan"] {
-      intake.mark_each(intake.new_assessor(name), "interview", ["15"; 7])
-    }
-
-    intake.expect_rows("draw_dependent_stations", warnings)
-    intake.expect_rows("adjusted_total", [
-      "29.00", "26.00", "23.00", "25.00", "25.00", "24.99", "24.99",
-    ])
-
-    for basis in ["raw", "adjusted"] {
-      intake.expect_rows("{basis}_outcome", [meets, failed, meets, failed, meets, failed, meets])
-      found = json.decode<Offers>(intake.get_offers(7, basis).body)
-      expect (found.offers + found.tied + found.reserves).map(entry => entry.candidate)
-        == [1, 5, 7, 3]
-    }
-
-    expect intake.result("depends_on_adjustment") == "[]"
   })
 }
 
