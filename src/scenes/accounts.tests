@@ -1,11 +1,12 @@
 // Signing up and logging in.
 import json
-import server/scenarios { Reply, anonymous }
+import server/scenarios { Reply, anonymous, as_user }
 import ../main { with_server }
-import ./intake { set_up_intake }
+import ./intake { crash_and_restart, post_password, set_up_intake, sign_up }
 
 with scenarios
 
+// Unlike `sign_up`, this sends JSON, and may be refused.
 fn try_joining(name: Str) -> Reply {
   anonymous()
     .post("/join", json.object().put("name", name).put("password", "a long password").finish())
@@ -36,5 +37,19 @@ test "whoever can sign up can be seated, under the name that they typed" {
 
     // Refusing every odd name isn't the answer.
     expect try_joining("Zoë O'Neil-Lee").status() == 200
+  })
+}
+
+test "logging out ends just that session, even after a restart" {
+  with_server(() => {
+    first = sign_up("ann")
+    expect post_password("/login", "ann", "wrong+password").status() == 401
+    second = as_user("ann").with_login(post_password("/login", "ann", "ann+password"))
+    expect second.get("/assignments").status() == 200
+
+    expect second.post("/logout", "").status() == 204
+    expect [first, second].map(ann => ann.get("/assignments").status()) == [200, 401]
+    crash_and_restart()
+    expect [first, second].map(ann => ann.get("/assignments").status()) == [200, 401]
   })
 }

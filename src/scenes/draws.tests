@@ -88,3 +88,41 @@ test "a mean draw counts each candidate once, and only those whom the same group
     ])
   })
 }
+
+test "zeros for those who dropped out count as agreement, until they're withdrawn" {
+  with_server(() => {
+    intake = set_up_marked_intake()
+    both = [intake.ann, intake.bob]
+    for assessor in both {
+      intake.mark_some(assessor, "interview", [(4, "0"), (5, "0")])
+    }
+
+    intake.expect_rows("adjusted_total", ["16.00", "11.67", "12.33", "0.00", "0.00"])
+    expect intake.result("depends_on_adjustment") == "[]"
+
+    for assessor in both {
+      for candidate in [4, 5] {
+        intake.decide(intake.ask(assessor, candidate, "interview", "null"), "approved")
+      }
+    }
+
+    intake.expect_rows("raw_total", ["16.00", "11.00", "13.00", "null", "null"])
+    intake.expect_rows("adjusted_total", ["16.00", "13.00", "11.00", "null", "null"])
+    expect intake.result("depends_on_adjustment") == "[2,3]"
+  })
+}
+
+test "raising a mark can lower an adjusted total, and the chair is told" {
+  with_server(() => {
+    intake = set_up_intake(small_and_large, cutoff: "75", candidates: 2)
+    for one in [intake.ann, intake.bob] { intake.mark_each(one, "interview", ["15", "15"]) }
+    intake.mark(intake.ann, 1, "ladder", "60")
+    intake.mark(intake.bob, 2, "ladder", "58")
+    intake.expect_totals(["75.00", "73.00"])
+
+    intake.decide(intake.ask(intake.ann, 1, "interview", "17"), "approved")
+    intake.expect_rows("raw_total", ["76.00", "73.00"])
+    intake.expect_rows("adjusted_total", ["73.50", "75.50"])
+    expect intake.result("depends_on_adjustment") == "[1,2]"
+  })
+}

@@ -3,7 +3,7 @@ import json
 import server/scenarios { wait }
 import ../drift { Drift }
 import ../main { with_server }
-import ./intake { interview_alone, set_up_intake }
+import ./intake { Intake, interview_alone, set_up_intake }
 
 with scenarios
 
@@ -60,5 +60,44 @@ test "a morning and an evening on one date keep their order, unless it's a night
       expect json.encode(trend.change_per_hour) == slopes[i]
       expect trend.hours.map(row => row.hour) == hours
     }
+  })
+}
+
+// When candidates 1 to 4 are marked.
+const day: List<Text> = [
+  "2026-01-01T09:00:00Z", "2026-01-01T10:00:00Z", "2026-01-01T14:00:00Z", "2026-01-01T15:00:00Z",
+]
+
+// Each assessor's `change_per_hour`, and then each station's.
+fn changes_per_hour(intake: Intake) -> Text {
+  found = json.decode<Drift>(intake.report("drift").body)
+  trends = found.assessor_strictness + found.station_marks
+  trends.map(trend => "{trend.name} {json.encode(trend.change_per_hour)}").join(", ")
+}
+
+test "a station seems to drift when one unlinked pair takes over from another" {
+  with_server(() => {
+    intake = set_up_intake(interview_alone, cutoff: "12")
+    (cat, dan) = (intake.new_assessor("cat"), intake.new_assessor("dan"))
+    for i, marked_at in day {
+      (pair, score) = if i < 2 { ([intake.ann, intake.bob], "16") } else { ([cat, dan], "10") }
+      for assessor in pair { intake.mark(assessor, i + 1, "interview", score, marked_at) }
+    }
+
+    expect changes_per_hour(intake) == "ann null, bob null, cat null, dan null, interview -5.77"
+  })
+}
+
+test "a change of partner hides an assessor's drift" {
+  with_server(() => {
+    intake = set_up_intake(interview_alone, cutoff: "12")
+    cat = intake.new_assessor("cat")
+    for i, marked_at in day {
+      (partner, ann_gives) = if i < 2 { (intake.bob, "14") } else { (cat, "10") }
+      intake.mark(intake.ann, i + 1, "interview", ann_gives, marked_at)
+      intake.mark(partner, i + 1, "interview", "14", marked_at)
+    }
+
+    expect changes_per_hour(intake) == "ann 0.00, bob null, cat null, interview -3.85"
   })
 }

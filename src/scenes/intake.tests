@@ -3,8 +3,13 @@ import json { Json }
 import server/scenarios { Reply, TestClient, anonymous, as_user, kill, start }
 import ../offers { Offers, Ranked }
 
+// `route` is /join or /login.
+pub fn post_password(route: Str, name: Str, password: Str) -> Reply {
+  anonymous().post(route, "name={name}&password={password}", :form)
+}
+
 pub fn sign_up(name: Str) -> TestClient {
-  as_user(name).with_login(anonymous().post("/join", "name={name}&password={name}+password", :form))
+  as_user(name).with_login(post_password("/join", name, "{name}+password"))
 }
 
 pub fn with_key(client: TestClient, key: Str) -> TestClient {
@@ -94,8 +99,8 @@ pub fn Intake.new_assessor(self, name: Str) -> TestClient {
   assessor
 }
 
-// This seats them again to learn their id, so call it ahead of a removal that has to race or
-// repeat.
+// This learns their id by seating them again, which is refused once they've been removed from a
+// panel that's signed off.
 pub fn Intake.seat_path(self, assessor: TestClient) -> Text {
   "{@path}/assessors/{@post_seat(assessor.name).text_at("id")}"
 }

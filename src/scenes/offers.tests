@@ -153,3 +153,16 @@ test "a mandatory failure or a missing mark takes no place, however high the oth
     }
   })
 }
+
+test "the top of the scale can turn a lead into a tie, and the chair is told" {
+  with_server(() => {
+    intake = set_up_intake(interview_alone, cutoff: "10", candidates: 5)
+    intake.mark_each(intake.ann, "interview", ["14", "20", "18"])
+    intake.mark_some(intake.bob, "interview", [(1, "18"), (4, "12"), (5, "12")])
+    intake.expect_rows("adjusted_total", ["16.00", "20.00", "20.00", "10.00", "10.00"])
+    expect intake.filled(1, "raw").starts_with("offers 2 (20.00, #1); tied none;")
+    expect intake.filled(1, "adjusted")
+      .starts_with("offers none; tied 2 (20.00, #1) 3 (20.00, #1);")
+    expect intake.dependent_offers(1) == "[2,3]"
+  })
+}

@@ -1,7 +1,7 @@
 // Setting up a panel, with its stations, cutoff, assessors and candidates.
 import server/scenarios { anonymous }
 import ../main { with_server }
-import ./intake { post_panel, set_up_intake, sign_up }
+import ./intake { Intake, new_panel, post_panel, set_up_intake, sign_up }
 
 with scenarios
 
@@ -75,5 +75,21 @@ test "the chair can move the cutoff, up to the highest total" {
     expect intake.put_cutoff("19.5").status() == 200
     expect intake.put_cutoff("31").status() == 400
     expect intake.chair.get(intake.path).json_at("cutoff") == "19.50"
+  })
+}
+
+test "an assessor's panels are listed a hundred at a time" {
+  with_server(() => {
+    (intake, eve) = (set_up_intake(), sign_up("eve"))
+    paths = List.filled_by(101, _ => new_panel(intake.chair))
+    for path in paths { Intake { ..intake, path }.seat(eve) }
+
+    first = eve.get("/assignments")
+    last = eve.get("/assignments?from={first.text_at("next").percent_encode()}")
+    expect first.int_at("panels.size") == 100 and last.int_at("panels.size") == 1
+    expect last.json_at("next") == "null"
+
+    ids = List.filled_by(100, i => first.text_at("panels.{i}.id")) + [last.text_at("panels.0.id")]
+    expect ids.map(id => "/panels/{id}").sorted() == paths.sorted()
   })
 }

@@ -1,7 +1,7 @@
 // Writes that are sent again, with and without an idempotency key.
 import server/scenarios { Reply }
 import ../main { with_server }
-import ./intake { Intake, post_panel, set_up_intake, with_key }
+import ./intake { Intake, interview_alone, post_panel, set_up_intake, with_key }
 
 with scenarios
 
@@ -72,5 +72,24 @@ test "a removed assessor can't get a stored reply by repeating a correction" {
     expect intake.ask(ann, 1, "ladder", "7") == intake.ask(ann, 1, "ladder", "7")
     intake.remove(ann)
     expect intake.post_correction(ann, 1, "ladder", "7").status() == 404
+  })
+}
+
+test "a repeated mark keeps its first time, and only a key keeps a withdrawn one from coming back" {
+  with_server(() => {
+    intake = set_up_intake(interview_alone, cutoff: "10", candidates: 1)
+    (ann, with_her_key) = (intake.ann, with_key(intake.ann, "first mark"))
+    (at_nine, at_ten) = ("2026-01-01T09:00:00.000Z", "2026-01-01T10:00:00.000Z")
+    first = intake.post_mark(with_her_key, 1, "interview", "9", at_nine)
+    later = intake.post_mark(ann, 1, "interview", "9", at_ten)
+    expect first.status() == 201 and later.status() == 200 and later.text_at("marked_at") == at_nine
+
+    intake.decide(intake.ask(ann, 1, "interview", "null"), "approved")
+    again = intake.post_mark(with_her_key, 1, "interview", "9", at_nine)
+    expect again.status() == 201 and again.body == first.body
+    intake.expect_rows("raw_outcome", [`"incomplete"`])
+
+    intake.mark(ann, 1, "interview", "9", at_nine)
+    intake.expect_rows("raw_total", ["9.00"])
   })
 }

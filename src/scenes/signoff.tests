@@ -3,7 +3,8 @@ import tasks
 import server/scenarios { wait }
 import ../main { with_server }
 import ./intake {
-  Intake, crash_and_restart, refusal_in, set_up_intake, set_up_marked_intake, sign_up,
+  Intake, crash_and_restart, interview_alone, refusal_in, set_up_intake, set_up_marked_intake,
+  sign_up,
 }
 
 with scenarios
@@ -158,5 +159,20 @@ test "whatever fails, an acknowledged sign-off is kept, and names those who meet
     expect record == "null" or late_total == "null"
     if replies[0].end is :status(201) { expect record == replies[0].body }
     if replies[1].end is :status(201) { expect late_total == "15.00" }
+  })
+}
+
+test "a sign-off checks who passes, and not their order" {
+  with_server(() => {
+    intake = set_up_intake(interview_alone, cutoff: "10", candidates: 2)
+    intake.mark_each(intake.ann, "interview", ["14", "15"])
+    expect intake.filled(1, "raw")
+      == "offers 2 (15.00, #1); tied none; reserves 1 (14.00, #2); 0 left"
+
+    intake.mark(intake.bob, 1, "interview", "20")
+    expect intake.sign_off("raw", "[1,2]").status() == 201
+    intake.expect_rows("raw_total", ["17.00", "15.00"])
+    expect intake.filled(1, "raw")
+      == "offers 1 (17.00, #1); tied none; reserves 2 (15.00, #2); 0 left"
   })
 }
