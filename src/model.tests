@@ -25,7 +25,6 @@ pub data Model {
   marks: List<Posted> = [],  // as corrected
   corrections: List<Asked> = [],
   signoff: Signoff? = none,
-  is_legacy: Bool = false,  // It was signed off before mean draws came in.
 }
 
 pub fn Model.marks_at(self, candidate: Int, station: Size) -> List<Posted> {
@@ -189,7 +188,7 @@ fn draw_of(marks: [Posted], by_name: ByName) -> Fraction {
 fn Model.mean_draw(self, candidate: Int, station: Size, by_name: ByName) -> Fraction? {
   assessor = (try @marks_at(candidate, station).first()).assessor
   if not by_name.has(assessor) { return none }
-  if @is_legacy { return Fraction(0) }
+  if @signoff is some(signed) and signed.is_legacy { return Fraction(0) }
 
   chain = @chain_of(assessor)
   given = @candidates.map(number => @marks_at(number, station))
@@ -550,6 +549,5 @@ pub fn of_sheet(sheet: Sheet) -> Model {
     candidates: sheet.candidates.map(candidate => candidate.number),
     marks,
     signoff: sheet.signoff,
-    is_legacy: sheet.signoff is some(signed) and signed.is_legacy,
   }
 }

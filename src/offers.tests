@@ -1,7 +1,7 @@
 import random
 import ./model
 import ./samples { give }
-import ./scoring { Score, Station }
+import ./scoring { Score }
 import ./sheet { Candidate, Sheet }
 
 const candidate_count = 8
@@ -55,7 +55,7 @@ test "the chair is told of just those whom the two replies treat differently" (s
   }
 }
 
-// This starts from the marks, since the fit adds up floats in the order of the numbers.
+// This starts from the marks, so that it covers the fit as well as the order.
 test "the same people get the offers, however they're numbered" (seed: u64) {
   var rng = random.new(seed)
   sheet = crowded_sheet(edit rng)
@@ -78,13 +78,7 @@ test "the same people get the offers, however they're numbered" (seed: u64) {
 // the second, so candidates 1 and 2 both have 800.125. Each team also marks two runs of 950
 // candidates, and `team_sizes` says how many of its members mark each.
 fn two_large_teams(team_sizes: [Size; 2]) -> Sheet {
-  var sheet = Sheet {
-    ..samples.blank_sheet(8, 0),
-    stations: [Station { name: "written", max_mark: 1_000 }],
-    cutoff: 500,
-    candidates: List.filled_by(3_805, i => Candidate { number: i + 1, marks: [[]] }),
-  }
-
+  var sheet = Sheet { ..samples.blank_sheet(8, 3_805, samples.alike(1, 1_000)), cutoff: 500 }
   give(edit sheet, 0, 0, [(0, 700), (1, 700.25)])
   give(edit sheet, 1, 0, [(4, 900), (5, 900.25)])
   give(edit sheet, 2, 0, [(0, 400.25), (1, 400)])

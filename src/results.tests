@@ -1,33 +1,17 @@
 import random
 import ./model
 import ./scoring { Score }
-import ./samples { give }
-
-// Its stations are all alike, and it has no marks yet.
-fn blank_sheet(
-  stations: Size,
-  max_mark: scoring.MaxScore,
-  assessors: Size,
-  candidates: Size,
-) -> Sheet {
-  Sheet {
-    ..samples.blank_sheet(assessors, 0),
-    stations: List.filled_by(stations, i => Station { name: "station {i}", max_mark }),
-    candidates: List.filled_by(candidates, i => {
-      Candidate { number: i + 1, marks: List.filled(stations, List<Mark>()) }
-    }),
-  }
-}
+import ./samples { alike, blank_sheet, give }
 
 test "a total that just rounds up to the cutoff isn't adjusted below it for nothing" {
-  var sheet = Sheet { ..blank_sheet(1, 30, 4, 1), cutoff: 15 }
+  var sheet = Sheet { ..blank_sheet(4, 1, alike(1, 30)), cutoff: 15 }
   give(edit sheet, 0, 0, [(0, 15), (1, 15), (2, 15), (3, 14.98)])
   found = report(sheet)
   expect found.candidates[0].adjusted_total == 15 and found.depends_on_adjustment.is_empty()
 }
 
 test "strictnesses that cancel out still do over many large stations" {
-  var sheet = Sheet { ..blank_sheet(30, 1_000, 3, 1), cutoff: 15_000 }
+  var sheet = Sheet { ..blank_sheet(3, 1, alike(30, 1_000)), cutoff: 15_000 }
   give(edit sheet, 0, 0, [(0, 499), (1, 499), (2, 502)])
   for station in 1..30 { give(edit sheet, 0, station, [(0, 500), (1, 500), (2, 500)]) }
   found = report(sheet)
@@ -35,7 +19,7 @@ test "strictnesses that cancel out still do over many large stations" {
 }
 
 test "split stations are in the panel's order, and go by raw marks at mandatory ones" {
-  var sheet = blank_sheet(5, 10, 3, 1)
+  var sheet = blank_sheet(3, 1, alike(5, 10))
   for position, pass_mark in [Score(5), 0, 10, 5] { sheet.stations[position].pass_mark = pass_mark }
   give(edit sheet, 0, 0, [(0, 9), (1, 4), (2, 9)])
   give(edit sheet, 0, 1, [(0, 10), (1, 0)])
@@ -47,7 +31,7 @@ test "split stations are in the panel's order, and go by raw marks at mandatory 
 
 // The chain runs from 0 through 3 to 1, at the second station, where 4 joins it too.
 test "an unlinked station lists just those who marked there, in the order of their chain" {
-  var sheet = blank_sheet(2, 10, 5, 4)
+  var sheet = blank_sheet(5, 4, alike(2, 10))
   for candidate, (one, other) in [(0, 3), (3, 1), (1, 4)] {
     give(edit sheet, candidate, 1, [(Size(one), 5), (Size(other), 5)])
   }
@@ -92,7 +76,8 @@ const scales: List<scoring.MaxScore> = [1, 7.5, 30, 999.99, 1_000]
 
 test "totals are those of the exact fit, on every scale" (seed: u64) {
   var rng = random.new(seed)
-  var sheet = blank_sheet([1, 3, 12][rng.below(3)], 1_000, 2 + rng.below(3), 3)
+  stations = alike([1, 3, 12][rng.below(3)], 1_000)
+  var sheet = blank_sheet(2 + rng.below(3), 3, stations)
   for edit station in sheet.stations {
     if rng.below(2) == 0 { station.max_mark = scales[rng.below(scales.size)] }
   }
@@ -101,9 +86,9 @@ test "totals are those of the exact fit, on every scale" (seed: u64) {
   expect_as_in_model(sheet)
 }
 
-test "a panel that an earlier release signed off takes every mean draw as 0" (seed: u64) {
+test "a legacy panel takes every mean draw as 0" (seed: u64) {
   var rng = random.new(seed)
-  var sheet = Sheet { ..blank_sheet(2, 20, 4, 3), signoff: samples.legacy_signoff }
+  var sheet = Sheet { ..blank_sheet(4, 3, alike(2, 20)), signoff: samples.legacy_signoff }
   mark_at_random(edit sheet, edit rng, 40)
   expect_as_in_model(sheet)
 }
@@ -111,7 +96,7 @@ test "a panel that an earlier release signed off takes every mean draw as 0" (se
 // With so few marks there are usually several groups, which often meet at a station.
 test "a thinly marked panel gets the warnings that the plain model finds" (seed: u64) {
   var rng = random.new(seed)
-  var sheet = blank_sheet(3, 10, 3 + rng.below(5), 5)
+  var sheet = blank_sheet(3 + rng.below(5), 5, alike(3, 10))
   for edit station in sheet.stations {
     if rng.below(3) > 0 { station.pass_mark = 5 }
   }
@@ -124,7 +109,8 @@ test "a thinly marked panel gets the warnings that the plain model finds" (seed:
 test "nobody is adjusted if everyone drew the same assessors" (seed: u64) {
   var rng = random.new(seed)
   scale = scales[rng.below(scales.size)]
-  var sheet = blank_sheet(1 + rng.below(30), scale, 2 + rng.below(11), 1 + rng.below(66))
+  stations = alike(1 + rng.below(30), scale)
+  var sheet = blank_sheet(2 + rng.below(11), 1 + rng.below(66), stations)
   mark_at_random(edit sheet, edit rng, 100)
   for row in report(sheet).candidates { expect row.adjustment == 0 }
 }
@@ -133,7 +119,8 @@ test "nobody is adjusted if everyone drew the same assessors" (seed: u64) {
 // others are marked at random, so that the teams' members differ in strictness and in workload.
 test "no score is adjusted at a station where everyone drew the same assessors" (seed: u64) {
   var rng = random.new(seed)
-  var sheet = blank_sheet(1 + rng.below(5), 1, 2 + rng.below(6), 1 + rng.below(6))
+  stations = alike(1 + rng.below(5), 1)
+  var sheet = blank_sheet(2 + rng.below(6), 1 + rng.below(6), stations)
   for edit station in sheet.stations { station.max_mark = scales[rng.below(scales.size)] }
   mark_at_random(edit sheet, edit rng, 40)
 
@@ -161,7 +148,7 @@ test "no score is adjusted at a station where everyone drew the same assessors" 
 // Marks and pass marks are in quarters of the scale, so that a score often lands just on a pass
 // mark, or off either end of the scale.
 test "a row names just the stations where the adjustment crosses the pass mark" (seed: u64) {
-  var rng = random.new(seed), sheet = blank_sheet(3, 1, 3, 4)
+  var rng = random.new(seed), sheet = blank_sheet(3, 4, alike(3, 1))
   for position in 0..3 {
     quarter = [25, 75, 175, 25_000][rng.below(4)]
     edit station = sheet.stations[position]
@@ -181,7 +168,7 @@ test "a row names just the stations where the adjustment crosses the pass mark" 
 // Assessor 0 is stricter by a hundredth in a thousand marks, and only the last candidate drew them
 // alone. That takes about five billionths of a point from everyone else.
 test "the least adjustment that crosses a pass mark is shown" {
-  var sheet = blank_sheet(1, 20, 2, 1_001)
+  var sheet = blank_sheet(2, 1_001, alike(1, 20))
   sheet.stations[0].pass_mark = 10
   give(edit sheet, 0, 0, [(0, 15), (1, 15.01)])
   for candidate in 1..1_000 { give(edit sheet, candidate, 0, [(0, 10), (1, 10)]) }

@@ -1,5 +1,5 @@
 // Small sheets for the tests of the reports.
-import ./scoring { Score, Signoff, Station }
+import ./scoring { MaxScore, Score, Signoff, Station }
 import ./sheet { Candidate, Mark, Sheet }
 
 pub const interview = Station { name: "interview", max_mark: 20 }
@@ -12,13 +12,23 @@ pub const legacy_signoff = Signoff {
   is_legacy: true,
 }
 
-// A sheet with those two stations, a cutoff of 18 and no marks.
-pub fn blank_sheet(assessors: Size, candidates: Size) -> Sheet {
+// Stations that differ only in their names. None is mandatory.
+pub fn alike(count: Size, max_mark: MaxScore) -> List<Station> {
+  List.filled_by(count, i => Station { name: "station {i}", max_mark })
+}
+
+// A sheet with a cutoff of 18 and no marks.
+pub fn blank_sheet(
+  assessors: Size,
+  candidates: Size,
+  stations: List<Station> = [interview, ladder],
+) -> Sheet {
+  no_marks = List.filled(stations.size, List<Mark>())
   Sheet {
-    stations: [interview, ladder],
+    stations,
     cutoff: 18,
     assessor_names: List.filled_by(assessors, i => "assessor {i}"),
-    candidates: List.filled_by(candidates, i => Candidate { number: i + 1, marks: [[], []] }),
+    candidates: List.filled_by(candidates, i => Candidate { number: i + 1, marks: no_marks }),
   }
 }
 

@@ -134,8 +134,8 @@ test "marks from outside an assessor's chain make no difference to them" (drawn:
   }
 }
 
-// These two conditions have only one solution, which is the least-squares fit. The tolerance is
-// what rounding strictness to four places can add up to over 48 marks.
+// These two conditions have only one solution, which is the least-squares fit. The tolerance
+// allows one in the twelfth place of a strictness for each of up to 48 marks.
 test "once adjusted, nobody marks high or low, and no group's mean moves" (drawn: List<Drawn>) {
   sheet = drawn_sheet(drawn)
   found = estimate(sheet)
@@ -153,6 +153,6 @@ test "once adjusted, nobody marks high or low, and no group's mean moves" (drawn
     }
   }
 
-  expect lean.all(amount => amount.abs() < 0.0025)
-  for group in found.groups { expect group.sum(assessor => added[assessor]).abs() < 0.0025 }
+  expect lean.all(amount => amount.abs() < 48e-12)
+  for group in found.groups { expect group.sum(assessor => added[assessor]).abs() < 48e-12 }
 }

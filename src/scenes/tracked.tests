@@ -7,7 +7,7 @@ import ../drift { Drift }
 import ../main { with_server }
 import ../model { Asked, ByName, Model, Posted }
 import ../offers { Offers }
-import ../results { Breakdown, Results }
+import ../results { Breakdown }
 import ../samples
 import ../scoring { Basis, Points, Score, Signoff, Station }
 import ../state { Status }
@@ -170,7 +170,8 @@ fn Tracked.sign_off(edit self, basis: Basis) {
 
   reply = @intake.sign_off(basis.name, json.encode(passed.reversed()))
   expect reply.status() == 201
-  @model.signoff = Signoff { basis, passed, signed_at: json.decode<Signoff>(reply.body).signed_at }
+  signed_at = json.decode<Signoff>(reply.body).signed_at
+  @model.signoff = Signoff { basis, passed, signed_at, is_legacy: false }
 }
 
 fn Tracked.check_corrections(self, member: TestClient) {
@@ -240,7 +241,9 @@ fn Tracked.check_reports(self) {
   by_name = @model.best_fit()
   listed = @check_strictness(by_name)
   expected = @model.results(by_name, listed)
-  expect json.decode<Results>(@intake.report("results").body) == expected
+
+  // This compares the JSON, since `is_legacy` isn't sent, and so wouldn't be read back.
+  expect @intake.report("results").body == json.encode(expected)
   for places in 1..=2 {
     for basis in Basis.all {
       expect json.decode<Offers>(@intake.get_offers(places, basis.name).body)
