@@ -3,11 +3,10 @@
 // A candidate's draw is the mean strictness of those who marked them at a station. Adding all of it
 // would move a whole station's scores when its team is stricter than another's, although nobody
 // could have drawn better. So only the difference from the mean draw is added.
-import ./groups
-import ./sheet { Candidate, Mark, Sheet }
+import ./groups { Membership }
+import ./sheet { Candidate, Mark, Sheet, marks_at }
 import ./strictness { Estimate, ShownStrictness, Strictness }
 import ./totals
-import ./unlinked { marks_at }
 
 // ## What it should be
 // These count in the units of a Strictness, and a mean is rounded up to the next one.
@@ -60,21 +59,24 @@ pub spec fn are_means_for(
   means.map(mean => mean.units) == means_for(sheet, estimate, candidate)
 }
 
+// `means` has an item for each group.
 spec fn are_group_means(
   means: [Strictness],
   sheet: Sheet,
   estimate: Estimate,
   position: Int,
 ) -> Bool {
-  every assessor in 0..means.size {
-    means[assessor].units == group_mean(sheet, estimate, position, assessor)
+  means.size == estimate.groups.size and every i in 0..means.size {
+    every assessor in estimate.groups[i] {
+      means[i].units == group_mean(sheet, estimate, position, assessor)
+    }
   }
 }
 
 // ## Working it out
 
-// For each station, the mean draw of each assessor's group.
-pub data MeanDraws { by_station: List<List<Strictness>> }
+// For each station, the mean draw of each group.
+pub data MeanDraws { membership: Membership, by_station: List<List<Strictness>> }
 
 pub fn mean_draws(sheet: Sheet, estimate: Estimate) -> MeanDraws {
   proved require groups.are_the_chains(sheet, estimate.groups)
@@ -82,15 +84,15 @@ pub fn mean_draws(sheet: Sheet, estimate: Estimate) -> MeanDraws {
     are_group_means(result.by_station[i], sheet, estimate, i)
   }
 
-  MeanDraws { by_station: List.filled_by(sheet.stations.size, i => at_station(sheet, estimate, i)) }
+  by_station = List.filled_by(sheet.stations.size, i => at_station(sheet, estimate, i))
+  MeanDraws { membership: groups.membership(sheet, estimate.groups), by_station }
 }
 
 // Returns an item for each station, which is 0 where the candidate has no mark.
 pub fn MeanDraws.for_candidate(self, candidate: Candidate) -> List<Strictness> {
   List.filled_by(candidate.marks.size, position => {
-    // These marks' assessors share this candidate, so they're all in the first one's group.
-    first = candidate.marks[position].first() else return Strictness(0)
-    @by_station[position][first.assessor]
+    group = @membership.group_that_gave(candidate.marks[position]) else return Strictness(0)
+    @by_station[position][group]
   })
 }
 
@@ -98,8 +100,8 @@ fn at_station(sheet: Sheet, estimate: Estimate, position: Size) -> List<Strictne
   proved require groups.are_the_chains(sheet, estimate.groups)
   claim are_group_means(result, sheet, estimate, position)
 
-  if sheet.is_legacy() { return List.filled(sheet.assessor_names.size, Strictness(0)) }
-  group_of = groups.by_assessor(sheet, estimate.groups)
+  if sheet.is_legacy() { return List.filled(estimate.groups.size, Strictness(0)) }
+  membership = groups.membership(sheet, estimate.groups)
   var draws = List.filled(estimate.groups.size, List<Int>())
   for at, candidate in sheet.candidates {
     invariant draws.size == estimate.groups.size
@@ -109,13 +111,11 @@ fn at_station(sheet: Sheet, estimate: Estimate, position: Size) -> List<Strictne
     }
 
     marks = candidate.marks[position]
-    first = marks.first() else continue
-    group = group_of[first.assessor] else panic("every assessor is in a group")
+    group = membership.group_that_gave(marks) else continue
     draws[group].push(mean(marks.map(mark => estimate.strictness[mark.assessor].units)))
   }
 
-  means = draws.map(theirs => Strictness.units(mean(theirs)))
-  group_of.map(group => means[group else panic("every assessor is in a group")])
+  draws.map(theirs => Strictness.units(mean(theirs)))
 }
 
 // It's rounded up so that what's left of a draw that everyone shares is never above 0. A score is

@@ -91,11 +91,22 @@ pub fn linked_groups(sheet: Sheet) -> List<List<Size>> {
   groups
 }
 
-// Returns, for each assessor, the position of their group.
-pub fn by_assessor(sheet: Sheet, linked: [List<Size>]) -> List<Size?> {
-  List.filled_by(sheet.assessor_names.size, assessor => {
+// For each assessor, the position of their group among the linked groups.
+pub data Membership { positions: List<Size?> }
+
+pub fn membership(sheet: Sheet, linked: [List<Size>]) -> Membership {
+  positions: List<Size?> = List.filled_by(sheet.assessor_names.size, assessor => {
     linked.find_where(group => group.has(assessor))
   })
+
+  Membership { positions }
+}
+
+// Takes one candidate's marks at one station, and returns the position of the group that gave them,
+// or none if there are none. Their assessors share the candidate, so they're all in one group.
+pub fn Membership.group_that_gave(self, marks: [Mark]) -> Size? {
+  first = try marks.first()
+  some(@positions[first.assessor] else panic("every assessor is in a group"))
 }
 
 // A chain is either wholly inside a closed group or wholly outside it.

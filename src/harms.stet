@@ -90,7 +90,7 @@ proof fn an_unshared_draw_is_zero(
   }
 
   prove every other in sheet.candidates {
-    marks = unlinked.marks_at(other, position)
+    marks = marks_at(other, position)
     if marks.any(mark => mark.assessor == first.assessor) {
       marks.all(mark => totals.strictness_of(mark, estimate.strictness) == 0)
     }
@@ -124,7 +124,7 @@ pub proof fn the_only_draw_moves_nothing(
   require team.size <= 200, team.all(assessor => assessor < sheet.assessor_names.size)
   require candidate.marks[position].all(mark => mark.score <= sheet.stations[position].max_mark)
   require every other in sheet.candidates {
-    theirs = unlinked.marks_at(other, position)
+    theirs = marks_at(other, position)
     theirs.is_empty() or theirs.map(mark => mark.assessor) == team
   }
 
@@ -140,7 +140,7 @@ pub proof fn the_only_draw_moves_nothing(
   if marks.is_empty() { return }
   draw = draws.draw_of(marks, estimate.strictness)
   prove every other in sheet.candidates {
-    theirs = unlinked.marks_at(other, position)
+    theirs = marks_at(other, position)
     theirs.is_empty()
       or theirs.map(mark => totals.strictness_of(mark, estimate.strictness))
         == marks.map(mark => totals.strictness_of(mark, estimate.strictness))

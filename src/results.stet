@@ -5,7 +5,7 @@ import json { Json }
 import ./draws
 import ./groups
 import ./scoring { Basis, Points, Signoff, Station }
-import ./sheet { Candidate, Mark, Sheet }
+import ./sheet { Candidate, Mark, Sheet, marks_at }
 import ./strictness { Estimate, ShownStrictness, Strictness }
 import ./totals { Outcome }
 import ./unlinked { UnlinkedStation }

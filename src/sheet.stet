@@ -7,6 +7,10 @@ pub data Mark { assessor: Size, score: Score, marked_at: Moment }
 // `marks` has a list for each station, in which an assessor appears at most once.
 pub data Candidate { number: Int, marks: List<List<Mark>> }
 
+pub spec fn marks_at(candidate: Candidate, position: Int) -> [Mark] {
+  candidate.marks.get(position) else []
+}
+
 // A candidate's number and a station's position.
 pub type Place = (Int, Int)
 

@@ -121,14 +121,13 @@ fn split_by_group(sheet: Sheet, linked: [List<Size>]) -> List<List<Sitting>> {
     result[i] == own(linked[i], all_sittings(sheet.candidates, sheet.stations))
   }
 
-  group_of = groups.by_assessor(sheet, linked)
+  membership = groups.membership(sheet, linked)
   sittings = sheet.sittings()
   var found = List.filled(linked.size, List<Sitting>())
   for sitting in sittings {
     invariant found.size == linked.size
 
-    first = sitting.marks.first() else continue
-    group = group_of[first.assessor] else panic("every assessor is in a group")
+    group = membership.group_that_gave(sitting.marks) else continue
     found[group].push(sitting)
   }
 

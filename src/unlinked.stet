@@ -2,7 +2,7 @@
 // Nothing is adjusted across such groups, so nobody knows what the draw did to a score there.
 import json { Json }
 import ./groups
-import ./sheet { Candidate, Mark, Sheet }
+import ./sheet { Candidate, Sheet, marks_at }
 
 // Those of one linked group who marked at a station, and the numbers of those they marked there.
 pub data GroupAtStation is Json { assessors: List<Text>, candidates: List<Int> }
@@ -10,10 +10,6 @@ pub data GroupAtStation is Json { assessors: List<Text>, candidates: List<Int> }
 pub data UnlinkedStation is Json { station: Text, groups: List<GroupAtStation> }
 
 // ## What should be found
-
-pub spec fn marks_at(candidate: Candidate, position: Int) -> [Mark] {
-  candidate.marks.get(position) else []
-}
 
 pub spec fn has_marked_at(candidates: [Candidate], position: Int, assessor: Int) -> Bool {
   any candidate in candidates {
@@ -99,18 +95,14 @@ fn groups_at(sheet: Sheet, linked: [List<Size>], position: Size) -> List<GroupAt
   claim result.size == group_count(sheet, linked, position)
   claim shows_groups(result, sheet, linked, position)
 
-  group_of = groups.by_assessor(sheet, linked)
+  membership = groups.membership(sheet, linked)
   var numbers = List.filled(linked.size, List<Int>())
   for at, candidate in sheet.candidates {
     invariant every i in 0..linked.size {
       numbers[i] == marked_by(sheet.candidates[..at], position, linked[i])
     }
 
-    marks = candidate.marks[position]
-
-    // These marks' assessors share this candidate, so they're all in the first one's group.
-    first = marks.first() else continue
-    group = group_of[first.assessor] else panic("every assessor is in a group")
+    group = membership.group_that_gave(candidate.marks[position]) else continue
     numbers[group].push(candidate.number)
   }
 
