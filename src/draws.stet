@@ -50,13 +50,12 @@ pub spec fn means_for(sheet: Sheet, estimate: Estimate, candidate: Candidate) ->
   range_list(0, candidate.marks.size).map(i => mean_for(sheet, estimate, i, candidate.marks[i]))
 }
 
-pub spec fn are_means_for(
-  means: [Strictness],
-  sheet: Sheet,
-  estimate: Estimate,
-  candidate: Candidate,
-) -> Bool {
-  means.map(mean => mean.units) == means_for(sheet, estimate, candidate)
+pub spec fn MeanDraws.are_right(self, sheet: Sheet, estimate: Estimate) -> Bool {
+  @membership.positions.size == sheet.assessor_names.size
+    and (every assessor in 0..sheet.assessor_names.size {
+      @membership.positions[assessor] == estimate.groups.find_where(group => group.has(assessor))
+    })
+    and every i in 0..@by_station.size { are_group_means(@by_station[i], sheet, estimate, i) }
 }
 
 // `means` has an item for each group.
@@ -80,20 +79,16 @@ pub data MeanDraws { membership: Membership, by_station: List<List<Strictness>> 
 
 pub fn mean_draws(sheet: Sheet, estimate: Estimate) -> MeanDraws {
   proved require groups.are_the_chains(sheet, estimate.groups)
-  claim every i in 0..result.by_station.size {
-    are_group_means(result.by_station[i], sheet, estimate, i)
-  }
+  claim result.are_right(sheet, estimate)
 
   by_station = List.filled_by(sheet.stations.size, i => at_station(sheet, estimate, i))
   MeanDraws { membership: groups.membership(sheet, estimate.groups), by_station }
 }
 
-// Returns an item for each station, which is 0 where the candidate has no mark.
-pub fn MeanDraws.for_candidate(self, candidate: Candidate) -> List<Strictness> {
-  List.filled_by(candidate.marks.size, position => {
-    group = @membership.group_that_gave(candidate.marks[position]) else return Strictness(0)
-    @by_station[position][group]
-  })
+// The mean draw that applies to one candidate's marks at a station, or 0 if there are none.
+pub fn MeanDraws.for_marks(self, position: Size, marks: [Mark]) -> Strictness {
+  group = @membership.group_that_gave(marks) else return Strictness(0)
+  @by_station[position][group]
 }
 
 fn at_station(sheet: Sheet, estimate: Estimate, position: Size) -> List<Strictness> {

@@ -210,3 +210,21 @@ pub spec fn shows_mark(
         and (shown.units * 100_000_000 - precise.units).abs() <= 50_000_000
     }
 }
+
+// ## For the proofs
+
+// Of the first `count` stations, those that were found are just the unlinked ones.
+proof fn names_the_unlinked(
+  unlinked_at: [UnlinkedStation?],
+  sheet: Sheet,
+  linked: [List<Size>],
+  count: Size,
+) {
+  require unlinked.are_found(unlinked_at, sheet, linked), count <= unlinked_at.size
+  claim unlinked_at[..count].filter_map(station => station).map(listed => listed.station)
+    == range_list(0, count)
+      .filter(i => unlinked.is_unlinked(sheet, linked, i))
+      .map(i => sheet.stations[i].name)
+
+  if count > 0 { names_the_unlinked(unlinked_at, sheet, linked, count - 1) }
+}

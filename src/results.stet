@@ -2,7 +2,7 @@
 part result_rules, harms
 
 import json { Json }
-import ./draws
+import ./draws { MeanDraws }
 import ./groups
 import ./scoring { Basis, Points, Signoff, Station }
 import ./sheet { Candidate, Mark, Sheet, marks_at }
@@ -84,13 +84,8 @@ pub fn report(sheet: Sheet) -> Results {
     lists_the_unlinked(result.unlinked_stations, sheet, found.groups)
   }
 
-  estimate = strictness.estimate(sheet)
-  divided = unlinked.by_station(sheet, estimate.groups)
-  means = draws.mean_draws(sheet, estimate)
-  candidates = sheet.candidates.map(
-    candidate => result_of(sheet, estimate, divided, means.for_candidate(candidate), candidate)
-  )
-
+  analysis = analyze(sheet)
+  candidates = sheet.candidates.map(candidate => analysis.result_of(candidate))
   prove every row in candidates {
     row.depends_on_adjustment == (row.raw_outcome != row.adjusted_outcome)
   }
@@ -100,39 +95,53 @@ pub fn report(sheet: Sheet) -> Results {
     cutoff: sheet.cutoff,
     signoff: sheet.signoff,
     depends_on_adjustment: dependent,
-    unlinked_stations: only_unlinked(sheet, estimate, divided),
+    unlinked_stations: analysis.unlinked_stations(),
     candidates,
   }
 }
 
-fn only_unlinked(
-  sheet: Sheet,
-  estimate: Estimate,
-  divided: [UnlinkedStation?],
-) -> List<UnlinkedStation> {
-  proved require unlinked.are_found(divided, sheet, estimate.groups)
-  claim lists_the_unlinked(result, sheet, estimate.groups)
+// ## One candidate's row
 
-  divided.filter_map(station => station)
+// What's worked out once for the whole panel, and then used for each of its candidates.
+type Analysis {
+  sheet: read Sheet,
+  estimate: Estimate,
+  mean_draws: MeanDraws,
+  unlinked_at: List<UnlinkedStation?>,  // by station
+}
+  claim @estimate.knows_who_shares(@sheet)
+  claim @mean_draws.are_right(@sheet, @estimate)
+  claim unlinked.are_found(@unlinked_at, @sheet, @estimate.groups)
+
+fn analyze(sheet: Sheet) -> Analysis {
+  estimate = strictness.estimate(sheet)
+  mean_draws = draws.mean_draws(sheet, estimate)
+  unlinked_at = unlinked.by_station(sheet, estimate.groups)
+  Analysis { sheet, estimate, mean_draws, unlinked_at }
 }
 
-// `divided` and `mean_draws` have an item for each station.
-fn result_of(
-  sheet: Sheet,
-  estimate: Estimate,
-  divided: [UnlinkedStation?],
-  mean_draws: [Strictness],
-  candidate: Candidate,
-) -> CandidateResult {
-  proved require estimate.knows_who_shares(sheet)
-  proved require unlinked.are_found(divided, sheet, estimate.groups)
-  proved require draws.are_means_for(mean_draws, sheet, estimate, candidate)
+fn Analysis.unlinked_stations(self) -> List<UnlinkedStation> {
+  claim lists_the_unlinked(result, @sheet, @estimate.groups)
+
+  proof names_the_unlinked(@unlinked_at, @sheet, @estimate.groups, @unlinked_at.size)
+  @unlinked_at.filter_map(station => station)
+}
+
+fn Analysis.mean_draw(self, position: Size, marks: [Mark]) -> Strictness {
+  claim result.units == draws.mean_for(@sheet, @estimate, position, marks)
+
+  @mean_draws.for_marks(position, marks)
+}
+
+fn Analysis.result_of(self, candidate: Candidate) -> CandidateResult {
   claim result.candidate == candidate.number
   claim result.depends_on_adjustment == (result.raw_outcome != result.adjusted_outcome)
-  claim is_right(result, sheet, candidate, estimate)
+  claim is_right(result, @sheet, candidate, @estimate)
 
+  means = List.filled_by(candidate.marks.size, i => @mean_draw(i, candidate.marks[i]))
+  prove means.map(mean => mean.units) == draws.means_for(@sheet, @estimate, candidate)
   found =
-    totals.assess(sheet.stations, sheet.cutoff, candidate.marks, estimate.strictness, mean_draws)
+    totals.assess(@sheet.stations, @sheet.cutoff, candidate.marks, @estimate.strictness, means)
   CandidateResult {
     candidate: candidate.number,
     raw_total: found.raw.total,
@@ -141,52 +150,40 @@ fn result_of(
     raw_outcome: found.raw.outcome,
     adjusted_outcome: found.adjusted.outcome,
     depends_on_adjustment: found.depends_on_adjustment(),
-    missing_stations: station_names(sheet, estimate, divided, mean_draws, candidate, :missing),
-    failed_stations: station_names(sheet, estimate, divided, mean_draws, candidate, :failed),
-    unchecked_stations: station_names(sheet, estimate, divided, mean_draws, candidate, :unchecked),
-    split_stations: station_names(sheet, estimate, divided, mean_draws, candidate, :split),
-    draw_dependent_stations: station_names(
-      sheet, estimate, divided, mean_draws, candidate, :draw_dependent,
-    ),
-    pending_stations: station_names(sheet, estimate, divided, mean_draws, candidate, :pending),
-    corrected_stations: station_names(sheet, estimate, divided, mean_draws, candidate, :corrected),
+    missing_stations: @station_names(candidate, :missing),
+    failed_stations: @station_names(candidate, :failed),
+    unchecked_stations: @station_names(candidate, :unchecked),
+    split_stations: @station_names(candidate, :split),
+    draw_dependent_stations: @station_names(candidate, :draw_dependent),
+    pending_stations: @station_names(candidate, :pending),
+    corrected_stations: @station_names(candidate, :corrected),
   }
 }
 
 pub type Flag = missing | failed | unchecked | split | draw_dependent | pending | corrected
 
-fn station_names(
-  sheet: Sheet,
-  estimate: Estimate,
-  divided: [UnlinkedStation?],
-  mean_draws: [Strictness],
-  candidate: Candidate,
-  flag: Flag,
-) -> List<Text> {
-  require candidate.marks.size == sheet.stations.size
-  proved require estimate.knows_who_shares(sheet)
-  proved require unlinked.are_found(divided, sheet, estimate.groups)
-  proved require draws.are_means_for(mean_draws, sheet, estimate, candidate)
-  claim result == flagged(sheet, estimate, candidate, flag, sheet.stations.size)
+fn Analysis.station_names(self, candidate: Candidate, flag: Flag) -> List<Text> {
+  require candidate.marks.size == @sheet.stations.size
+  claim result == flagged(@sheet, @estimate, candidate, flag, @sheet.stations.size)
 
   var names = List<Text>()
-  for position, station in sheet.stations {
-    invariant names == flagged(sheet, estimate, candidate, flag, position)
+  for position, station in @sheet.stations {
+    invariant names == flagged(@sheet, @estimate, candidate, flag, position)
 
     marks = candidate.marks[position]
     applies = match flag {
       :missing => marks.is_empty()
       :failed => totals.is_failed(station, marks)
-      :unchecked => (marks is [only] and estimate.known_strictness(only.assessor) is none)
-        or (not marks.is_empty() and divided[position] is not none)
+      :unchecked => (marks is [only] and @estimate.known_strictness(only.assessor) is none)
+        or (not marks.is_empty() and @unlinked_at[position] is not none)
       :split => totals.is_split(station, marks)
       :draw_dependent =>
-        totals.depends_on_draw(station, marks, estimate.strictness, mean_draws[position])
-      :pending => sheet.pending.has((candidate.number, position))
-      :corrected => sheet.corrected.has((candidate.number, position))
+        totals.depends_on_draw(station, marks, @estimate.strictness, @mean_draw(position, marks))
+      :pending => @sheet.pending.has((candidate.number, position))
+      :corrected => @sheet.corrected.has((candidate.number, position))
     }
 
-    prove applies == deserves(sheet, estimate, candidate.number, position, marks, flag)
+    prove applies == deserves(@sheet, @estimate, candidate.number, position, marks, flag)
     if applies { names.push(station.name) }
   }
 
@@ -220,37 +217,35 @@ pub fn breakdown(sheet: Sheet, number: Int) -> Breakdown? {
   }
 
   candidate = try sheet.candidates.first_where(other => other.number == number)
-  estimate = strictness.estimate(sheet)
-  mean_draws = draws.mean_draws(sheet, estimate).for_candidate(candidate)
-  stations = List.filled_by(sheet.stations.size, i => {
-    detail_of(sheet, estimate, sheet.stations[i], candidate.marks[i], mean_draws[i])
-  })
-
-  divided = unlinked.by_station(sheet, estimate.groups)
-  Breakdown { summary: result_of(sheet, estimate, divided, mean_draws, candidate), stations }
+  analysis = analyze(sheet)
+  stations = List.filled_by(sheet.stations.size, i => analysis.detail_of(i, candidate.marks[i]))
+  Breakdown { summary: analysis.result_of(candidate), stations }
 }
 
-fn detail_of(
-  sheet: Sheet,
-  estimate: Estimate,
-  station: Station,
-  marks: [Mark],
-  mean_draw: Strictness,
-) -> StationDetail {
-  proved require estimate.knows_who_shares(sheet)
-  claim shows_station(result, sheet, station, marks, estimate.strictness, mean_draw.units)
+fn Analysis.detail_of(self, position: Size, marks: [Mark]) -> StationDetail {
+  require position < @sheet.stations.size
+  claim shows_station(
+    result,
+    @sheet,
+    @sheet.stations[position],
+    marks,
+    @estimate.strictness,
+    draws.mean_for(@sheet, @estimate, position, marks),
+  )
 
-  adjusted = totals.adjusted_score(station, marks, estimate.strictness, mean_draw)
-  is_known = marks.first() is some(mark) and estimate.known_strictness(mark.assessor) is not none
+  station = @sheet.stations[position]
+  mean_draw = @mean_draw(position, marks)
+  adjusted = totals.adjusted_score(station, marks, @estimate.strictness, mean_draw)
+  is_known = marks.first() is some(mark) and @estimate.known_strictness(mark.assessor) is not none
   StationDetail {
     station: station.name,
     raw_score: totals.raw_score(marks).map(score => totals.rounded(score)),
     adjusted_score: adjusted.map(score => totals.rounded(score)),
     mean_draw: if is_known { draws.shown(mean_draw) } else { none },
     marks: marks.map(mark => MarkDetail {
-      assessor: sheet.assessor_names[mark.assessor],
+      assessor: @sheet.assessor_names[mark.assessor],
       score: mark.score,
-      strictness: estimate.known_strictness(mark.assessor).map(known => strictness.shown(known)),
+      strictness: @estimate.known_strictness(mark.assessor).map(known => strictness.shown(known)),
     }),
   }
 }

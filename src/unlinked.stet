@@ -64,12 +64,12 @@ pub spec fn shows_groups(
     }
 }
 
-pub spec fn are_found(divided: [UnlinkedStation?], sheet: Sheet, linked: [List<Size>]) -> Bool {
+pub spec fn are_found(unlinked_at: [UnlinkedStation?], sheet: Sheet, linked: [List<Size>]) -> Bool {
   opaque
 
-  divided.size == sheet.stations.size and every i in 0..divided.size {
-    (divided[i] is not none) == is_unlinked(sheet, linked, i)
-      and if divided[i] is some(found) {
+  unlinked_at.size == sheet.stations.size and every i in 0..unlinked_at.size {
+    (unlinked_at[i] is not none) == is_unlinked(sheet, linked, i)
+      and if unlinked_at[i] is some(found) {
         found.station == sheet.stations[i].name and shows_groups(found.groups, sheet, linked, i)
       }
   }
