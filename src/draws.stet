@@ -113,8 +113,7 @@ fn at_station(sheet: Sheet, estimate: Estimate, position: Size) -> List<Strictne
   draws.map(theirs => Strictness.units(mean(theirs)))
 }
 
-// It's rounded up so that what's left of a draw that everyone shares is never above 0. A score is
-// rounded up too, which then takes that away.
+// It's rounded up, and totals.stet explains why.
 fn mean(values: [Int]) -> Int {
   claim result == mean_of(values)
 

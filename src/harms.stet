@@ -199,19 +199,17 @@ proof fn scores_decide(
   needed: Points,
 ) {
   require marks.size > 0, station.pass_mark == needed, needed <= station.max_mark
-  claim if totals.raw_mean(marks) < needed.units * 1_000_000 {
-    totals.misses_pass_mark(station, marks)
-  }
 
-  claim if totals.raw_mean(marks) > needed.units * 1_000_000 {
-    not totals.misses_pass_mark(station, marks)
-  }
+  spec in_score = needed.units * totals.hundredth_in_score
+  claim if totals.raw_mean(marks) < in_score { totals.misses_pass_mark(station, marks) }
 
-  claim if totals.adjusted_mean(station, marks, by_assessor, mean_draw) < needed.units * 1_000_000 {
+  claim if totals.raw_mean(marks) > in_score { not totals.misses_pass_mark(station, marks) }
+
+  claim if totals.adjusted_mean(station, marks, by_assessor, mean_draw) < in_score {
     totals.adjusted_misses_pass_mark(station, marks, by_assessor, mean_draw)
   }
 
-  claim if totals.adjusted_mean(station, marks, by_assessor, mean_draw) > needed.units * 1_000_000 {
+  claim if totals.adjusted_mean(station, marks, by_assessor, mean_draw) > in_score {
     not totals.adjusted_misses_pass_mark(station, marks, by_assessor, mean_draw)
   }
 }

@@ -179,7 +179,11 @@ pub spec fn shows_score(score: Points?, marks: [Mark], mean: Int) -> Bool {
   }
 }
 
-// It's within half of the fourth place, and half of the tenth.
+// Two of a Strictness's places, in its units.
+const fourth_place = 100_000_000
+const tenth_place = 100
+
+// It's rounded to ten places and then to four, so it can be out by half of each.
 pub spec fn shows_mean_draw(
   shown: ShownStrictness?,
   sheet: Sheet,
@@ -188,7 +192,8 @@ pub spec fn shows_mean_draw(
 ) -> Bool {
   is_known = marks.first() is some(mark) and not groups.shares_nobody(sheet, mark.assessor)
   match shown {
-    some(value) => is_known and (value.units * 100_000_000 - mean_draw).abs() <= 50_000_050
+    some(value) => is_known
+      and (value.units * fourth_place - mean_draw).abs() <= fourth_place / 2 + tenth_place / 2
     none => not is_known
   }
 }
@@ -207,7 +212,7 @@ pub spec fn shows_mark(
     } else {
       by_assessor.get(mark.assessor) is some(precise)
         and detail.strictness is some(shown)
-        and (shown.units * 100_000_000 - precise.units).abs() <= 50_000_000
+        and (shown.units * fourth_place - precise.units).abs() <= fourth_place / 2
     }
 }
 

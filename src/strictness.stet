@@ -10,8 +10,7 @@ import ./scoring { Station }
 import ./sheet { Candidate, Mark, Sheet, Sitting, all_sittings, sittings_of }
 
 // What's added to each of an assessor's marks, as a percentage of the station's highest mark. It's
-// negative for a generous assessor. It has enough places that on the highest total, of 30,000
-// points, its rounding comes to less than the last place of a station's score.
+// negative for a generous assessor. totals.stet explains the units and the rounding.
 pub type Strictness = Decimal(12)
 
 // This is only for reports. Nothing is worked out from it.

@@ -1,59 +1,44 @@
 // A candidate's total, and where it leaves them.
+part total_rules
+
 import ./scoring { Points, Station }
 import ./sheet { Mark }
 import ./strictness { Strictness }
 
-// A station's score keeps extra places, so that only the total is rounded to hundredths. Otherwise
-// three scores of 6⅓ would miss a cutoff of 19.
+// ## Units and rounding
+// Everything is worked out in whole numbers of a Decimal's last place, which are its `units`.
+//
+//   Points      2 places of a point      a mark, a pass mark, the cutoff or a total
+//   Precise     8 places of a point      a station's score
+//   Strictness  12 places of a percent   a strictness, a draw or a mean draw
+//
+// A score keeps extra places so that only the total is rounded to hundredths, with a half going up.
+// Otherwise three scores of 6⅓ would miss a cutoff of 19. A strictness keeps enough that on the
+// highest total, of 30,000 points, its rounding comes to less than the last place of a score.
+//
+// A score is rounded up, so that scores whose exact sum is on half a hundredth don't add up to just
+// under it, and lose that hundredth.
+//
+// A draw and a mean draw are rounded up too (draws.stet). If everyone had the same draw, taking off
+// the mean draw then leaves 0 or a trace less, and never more. Rounding the score up removes that
+// trace, so nobody's score moves.
+//
+// A pass mark isn't compared with a Precise, which could have been rounded up to meet it. There the
+// trace is given back by `rounding_allowance`.
+
 pub type Precise = Decimal(8)
-const per_hundredth = 1_000_000
 
-// ## What a score and a total should be
-// These count in the units of a Precise, and a mean is rounded up to the next one.
+// The units of a Precise in one unit of Points.
+const per_hundredth = Precise(0.01).units
 
-pub spec fn raw_mean(marks: [Mark]) -> Int {
-  if marks.is_empty() { return 0 }
-  (marks.sum(mark => mark.score.units) * 1_000_000).ceil_div(marks.size)
-}
+// The units of a Strictness in the whole of a station's scale.
+const per_scale = Strictness(100).units
 
-pub spec fn strictness_of(mark: Mark, by_assessor: [Strictness]) -> Int {
-  by_assessor.get(mark.assessor)?.units else 0
-}
+// Rounding takes less than this from an adjustment, in the units of a Strictness: about one for the
+// strictnesses themselves, and under one each for the draws and for their mean.
+const rounding_allowance = 4
 
-pub spec fn adjusted_mean(
-  station: Station,
-  marks: [Mark],
-  by_assessor: [Strictness],
-  mean_draw: Int,
-) -> Int {
-  if marks.is_empty() { return 0 }
-  top = station.max_mark.units
-  given = marks.sum(mark => mark.score.units) * 1_000_000
-  excess = marks.sum(mark => strictness_of(mark, by_assessor)) - marks.size * mean_draw
-  added = (top * excess).ceil_div(100_000_000)
-  max(0, min((given + added).ceil_div(marks.size), top * 1_000_000))
-}
-
-// It's the nearest hundredth, and a half goes up.
-pub spec fn rounds_to(exact: Int, shown: Points) -> Bool {
-  -500_000 <= exact - shown.units * 1_000_000 < 500_000
-}
-
-pub spec fn raw_sum(marks: [List<Mark>]) -> Int { marks.sum(given => raw_mean(given)) }
-
-pub spec fn adjusted_sum(
-  stations: [Station],
-  marks: [List<Mark>],
-  by_assessor: [Strictness],
-  mean_draws: [Int],
-) -> Int {
-  require marks.size == stations.size and mean_draws.size == stations.size
-
-  range_list(0, marks.size)
-    .sum(i => adjusted_mean(stations[i], marks[i], by_assessor, mean_draws[i]))
-}
-
-// ## Working them out
+// ## One station
 
 pub fn rounded(score: Precise) -> Points {
   claim rounds_to(score.units, result)
@@ -69,7 +54,7 @@ pub fn raw_score(marks: [Mark]) -> Precise? {
   // Nothing drags a score below the lowest mark that was given, as a zero for a missing one would.
   claim every floor: Points {
     if result is some(score) and marks.all(mark => mark.score >= floor) {
-      score.units >= floor.units * 1_000_000
+      score.units >= floor.units * hundredth_in_score
     }
   }
 
@@ -86,16 +71,19 @@ pub fn adjusted_score(
   mean_draw: Strictness,
 ) -> Precise? {
   claim (result is none) == marks.is_empty()
-  claim if result is some(score) { 0 <= score.units <= station.max_mark.units * 1_000_000 }
+  claim if result is some(score) {
+    0 <= score.units <= station.max_mark.units * hundredth_in_score
+  }
+
   claim if result is some(score) {
     score.units == adjusted_mean(station, marks, by_assessor, mean_draw.units)
   }
 
   if marks.is_empty() { return none }
 
-  // Hundredths of a point times a Strictness's units have eight more places than a Precise.
+  // The excess is a share of the station's scale, and this turns it into the units of a Precise.
   added = excess_strictness(marks, by_assessor, mean_draw)
-      .mul_div(station.max_mark.units, 100_000_000, :ceiling)
+      .mul_div(station.max_mark.units, per_scale / per_hundredth, :ceiling)
     else panic("a max_mark is far less than the divisor")
   sum = marks.sum(mark => mark.score.units) * per_hundredth + added
   Precise.units(sum.ceil_div(marks.size).clamp(0, station.max_mark.units * per_hundredth))
@@ -106,11 +94,6 @@ fn excess_strictness(marks: [Mark], by_assessor: [Strictness], mean_draw: Strict
   marks.sum(mark => by_assessor[mark.assessor].units) - marks.size * mean_draw.units
 }
 
-pub spec fn misses_pass_mark(station: Station, marks: [Mark]) -> Bool {
-  station.pass_mark is some(needed)
-    and marks.sum(mark => mark.score.units) < needed.units * marks.size
-}
-
 // This compares the exact mean of the raw marks. A station that has no mark yet isn't failed.
 pub fn is_failed(station: Station, marks: [Mark]) -> Bool {
   claim result == misses_pass_mark(station, marks)
@@ -119,25 +102,8 @@ pub fn is_failed(station: Station, marks: [Mark]) -> Bool {
   marks.sum(mark => mark.score) < pass_mark * marks.size
 }
 
-// The rounding of strictnesses and mean draws takes less than this from an adjustment, in the units
-// of a Strictness. It's given back, so that a score which is just on a pass mark isn't below it.
-const rounding_allowance = 4
-
-// A score is held within the scale, so none is below a pass mark of 0.
-pub spec fn adjusted_misses_pass_mark(
-  station: Station,
-  marks: [Mark],
-  by_assessor: [Strictness],
-  mean_draw: Int,
-) -> Bool {
-  needed = station.pass_mark else return false
-  short = needed.units * marks.size - marks.sum(mark => mark.score.units)
-  excess = marks.sum(mark => strictness_of(mark, by_assessor)) - marks.size * (mean_draw - 4)
-  needed > 0 and station.max_mark.units * excess < short * 100_000_000_000_000
-}
-
 // One of the raw and adjusted scores is below the pass mark, and the other isn't. The raw one still
-// decides. This doesn't use a Precise, which could have been rounded up to the pass mark.
+// decides.
 pub fn depends_on_draw(
   station: Station,
   marks: [Mark],
@@ -152,8 +118,8 @@ pub fn depends_on_draw(
   short = pass_mark * marks.size - marks.sum(mark => mark.score)
   excess = excess_strictness(marks, by_assessor, mean_draw) + marks.size * rounding_allowance
 
-  // Hundredths of a point times a Strictness's units have fourteen more places than hundredths.
-  is_made_up = i128(excess) * station.max_mark.units >= i128(short.units) * 100_000_000_000_000
+  // The excess's share of `per_scale` has to reach the shortfall's share of `max_mark`.
+  is_made_up = i128(excess) * station.max_mark.units >= i128(short.units) * per_scale
   is_failed(station, marks) != (pass_mark > 0 and not is_made_up)
 }
 
@@ -162,6 +128,8 @@ pub fn is_split(station: Station, marks: [Mark]) -> Bool {
   pass_mark = station.pass_mark else return false
   marks.any(mark => mark.score < pass_mark) and marks.any(mark => mark.score >= pass_mark)
 }
+
+// ## The total
 
 pub type Outcome = failed_mandatory | incomplete | below_cutoff | meets_cutoff
 
