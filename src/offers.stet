@@ -47,6 +47,25 @@ pub fn report(rows: [CandidateResult], places: Places, basis: Basis) -> Offers {
 
   claim lists_the_dependent(result.depends_on_adjustment, rows, places)
 
+  (raw, adjusted) = (fill(rows, places, :raw), fill(rows, places, :adjusted))
+  depends_on_adjustment = placed_differently(raw, adjusted)
+  match basis {
+    :raw => Offers { ..raw, depends_on_adjustment }
+    :adjusted => Offers { ..adjusted, depends_on_adjustment }
+  }
+}
+
+// Cuts the order on one basis into its three lists. `depends_on_adjustment` takes both bases, so
+// it's left for `report`.
+fn fill(rows: [CandidateResult], places: Places, basis: Basis) -> Offers {
+  claim every number: Int {
+    names(result.offers, number) == is_due_an_offer(number, rows, places, basis)
+  }
+
+  claim every number: Int {
+    names(result.tied, number) == is_tied(number, rows, places, basis)
+  }
+
   order = ranked(rows, basis)
   (offered, first_reserve) = (offer_count(order, places), reserves_start(order, places))
   Offers {
@@ -56,44 +75,33 @@ pub fn report(rows: [CandidateResult], places: Places, basis: Basis) -> Offers {
     tied: order[offered..first_reserve],
     reserves: order[first_reserve..],
     places_left: places - offered,
-    depends_on_adjustment: placed_differently(rows, places),
+    depends_on_adjustment: [],
   }
 }
 
-fn placed_differently(rows: [CandidateResult], places: Places) -> List<Int> {
-  claim lists_the_dependent(result, rows, places)
+fn placed_differently(raw: Offers, adjusted: Offers) -> List<Int> {
+  claim every i in 1..result.size { result[i - 1] < result[i] }
+  claim every number: Int {
+    result.has(number)
+      == (names(raw.offers, number) != names(adjusted.offers, number)
+        or names(raw.tied, number) != names(adjusted.tied, number))
+  }
 
-  (raw, adjusted) = (placed(rows, places, :raw), placed(rows, places, :adjusted))
-  in_just_one(raw.offered, adjusted.offered)
+  in_just_one(raw.offers, adjusted.offers)
     .union(in_just_one(raw.tied, adjusted.tied))
     .keys()
     .sorted()
 }
 
-fn in_just_one(one: Set<Int>, other: Set<Int>) -> Set<Int> {
-  claim every number: Int { result.has(number) == (one.has(number) != other.has(number)) }
-
-  one.difference(other).union(other.difference(one))
-}
-
-// Candidates' numbers.
-data Placed { offered: Set<Int>, tied: Set<Int> }
-
-fn placed(rows: [CandidateResult], places: Places, basis: Basis) -> Placed {
+// The numbers of the candidates who are in one list and not the other.
+fn in_just_one(one: [Ranked], other: [Ranked]) -> Set<Int> {
   claim every number: Int {
-    result.offered.has(number) == is_due_an_offer(number, rows, places, basis)
+    result.has(number) == (names(one, number) != names(other, number))
   }
 
-  claim every number: Int {
-    result.tied.has(number) == is_tied(number, rows, places, basis)
-  }
-
-  order = ranked(rows, basis)
-  (offered, first_reserve) = (offer_count(order, places), reserves_start(order, places))
-  Placed {
-    offered: Set.of(order[..offered].map(entry => entry.candidate)),
-    tied: Set.of(order[offered..first_reserve].map(entry => entry.candidate)),
-  }
+  ours = Set.of(one.map(entry => entry.candidate))
+  theirs = Set.of(other.map(entry => entry.candidate))
+  ours.difference(theirs).union(theirs.difference(ours))
 }
 
 // An offer goes to everyone who outranks the first candidate for whom there's no place.
