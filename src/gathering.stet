@@ -1,7 +1,7 @@
 // Lays out a panel's saved marks as a Sheet, for the reports.
 import server/http { SignedIn }
 import ./access { Viewer }
-import ./sheet { Candidate, Mark, Place, Sheet }
+import ./sheet { Candidate, Mark, Sheet, SittingKey }
 import ./state { MarkKey, State, Status }
 
 // Every report starts here, so every report is for the chair alone.
@@ -29,8 +29,8 @@ pub fn sheet_for_chair(state: State, caller: SignedIn<Text>, panel_id: Str) -> S
   }
 
   claim if succeeds {
-    are_places_with(result.pending, state, panel_id, :pending)
-      and are_places_with(result.corrected, state, panel_id, :approved)
+    are_sittings_with(result.pending, state, panel_id, :pending)
+      and are_sittings_with(result.corrected, state, panel_id, :approved)
   }
 
   chair = access.viewer(state, caller, panel_id)
@@ -55,16 +55,16 @@ pub fn sheet_for_chair(state: State, caller: SignedIn<Text>, panel_id: Str) -> S
     cutoff: chair.panel.cutoff,
     assessor_names: assessors.map(assessor => assessor.name),
     candidates: candidates.values(),
-    pending: places_with(state, chair, panel_id, :pending),
-    corrected: places_with(state, chair, panel_id, :approved),
+    pending: sittings_with(state, chair, panel_id, :pending),
+    corrected: sittings_with(state, chair, panel_id, :approved),
     signoff: state.signoffs.get(panel_id),
   }
 }
 
-// Where the panel has a correction with this status.
-fn places_with(state: State, chair: Viewer, panel_id: Str, status: Status) -> Set<Place> {
+// The sittings at which the panel has a correction with this status.
+fn sittings_with(state: State, chair: Viewer, panel_id: Str, status: Status) -> Set<SittingKey> {
   proved require chair.is_chair_of(panel_id)
-  claim are_places_with(result, state, panel_id, status)
+  claim are_sittings_with(result, state, panel_id, status)
 
   rows = state.corrections.all().under(panel_id).to_list()
   saved = rows.map(((_, stored)) => {
@@ -81,8 +81,8 @@ fn places_with(state: State, chair: Viewer, panel_id: Str, status: Status) -> Se
   Set.of(saved.filter(one => one.status == status).map(one => (one.candidate, one.station)))
 }
 
-pub spec fn are_places_with(
-  places: Set<Place>,
+pub spec fn are_sittings_with(
+  sittings: Set<SittingKey>,
   state: State,
   panel_id: Str,
   status: Status,
@@ -91,14 +91,14 @@ pub spec fn are_places_with(
 
   (every id: Text {
     if state.saved_correction((panel_id, id)) is some(saved) and saved.status == status {
-      places.has((saved.candidate, saved.station))
+      sittings.has((saved.candidate, saved.station))
     }
   })
-    and every place in places {
+    and every key in sittings {
       any id: Text {
         state.saved_correction((panel_id, id)) is some(saved)
           and saved.status == status
-          and place == (saved.candidate, saved.station)
+          and key == (saved.candidate, saved.station)
       }
     }
 }

@@ -32,8 +32,8 @@ pub type Basis = raw | adjusted
 
 // `passed` has the numbers of those who met the cutoff on this basis, ascending and once each.
 //
-// A sign-off that was saved without `is_legacy` is from before mean draws came in. Its panel's
-// results have to go on being worked out as they were then.
+// A sign-off that was saved without `is_legacy` is from a release that had no mean draws, and makes
+// its panel a legacy panel. Its results have to go on being worked out as they were then.
 pub data Signoff { basis: Basis, passed: List<Int>, signed_at: Moment, is_legacy: Bool = true }
 pub Signoff is Json { skip is_legacy }
 pub Signoff is store.Row

@@ -11,20 +11,20 @@ pub spec fn marks_at(candidate: Candidate, position: Int) -> [Mark] {
   candidate.marks.get(position) else []
 }
 
-// A candidate's number and a station's position.
-pub type Place = (Int, Int)
+// Names a sitting by its candidate's number and its station's position.
+pub type SittingKey = (Int, Int)
 
 pub data Sheet {
   stations: List<Station>,
   cutoff: Points,
   assessor_names: List<Text>,
-  candidates: List<Candidate>,
-  pending: Set<Place> = Set(),    // where a correction awaits the chair
-  corrected: Set<Place> = Set(),  // where one was approved. `candidates` has the corrected marks.
+  candidates: List<Candidate>,         // with their marks as corrected
+  pending: Set<SittingKey> = Set(),    // where a correction awaits the chair
+  corrected: Set<SittingKey> = Set(),  // where one was approved
   signoff: Signoff? = none,
 }
 
-// Whether an earlier release signed it off, so that its results have to stay as that gave them.
+// Whether its results have to stay as an earlier release gave them. See `Signoff`.
 pub fn Sheet.is_legacy(self) -> Bool { @signoff?.is_legacy == true }
 
 // The marks that one candidate was given at one station.

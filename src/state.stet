@@ -17,7 +17,7 @@ pub PanelIndexes is store.Indexes<Text, Panel> {
   fn add_keys(edit self, _id: Text, panel: Panel) { @chair.add(panel.chair) }
 }
 
-// An assessor's place on a panel. It's kept when they're removed, since their marks still count.
+// An assessor's seat on a panel. It's kept when they're removed, since their marks still count.
 pub data Seat { name: Text, is_active: Bool }
 
 pub data SeatIndexes { active_member: store.Index<Text> }

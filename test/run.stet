@@ -49,15 +49,15 @@ fn true_score(candidate: Int) -> Int { 30 + candidate % 41 }
 // These add up to 0, so the adjusted scores should be the true ones.
 fn planted_strictness(assessor: Int) -> Int { assessor % 5 - 2 }
 
-// Each assessor marks a run of places which overlaps the next assessor's, so all form one chain.
+// Each assessor marks a run of sittings which overlaps the next assessor's, so all form one chain.
 fn give_marks(client: web.Client, panel: Str, assessor: Int, scale: Scale) {
   Scale { assessors, candidates } = scale
-  places = stations * candidates
+  sittings = stations * candidates
   for step in 0..marks_each {
-    place = (assessor * places / assessors + step) % places
-    candidate = place % candidates + 1
+    sitting = (assessor * sittings / assessors + step) % sittings
+    candidate = sitting % candidates + 1
     score = true_score(candidate) - planted_strictness(assessor)
-    station = "station {place / candidates}"
+    station = "station {sitting / candidates}"
     is_mistyped = step < corrections_each
     mark = NewMark { candidate, station, score: if is_mistyped { score / 10 } else { score } }
     _ = post(client, "/panels/{panel}/marks", json.encode(mark))

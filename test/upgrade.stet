@@ -1,5 +1,5 @@
-// Opens data that was saved before mean draws came in, by the build of commit 8eb0381. It has two
-// panels with the same marks, of which the first was signed off `adjusted` with [1,2,4].
+// Opens data that was saved by the build of commit 8eb0381. It has two panels with the same marks.
+// The first was signed off `adjusted` with [1,2,4], so it's a legacy panel.
 //
 // This is a script because a scene can't check a password that was hashed outside it.
 import exec
