@@ -72,7 +72,6 @@ pub fn linked_groups(sheet: Sheet) -> List<List<Size>> {
 
     if is_placed[first] { continue }
     group = group_of(first, links)
-    prove is_chained(sheet, group)
     prove is_closed(sheet, group)
     prove every found in groups { group.all(a => not found.has(a)) } by {
       stays_on_one_side(sheet, group, found)

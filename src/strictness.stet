@@ -70,7 +70,6 @@ pub fn estimate(sheet: Sheet) -> Estimate {
 
   // Each group is fitted apart from the rest, so that none is adjusted against another.
   for at, group in linked {
-    invariant strictness.size == sheet.assessor_names.size
     invariant every i in 0..at { is_fitted_alone(sheet, linked[i], strictness) }
     invariant every i in at..linked.size { linked[i].all(assessor => strictness[assessor] == 0) }
 

@@ -162,7 +162,7 @@ pub proof fn two_sides_are_unlinked(
 
   // The insider's chain can't leave their side, so it doesn't reach the outsider.
   groups.stays_on_one_side(sheet, linked[ours], side)
-  prove ours != theirs
+  prove ours != theirs  // So two groups are counted.
   prove marked_by(sheet.candidates, position, linked[ours]).size > 0
   prove marked_by(sheet.candidates, position, linked[theirs]).size > 0
 }
