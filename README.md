@@ -223,7 +223,8 @@ These rules, which matter most to a chair, are proved:
 - **The results come from exactly the saved marks,** as corrected. Given the strictnesses, each
   total, outcome and list of stations follows "Reading the reports", and no candidate is left out.
 - **The chair is told** of just those whose outcome, offer or tie depends on the adjustment, and of
-  every split mark, unlinked station and pass mark that the adjustment would cross.
+  every split mark, unlinked station and pass mark that the adjustment would cross. Crossings are
+  judged to a ten-billionth of a point.
 - **Offers go to the best.** The three lists have exactly those who meet the cutoff, in order. There
   are never more offers than places, and nobody in the lists goes without one while someone who did
   no better has one. Given the same totals and outcomes, the candidates' numbers decide no offer.
